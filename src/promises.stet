@@ -1,0 +1,105 @@
+// Every promise of a run. A `Waiter` is whatever has to be done when a promise settles.
+import ./source { Span }
+import ./value { Outcome, PromiseId }
+
+pub data Promise<Waiter> {
+  site: Span,  // The code that made it.
+  outcome: Outcome? = none,
+  is_resolved: Bool = false,  // It has settled, or it follows another promise.
+  is_handled: Bool = false,   // Something has asked for its outcome.
+  waiters: List<Waiter> = [],
+}
+
+pub fn Promise.is_unhandled_failure(self) -> Bool {
+  claim result == (@outcome is some(:rejected(_)) and not @is_handled)
+
+  not @is_handled and @outcome is some(:rejected(_))
+}
+
+pub type Promises<Waiter> { pub readonly by_id: Map<PromiseId, Promise<Waiter>>, created: Int = 0 }
+  claim every id, _ in @by_id { id.number < @created }
+
+  // A promise settles at most once.
+  claim every method {
+    every id, was in old @by_id {
+      if was.outcome is not none {
+        @by_id.get(id) is some(now) and identical(now.outcome, was.outcome)
+      }
+    }
+  }
+
+  // A failure counts as handled only once something has subscribed to its promise.
+  claim every method except [subscribe] {
+    every id, was in old @by_id {
+      if was.is_unhandled_failure() { @by_id.get(id) is some(now) and now.is_unhandled_failure() }
+    }
+  }
+
+pub fn Promises.new<Waiter>() -> Promises<Waiter> { Promises { by_id: Map() } }
+
+pub fn Promises.create(edit self, site: Span) -> PromiseId {
+  claim not (old @by_id).has(result)
+  claim @by_id.get(result) is some(made) and made.outcome is none and not made.is_handled
+
+  id = PromiseId { number: @created }
+  @created += 1
+  @by_id[id] = Promise { site }
+  id
+}
+
+// Returns true the first time. Only the first call of a promise's `resolve` or `reject` counts,
+// even if it passes another promise and so leaves this one pending.
+pub fn Promises.mark_resolved(edit self, id: PromiseId) -> Bool {
+  claim result == not (old @by_id)[id].is_resolved
+  claim @by_id[id].is_resolved
+
+  edit promise = @by_id[id]
+  not replace(edit promise.is_resolved, true)
+}
+
+// Returns the waiters that are now ready, in the order that they subscribed.
+pub fn Promises.settle(edit self, id: PromiseId, outcome: Outcome) -> List<Waiter> {
+  claim if (old @by_id)[id].outcome is none {
+    identical(@by_id[id].outcome, some(outcome))
+      and identical(result, (old @by_id)[id].waiters)
+      and @by_id[id].waiters.is_empty()
+  } else {
+    result.is_empty()
+  }
+
+  claim @by_id[id].is_handled == (old @by_id)[id].is_handled
+
+  edit promise = @by_id[id]
+  if promise.outcome is not none { return [] }
+  promise.outcome = outcome
+  promise.is_resolved = true
+  replace(edit promise.waiters, [])
+}
+
+// Keeps the waiter until the promise settles, or gives it straight back if that has happened.
+pub fn Promises.subscribe(edit self, id: PromiseId, take waiter: Waiter) -> Waiter? {
+  claim @by_id[id].is_handled
+  claim if (old @by_id)[id].outcome is none {
+    result is none and identical(@by_id[id].waiters, (old @by_id)[id].waiters + [old waiter])
+  } else {
+    identical(result, some(old waiter))
+  }
+
+  claim every other, was in old @by_id {
+    other == id or (@by_id.get(other) is some(now) and identical(now, was))
+  }
+
+  edit promise = @by_id[id]
+  promise.is_handled = true
+  if promise.outcome is not none { return waiter }
+  promise.waiters.push(waiter)
+  none
+}
+
+// The promises that were rejected, and that nothing has subscribed to.
+pub fn Promises.unhandled(self) -> List<PromiseId> {
+  claim every id, promise in @by_id { result.has(id) == promise.is_unhandled_failure() }
+  claim every id in result { @by_id.has(id) }
+
+  @by_id.keys().filter(id => @by_id[id].is_unhandled_failure())
+}
