@@ -1,0 +1,93 @@
+// Reads the text of an exercise, which is a small part of JavaScript.
+part expressions
+
+import ./lexer { Token }
+import ./source { Mistake, Span, unsupported }
+import ./syntax { Change, Form, Node, NodeId, Operator, Prefix, Program, ShortCircuit, Target }
+import ./value
+
+const keywords = """
+  async await break catch const continue else false finally for function if let new null return
+  throw true try typeof undefined var while
+  """
+
+// JavaScript has these, so they get a better message than "unexpected".
+const left_out = """
+  == != ... ?. ** arguments case class debugger default delete do enum export extends import in
+  instanceof super switch this void with yield
+  """
+
+// These only appear before a dot, and `console.log` is read as one name.
+const namespaces = "console Date Promise"
+
+type Parser { tokens: List<Token>, position: Size = 0, program: Program = Program {} }
+
+fn is_listed(word: Str, list: Str) -> Bool { list.words().any(listed => listed == word) }
+
+fn Parser.add(edit self, take form: Form, site: Span) -> NodeId {
+  @program.nodes.push(Node { form, site })
+  NodeId.at(@program.nodes, @program.nodes.size - 1)
+}
+
+// The `:end` token stands for everything past the end.
+fn Parser.peek(self, ahead: Size = 0) -> read Token {
+  @tokens[min(@position + ahead, @tokens.size - 1)]
+}
+
+fn Parser.is_at(self, spelling: Str) -> Bool { @peek().spelling == spelling }
+
+fn Parser.advance(edit self) -> ignorable Token {
+  token = copy @peek()
+  @position += 1
+  token
+}
+
+fn Parser.eat(edit self, spelling: Str) -> Bool {
+  if not @is_at(spelling) { return false }
+  @advance()
+  true
+}
+
+fn Parser.skip(edit self, spelling: Str) {
+  if not @eat(spelling) { fail @expected("`{spelling}`") }
+}
+
+// From `first` to the end of the last token that was read.
+fn Parser.span_from(self, first: Span) -> Span {
+  Span { ..first, end: @tokens[@position - 1].span.end }
+}
+
+fn Parser.expected(self, wanted: Str) -> Mistake {
+  token = @peek()
+  if is_listed(token.spelling, left_out) { return unsupported(token.span, "`{token.spelling}`") }
+  found = match token.kind {
+    :end => "the end of the exercise"
+    :string(_) | :template_start(_) => "a string"
+    :template_middle(_) | :template_end(_) => "`}`"
+    :word | :symbol | :number(_) => "`{token.spelling}`"
+  }
+
+  Mistake { site: token.span, message: "expected {wanted}, but found {found}" }
+}
+
+fn Parser.is_at_name(self) -> Bool {
+  token = @peek()
+  token.kind is :word
+    and not [keywords, left_out, namespaces].any(list => is_listed(token.spelling, list))
+}
+
+fn Parser.name(edit self) -> Text {
+  if not @is_at_name() { fail @expected("a name") }
+  @advance().spelling
+}
+
+// Any word can name a property, as `catch` does.
+fn Parser.property_name(edit self) -> Text {
+  if @peek().kind is not :word { fail @expected("a name") }
+  @advance().spelling
+}
+
+// After an item of a list. The last one needs no comma.
+fn Parser.skip_comma(edit self, closer: Str) {
+  if not @is_at(closer) and not @eat(",") { fail @expected("`,` or `{closer}`") }
+}

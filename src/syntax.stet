@@ -1,0 +1,59 @@
+// A parsed exercise. Its nodes are in one list, so that a function that waits can refer to the rest
+// of its code by number.
+import ./source { Span }
+import ./value { Value }
+
+pub type NodeId = index of Program.nodes
+
+pub data Program { nodes: List<Node> = [] }
+
+pub data Node { form: Form, site: Span }
+
+pub type Form =
+  | literal(Value)
+  | variable(Text)
+  | apply(Operation, operands: List<NodeId>)  // The operands are evaluated first, left to right.
+  | choice(condition: NodeId, if_true: NodeId, if_false: NodeId)
+  | short_circuit(ShortCircuit, left: NodeId, right: NodeId)
+  | assigned_property  // The old value in `a.b += c`, once `a` and "b" have been evaluated.
+
+pub type Operation =
+  | binary(Operator)
+  | unary(Prefix)
+  | template
+  | array
+  | object(keys: List<Text>)
+  | property                // owner, key
+  | call                    // function, arguments…
+  | assign(Target, Change)  // [owner, key], [old value], operand
+
+pub type Target = variable(Text) | property
+
+// `a = b`, `a += b` and `a++`.
+pub type Change = replace | combine(Operator) | combine_after(Operator)
+
+pub table Operator | symbol: Str | precedence: Int {
+  equal            | "==="       | 3
+  not_equal        | "!=="       | 3
+  less             | "<"         | 4
+  at_most          | "<="        | 4
+  greater          | ">"         | 4
+  at_least         | ">="        | 4
+  add              | "+"         | 5
+  subtract         | "-"         | 5
+  multiply         | "*"         | 6
+  divide           | "/"         | 6
+  remainder        | "%"         | 6
+}
+
+pub table ShortCircuit | symbol: Str | precedence: Int {
+  either               | "||"        | 1
+  fallback             | "??"        | 1
+  both                 | "&&"        | 2
+}
+
+pub table Prefix | symbol: Str {
+  invert         | "!"
+  negate         | "-"
+  type_of        | "typeof"
+}
