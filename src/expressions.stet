@@ -157,7 +157,8 @@ fn Parser.primary(edit self) -> NodeId {
   } else if @eat("\{") {
     @object()
   } else {
-    :variable(@variable_name())
+    name = @variable_name()
+    @use(name, @span_from(first))
   }
 
   @add(form, @span_from(first))
@@ -175,6 +176,11 @@ fn literal(token: Token) -> value.Value? {
       else => none
     }
   }
+}
+
+fn Parser.use(edit self, name: Str, site: Span) -> Form {
+  if not @used_names.has(name) { @used_names[name] = site }
+  :variable(name)
 }
 
 // `new Promise` and `Promise.all` are each the name of one built-in function.
@@ -221,7 +227,7 @@ fn Parser.object(edit self) -> Form {
       site = @peek().span
       name = @name()
       keys.push(name)
-      values.push(@add(:variable(name), site))
+      values.push(@add(@use(name, site), site))
     }
 
     @skip_comma("}")

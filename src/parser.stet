@@ -1,9 +1,12 @@
 // Reads the text of an exercise, which is a small part of JavaScript.
-part expressions
+part expressions, statements
 
 import ./lexer { Token }
 import ./source { Mistake, Span, unsupported }
-import ./syntax { Change, Form, Node, NodeId, Operator, Prefix, Program, ShortCircuit, Target }
+import ./syntax {
+  Binding, Block, Loop, Pattern, Change, Form, Node, NodeId, Operator, Prefix, Program,
+  ShortCircuit, Target,
+}
 import ./value
 
 const keywords = """
@@ -20,7 +23,35 @@ const left_out = """
 // These only appear before a dot, and `console.log` is read as one name.
 const namespaces = "console Date Promise"
 
-type Parser { tokens: List<Token>, position: Size = 0, program: Program = Program {} }
+type Parser {
+  tokens: List<Token>,
+  position: Size = 0,
+  program: Program = Program {},
+  scopes: List<Scope> = [],
+  is_in_loop: Bool = false,
+  declared_names: Set<Text> = Set(),
+  used_names: Map<Text, Span> = Map(),  // With the first use of each.
+}
+
+// A block that is still being read.
+type Scope { declared: Map<Text, Binding> = Map(), holds_vars: Bool = false }
+
+// Returns the program and its main script. `built_in` has the names that need no declaration.
+pub fn parse(text: Str, built_in: [Text]) -> (Program, NodeId) {
+  var parser = Parser { tokens: lexer.tokenize(text) }
+  script = parser.script() catch TooDeep(_) {
+    fail Mistake { site: parser.peek().span, message: "this is nested too deeply" }
+  }
+
+  // A typing mistake would otherwise become a failure that the exercise could catch and hide.
+  for name, site in parser.used_names {
+    if not parser.declared_names.has(name) and not built_in.has(name) {
+      fail Mistake { site, message: "`{name}` isn't declared, and isn't built in" }
+    }
+  }
+
+  (parser.program, script)
+}
 
 fn is_listed(word: Str, list: Str) -> Bool { list.words().any(listed => listed == word) }
 

@@ -11,13 +11,20 @@ fn outline(program: Program, id: NodeId) -> Text {
     :apply(:binary(operator), operands) => group(program, operator.symbol, operands)
     :apply(:unary(prefix), operands) => group(program, prefix.symbol, operands)
     :apply(:assign(_, _), operands) => group(program, "assign", operands)
+    :apply(:initialize(_), operands) => group(program, "init", operands)
+    :apply(:discard, [operand]) => outline(program, operand)
     :apply(:object(keys), operands) => group(program, keys.join(","), operands)
     :apply(operation, operands) => group(program, "{operation}", operands)
+    :block(block) => group(program, "block[{block.declared.keys().join(" ")}]", block.statements)
+    :repeat(each) => group(program, "loop", [each.condition, each.body, each.update])
+    :for_of(items, body) => group(program, "of", [items, body])
+    :try_catch(body, handler) => group(program, "catch", [body, handler])
+    :try_finally(body, finalizer) => group(program, "finally", [body, finalizer])
   }
 }
 
 fn group(program: Program, label: Str, ids: [NodeId]) -> Text {
-  "({label} {ids.map(id => outline(program, id)).join(" ")})"
+  "({label}{ids.map(id => " {outline(program, id)}").join("")})"
 }
 
 fn grouping(text: Str) -> Text {
@@ -50,4 +57,36 @@ test "each call in a chain has its own site" {
   calls = parser.program.nodes.filter(node => node.form is :apply(:call, _))
   expect calls.map(call => "{call.site.line}: {text[call.site.start..call.site.end]}")
     == ["1: Promise.resolve(1)", "2: .then(show)"]
+}
+
+fn parsed(text: Str) -> Text {
+  (program, script) = parse(text, ["f"]) catch mistake {
+    return "line {mistake.site.line}: {mistake.message}"
+  }
+
+  outline(program, script)
+}
+
+test parsed {
+  ""                                         => "(block[])"
+  "let a = 1, b\nf(a); f(b)"                 => "(block[a b] (block[] (init 1) (init constant)) (call f a) (call f b))"
+  "let a = 1\n++a"                           => "(block[a] (init 1) (assign a -1))"
+  "if (1) f(); else \{ var a; const b = 2 }" => "(block[a] (? 1 (call f) (block[b] (block[]) (init 2))))"
+  "for (let i = 0; ; i++) break"             => "(block[] (block[i] (init 0) (loop constant (end_loop) (assign i -1))))"
+  "for (const [a, b] of f()) continue"       => "(block[] (of (call f) (block[a b] (end_pass))))"
+  "try \{} catch (e) \{ throw e } finally \{}" => "(block[] (finally (catch (block[]) (block[e] (throw e))) (block[])))"
+  "f() f()"                                  => "line 1: expected `;` or a new line, but found `f`"
+  "f()\nfetch()"                             => "line 2: `fetch` isn't declared, and isn't built in"
+  "let a\nconst a = 1"                       => "line 2: `a` is already declared"
+  "let a; \{ var a }"                        => "line 1: `a` is already declared"
+  "const a"                                  => "line 1: expected `=`, but found the end of the exercise"
+  "if (1) let a = 1"                         => "line 1: a declaration here needs braces around it"
+  "break"                                    => "line 1: `break` can only be used in a loop"
+  "try \{}"                                  => "line 1: expected `catch` or `finally`, but found the end of the exercise"
+  "class A \{}"                              => "line 1: `class` isn't part of the exercise language"
+}
+
+test "deep nesting is refused, and doesn't overflow the stack" {
+  opener = each("(", "[", "\{", "!", "f(", "if (1) ", "f = ", "`$\{")
+  expect parsed(opener.repeat(5000)) == "line 1: this is nested too deeply"
 }

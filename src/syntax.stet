@@ -9,6 +9,7 @@ pub data Program { nodes: List<Node> = [] }
 
 pub data Node { form: Form, site: Span }
 
+// An expression leaves one value behind, and a statement leaves none.
 pub type Form =
   | literal(Value)
   | variable(Text)
@@ -16,6 +17,32 @@ pub type Form =
   | choice(condition: NodeId, if_true: NodeId, if_false: NodeId)
   | short_circuit(ShortCircuit, left: NodeId, right: NodeId)
   | assigned_property  // The old value in `a.b += c`, once `a` and "b" have been evaluated.
+  | block(Block)
+  | repeat(Loop)
+  | for_of(items: NodeId, body: NodeId)
+  | try_catch(body: NodeId, handler: NodeId)
+  | try_finally(body: NodeId, finalizer: NodeId)
+
+// A loop over a list, a `catch` and a call each pass values to a block's parameters.
+pub data Block {
+  parameters: List<Pattern> = [],
+  declared: Map<Text, Binding> = Map(),
+  statements: List<NodeId> = [],
+}
+
+pub type Pattern = name(Text) | items(List<Text>)
+
+pub type Binding =
+  | changeable  // `let`
+  | constant
+  | hoisted  // `var` or a parameter, which can be read before its declaration has run
+
+pub data Loop {
+  condition: NodeId,
+  body: NodeId,
+  update: NodeId,
+  renews_variables: Bool = false,  // Each pass of `for (let …)` has its own variables.
+}
 
 pub type Operation =
   | binary(Operator)
@@ -26,6 +53,11 @@ pub type Operation =
   | property                // owner, key
   | call                    // function, arguments…
   | assign(Target, Change)  // [owner, key], [old value], operand
+  | initialize(Pattern)
+  | discard
+  | throw
+  | end_loop  // `break`
+  | end_pass  // `continue`
 
 pub type Target = variable(Text) | property
 
