@@ -3,12 +3,17 @@ import ./source { Span }
 
 pub data PromiseId { number: Int }
 
+// Where something is in the heap.
+pub data Address { number: Int }
+
 pub type Value =
   | undefined
   | null
   | bool(Bool)
   | number(F64)
   | string(Frozen<Text>)
+  | array(Address)
+  | object(Address)
   | promise(PromiseId)
 
 // A value that was thrown, or that a promise was rejected with. It keeps the place and the time at
@@ -18,3 +23,10 @@ pub data Failure { reason: Value, site: Span, time_ms: Int }
 pub type Outcome = fulfilled(Value) | rejected(Failure)
 
 pub fn string(take text: Text) -> Value { :string(Frozen.of(text)) }
+
+// Why an operation has no result.
+pub type Fault =
+  | error(name: Text, message: Text)  // JavaScript throws here, and the exercise can catch that.
+  | unsupported(feature: Text)        // JavaScript would go on, in a way that isn't modeled.
+
+pub fn type_error(take message: Text) -> Fault { :error("TypeError", message) }

@@ -1,0 +1,86 @@
+// Turns values into text.
+import ./heap { Heap, Object }
+import ./value { Address, Fault, Value }
+
+// As in Node.js, what's nested more deeply than this is only named. That also ends a cycle.
+const deepest_shown = 2
+
+// How console.log shows a value.
+pub fn printed(heap: Heap, shown: Value) -> Text {
+  if shown is :string(text) { text.value } else { inspected(heap, shown, 0) }
+}
+
+fn inspected(heap: Heap, shown: Value, depth: Int) -> Text {
+  match shown {
+    :undefined => "undefined"
+    :null => "null"
+    :bool(truth) => "{truth}"
+    :number(number) => "{number}"
+    :string(text) => quoted(text.value)
+    :array(address) => inspected_array(heap, heap.array(address), depth)
+    :object(address) => inspected_object(heap, heap.object(address), depth)
+    :promise(_) => "Promise"
+  }
+}
+
+fn inspected_array(heap: Heap, items: [Value], depth: Int) -> Text {
+  if items.is_empty() { return "[]" }
+  if depth > deepest_shown { return "[Array]" }
+  "[ {items.map(item => inspected(heap, item, depth + 1)).join(", ")} ]"
+}
+
+fn inspected_object(heap: Heap, object: Object, depth: Int) -> Text {
+  if object.is_error { return error_text(object) }
+  if object.properties.is_empty() { return "\{}" }
+  if depth > deepest_shown { return "[Object]" }
+  parts =
+    object.properties.map((key, item) => "{key_text(key)}: {inspected(heap, item, depth + 1)}")
+  "\{ {parts.join(", ")} }"
+}
+
+fn key_text(key: Str) -> Text {
+  is_name = key.get(0) is some(first)
+    and not first.is_digit()
+    and key.bytes.all(byte => byte.is_letter() or byte.is_digit() or byte == '_')
+  if is_name { key } else { quoted(key) }
+}
+
+fn quoted(text: Str) -> Text {
+  escaped = text.replace("\\", "\\\\").replace("\n", "\\n").replace("\t", "\\t")
+  if escaped.has('\'') and not escaped.has('"') { return "\"{escaped}\"" }
+  "'{escaped.replace("'", "\\'")}'"
+}
+
+// An error's name and message are always strings, since nothing else can be assigned to them.
+fn error_text(error: Object) -> Text {
+  (:string(name), :string(message)) = (error.properties["name"], error.properties["message"])
+    else panic("an error's name and message are strings")
+  if message.value.is_empty() { name.value } else { "{name.value}: {message.value}" }
+}
+
+// What a value becomes in a template, or when it's added to a string.
+pub fn converted(heap: Heap, shown: Value) -> Text {
+  converted_within(heap, shown) catch TooDeep(_) {
+    fail Fault.unsupported("making a string of an array that holds itself, or is nested so deeply,")
+  }
+}
+
+fn converted_within(heap: Heap, shown: Value) -> Text {
+  max_depth 1000
+
+  match shown {
+    :undefined | :null | :bool(_) | :number(_) | :string(_) => printed(heap, shown)
+    :array(address) => heap.array(address).map(item => item_text(heap, item)).join(",")
+    :object(address) => converted_object(heap, address)
+    :promise(_) => "[object Promise]"
+  }
+}
+
+fn item_text(heap: Heap, item: Value) -> Text {
+  if item is :undefined | :null { "" } else { converted_within(heap, item) }
+}
+
+fn converted_object(heap: Heap, address: Address) -> Text {
+  object = heap.object(address)
+  if object.is_error { error_text(object) } else { "[object Object]" }
+}

@@ -1,0 +1,85 @@
+// The things that values refer to, and so can share.
+import ./syntax { Binding }
+import ./value { Address, Fault, Value }
+
+// `value` is none until the declaration has run.
+pub data Variable { value: Value?, is_constant: Bool }
+
+pub data Scope { variables: Map<Text, Variable>, parent: Address? }
+
+pub data Object { properties: Map<Text, Value> = Map(), is_error: Bool = false }
+
+pub type Cell = scope(Scope) | array(List<Value>) | object(Object)
+
+pub type Heap { cells: Map<Address, Cell> = Map(), created: Int = 0 }
+
+pub fn Heap.new() -> Heap { Heap {} }
+
+pub fn Heap.add(edit self, take cell: Cell) -> Address {
+  address = Address { number: @created }
+  @created += 1
+  @cells[address] = cell
+  address
+}
+
+pub fn Heap.scope(self, address: Address) -> edit Scope {
+  :scope(scope) = edit @cells[address] else panic("a cell keeps its kind")
+  scope
+}
+
+pub fn Heap.array(self, address: Address) -> edit List<Value> {
+  :array(items) = edit @cells[address] else panic("a cell keeps its kind")
+  items
+}
+
+pub fn Heap.object(self, address: Address) -> edit Object {
+  :object(object) = edit @cells[address] else panic("a cell keeps its kind")
+  object
+}
+
+pub fn Heap.add_error(edit self, name: Str, message: Str) -> Value {
+  var error = Object { is_error: true }
+  error.properties["name"] = value.string(name)
+  error.properties["message"] = value.string(message)
+  :object(@add(:object(error)))
+}
+
+pub fn Heap.add_scope(edit self, declared: Map<Text, Binding>, parent: Address?) -> Address {
+  var variables = Map<Text, Variable>()
+  for name, binding in declared {
+    initial: Value? = if binding is :hoisted { :undefined } else { none }
+    variables[name] = Variable { value: initial, is_constant: binding is :constant }
+  }
+
+  @add(:scope(Scope { variables, parent }))
+}
+
+// The nearest scope that declares the name.
+fn Heap.owner(self, innermost: Address, name: Str) -> Address {
+  var address = innermost
+  while not @scope(address).variables.has(name) {
+    address =
+      @scope(address).parent else fail Fault.error("ReferenceError", "{name} is not defined")
+  }
+
+  address
+}
+
+pub fn Heap.read(self, scope: Address, name: Str) -> Value {
+  @scope(@owner(scope, name)).variables[name].value else fail too_early(name)
+}
+
+pub fn Heap.initialize(edit self, scope: Address, name: Str, initial: Value) {
+  @scope(@owner(scope, name)).variables[name].value = initial
+}
+
+pub fn Heap.assign(edit self, scope: Address, name: Str, new_value: Value) {
+  edit variable = @scope(@owner(scope, name)).variables[name]
+  if variable.value is none { fail too_early(name) }
+  if variable.is_constant { fail value.type_error("Assignment to constant variable.") }
+  variable.value = new_value
+}
+
+fn too_early(name: Str) -> Fault {
+  :error("ReferenceError", "Cannot access '{name}' before initialization")
+}
