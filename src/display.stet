@@ -19,6 +19,7 @@ fn inspected(heap: Heap, shown: Value, depth: Int) -> Text {
     :string(text) => quoted(text.value)
     :array(address) => inspected_array(heap, heap.array(address), depth)
     :object(address) => inspected_object(heap, heap.object(address), depth)
+    :function(_) => "[Function]"
     :promise(_) => "Promise"
   }
 }
@@ -72,6 +73,7 @@ fn converted_within(heap: Heap, shown: Value) -> Text {
     :undefined | :null | :bool(_) | :number(_) | :string(_) => printed(heap, shown)
     :array(address) => heap.array(address).map(item => item_text(heap, item)).join(",")
     :object(address) => converted_object(heap, address)
+    :function(_) => fail Fault.unsupported("making a string of a function")
     :promise(_) => "[object Promise]"
   }
 }

@@ -9,7 +9,15 @@ pub data Scope { variables: Map<Text, Variable>, parent: Address? }
 
 pub data Object { properties: Map<Text, Value> = Map(), is_error: Bool = false }
 
-pub type Cell = scope(Scope) | array(List<Value>) | object(Object)
+// The built-in functions that the machine carries out itself.
+pub table Native | spelling: Str {
+  log            | "console.log"
+  new_error      | "new Error"
+}
+
+pub type Function = native(Native)
+
+pub type Cell = scope(Scope) | array(List<Value>) | object(Object) | function(Function)
 
 pub type Heap { cells: Map<Address, Cell> = Map(), created: Int = 0 }
 
@@ -37,6 +45,11 @@ pub fn Heap.object(self, address: Address) -> edit Object {
   object
 }
 
+pub fn Heap.function(self, address: Address) -> Function {
+  :function(function) = @cells[address] else panic("a cell keeps its kind")
+  function
+}
+
 pub fn Heap.add_error(edit self, name: Str, message: Str) -> Value {
   var error = Object { is_error: true }
   error.properties["name"] = value.string(name)
@@ -52,6 +65,10 @@ pub fn Heap.add_scope(edit self, declared: Map<Text, Binding>, parent: Address?)
   }
 
   @add(:scope(Scope { variables, parent }))
+}
+
+pub fn Heap.define_constant(edit self, scope: Address, name: Str, constant: Value) {
+  @scope(scope).variables[name] = Variable { value: constant, is_constant: true }
 }
 
 // The nearest scope that declares the name.

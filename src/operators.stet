@@ -14,7 +14,7 @@ pub fn is_truthy(tested: Value) -> Bool {
     :bool(truth) => truth
     :number(number) => number != 0.0 and not number.is_nan()
     :string(text) => not text.value.is_empty()
-    :array(_) | :object(_) | :promise(_) => true
+    :array(_) | :object(_) | :function(_) | :promise(_) => true
   }
 }
 
@@ -45,6 +45,7 @@ fn type_name(operand: Value) -> Text {
     :bool(_) => "boolean"
     :number(_) => "number"
     :string(_) => "string"
+    :function(_) => "function"
     :null | :array(_) | :object(_) | :promise(_) => "object"
   }
 }

@@ -89,7 +89,7 @@ fn Parser.pattern(edit self, binding: Binding) -> Pattern {
   }
 
   var names = List<Text>()
-  while not @eat("]") {
+  while names.is_empty() or not @eat("]") {
     name = @name()
     @declare(name, binding, site)
     names.push(name)

@@ -14,6 +14,7 @@ pub type Value =
   | string(Frozen<Text>)
   | array(Address)
   | object(Address)
+  | function(Address)
   | promise(PromiseId)
 
 // A value that was thrown, or that a promise was rejected with. It keeps the place and the time at

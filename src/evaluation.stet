@@ -1,0 +1,211 @@
+part of machine
+
+fn Machine.frame(self) -> edit Frame { @frames[@frames.size - 1] }
+
+fn Machine.plan(edit self, take step: Step) { @frame().steps.push(step) }
+
+fn Machine.push(edit self, take result: Value) { @frame().values.push(result) }
+
+fn Machine.pop(edit self) -> Value {
+  @frame().values.pop() else panic("an expression leaves a value")
+}
+
+fn Machine.take_step(edit self) {
+  step = @frame().steps.pop() else {
+    _ = @frames.pop()
+    return
+  }
+
+  program = copy @program
+  match take step {
+    :start(id) => @start(program.value, id)
+    :finish(id) => @finish(program.value, id)
+    :bind(pattern, bound) => @bind(pattern, bound)
+    :leave_scope(outer) => @frame().scope = outer
+    :next_pass(id) => {
+      :repeat(each) = program.nodes[id].form else panic("only a loop has passes")
+      @test_loop(id, each)
+      @plan(:start(each.update))
+    }
+    :next_item(body, array, index) => if copy @heap.array(array).get(index) is some(item) {
+      @plan(:next_item(body, array, index + 1))
+      @enter_block(body, [item])
+    }
+    :end_try(_) => {}
+    :run_finalizer(finalizer) => @plan(:start(finalizer))
+    :resume_jump(jump) => @jump(jump)
+  }
+}
+
+fn Machine.start(edit self, program: Program, id: NodeId) {
+  @site = program.nodes[id].site
+  match program.nodes[id].form {
+    :literal(constant) => @push(constant)
+    :variable(name) => @push(@heap.read(@frame().scope, name))
+    :apply(_, operands) => @evaluate_for(id, operands)
+    :choice(first, _, _) | :short_circuit(_, first, _) | :for_of(first, _) =>
+      @evaluate_for(id, [first])
+    :assigned_property => {
+      [.., owner, key] = @frame().values else panic("the owner and the key are evaluated first")
+      @push(operators.property(@heap, owner, key))
+    }
+    :block(_) => @enter_block(id, [])
+    :repeat(each) => @test_loop(id, each)
+    :try_catch(body, handler) => {
+      @plan(:end_try(handler))
+      @plan(:start(body))
+    }
+    :try_finally(body, finalizer) => {
+      @plan(:run_finalizer(finalizer))
+      @plan(:start(body))
+    }
+  }
+}
+
+// Evaluates the operands, and then finishes the node.
+fn Machine.evaluate_for(edit self, id: NodeId, operands: [NodeId]) {
+  @plan(:finish(id))
+  for operand in reverse operands { @plan(:start(operand)) }
+}
+
+fn Machine.finish(edit self, program: Program, id: NodeId) {
+  @site = program.nodes[id].site
+  match program.nodes[id].form {
+    :apply(operation, operands) => {
+      edit values = @frame().values
+      evaluated = values.split_off(values.size - operands.size)
+      @apply(operation, evaluated)
+    }
+    :choice(_, if_true, if_false) => {
+      condition = @pop()
+      @plan(:start(if operators.is_truthy(condition) { if_true } else { if_false }))
+    }
+    :short_circuit(operator, _, right) => {
+      left = @pop()
+      if operators.stops_at(operator, left) { @push(left) } else { @plan(:start(right)) }
+    }
+    :repeat(each) => if operators.is_truthy(@pop()) {
+      @plan(:next_pass(id))
+      @plan(:start(each.body))
+    }
+    :for_of(_, body) => {
+      items = @pop()
+      @plan(:next_item(body, operators.array_of(@heap, items), 0))
+    }
+    else => panic("no other node has operands")
+  }
+}
+
+fn Machine.apply(edit self, operation: Operation, operands: [Value]) {
+  match operation {
+    :binary(operator) => @push(operators.binary(@heap, operator, operands[0], operands[1]))
+    :unary(prefix) => @push(operators.unary(prefix, operands[0]))
+    :template => @push(value.string(operands.map(part => display.converted(@heap, part)).join("")))
+    :array => @push(:array(@heap.add(:array(operands))))
+    :object(keys) => @push(@make_object(keys, operands))
+    :property => @push(operators.property(@heap, operands[0], operands[1]))
+    :call => @call(operands[0], operands[1..])
+    :assign(target, change) => @assign(target, change, operands)
+    :initialize(pattern) => @bind(pattern, operands[0])
+    :discard => {}
+    :throw => @throw(operands[0])
+    :end_loop => @jump(:end_loop)
+    :end_pass => @jump(:end_pass)
+  }
+}
+
+fn Machine.make_object(edit self, keys: [Text], values: [Value]) -> Value {
+  object: Value = :object(@heap.add(:object(Object {})))
+  for index, key in keys {
+    operators.set_property(edit @heap, object, value.string(key), values[index])
+  }
+
+  object
+}
+
+fn Machine.assign(edit self, target: Target, change: Change, operands: [Value]) {
+  last = operands.size - 1
+  stored = match change {
+    :replace => operands[last]
+    :combine(operator) | :combine_after(operator) =>
+      operators.binary(@heap, operator, operands[last - 1], operands[last])
+  }
+
+  match target {
+    :variable(name) => @heap.assign(@frame().scope, name, stored)
+    :property => operators.set_property(edit @heap, operands[0], operands[1], stored)
+  }
+
+  @push(
+    if change is :combine_after(_) {
+      :number(operators.to_number(operands[last - 1]))
+    } else {
+      stored
+    }
+  )
+}
+
+fn Machine.bind(edit self, pattern: Pattern, bound: Value) {
+  scope = @frame().scope
+  match pattern {
+    :name(name) => @heap.initialize(scope, name, bound)
+    :items(names) => {
+      array = operators.array_of(@heap, bound)
+      for index, name in names {
+        @heap.initialize(scope, name, argument(@heap.array(array), index))
+      }
+    }
+  }
+}
+
+// As in JavaScript, one that wasn't passed is undefined.
+fn argument(arguments: [Value], index: Size) -> Value { arguments.get(index) else :undefined }
+
+fn Machine.enter_block(edit self, id: NodeId, arguments: [Value]) {
+  program = copy @program
+  :block(block) = program.nodes[id].form else panic("the parser puts a block here")
+  if not block.declared.is_empty() {
+    outer = @frame().scope
+    @plan(:leave_scope(outer))
+    @frame().scope = @heap.add_scope(block.declared, outer)
+  }
+
+  for statement in reverse block.statements { @plan(:start(statement)) }
+  for index, parameter in reverse block.parameters {
+    @plan(:bind(parameter, argument(arguments, index)))
+  }
+}
+
+fn Machine.test_loop(edit self, id: NodeId, each: Loop) {
+  // A callback that was made in an earlier pass keeps that pass's variables.
+  if each.renews_variables {
+    @frame().scope = @heap.add(:scope(@heap.scope(@frame().scope)))
+  }
+
+  @evaluate_for(id, [each.condition])
+}
+
+fn Machine.throw(edit self, reason: Value) {
+  @jump(:throw(Failure { reason, site: @site, time_ms: 0 }))
+}
+
+// Skips steps until one takes the jump.
+fn Machine.jump(edit self, jump: Jump) {
+  @frame().values.clear()
+  while @frame().steps.pop() is some(step) {
+    match (step, jump) {
+      (:leave_scope(outer), _) => @frame().scope = outer
+      (:run_finalizer(finalizer), _) => {
+        @plan(:resume_jump(jump))
+        return @plan(:start(finalizer))
+      }
+      (:end_try(handler), :throw(failure)) => return @enter_block(handler, [failure.reason])
+      (:next_pass(_) | :next_item(_, _, _), :end_loop) => return
+      (:next_pass(_) | :next_item(_, _, _), :end_pass) => return @plan(step)
+      else => {}
+    }
+  }
+
+  :throw(failure) = jump else panic("`break` and `continue` are only parsed in a loop")
+  @uncaught.push(failure)
+}

@@ -1,0 +1,25 @@
+// The state of one call. It's plain data, so that a function that waits can be put aside and picked
+// up again.
+import ./syntax { NodeId, Pattern }
+import ./value { Address, Failure, Value }
+
+pub data Frame {
+  steps: List<Step> = [],  // What's left to do, with the next step last.
+  // Operands that have been evaluated. There are none between statements.
+  values: List<Value> = [],
+  scope: Address,
+}
+
+pub type Step =
+  | start(NodeId)
+  | finish(NodeId)  // The operands or the condition have been evaluated.
+  | bind(Pattern, Value)
+  | leave_scope(outer: Address)
+  | next_pass(repeat: NodeId)
+  | next_item(body: NodeId, array: Address, index: Size)
+  | end_try(handler: NodeId)
+  | run_finalizer(NodeId)
+  | resume_jump(Jump)  // A `finally` held this up.
+
+// A way to leave code before its end.
+pub type Jump = end_loop | end_pass | throw(Failure)

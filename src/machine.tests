@@ -1,0 +1,53 @@
+import ./helpers { outcome }
+
+test "expressions" {
+  expect outcome("const n = 2; console.log(`n is $\{n * 3}`, [n], typeof n)")
+    == "n is 6 [ 2 ] number"
+  expect outcome(`console.log(0 || "a", 0 ?? "b", 0 && console.log("skipped"), 1 ? 2 : 3)`)
+    == "a 0 0 2"
+  expect outcome(`let i = 0; const a = [5, 6]; a[i++] += 10; console.log(a, i, i--, --i)`)
+    == "[ 15, 6 ] 1 1 -1"
+  expect outcome(`const [a, b, c] = [1, { x: 2 }]; b.y = a; console.log(b, c)`)
+    == `{ x: 2, y: 1 } undefined`
+}
+
+test "a block has its own variables, apart from a var" {
+  expect outcome(`let a = 1; { let a = 2; var b = a } console.log(a, b)`) == "1 2"
+  expect outcome(`console.log(a); var a = 1`) == "undefined"
+  expect outcome(`{ let a } console.log(a)`)
+    == "unhandled on line 1: ReferenceError: a is not defined"
+}
+
+test "loops" {
+  expect outcome(
+    `for (let i = 0; i < 9; i++) { if (i === 1) continue; if (i > 2) break; console.log(i) }`
+  ) == "0 | 2"
+  expect outcome(`const a = [1]; for (const n of a) { console.log(n); if (n < 2) a[1] = 2 }`)
+    == "1 | 2"
+  expect outcome(`let n = 2; while (n) { for (const m of [1, 2]) break; console.log(n--) }`)
+    == "2 | 1"
+}
+
+test "a throw goes to the nearest catch, and every finally runs on the way" {
+  expect outcome(`
+    try {
+      try { console.log(1, null.x) } finally { console.log("inner") }
+    } catch (error) {
+      console.log(error.name)
+    } finally {
+      console.log("outer")
+    }
+    while (true) { try { break } finally { console.log("left") } }
+    `)
+    == "inner | TypeError | outer | left"
+}
+
+test "a throw that nothing catches ends the script, and is reported" {
+  expect outcome("console.log(1)\nthrow new Error('boom')\nconsole.log(2)")
+    == "1 | unhandled on line 2: Error: boom"
+}
+
+test "an exercise can't catch its use of something that the language leaves out" {
+  expect outcome(`try { "a".trim() } catch { console.log("caught") }`)
+    == "mistake on line 1: `.trim` of a string isn't part of the exercise language"
+}
