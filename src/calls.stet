@@ -1,10 +1,24 @@
 part of machine
 
+// JavaScript throws at about this depth too, so runaway recursion is a failure that can be caught.
+const deepest_call = 10_000
+
 fn Machine.call(edit self, callee: Value, arguments: [Value]) {
   :function(address) = callee else fail type_error("{@show(callee)} is not a function")
   match @heap.function(address) {
     :native(native) => @push(@call_native(native, arguments))
+    :closure(node, scope) => @call_closure(node, scope, arguments)
   }
+}
+
+fn Machine.call_closure(edit self, node: NodeId, scope: Address, arguments: [Value]) {
+  if @frames.size > deepest_call {
+    fail Fault.error("RangeError", "Maximum call stack size exceeded")
+  }
+
+  :function(body) = @program.nodes[node].form else panic("a closure is made from a function")
+  @frames.push(Frame { scope })
+  @enter_block(body, arguments)
 }
 
 fn Machine.call_native(edit self, native: Native, arguments: [Value]) -> Value {

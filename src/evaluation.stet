@@ -11,11 +11,7 @@ fn Machine.pop(edit self) -> Value {
 }
 
 fn Machine.take_step(edit self) {
-  step = @frame().steps.pop() else {
-    _ = @frames.pop()
-    return
-  }
-
+  step = @frame().steps.pop() else return @jump(:leave(:undefined))
   program = copy @program
   match take step {
     :start(id) => @start(program.value, id)
@@ -49,6 +45,7 @@ fn Machine.start(edit self, program: Program, id: NodeId) {
       [.., owner, key] = @frame().values else panic("the owner and the key are evaluated first")
       @push(operators.property(@heap, owner, key))
     }
+    :function(_) => @push(@heap.add_function(:closure(id, @frame().scope)))
     :block(_) => @enter_block(id, [])
     :repeat(each) => @test_loop(id, each)
     :try_catch(body, handler) => {
@@ -109,6 +106,7 @@ fn Machine.apply(edit self, operation: Operation, operands: [Value]) {
     :initialize(pattern) => @bind(pattern, operands[0])
     :discard => {}
     :throw => @throw(operands[0])
+    :leave => @jump(:leave(operands[0]))
     :end_loop => @jump(:end_loop)
     :end_pass => @jump(:end_pass)
   }
@@ -189,23 +187,41 @@ fn Machine.throw(edit self, reason: Value) {
   @jump(:throw(Failure { reason, site: @site, time_ms: 0 }))
 }
 
-// Skips steps until one takes the jump.
 fn Machine.jump(edit self, jump: Jump) {
+  while not @take_within_frame(jump) {
+    _ = @frames.pop()
+    match jump {
+      :leave(returned) => {
+        if not @frames.is_empty() { @push(returned) }
+        return
+      }
+      :throw(failure) => if @frames.is_empty() { return @uncaught.push(failure) }
+      :end_loop | :end_pass => panic("`break` and `continue` are only parsed in a loop")
+    }
+  }
+}
+
+// Skips steps until one takes the jump, and returns false if none does.
+fn Machine.take_within_frame(edit self, jump: Jump) -> Bool {
   @frame().values.clear()
   while @frame().steps.pop() is some(step) {
     match (step, jump) {
-      (:leave_scope(outer), _) => @frame().scope = outer
+      (:leave_scope(outer), _) => {
+        @frame().scope = outer
+        continue
+      }
       (:run_finalizer(finalizer), _) => {
         @plan(:resume_jump(jump))
-        return @plan(:start(finalizer))
+        @plan(:start(finalizer))
       }
-      (:end_try(handler), :throw(failure)) => return @enter_block(handler, [failure.reason])
-      (:next_pass(_) | :next_item(_, _, _), :end_loop) => return
-      (:next_pass(_) | :next_item(_, _, _), :end_pass) => return @plan(step)
-      else => {}
+      (:end_try(handler), :throw(failure)) => @enter_block(handler, [failure.reason])
+      (:next_pass(_) | :next_item(_, _, _), :end_loop) => {}
+      (:next_pass(_) | :next_item(_, _, _), :end_pass) => @plan(step)
+      else => continue
     }
+
+    return true
   }
 
-  :throw(failure) = jump else panic("`break` and `continue` are only parsed in a loop")
-  @uncaught.push(failure)
+  false
 }

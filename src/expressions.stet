@@ -3,6 +3,7 @@ part of parser
 fn Parser.expression(edit self) -> NodeId {
   max_depth 1000
 
+  if @is_at_arrow() { return @arrow() }
   first = @peek().span
   left = @binary(0)
   if @eat("?") {
@@ -140,6 +141,7 @@ fn Parser.expressions_until(edit self, closer: Str) -> List<NodeId> {
 }
 
 fn Parser.primary(edit self) -> NodeId {
+  if @is_at("function") { return @function_expression() }
   if @eat("(") {
     inner = @expression()
     @skip(")")

@@ -22,4 +22,4 @@ pub type Step =
   | resume_jump(Jump)  // A `finally` held this up.
 
 // A way to leave code before its end.
-pub type Jump = end_loop | end_pass | throw(Failure)
+pub type Jump = end_loop | end_pass | leave(returned: Value) | throw(Failure)

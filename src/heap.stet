@@ -1,5 +1,5 @@
 // The things that values refer to, and so can share.
-import ./syntax { Binding }
+import ./syntax { Binding, NodeId }
 import ./value { Address, Fault, Value }
 
 // `value` is none until the declaration has run.
@@ -15,7 +15,7 @@ pub table Native | spelling: Str {
   new_error      | "new Error"
 }
 
-pub type Function = native(Native)
+pub type Function = native(Native) | closure(NodeId, scope: Address)
 
 pub type Cell = scope(Scope) | array(List<Value>) | object(Object) | function(Function)
 
@@ -50,6 +50,10 @@ pub fn Heap.function(self, address: Address) -> Function {
   function
 }
 
+pub fn Heap.add_function(edit self, function: Function) -> Value {
+  :function(@add(:function(function)))
+}
+
 pub fn Heap.add_error(edit self, name: Str, message: Str) -> Value {
   var error = Object { is_error: true }
   error.properties["name"] = value.string(name)
@@ -58,13 +62,18 @@ pub fn Heap.add_error(edit self, name: Str, message: Str) -> Value {
 }
 
 pub fn Heap.add_scope(edit self, declared: Map<Text, Binding>, parent: Address?) -> Address {
-  var variables = Map<Text, Variable>()
+  scope = @add(:scope(Scope { variables: Map(), parent }))
   for name, binding in declared {
-    initial: Value? = if binding is :hoisted { :undefined } else { none }
-    variables[name] = Variable { value: initial, is_constant: binding is :constant }
+    initial: Value? = match binding {
+      :changeable | :constant => none
+      :hoisted => :undefined
+      :function(node) => @add_function(:closure(node, scope))
+    }
+
+    @scope(scope).variables[name] = Variable { value: initial, is_constant: binding is :constant }
   }
 
-  @add(:scope(Scope { variables, parent }))
+  scope
 }
 
 pub fn Heap.define_constant(edit self, scope: Address, name: Str, constant: Value) {

@@ -28,8 +28,8 @@ pub fn Machine.new(text: Str) -> Machine {
   var heap = Heap.new()
   globals = heap.add_scope(Map(), none)
   for native in Native.all {
-    function = heap.add(:function(:native(native)))
-    heap.define_constant(globals, native.spelling, :function(function))
+    function = heap.add_function(:native(native))
+    heap.define_constant(globals, native.spelling, function)
   }
 
   site = program.nodes[script].site

@@ -51,3 +51,41 @@ test "an exercise can't catch its use of something that the language leaves out"
   expect outcome(`try { "a".trim() } catch { console.log("caught") }`)
     == "mistake on line 1: `.trim` of a string isn't part of the exercise language"
 }
+
+test "functions are hoisted, and keep the variables around them" {
+  expect outcome(`
+    const next = counter(10)
+    console.log(next(), next(), counter(0)())
+    function counter(count) { return () => ++count }
+    `)
+    == "11 12 1"
+  expect outcome(`console.log((function f(n) { return n ? n * f(n - 1) : 1 })(5))`) == "120"
+  expect outcome(`console.log((([a, b], c) => [b, a, c])([1, 2]))`) == "[ 2, 1, undefined ]"
+  expect outcome("function f() \{ return\n1 }\nconsole.log(f())") == "undefined"
+}
+
+test "each pass of a loop has its own let, but shares a var" {
+  expect outcome(`
+    const shows = []
+    for (let i = 0; i < 2; i++) shows[i] = () => console.log("let", i)
+    for (var j = 2; j < 4; j++) shows[j] = () => console.log("var", j)
+    for (const show of shows) show()
+    `)
+    == "let 0 | let 1 | var 4 | var 4"
+}
+
+test "a throw passes through calls, and a finally can replace a return" {
+  expect outcome(`
+    function inner() { try { throw "boom" } finally { console.log("cleanup") } }
+    function outer() { try { return 1 + inner() } catch (e) { return e } }
+    function overruled() { try { return 1 } finally { return 2 } }
+    console.log("got", outer(), overruled())
+    `)
+    == "cleanup | got boom 2"
+  expect outcome(`const a = 1; a()`) == "unhandled on line 1: TypeError: 1 is not a function"
+}
+
+test "runaway recursion throws a RangeError" {
+  expect outcome(`function f() { f() } try { f() } catch (e) { console.log(e.name) }`)
+    == "RangeError"
+}

@@ -1,5 +1,5 @@
 // Reads the text of an exercise, which is a small part of JavaScript.
-part expressions, statements
+part expressions, statements, functions
 
 import ./lexer { Token }
 import ./source { Mistake, Span, unsupported }
@@ -28,10 +28,13 @@ type Parser {
   position: Size = 0,
   program: Program = Program {},
   scopes: List<Scope> = [],
-  is_in_loop: Bool = false,
+  context: Context = Context {},
   declared_names: Set<Text> = Set(),
   used_names: Map<Text, Span> = Map(),  // With the first use of each.
 }
+
+// What the code that's being read is allowed to do.
+type Context { can_break: Bool = false, can_return: Bool = false }
 
 // A block that is still being read.
 type Scope { declared: Map<Text, Binding> = Map(), holds_vars: Bool = false }

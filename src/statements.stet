@@ -10,6 +10,8 @@ fn Parser.script(edit self) -> NodeId {
 
 // Reads statements in braces, and closes the scope that the caller opened for their parameters.
 fn Parser.block_with(edit self, parameters: [Pattern]) -> NodeId {
+  max_depth 1000
+
   first = @peek().span
   @skip("\{")
   var statements = List<NodeId>()
@@ -46,6 +48,7 @@ fn Parser.sequence(edit self, statements: [NodeId]) -> NodeId {
 }
 
 fn Parser.statement_or_declaration(edit self) -> NodeId {
+  if @is_at("function") { return @function_declaration() }
   binding = declared_binding(@peek().spelling) else return @statement()
   declaration = @declaration(binding)
   @end_statement()
@@ -137,7 +140,7 @@ fn Parser.statement(edit self) -> NodeId {
   if @eat("for") { return @for_loop(first) }
   if @eat("try") { return @try_statement(first) }
   if @is_at("var") { return @statement_or_declaration() }
-  if @is_at("let") or @is_at("const") {
+  if @peek().spelling is "let" | "const" | "function" {
     fail Mistake { site: first, message: "a declaration here needs braces around it" }
   }
 
@@ -150,11 +153,20 @@ fn Parser.simple_statement(edit self) -> NodeId {
   first = @peek().span
   if @is_at("break") or @is_at("continue") {
     keyword = @advance().spelling
-    if not @is_in_loop {
+    if not @context.can_break {
       fail Mistake { site: first, message: "`{keyword}` can only be used in a loop" }
     }
 
     return @add(:apply(if keyword == "break" { :end_loop } else { :end_pass }, []), first)
+  }
+
+  if @eat("return") {
+    if not @context.can_return {
+      fail Mistake { site: first, message: "`return` can only be used in a function" }
+    }
+
+    returned = if @can_end_statement() { @add(:literal(:undefined), first) } else { @expression() }
+    return @add(:apply(:leave, [returned]), @span_from(first))
   }
 
   if @eat("throw") {
@@ -202,9 +214,9 @@ fn Parser.while_loop(edit self, first: Span) -> NodeId {
 }
 
 fn Parser.loop_body(edit self) -> NodeId {
-  was_in_loop = replace(edit @is_in_loop, true)
+  could_break = replace(edit @context.can_break, true)
   body = @statement()
-  @is_in_loop = was_in_loop
+  @context.can_break = could_break
   body
 }
 

@@ -17,6 +17,7 @@ pub type Form =
   | choice(condition: NodeId, if_true: NodeId, if_false: NodeId)
   | short_circuit(ShortCircuit, left: NodeId, right: NodeId)
   | assigned_property  // The old value in `a.b += c`, once `a` and "b" have been evaluated.
+  | function(body: NodeId)
   | block(Block)
   | repeat(Loop)
   | for_of(items: NodeId, body: NodeId)
@@ -36,6 +37,7 @@ pub type Binding =
   | changeable  // `let`
   | constant
   | hoisted  // `var` or a parameter, which can be read before its declaration has run
+  | function(NodeId)
 
 pub data Loop {
   condition: NodeId,
@@ -56,6 +58,7 @@ pub type Operation =
   | initialize(Pattern)
   | discard
   | throw
+  | leave     // `return`
   | end_loop  // `break`
   | end_pass  // `continue`
 
