@@ -32,5 +32,12 @@ fn Machine.call_native(edit self, native: Native, arguments: [Value]) -> Value {
       message = if first is :undefined { "" } else { display.converted(@heap, first) }
       @heap.add_error("Error", message)
     }
+    :now => :number(F64(@queues.now_ms))
+    :set_timeout => @set_timer(arguments, repeats: false)
+    :set_interval => @set_timer(arguments, repeats: true)
+    :clear_timeout | :clear_interval => {
+      @clear_timer(first)
+      :undefined
+    }
   }
 }

@@ -16,6 +16,7 @@ fn Machine.take_step(edit self) {
   match take step {
     :start(id) => @start(program.value, id)
     :finish(id) => @finish(program.value, id)
+    :call(callee, arguments) => @call(callee, arguments)
     :bind(pattern, bound) => @bind(pattern, bound)
     :leave_scope(outer) => @frame().scope = outer
     :next_pass(id) => {
@@ -184,7 +185,7 @@ fn Machine.test_loop(edit self, id: NodeId, each: Loop) {
 }
 
 fn Machine.throw(edit self, reason: Value) {
-  @jump(:throw(Failure { reason, site: @site, time_ms: 0 }))
+  @jump(:throw(Failure { reason, site: @site, time_ms: @queues.now_ms }))
 }
 
 fn Machine.jump(edit self, jump: Jump) {

@@ -13,6 +13,7 @@ pub data Frame {
 pub type Step =
   | start(NodeId)
   | finish(NodeId)  // The operands or the condition have been evaluated.
+  | call(callee: Value, arguments: List<Value>)
   | bind(Pattern, Value)
   | leave_scope(outer: Address)
   | next_pass(repeat: NodeId)

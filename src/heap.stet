@@ -13,6 +13,11 @@ pub data Object { properties: Map<Text, Value> = Map(), is_error: Bool = false }
 pub table Native | spelling: Str {
   log            | "console.log"
   new_error      | "new Error"
+  now            | "Date.now"
+  set_timeout    | "setTimeout"
+  set_interval   | "setInterval"
+  clear_timeout  | "clearTimeout"
+  clear_interval | "clearInterval"
 }
 
 pub type Function = native(Native) | closure(NodeId, scope: Address)

@@ -1,11 +1,13 @@
 // Runs an exercise a step at a time, and pauses whenever it prints.
-part evaluation, calls
+part evaluation, calls, timers
 
 import ./display
 import ./frame { Frame, Jump, Step }
 import ./heap { Heap, Native, Object }
+import ./job { Job, Label }
 import ./operators
 import ./parser
+import ./queues { Queues, TimerKey }
 import ./source { Span }
 import ./syntax { Change, Loop, NodeId, Operation, Pattern, Program, Target }
 import ./value { Address, Failure, Fault, Value, type_error }
@@ -14,9 +16,13 @@ pub type Machine {
   program: Frozen<Program>,
   heap: Heap,
   globals: Address,
-  frames: List<Frame> = [],
-  pub readonly site: Span,  // Where the exercise has got to.
-  output: Text? = none,     // What the current step printed.
+  pub readonly queues: Queues<Job>,
+  timers: Map<Int, Timer> = Map(),
+  timers_set: Int = 0,
+  pub readonly running: Label,
+  frames: List<Frame> = [],  // The calls that the running job is in.
+  pub readonly site: Span,   // Where the exercise has got to.
+  output: Text? = none,      // What the current step printed.
   uncaught: List<Failure> = [],
 }
 
@@ -34,23 +40,51 @@ pub fn Machine.new(text: Str) -> Machine {
 
   site = program.nodes[script].site
   frames: List<Frame> = [Frame { steps: [:start(script)], scope: globals }]
-  Machine { program: Frozen.of(program), heap, globals, frames, site }
+  running = Label { kind: :script, site }
+  Machine {
+    program: Frozen.of(program),
+    heap,
+    globals,
+    queues: Queues.new(),
+    running,
+    frames,
+    site,
+  }
 }
 
 // Fails if the exercise reaches something that the language leaves out.
 pub fn Machine.advance(edit self) -> Event {
-  while not @frames.is_empty() {
-    @take_step() catch fault {
-      match fault {
-        :error(name, message) => @throw(@heap.add_error(name, message))
-        :unsupported(feature) => fail source.unsupported(@site, feature)
-      }
-    }
-
+  loop {
+    if @frames.is_empty() and not @start_next_job() { return :finished }
+    @continue_job()
     if @output.take() is some(text) { return :printed(text) }
   }
+}
 
-  :finished
+// Returns false if both queues are empty.
+fn Machine.start_next_job(edit self) -> Bool {
+  // Nothing else starts while a function is running.
+  proved require @frames.is_empty()
+
+  job = @queues.take_next() else return false
+  @running = job.label
+  @site = job.label.site
+  @frames.push(job.frame)
+  true
+}
+
+fn Machine.continue_job(edit self) {
+  // No step of an exercise lets another job in.
+  claim Queues.take_next never called
+
+  @take_step() catch fault {
+    match fault {
+      :error(name, message) => @throw(@heap.add_error(name, message))
+      :unsupported(feature) => fail source.unsupported(@site, feature)
+    }
+  }
+
+  if @frames.is_empty() and @running.kind is :timer(id) { @finish_timer(id) }
 }
 
 // The failures that nothing has handled so far.

@@ -89,3 +89,60 @@ test "runaway recursion throws a RangeError" {
   expect outcome(`function f() { f() } try { f() } catch (e) { console.log(e.name) }`)
     == "RangeError"
 }
+
+test "timers wait for the script, and fire in order of time and then of creation" {
+  expect outcome(`
+    const show = name => console.log(name, Date.now())
+    setTimeout(show, 30, "long")
+    setTimeout(() => setTimeout(show, 20, "nested"), 10)
+    setTimeout(show, 1, "one")
+    setTimeout(show, 0, "zero")
+    setTimeout(show, -5, "negative")
+    setTimeout(show, 0.9, "fraction")
+    setTimeout(show, undefined, "missing")
+    show("script")
+    `)
+    == "script 0 | zero 0 | negative 0 | fraction 0 | missing 0 | one 1 | long 30 | nested 30"
+}
+
+test "a timer can be cleared until it fires" {
+  expect outcome(`
+    const first = setTimeout(() => { clearTimeout(first); clearTimeout(second) }, 5)
+    const second = setTimeout(() => console.log("second"), 5)
+    setTimeout(() => console.log("third"), 5)
+    clearTimeout(undefined)
+    clearTimeout(99)
+    `)
+    == "third"
+}
+
+test "an interval repeats until it's cleared, and each repeat is a new timer" {
+  expect outcome(`
+    const id = setInterval(() => {
+      console.log("tick", Date.now())
+      if (Date.now() === 30) clearInterval(id)
+    }, 10)
+    setTimeout(() => console.log("timeout"), 20)
+    `)
+    == "tick 10 | timeout | tick 20 | tick 30"
+}
+
+test "a throw ends only its own turn, and a try can't catch it from a timer" {
+  expect outcome(`
+    let count = 0
+    try {
+      const id = setInterval(() => { if (++count === 2) clearInterval(id); throw count }, 1)
+    } catch { console.log("caught") }
+    setTimeout(() => console.log("after"), 5)
+    throw "script"
+    `)
+    == "after | unhandled on line 6: script | unhandled on line 3: 1 | unhandled on line 3: 2"
+}
+
+test "a timer needs a function, and a delay that JavaScript can keep" {
+  expect outcome(`setTimeout(console.log("now"), 5)`)
+    == "now | unhandled on line 1: TypeError: the callback must be a function, but is undefined"
+  expect outcome(`setTimeout(() => console.log(Date.now()), 2147483647)`) == "2147483647"
+  expect outcome(`setTimeout(() => {}, 2147483648)`)
+    .starts_with("mistake on line 1: a delay of more")
+}

@@ -1,0 +1,62 @@
+part of machine
+
+// JavaScript treats a longer delay as none at all.
+const longest_delay_ms = 2_147_483_647
+
+// A call of setTimeout or setInterval that hasn't finished or been cleared.
+type Timer {
+  site: Span,
+  call: Step,
+  delay_ms: Size,
+  repeats: Bool,
+  key: TimerKey? = none,  // Its place in the queue, once it has one.
+}
+
+fn Machine.set_timer(edit self, arguments: [Value], repeats: Bool) -> Value {
+  callback = @callback(argument(arguments, 0))
+  delay_ms = delay_of(argument(arguments, 1))
+  call: Step = :call(callback, arguments[min(2, arguments.size)..])
+  @timers_set += 1
+  @timers[@timers_set] = Timer { site: @site, call, delay_ms, repeats }
+  @queue_timer(@timers_set)
+  :number(F64(@timers_set))
+}
+
+fn Machine.callback(self, passed: Value) -> Value {
+  if passed is not :function(_) {
+    fail type_error("the callback must be a function, but is {@show(passed)}")
+  }
+
+  passed
+}
+
+// As in a browser, a missing or negative delay is 0, and a fraction is dropped.
+fn delay_of(delay: Value) -> Size {
+  ms = operators.to_number(delay)
+  if ms.is_nan() or ms < 0.0 { return 0 }
+  ms.trunc().to_int(0, longest_delay_ms)
+    else fail Fault.unsupported("a delay of more than {longest_delay_ms.with_commas()} ms")
+}
+
+fn Machine.queue_timer(edit self, id: Int) {
+  timer = copy @timers[id]
+  job = Job {
+    label: Label { kind: :timer(id), site: timer.site },
+    frame: Frame { steps: [timer.call], scope: @globals },
+  }
+
+  @timers[id].key = @queues.add_timer(timer.delay_ms, job)
+}
+
+// As in JavaScript, anything that isn't a live timer's id is ignored.
+fn Machine.clear_timer(edit self, passed: Value) {
+  :number(number) = passed else return
+  id = number.to_int() else return
+  if @timers.swap_remove(id)?.key is some(key) { @queues.cancel_timer(key) }
+}
+
+// Each repeat of an interval is a new timer, which is created when the last callback ends.
+fn Machine.finish_timer(edit self, id: Int) {
+  timer = @timers.get(id) else return  // Its own callback cleared it.
+  if timer.repeats { @queue_timer(id) } else { _ = @timers.swap_remove(id) }
+}
