@@ -8,6 +8,18 @@ fn Machine.call(edit self, callee: Value, arguments: [Value]) {
   match @heap.function(address) {
     :native(native) => @push(@call_native(native, arguments))
     :closure(node, scope) => @call_closure(node, scope, arguments)
+    :method(function, receiver) => @call(function, [receiver] + arguments)
+    :resolve(id) => {
+      if @heap.promises.mark_resolved(id) { @resolve(id, argument(arguments, 0)) }
+      @push(:undefined)
+    }
+    :reject(id) => {
+      if @heap.promises.mark_resolved(id) {
+        @settle(id, :rejected(@failure(argument(arguments, 0))))
+      }
+
+      @push(:undefined)
+    }
   }
 }
 
@@ -39,5 +51,14 @@ fn Machine.call_native(edit self, native: Native, arguments: [Value]) -> Value {
       @clear_timer(first)
       :undefined
     }
+    :queue_microtask => {
+      @queue_microtask(first)
+      :undefined
+    }
+    :resolved => :promise(@to_promise(first))
+    :rejected => :promise(@settled_promise(:rejected(@failure(first))))
+    :with_resolvers => @promise_with_resolvers()
+    :then => @then(first, argument(arguments, 1), argument(arguments, 2))
+    :on_failure => @then(first, :undefined, argument(arguments, 1))
   }
 }

@@ -1,6 +1,6 @@
 // Turns values into text.
 import ./heap { Heap, Object }
-import ./value { Address, Fault, Value }
+import ./value { Address, Fault, Outcome, Value }
 
 // As in Node.js, what's nested more deeply than this is only named. That also ends a cycle.
 const deepest_shown = 2
@@ -20,7 +20,7 @@ fn inspected(heap: Heap, shown: Value, depth: Int) -> Text {
     :array(address) => inspected_array(heap, heap.array(address), depth)
     :object(address) => inspected_object(heap, heap.object(address), depth)
     :function(_) => "[Function]"
-    :promise(_) => "Promise"
+    :promise(id) => inspected_promise(heap, heap.promises.by_id[id].outcome, depth)
   }
 }
 
@@ -37,6 +37,17 @@ fn inspected_object(heap: Heap, object: Object, depth: Int) -> Text {
   parts =
     object.properties.map((key, item) => "{key_text(key)}: {inspected(heap, item, depth + 1)}")
   "\{ {parts.join(", ")} }"
+}
+
+fn inspected_promise(heap: Heap, outcome: Outcome?, depth: Int) -> Text {
+  if depth > deepest_shown { return "[Promise]" }
+  state = match outcome {
+    none => "<pending>"
+    some(:fulfilled(result)) => inspected(heap, result, depth + 1)
+    some(:rejected(failure)) => "<rejected> {inspected(heap, failure.reason, depth + 1)}"
+  }
+
+  "Promise \{ {state} }"
 }
 
 fn key_text(key: Str) -> Text {

@@ -31,6 +31,10 @@ fn Machine.take_step(edit self) {
     :end_try(_) => {}
     :run_finalizer(finalizer) => @plan(:start(finalizer))
     :resume_jump(jump) => @jump(jump)
+    :receive(:fulfilled(result)) => @push(result)
+    :receive(:rejected(failure)) => @jump(:throw(failure))
+    :leave_with_result => @jump(:leave(@pop()))
+    :follow(id, leader) => @follow(id, leader)
   }
 }
 
@@ -101,7 +105,7 @@ fn Machine.apply(edit self, operation: Operation, operands: [Value]) {
     :template => @push(value.string(operands.map(part => display.converted(@heap, part)).join("")))
     :array => @push(:array(@heap.add(:array(operands))))
     :object(keys) => @push(@make_object(keys, operands))
-    :property => @push(operators.property(@heap, operands[0], operands[1]))
+    :property => @push(@property(operands[0], operands[1]))
     :call => @call(operands[0], operands[1..])
     :assign(target, change) => @assign(target, change, operands)
     :initialize(pattern) => @bind(pattern, operands[0])
@@ -112,6 +116,19 @@ fn Machine.apply(edit self, operation: Operation, operands: [Value]) {
     :end_pass => @jump(:end_pass)
   }
 }
+
+// A method is a built-in function with a name such as `Promise.prototype.then`.
+fn Machine.property(edit self, owner: Value, key: Value) -> Value {
+  if owner is :promise(_)
+      and key is :string(name)
+      and @built_in("Promise.prototype.{name.value}") is some(method) {
+    return @heap.add_function(:method(method, owner))
+  }
+
+  operators.property(@heap, owner, key)
+}
+
+fn Machine.built_in(self, name: Str) -> Value? { @heap.scope(@globals).variables.get(name)?.value }
 
 fn Machine.make_object(edit self, keys: [Text], values: [Value]) -> Value {
   object: Value = :object(@heap.add(:object(Object {})))
@@ -184,21 +201,26 @@ fn Machine.test_loop(edit self, id: NodeId, each: Loop) {
   @evaluate_for(id, [each.condition])
 }
 
-fn Machine.throw(edit self, reason: Value) {
-  @jump(:throw(Failure { reason, site: @site, time_ms: @queues.now_ms }))
+fn Machine.throw(edit self, reason: Value) { @jump(:throw(@failure(reason))) }
+
+fn Machine.failure(edit self, reason: Value) -> Failure {
+  @failure_count += 1
+  Failure { reason, site: @site, time_ms: @queues.now_ms, number: @failure_count - 1 }
 }
 
 fn Machine.jump(edit self, jump: Jump) {
   while not @take_within_frame(jump) {
-    _ = @frames.pop()
-    match jump {
-      :leave(returned) => {
-        if not @frames.is_empty() { @push(returned) }
-        return
-      }
-      :throw(failure) => if @frames.is_empty() { return @uncaught.push(failure) }
-      :end_loop | :end_pass => panic("`break` and `continue` are only parsed in a loop")
+    left = @frames.pop() else panic("a jump starts in a frame")
+    match (jump, left.promise) {
+      (:leave(returned), some(id)) => @resolve(id, returned)
+      (:throw(failure), some(id)) => @settle(id, :rejected(failure))
+      (:leave(returned), none) => if not @frames.is_empty() { @push(returned) }
+      (:throw(failure), none) if @frames.is_empty() => @uncaught.push(failure)
+      (:throw(_), none) => continue  // The caller may catch it.
+      (:end_loop | :end_pass, _) => panic("`break` and `continue` are only parsed in a loop")
     }
+
+    return
   }
 }
 

@@ -1,13 +1,14 @@
 // The state of one call. It's plain data, so that a function that waits can be put aside and picked
 // up again.
 import ./syntax { NodeId, Pattern }
-import ./value { Address, Failure, Value }
+import ./value { Address, Failure, Outcome, PromiseId, Value }
 
 pub data Frame {
   steps: List<Step> = [],  // What's left to do, with the next step last.
   // Operands that have been evaluated. There are none between statements.
   values: List<Value> = [],
   scope: Address,
+  promise: PromiseId? = none,  // If there is one, it gets what the call returns or throws.
 }
 
 pub type Step =
@@ -21,6 +22,9 @@ pub type Step =
   | end_try(handler: NodeId)
   | run_finalizer(NodeId)
   | resume_jump(Jump)  // A `finally` held this up.
+  | receive(Outcome)   // Push the value, or throw the failure.
+  | leave_with_result
+  | follow(PromiseId, leader: PromiseId)
 
 // A way to leave code before its end.
 pub type Jump = end_loop | end_pass | leave(returned: Value) | throw(Failure)

@@ -1,6 +1,8 @@
 // The things that values refer to, and so can share.
+import ./job { Waiter }
+import ./promises { Promises }
 import ./syntax { Binding, NodeId }
-import ./value { Address, Fault, Value }
+import ./value { Address, Fault, PromiseId, Value }
 
 // `value` is none until the declaration has run.
 pub data Variable { value: Value?, is_constant: Bool }
@@ -10,23 +12,38 @@ pub data Scope { variables: Map<Text, Variable>, parent: Address? }
 pub data Object { properties: Map<Text, Value> = Map(), is_error: Bool = false }
 
 // The built-in functions that the machine carries out itself.
-pub table Native | spelling: Str {
-  log            | "console.log"
-  new_error      | "new Error"
-  now            | "Date.now"
-  set_timeout    | "setTimeout"
-  set_interval   | "setInterval"
-  clear_timeout  | "clearTimeout"
-  clear_interval | "clearInterval"
+pub table Native  | spelling: Str {
+  log             | "console.log"
+  new_error       | "new Error"
+  now             | "Date.now"
+  set_timeout     | "setTimeout"
+  set_interval    | "setInterval"
+  clear_timeout   | "clearTimeout"
+  clear_interval  | "clearInterval"
+  queue_microtask | "queueMicrotask"
+  resolved        | "Promise.resolve"
+  rejected        | "Promise.reject"
+  with_resolvers  | "Promise.withResolvers"
+  then            | "Promise.prototype.then"
+  on_failure      | "Promise.prototype.catch"
 }
 
-pub type Function = native(Native) | closure(NodeId, scope: Address)
+pub type Function =
+  | native(Native)
+  | closure(NodeId, scope: Address)
+  | method(function: Value, receiver: Value)  // The receiver becomes the first argument.
+  | resolve(PromiseId)
+  | reject(PromiseId)
 
 pub type Cell = scope(Scope) | array(List<Value>) | object(Object) | function(Function)
 
-pub type Heap { cells: Map<Address, Cell> = Map(), created: Int = 0 }
+pub type Heap {
+  cells: Map<Address, Cell> = Map(),
+  created: Int = 0,
+  pub promises: Promises<Waiter>,
+}
 
-pub fn Heap.new() -> Heap { Heap {} }
+pub fn Heap.new() -> Heap { Heap { promises: Promises.new() } }
 
 pub fn Heap.add(edit self, take cell: Cell) -> Address {
   address = Address { number: @created }

@@ -7,7 +7,8 @@ pub fn outcome(text: Str) -> Text {
   {
     var run = Machine(text)
     while run.advance() is :printed(line) { parts.push(line) }
-    for failure in run.unhandled() {
+    for unhandled in run.unhandled() {
+      failure = unhandled.failure
       parts.push("unhandled on line {failure.site.line}: {run.show(failure.reason)}")
     }
   } catch mistake {

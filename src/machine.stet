@@ -1,16 +1,16 @@
 // Runs an exercise a step at a time, and pauses whenever it prints.
-part evaluation, calls, timers
+part evaluation, calls, timers, reactions
 
 import ./display
 import ./frame { Frame, Jump, Step }
 import ./heap { Heap, Native, Object }
-import ./job { Job, Label }
+import ./job { Callbacks, Job, Label, Waiter }
 import ./operators
 import ./parser
 import ./queues { Queues, TimerKey }
 import ./source { Span }
 import ./syntax { Change, Loop, NodeId, Operation, Pattern, Program, Target }
-import ./value { Address, Failure, Fault, Value, type_error }
+import ./value { Address, Failure, Fault, Outcome, PromiseId, Value, type_error }
 
 pub type Machine {
   program: Frozen<Program>,
@@ -23,10 +23,14 @@ pub type Machine {
   frames: List<Frame> = [],  // The calls that the running job is in.
   pub readonly site: Span,   // Where the exercise has got to.
   output: Text? = none,      // What the current step printed.
-  uncaught: List<Failure> = [],
+  failure_count: Int = 0,
+  uncaught: List<Failure> = [],  // Throws that ended a job.
 }
 
 pub type Event = printed(Text) | finished
+
+// `promise_site` is the code that made the rejected promise, or none for a throw that ended a job.
+pub data Unhandled { failure: Failure, promise_site: Span? }
 
 pub fn Machine.new(text: Str) -> Machine {
   built_in: List<Text> = Native.all.map(native => "{native.spelling}")
@@ -87,7 +91,16 @@ fn Machine.continue_job(edit self) {
   if @frames.is_empty() and @running.kind is :timer(id) { @finish_timer(id) }
 }
 
-// The failures that nothing has handled so far.
-pub fn Machine.unhandled(self) -> List<Failure> { @uncaught }
+// The failures that nothing has handled so far, in the order that they happened.
+pub fn Machine.unhandled(self) -> List<Unhandled> {
+  thrown = @uncaught.map(failure => Unhandled { failure, promise_site: none })
+  rejected = @heap.promises.unhandled().map(id => {
+    promise = @heap.promises.by_id[id]
+    some(:rejected(failure)) = promise.outcome else panic("an unhandled promise was rejected")
+    Unhandled { failure, promise_site: promise.site }
+  })
+
+  (thrown + rejected).sorted_by(each => each.failure.number)
+}
 
 pub fn Machine.show(self, shown: Value) -> Text { display.printed(@heap, shown) }

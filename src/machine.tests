@@ -146,3 +146,63 @@ test "a timer needs a function, and a delay that JavaScript can keep" {
   expect outcome(`setTimeout(() => {}, 2147483648)`)
     .starts_with("mistake on line 1: a delay of more")
 }
+
+test "every ready promise callback runs before the next timer" {
+  expect outcome(`
+    const log = console.log
+    setTimeout(() => { log("timer 1"); Promise.resolve("between").then(log) })
+    setTimeout(() => log("timer 2"))
+    Promise.resolve().then(() => log("a1")).then(() => log("a2"))
+    queueMicrotask(() => { log("b1"); queueMicrotask(() => log("b2")) })
+    log("script")
+    `)
+    == "script | a1 | b1 | a2 | b2 | timer 1 | between | timer 2"
+}
+
+test "only the first resolve or reject counts, even if that leaves the promise pending" {
+  expect outcome(`
+    const outer = Promise.withResolvers(), inner = Promise.withResolvers()
+    outer.promise.then(console.log, () => console.log("failed"))
+    outer.resolve(inner.promise)
+    outer.resolve("second")
+    outer.reject("third")
+    console.log(outer.promise)
+    setTimeout(() => { inner.resolve("first"); inner.reject("late"); console.log(inner.promise) })
+    `)
+    == `Promise { <pending> } | Promise { 'first' } | first`
+}
+
+test "returning a promise from a callback takes two more turns" {
+  expect outcome(`
+    const say = n => () => console.log(n)
+    Promise.resolve().then(() => { console.log(0); return Promise.resolve(4) }).then(console.log)
+    Promise.resolve().then(say(1)).then(say(2)).then(say(3)).then(say(5)).then(say(6))
+    `)
+    == "0 | 1 | 2 | 3 | 4 | 5 | 6"
+}
+
+test "a link with no callback for the outcome passes it on, and takes a turn" {
+  expect outcome(`
+    Promise.reject("failure").then(() => console.log("skipped")).catch(console.log)
+    Promise.resolve("value").catch(() => console.log("skipped")).then("ignored").then(console.log)
+    Promise.resolve("direct").then(console.log)
+    `)
+    == "direct | failure | value"
+}
+
+test "a failure is reported for each chain that ends without handling it" {
+  expect outcome(`
+    const shared = Promise.reject("shared"), late = Promise.reject("late")
+    shared.catch(() => {})
+    shared.then(() => {})
+    Promise.resolve().then(() => { throw "own" }, () => console.log("not its own"))
+    queueMicrotask(() => { throw "microtask" })
+    setTimeout(() => late.catch(console.log), 1000)
+    `)
+    == "late | unhandled on line 1: shared | unhandled on line 4: own | unhandled on line 5: microtask"
+}
+
+test "a promise that's resolved with itself is rejected" {
+  expect outcome(`const p = Promise.resolve().then(() => p)`)
+    == "unhandled on line 1: TypeError: Chaining cycle detected for promise"
+}

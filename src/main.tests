@@ -11,16 +11,23 @@ test "run prints what the exercise prints" with scenarios {
   })
 }
 
-test "run reports an unhandled failure, and exits with 1" with scenarios {
-  with_exercise("console.log('a')\nthrow   new Error('boom')", () => {
-    stderr = """
-      1 failure was left unhandled:
-        Error: boom
-          from line 2, at 0 ms: throw new Error('boom')
+test "run reports each unhandled failure, and exits with 1" with scenarios {
+  with_exercise(
+    "console.log('a')\nPromise.reject(7)\n  .then(console.log)\nthrow   new Error('boom')",
+    () => {
+      stderr = """
+        2 failures were left unhandled:
+          7
+            It began at 0 ms, on line 2: Promise.reject(7)
+            Nothing handles the promise from line 3: .then(console.log)
+          Error: boom
+            It began at 0 ms, on line 4: throw new Error('boom')
+            Nothing caught it.
 
-      """
-    expect run_command("run a.js") == CommandResult { exit_code: 1, stdout: "a\n", stderr }
-  })
+        """
+      expect run_command("run a.js") == CommandResult { exit_code: 1, stdout: "a\n", stderr }
+    },
+  )
 }
 
 test "an exercise that can't be read or run exits with 2" with scenarios {

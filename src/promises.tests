@@ -2,7 +2,9 @@ import ./value { Failure }
 
 const site = Span { line: 1, start: 0, end: 0 }
 
-fn rejection() -> Outcome { :rejected(Failure { reason: :null, site, time_ms: 0 }) }
+fn rejection() -> Outcome {
+  :rejected(Failure { reason: :null, site, time_ms: 0, number: 0 })
+}
 
 test "only the first outcome counts, and it releases the waiters in order" {
   var promises = Promises.new<Text>()

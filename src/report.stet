@@ -1,9 +1,8 @@
 // The wording of what the command tells its user.
 import printf
 import unicode
-import ./machine { Machine }
+import ./machine { Machine, Unhandled }
 import ./source { Span }
-import ./value { Failure }
 
 const excerpt_columns = 64
 
@@ -13,15 +12,18 @@ pub fn excerpt(text: Str, site: Span) -> Text {
   unicode.truncate(printf.replace_control_chars(one_line), excerpt_columns)
 }
 
-pub fn unhandled(text: Str, run: Machine, failures: [Failure]) -> Text {
-  var lines: List<Text> = [
-    "{failures.size.with_noun("failure was", "failures were")} left unhandled:",
-  ]
-  for failure in failures {
-    lines.push("  {printf.replace_control_chars(run.show(failure.reason))}")
-    lines.push(
-      "    from line {failure.site.line}, at {failure.time_ms} ms: {excerpt(text, failure.site)}"
-    )
+fn code_at(text: Str, site: Span) -> Text { "line {site.line}: {excerpt(text, site)}" }
+
+pub fn unhandled(text: Str, run: Machine, failures: [Unhandled]) -> Text {
+  count = failures.size.with_noun("failure was", "failures were")
+  var lines: List<Text> = ["{count} left unhandled:"]
+  for each in failures {
+    lines.push("  {printf.replace_control_chars(run.show(each.failure.reason))}")
+    lines.push("    It began at {each.failure.time_ms} ms, on {code_at(text, each.failure.site)}")
+    lines.push(match each.promise_site {
+      some(site) => "    Nothing handles the promise from {code_at(text, site)}"
+      none => "    Nothing caught it."
+    })
   }
 
   lines.join("\n")

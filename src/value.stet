@@ -19,7 +19,12 @@ pub type Value =
 
 // A value that was thrown, or that a promise was rejected with. It keeps the place and the time at
 // which that first happened as it's passed along a chain of promises.
-pub data Failure { reason: Value, site: Span, time_ms: Int }
+pub data Failure {
+  reason: Value,
+  site: Span,
+  time_ms: Int,
+  number: Int,  // How many failures came before it.
+}
 
 pub type Outcome = fulfilled(Value) | rejected(Failure)
 

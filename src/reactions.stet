@@ -1,0 +1,97 @@
+part of machine
+
+// A promise that's resolved with another one follows it. As in JavaScript, it takes a turn in the
+// promise queue to start following, and one more to pass the outcome on.
+fn Machine.resolve(edit self, id: PromiseId, resolution: Value) {
+  :promise(leader) = resolution else return @settle(id, :fulfilled(resolution))
+  if leader == id {
+    cycle = @heap.add_error("TypeError", "Chaining cycle detected for promise")
+    return @settle(id, :rejected(@failure(cycle)))
+  }
+
+  label = Label { kind: :link, site: @heap.promises.by_id[id].site }
+  @queue_ready(label, Frame { steps: [:follow(id, leader)], scope: @globals })
+}
+
+fn Machine.follow(edit self, id: PromiseId, leader: PromiseId) {
+  label = Label { kind: :handover, site: @site }
+  @subscribe(leader, Waiter { label, reaction: :callbacks(Callbacks { result: id }) })
+}
+
+fn Machine.settle(edit self, id: PromiseId, outcome: Outcome) {
+  waiters = @heap.promises.settle(id, outcome)
+  for waiter in take waiters { @wake(waiter, outcome) }
+}
+
+fn Machine.subscribe(edit self, id: PromiseId, take waiter: Waiter) {
+  ready = @heap.promises.subscribe(id, waiter) else return
+  outcome =
+    copy @heap.promises.by_id[id].outcome else panic("only a settled promise gives a waiter back")
+  @wake(ready, outcome)
+}
+
+fn Machine.wake(edit self, take waiter: Waiter, outcome: Outcome) {
+  var label = copy waiter.label
+  match take waiter.reaction {
+    :callbacks(callbacks) => {
+      steps: List<Step> = match outcome {
+        :fulfilled(result) if callbacks.on_fulfilled is some(callback) => [
+          :leave_with_result,
+          :call(callback, [result]),
+        ]
+        :rejected(failure) if callbacks.on_rejected is some(callback) => [
+          :leave_with_result,
+          :call(callback, [failure.reason]),
+        ]
+        else => {
+          if label.kind is :callback { label.kind = :skipped_callback }
+          [:leave_with_result, :receive(outcome)]
+        }
+      }
+
+      @queue_ready(label, Frame { steps, scope: @globals, promise: callbacks.result })
+    }
+  }
+}
+
+fn Machine.queue_ready(edit self, label: Label, take frame: Frame) {
+  @queues.add_ready(Job { label, frame })
+}
+
+// `Promise.resolve`, which leaves a promise as it is.
+fn Machine.to_promise(edit self, passed: Value) -> PromiseId {
+  if passed is :promise(id) { return id }
+  @settled_promise(:fulfilled(passed))
+}
+
+fn Machine.settled_promise(edit self, outcome: Outcome) -> PromiseId {
+  id = @heap.promises.create(@site)
+  @settle(id, outcome)
+  id
+}
+
+fn Machine.promise_with_resolvers(edit self) -> Value {
+  id = @heap.promises.create(@site)
+  resolve = @heap.add_function(:resolve(id))
+  reject = @heap.add_function(:reject(id))
+  @make_object(["promise", "resolve", "reject"], [:promise(id), resolve, reject])
+}
+
+// As in JavaScript, a callback that isn't a function is ignored.
+fn Machine.then(edit self, receiver: Value, on_fulfilled: Value, on_rejected: Value) -> Value {
+  :promise(id) = receiver else panic("only a promise has this method")
+  callbacks = Callbacks {
+    on_fulfilled: if on_fulfilled is :function(_) { on_fulfilled } else { none },
+    on_rejected: if on_rejected is :function(_) { on_rejected } else { none },
+    result: @heap.promises.create(@site),
+  }
+
+  label = Label { kind: :callback, site: @site }
+  @subscribe(id, Waiter { label, reaction: :callbacks(callbacks) })
+  :promise(callbacks.result)
+}
+
+fn Machine.queue_microtask(edit self, passed: Value) {
+  frame = Frame { steps: [:call(@callback(passed), [])], scope: @globals }
+  @queue_ready(Label { kind: :callback, site: @site }, frame)
+}
