@@ -28,8 +28,13 @@ fn Machine.call_closure(edit self, node: NodeId, scope: Address, arguments: [Val
     fail Fault.error("RangeError", "Maximum call stack size exceeded")
   }
 
-  :function(body) = @program.nodes[node].form else panic("a closure is made from a function")
-  @frames.push(Frame { scope })
+  :function(body, is_async) =
+    @program.nodes[node].form else panic("a closure is made from a function")
+
+  // An async function's result is its promise, whether it goes on to return, throw or wait.
+  promise: PromiseId? = if is_async { @heap.promises.create(@site) } else { none }
+  if promise is some(id) { @push(:promise(id)) }
+  @frames.push(Frame { scope, promise })
   @enter_block(body, arguments)
 }
 

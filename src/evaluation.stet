@@ -50,7 +50,7 @@ fn Machine.start(edit self, program: Program, id: NodeId) {
       [.., owner, key] = @frame().values else panic("the owner and the key are evaluated first")
       @push(operators.property(@heap, owner, key))
     }
-    :function(_) => @push(@heap.add_function(:closure(id, @frame().scope)))
+    :function(_, _) => @push(@heap.add_function(:closure(id, @frame().scope)))
     :block(_) => @enter_block(id, [])
     :repeat(each) => @test_loop(id, each)
     :try_catch(body, handler) => {
@@ -106,6 +106,7 @@ fn Machine.apply(edit self, operation: Operation, operands: [Value]) {
     :array => @push(:array(@heap.add(:array(operands))))
     :object(keys) => @push(@make_object(keys, operands))
     :property => @push(@property(operands[0], operands[1]))
+    :wait => @wait_for(operands[0])
     :call => @call(operands[0], operands[1..])
     :assign(target, change) => @assign(target, change, operands)
     :initialize(pattern) => @bind(pattern, operands[0])

@@ -86,6 +86,15 @@ fn Parser.unary(edit self) -> NodeId {
     return @add(:apply(:unary(prefix), [operand]), @span_from(first))
   }
 
+  if @eat("await") {
+    if not @context.can_wait {
+      fail Mistake { site: first, message: "a function has to be `async` to use `await`" }
+    }
+
+    operand = @unary()
+    return @add(:apply(:wait, [operand]), @span_from(first))
+  }
+
   if @eat_increment() is some(amount) {
     place = @unary()
     return @assignment(place, :combine(:subtract), amount, first)
@@ -141,7 +150,7 @@ fn Parser.expressions_until(edit self, closer: Str) -> List<NodeId> {
 }
 
 fn Parser.primary(edit self) -> NodeId {
-  if @is_at("function") { return @function_expression() }
+  if @is_at_function() { return @function_expression() }
   if @eat("(") {
     inner = @expression()
     @skip(")")

@@ -1,16 +1,23 @@
 part of parser
 
+fn Parser.past_async(self) -> Size {
+  if @is_at("async") { 1 } else { 0 }
+}
+
+fn Parser.is_at_function(self) -> Bool { @peek(@past_async()).spelling == "function" }
+
 // Looks past what could be parameters, for the `=>`.
 fn Parser.is_at_arrow(self) -> Bool {
-  if not @is_at("(") { return @peek(1).spelling == "=>" }
-  var ahead: Size = 1
+  var ahead = @past_async()
+  if @peek(ahead).spelling != "(" { return @peek(ahead + 1).spelling == "=>" }
+  ahead += 1
   while @peek(ahead).kind is :word or @peek(ahead).spelling is "," | "[" | "]" { ahead += 1 }
   @peek(ahead).spelling == ")" and @peek(ahead + 1).spelling == "=>"
 }
 
 fn Parser.arrow(edit self) -> NodeId {
   first = @peek().span
-  outer = @open_function()
+  outer = @open_function(@eat("async"))
   parameters: List<Pattern> = if @is_at("(") { @parameters() } else { [@pattern(:hoisted)] }
   @skip("=>")
   body = if @is_at("\{") { @block_with(parameters) } else { @expression_body(parameters) }
@@ -27,29 +34,31 @@ fn Parser.expression_body(edit self, parameters: [Pattern]) -> NodeId {
 // The function exists from the start of its block, so nothing is left to run here.
 fn Parser.function_declaration(edit self) -> NodeId {
   first = @peek().span
+  is_async = @eat("async")
   @skip("function")
   name = @name()
-  function = @function_after_name(first)
+  function = @function_after_name(is_async, first)
   @declare(name, :function(function), first)
   @sequence([])
 }
 
 fn Parser.function_expression(edit self) -> NodeId {
   first = @peek().span
+  is_async = @eat("async")
   @skip("function")
-  if @is_at("(") { return @function_after_name(first) }
+  if @is_at("(") { return @function_after_name(is_async, first) }
 
   // Only the function can see its own name, so that gets a block to itself.
   name = @name()
   @scopes.push(Scope {})
-  function = @function_after_name(first)
+  function = @function_after_name(is_async, first)
   @declare(name, :function(function), first)
   itself = @add(:variable(name), first)
   @close_scope([], [itself], first)
 }
 
-fn Parser.function_after_name(edit self, first: Span) -> NodeId {
-  outer = @open_function()
+fn Parser.function_after_name(edit self, is_async: Bool, first: Span) -> NodeId {
+  outer = @open_function(is_async)
   parameters = @parameters()
   body = @block_with(parameters)
   @close_function(outer, body, first)
@@ -67,12 +76,12 @@ fn Parser.parameters(edit self) -> List<Pattern> {
 }
 
 // Returns the context around the function, for `close_function` to put back.
-fn Parser.open_function(edit self) -> Context {
+fn Parser.open_function(edit self, is_async: Bool) -> Context {
   @scopes.push(Scope { holds_vars: true })
-  replace(edit @context, Context { can_return: true })
+  replace(edit @context, Context { can_return: true, can_wait: is_async })
 }
 
 fn Parser.close_function(edit self, outer: Context, body: NodeId, first: Span) -> NodeId {
-  @context = outer
-  @add(:function(body), @span_from(first))
+  inner = replace(edit @context, outer)
+  @add(:function(body, is_async: inner.can_wait), @span_from(first))
 }

@@ -15,6 +15,7 @@ pub type Kind =
   | script
   | timer(id: Int)
   | callback
+  | continuation      // The rest of a function, after an `await`.
   | skipped_callback  // A `.then` passes a failure on, or a `.catch` passes a value on.
   | link              // A promise starts to follow the one that it was resolved with.
   | handover          // It takes that one's outcome.
@@ -22,7 +23,7 @@ pub type Kind =
 // What becomes a job when a promise settles.
 pub data Waiter { label: Label, reaction: Reaction }
 
-pub type Reaction = callbacks(Callbacks)
+pub type Reaction = callbacks(Callbacks) | resume(Frame)
 
 pub data Callbacks {
   on_fulfilled: Value? = none,

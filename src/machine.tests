@@ -206,3 +206,74 @@ test "a promise that's resolved with itself is rejected" {
   expect outcome(`const p = Promise.resolve().then(() => p)`)
     == "unhandled on line 1: TypeError: Chaining cycle detected for promise"
 }
+
+test "an async function runs at once, as far as its first await" {
+  expect outcome(`
+    async function first() { console.log("first starts"); await second(); console.log("first ends") }
+    const second = async () => console.log("second")
+    setTimeout(() => console.log("timer"))
+    console.log(first())
+    Promise.resolve().then(() => console.log("then"))
+    console.log("script ends")
+    `)
+    == `first starts | second | Promise { <pending> } | script ends | first ends | then | timer`
+}
+
+test "a function that doesn't wait isn't interrupted, even after it settles a promise" {
+  expect outcome(`
+    const ready = Promise.withResolvers()
+    ready.promise.then(() => console.log("callback"))
+    setTimeout(() => console.log("timer"))
+    async function busy() {
+      ready.resolve()
+      for (let i = 0; i < 1000; i++) {}
+      console.log("busy ends at", Date.now())
+    }
+    busy()
+    `)
+    == "busy ends at 0 | callback | timer"
+}
+
+test "an update is lost if a function waits between reading and writing" {
+  expect outcome(`
+    let total = 0
+    async function add(amount) { total += await amount }
+    add(1); add(2)
+    setTimeout(() => console.log(total))
+    `)
+    == "2"
+}
+
+test "await takes one turn, and returning a promise from an async function takes three" {
+  expect outcome(`
+    const say = text => () => console.log(text)
+    ;(async () => Promise.resolve())().then(say("returned"))
+    ;(async () => await Promise.resolve())().then(say("awaited"))
+    ;(async () => {})().then(say("plain"))
+    Promise.resolve().then(say(1)).then(say(2)).then(say(3))
+    `)
+    == "plain | 1 | awaited | 2 | returned | 3"
+}
+
+test "a try catches a rejection only if it waits for it" {
+  expect outcome(`
+    async function broken(name) { throw name }
+    async function main() {
+      try { broken("forgotten") } catch (e) { console.log("caught", e) }
+      try { await broken("awaited") } catch (e) { console.log("caught", e) } finally { await 0 }
+      try { return broken("returned") } catch (e) { console.log("caught", e) }
+    }
+    main()
+    `)
+    == "caught awaited | unhandled on line 1: forgotten | unhandled on line 1: returned"
+}
+
+test "the main script can wait too" {
+  expect outcome(`
+    queueMicrotask(() => console.log("microtask"))
+    for (const n of [1, 2]) console.log(await n)
+    await Promise.reject("boom")
+    console.log("never")
+    `)
+    == "microtask | 1 | 2 | unhandled on line 3: boom"
+}

@@ -34,7 +34,7 @@ type Parser {
 }
 
 // What the code that's being read is allowed to do.
-type Context { can_break: Bool = false, can_return: Bool = false }
+type Context { can_break: Bool = false, can_return: Bool = false, can_wait: Bool = true }
 
 // A block that is still being read.
 type Scope { declared: Map<Text, Binding> = Map(), holds_vars: Bool = false }

@@ -16,7 +16,7 @@ fn outline(program: Program, id: NodeId) -> Text {
     :apply(:object(keys), operands) => group(program, keys.join(","), operands)
     :apply(operation, operands) => group(program, "{operation}", operands)
     :block(block) => group(program, "block[{block.declared.keys().join(" ")}]", block.statements)
-    :function(body) => group(program, "function", [body])
+    :function(body, _) => group(program, "function", [body])
     :repeat(each) => group(program, "loop", [each.condition, each.body, each.update])
     :for_of(items, body) => group(program, "of", [items, body])
     :try_catch(body, handler) => group(program, "catch", [body, handler])
@@ -85,6 +85,7 @@ test parsed {
   "break"                                    => "line 1: `break` can only be used in a loop"
   "f(a => a, ([b]) => \{})"                  => "(block[] (call f (function (block[a] (leave a))) (function (block[b]))))"
   "while (1) f(() => \{ break })"            => "line 1: `break` can only be used in a loop"
+  "async function g() \{ f(() => await 1) }" => "line 1: a function has to be `async` to use `await`"
   "return"                                   => "line 1: `return` can only be used in a function"
   "try \{}"                                  => "line 1: expected `catch` or `finally`, but found the end of the exercise"
   "class A \{}"                              => "line 1: `class` isn't part of the exercise language"

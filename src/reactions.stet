@@ -18,6 +18,14 @@ fn Machine.follow(edit self, id: PromiseId, leader: PromiseId) {
   @subscribe(leader, Waiter { label, reaction: :callbacks(Callbacks { result: id }) })
 }
 
+// This is the only place where a function is put aside before it has ended. Its caller carries on.
+fn Machine.wait_for(edit self, awaited: Value) {
+  id = @to_promise(awaited)
+  frame = @frames.pop() else panic("an `await` runs in a frame")
+  label = Label { kind: :continuation, site: @site }
+  @subscribe(id, Waiter { label, reaction: :resume(frame) })
+}
+
 fn Machine.settle(edit self, id: PromiseId, outcome: Outcome) {
   waiters = @heap.promises.settle(id, outcome)
   for waiter in take waiters { @wake(waiter, outcome) }
@@ -51,6 +59,8 @@ fn Machine.wake(edit self, take waiter: Waiter, outcome: Outcome) {
 
       @queue_ready(label, Frame { steps, scope: @globals, promise: callbacks.result })
     }
+    :resume(frame) =>
+      @queue_ready(label, Frame { ..frame, steps: frame.steps + [:receive(outcome)] })
   }
 }
 

@@ -48,7 +48,7 @@ fn Parser.sequence(edit self, statements: [NodeId]) -> NodeId {
 }
 
 fn Parser.statement_or_declaration(edit self) -> NodeId {
-  if @is_at("function") { return @function_declaration() }
+  if @is_at_function() { return @function_declaration() }
   binding = declared_binding(@peek().spelling) else return @statement()
   declaration = @declaration(binding)
   @end_statement()
@@ -140,7 +140,7 @@ fn Parser.statement(edit self) -> NodeId {
   if @eat("for") { return @for_loop(first) }
   if @eat("try") { return @try_statement(first) }
   if @is_at("var") { return @statement_or_declaration() }
-  if @peek().spelling is "let" | "const" | "function" {
+  if @peek().spelling is "let" | "const" or @is_at_function() {
     fail Mistake { site: first, message: "a declaration here needs braces around it" }
   }
 

@@ -17,7 +17,7 @@ pub type Form =
   | choice(condition: NodeId, if_true: NodeId, if_false: NodeId)
   | short_circuit(ShortCircuit, left: NodeId, right: NodeId)
   | assigned_property  // The old value in `a.b += c`, once `a` and "b" have been evaluated.
-  | function(body: NodeId)
+  | function(body: NodeId, is_async: Bool)
   | block(Block)
   | repeat(Loop)
   | for_of(items: NodeId, body: NodeId)
@@ -53,6 +53,7 @@ pub type Operation =
   | array
   | object(keys: List<Text>)
   | property                // owner, key
+  | wait                    // `await`
   | call                    // function, arguments…
   | assign(Target, Change)  // [owner, key], [old value], operand
   | initialize(Pattern)
