@@ -34,7 +34,8 @@ fn Machine.call_closure(edit self, node: NodeId, scope: Address, arguments: [Val
   // An async function's result is its promise, whether it goes on to return, throw or wait.
   promise: PromiseId? = if is_async { @heap.promises.create(@site) } else { none }
   if promise is some(id) { @push(:promise(id)) }
-  @frames.push(Frame { scope, promise })
+  library_site: Span? = if Int(node) < @program.library_size { @site } else { none }
+  @frames.push(Frame { scope, promise, library_site })
   @enter_block(body, arguments)
 }
 

@@ -1,5 +1,6 @@
 // The state of one call. It's plain data, so that a function that waits can be put aside and picked
 // up again.
+import ./source { Span }
 import ./syntax { NodeId, Pattern }
 import ./value { Address, Failure, Outcome, PromiseId, Value }
 
@@ -9,6 +10,9 @@ pub data Frame {
   values: List<Value> = [],
   scope: Address,
   promise: PromiseId? = none,  // If there is one, it gets what the call returns or throws.
+
+  // A learner can't see the library's code, so all that it does is put down to the exercise's call.
+  library_site: Span? = none,
 }
 
 pub type Step =

@@ -16,6 +16,7 @@ pub type Kind =
   | timer(id: Int)
   | callback
   | continuation      // The rest of a function, after an `await`.
+  | library_step      // A callback that a built-in function, such as `.finally`, made for itself.
   | skipped_callback  // A `.then` passes a failure on, or a `.catch` passes a value on.
   | link              // A promise starts to follow the one that it was resolved with.
   | handover          // It takes that one's outcome.

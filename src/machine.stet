@@ -12,6 +12,8 @@ import ./source { Span }
 import ./syntax { Change, Loop, NodeId, Operation, Pattern, Program, Target }
 import ./value { Address, Failure, Fault, Outcome, PromiseId, Value, type_error }
 
+const library_text: Str = embed "library.js"
+
 pub type Machine {
   program: Frozen<Program>,
   heap: Heap,
@@ -33,8 +35,10 @@ pub type Event = printed(Text) | finished
 pub data Unhandled { failure: Failure, promise_site: Span? }
 
 pub fn Machine.new(text: Str) -> Machine {
-  built_in: List<Text> = Native.all.map(native => "{native.spelling}")
-  (program, script) = parser.parse(text, built_in)
+  (library, library_functions) = parser.parse_library(library_text) catch _ {
+    panic("the library is well formed")
+  }
+
   var heap = Heap.new()
   globals = heap.add_scope(Map(), none)
   for native in Native.all {
@@ -42,6 +46,12 @@ pub fn Machine.new(text: Str) -> Machine {
     heap.define_constant(globals, native.spelling, function)
   }
 
+  for name, node in library_functions {
+    function = heap.add_function(:closure(node, globals))
+    heap.define_constant(globals, name, function)
+  }
+
+  (program, script) = parser.parse(text, library, heap.scope(globals).variables.keys())
   site = program.nodes[script].site
   frames: List<Frame> = [Frame { steps: [:start(script)], scope: globals }]
   running = Label { kind: :script, site }

@@ -277,3 +277,54 @@ test "the main script can wait too" {
     `)
     == "microtask | 1 | 2 | unhandled on line 3: boom"
 }
+
+test "a new promise runs its function at once, and settles once" {
+  expect outcome(`
+    new Promise((resolve, reject) => {
+      console.log("inside")
+      resolve("first"); resolve("second"); reject("third")
+      console.log("still inside")
+      throw "fourth"
+    }).then(console.log)
+    new Promise(() => { throw "thrown" }).catch(console.log)
+    console.log("after")
+    `)
+    == "inside | still inside | after | first | thrown"
+  expect outcome(`new Promise(1)`)
+    == "unhandled on line 1: TypeError: a new promise needs a function"
+}
+
+test "finally runs either way, and passes the outcome on three turns later" {
+  expect outcome(`
+    const say = text => () => console.log(text)
+    Promise.resolve("value").finally(say("cleanup")).then(console.log)
+    Promise.resolve().then(say(1)).then(say(2)).then(say(3)).then(say(4))
+    `)
+    == "cleanup | 1 | 2 | 3 | value | 4"
+  expect outcome(
+    `Promise.reject("kept").finally(() => sleep(5)).catch(e => console.log(e, Date.now()))`
+  ) == "kept 5"
+  expect outcome(`Promise.resolve().finally(() => { throw "own" })`) == "unhandled on line 1: own"
+}
+
+test "pretend requests answer on the virtual clock" {
+  expect outcome(`
+    const show = reply => console.log(reply, Date.now())
+    request("slow", 300).then(show)
+    request("/user", 100, { id: 7 }).then(show)
+    failingRequest("/orders", 100).catch(error => show(error.message))
+    failingRequest("/stock", 50)
+    await sleep(3600000)
+    show("an hour")
+    `)
+    == `{ id: 7 } 100 | /orders failed 100 | slow 300 | an hour 3600000 | unhandled on line 5: Error: /stock failed`
+}
+
+test "an exercise's own names don't disturb the built-in functions" {
+  expect outcome(`
+    function setTimeout() { console.log("mine") }
+    const request = name => sleep(5).then(() => name)
+    request("a").then(console.log)
+    `)
+    == "a"
+}

@@ -18,10 +18,10 @@ test "run reports each unhandled failure, and exits with 1" with scenarios {
       stderr = """
         2 failures were left unhandled:
           7
-            It began at 0 ms, on line 2: Promise.reject(7)
+            It failed at 0 ms, on line 2: Promise.reject(7)
             Nothing handles the promise from line 3: .then(console.log)
           Error: boom
-            It began at 0 ms, on line 4: throw new Error('boom')
+            It failed at 0 ms, on line 4: throw new Error('boom')
             Nothing caught it.
 
         """

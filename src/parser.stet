@@ -39,9 +39,21 @@ type Context { can_break: Bool = false, can_return: Bool = false, can_wait: Bool
 // A block that is still being read.
 type Scope { declared: Map<Text, Binding> = Map(), holds_vars: Bool = false }
 
-// Returns the program and its main script. `built_in` has the names that need no declaration.
-pub fn parse(text: Str, built_in: [Text]) -> (Program, NodeId) {
+// Starts a program from an object of functions, and returns those by name.
+pub fn parse_library(text: Str) -> (Program, Map<Text, NodeId>) {
   var parser = Parser { tokens: lexer.tokenize(text) }
+  root = parser.expression()
+  :apply(:object(names), functions) =
+    parser.program.nodes[root].form else panic("the library is one object")
+  var by_name = Map<Text, NodeId>()
+  for index, name in names { by_name[name] = functions[index] }
+  (Program { ..parser.program, library_size: parser.program.nodes.size }, by_name)
+}
+
+// Adds an exercise to the library, and returns the whole program and its main script. `built_in`
+// has the names that need no declaration.
+pub fn parse(text: Str, take library: Program, built_in: [Text]) -> (Program, NodeId) {
+  var parser = Parser { tokens: lexer.tokenize(text), program: library }
   script = parser.script() catch TooDeep(_) {
     fail Mistake { site: parser.peek().span, message: "this is nested too deeply" }
   }

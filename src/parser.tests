@@ -61,7 +61,7 @@ test "each call in a chain has its own site" {
 }
 
 fn parsed(text: Str) -> Text {
-  (program, script) = parse(text, ["f"]) catch mistake {
+  (program, script) = parse(text, Program {}, ["f"]) catch mistake {
     return "line {mistake.site.line}: {mistake.message}"
   }
 

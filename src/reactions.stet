@@ -96,7 +96,8 @@ fn Machine.then(edit self, receiver: Value, on_fulfilled: Value, on_rejected: Va
     result: @heap.promises.create(@site),
   }
 
-  label = Label { kind: :callback, site: @site }
+  is_library = @frame().library_site is not none
+  label = Label { kind: if is_library { :library_step } else { :callback }, site: @site }
   @subscribe(id, Waiter { label, reaction: :callbacks(callbacks) })
   :promise(callbacks.result)
 }

@@ -19,7 +19,7 @@ pub fn unhandled(text: Str, run: Machine, failures: [Unhandled]) -> Text {
   var lines: List<Text> = ["{count} left unhandled:"]
   for each in failures {
     lines.push("  {printf.replace_control_chars(run.show(each.failure.reason))}")
-    lines.push("    It began at {each.failure.time_ms} ms, on {code_at(text, each.failure.site)}")
+    lines.push("    It failed at {each.failure.time_ms} ms, on {code_at(text, each.failure.site)}")
     lines.push(match each.promise_site {
       some(site) => "    Nothing handles the promise from {code_at(text, site)}"
       none => "    Nothing caught it."

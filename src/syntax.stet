@@ -5,7 +5,10 @@ import ./value { Value }
 
 pub type NodeId = index of Program.nodes
 
-pub data Program { nodes: List<Node> = [] }
+pub data Program {
+  nodes: List<Node> = [],
+  library_size: Size = 0,  // This many nodes, at the start, aren't the exercise's own.
+}
 
 pub data Node { form: Form, site: Span }
 

@@ -18,7 +18,7 @@ pub type Value =
   | promise(PromiseId)
 
 // A value that was thrown, or that a promise was rejected with. It keeps the place and the time at
-// which that first happened as it's passed along a chain of promises.
+// which that happened, as it passes through `await` and along a chain of promises.
 pub data Failure {
   reason: Value,
   site: Span,
