@@ -66,5 +66,22 @@ fn Machine.call_native(edit self, native: Native, arguments: [Value]) -> Value {
     :with_resolvers => @promise_with_resolvers()
     :then => @then(first, argument(arguments, 1), argument(arguments, 2))
     :on_failure => @then(first, :undefined, argument(arguments, 1))
+    :push => {
+      edit items = @heap.array(operators.array_of(@heap, first))
+      items.extend(arguments[1..])
+      :number(F64(items.size))
+    }
+    :shift => {
+      edit items = @heap.array(operators.array_of(@heap, first))
+      if items.is_empty() { :undefined } else { items.remove(0) }
+    }
+    :join => @join(operators.array_of(@heap, first), argument(arguments, 1))
   }
+}
+
+fn Machine.join(self, array: Address, separator: Value) -> Value {
+  between = if separator is :undefined { "," } else { display.converted(@heap, separator) }
+  parts = @heap.array(array)
+    .map(item => if item is :undefined | :null { "" } else { display.converted(@heap, item) })
+  value.string(parts.join(between))
 }

@@ -118,18 +118,22 @@ fn Machine.apply(edit self, operation: Operation, operands: [Value]) {
   }
 }
 
-// A method is a built-in function with a name such as `Promise.prototype.then`.
 fn Machine.property(edit self, owner: Value, key: Value) -> Value {
-  if owner is :promise(_)
-      and key is :string(name)
-      and @built_in("Promise.prototype.{name.value}") is some(method) {
-    return @heap.add_function(:method(method, owner))
-  }
-
-  operators.property(@heap, owner, key)
+  method = @method(owner, key) else return operators.property(@heap, owner, key)
+  @heap.add_function(:method(method, owner))
 }
 
-fn Machine.built_in(self, name: Str) -> Value? { @heap.scope(@globals).variables.get(name)?.value }
+// A method is a built-in function with a name such as `Promise.prototype.then`.
+fn Machine.method(self, owner: Value, key: Value) -> Value? {
+  :string(name) = key else return none
+  class_name = match owner {
+    :promise(_) => "Promise"
+    :array(_) => "Array"
+    else => return none
+  }
+
+  @heap.scope(@globals).variables.get("{class_name}.prototype.{name.value}")?.value
+}
 
 fn Machine.make_object(edit self, keys: [Text], values: [Value]) -> Value {
   object: Value = :object(@heap.add(:object(Object {})))

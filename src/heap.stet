@@ -26,6 +26,9 @@ pub table Native  | spelling: Str {
   with_resolvers  | "Promise.withResolvers"
   then            | "Promise.prototype.then"
   on_failure      | "Promise.prototype.catch"
+  push            | "Array.prototype.push"
+  shift           | "Array.prototype.shift"
+  join            | "Array.prototype.join"
 }
 
 pub type Function =

@@ -27,6 +27,76 @@
     )
   },
 
+  "Promise.all": items => new Promise((resolve, reject) => {
+    const values = []
+    let left = 0
+    for (const item of items) {
+      const index = values.push(undefined) - 1
+      left++
+      Promise.resolve(item).then(value => {
+        values[index] = value
+        if (--left === 0) resolve(values)
+      }, reject)
+    }
+    if (left === 0) resolve(values)
+  }),
+
+  "Promise.allSettled": items => new Promise(resolve => {
+    const results = []
+    let left = 0
+    for (const item of items) {
+      const index = results.push(undefined) - 1
+      const record = result => {
+        results[index] = result
+        if (--left === 0) resolve(results)
+      }
+      left++
+      Promise.resolve(item).then(
+        value => record({ status: "fulfilled", value }),
+        reason => record({ status: "rejected", reason }),
+      )
+    }
+    if (left === 0) resolve(results)
+  }),
+
+  "Promise.any": items => new Promise((resolve, reject) => {
+    const failure = new Error("All promises were rejected")
+    failure.name = "AggregateError"
+    failure.errors = []
+    let left = 0
+    for (const item of items) {
+      const index = failure.errors.push(undefined) - 1
+      left++
+      Promise.resolve(item).then(resolve, reason => {
+        failure.errors[index] = reason
+        if (--left === 0) reject(failure)
+      })
+    }
+    if (left === 0) reject(failure)
+  }),
+
+  "Promise.race": items => new Promise((resolve, reject) => {
+    for (const item of items) Promise.resolve(item).then(resolve, reject)
+  }),
+
+  // These leave out any items that the callback adds.
+  "Array.prototype.forEach": (items, callback) => {
+    const length = items.length
+    for (var i = 0; i < length && i < items.length; i++) callback(items[i], i, items)
+  },
+
+  "Array.prototype.map": (items, callback) => {
+    const results = []
+    items.forEach((item, index) => results.push(callback(item, index, items)))
+    return results
+  },
+
+  "Array.prototype.filter": (items, callback) => {
+    const kept = []
+    items.forEach((item, index) => { if (callback(item, index, items)) kept.push(item) })
+    return kept
+  },
+
   sleep: ms => new Promise(resolve => setTimeout(resolve, ms)),
 
   request: (name, ms, reply) => new Promise(resolve => {

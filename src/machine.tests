@@ -328,3 +328,54 @@ test "an exercise's own names don't disturb the built-in functions" {
     `)
     == "a"
 }
+
+test "array methods" {
+  expect outcome(`
+    const a = [1]
+    console.log(a.push(2, 3), a.map((n, i) => n * i), a.filter(n => n > 1), a.join(" - "))
+    console.log(a.shift(), [].shift(), [null, a].join())
+    `)
+    == "3 [ 0, 2, 6 ] [ 2, 3 ] 1 - 2 - 3 | 1 undefined ,2,3"
+}
+
+test "forEach doesn't wait for an async callback, and for-of does" {
+  expect outcome(`
+    const show = async ms => { await sleep(ms); console.log(ms) }
+    ;[20, 10].forEach(show)
+    console.log("forEach done")
+    for (const ms of [40, 30]) await show(ms)
+    console.log("loop done", Date.now())
+    `)
+    == "forEach done | 10 | 20 | 40 | 30 | loop done 70"
+}
+
+test "all keeps the order of its items, and fails with the first failure" {
+  expect outcome(
+    `console.log(await Promise.all([request("a", 20), request("b", 10), 3]), Date.now())`
+  ) == "[ 'a', 'b', 3 ] 20"
+  expect outcome(`
+    Promise.all([failingRequest("a", 20), failingRequest("b", 10)]).catch(e => console.log(e.message))
+    `)
+    == "b failed"
+  expect outcome(`Promise.all(5).catch(e => console.log(e.name))`) == "TypeError"
+}
+
+test "race takes the first outcome, any the first success, and allSettled every outcome" {
+  expect outcome(`
+    const start = () => [request("slow", 20), failingRequest("fast", 10)]
+    Promise.race(start()).catch(e => console.log("race", e.message))
+    Promise.any(start()).then(reply => console.log("any", reply))
+    Promise.allSettled(start()).then(results => console.log(results.map(each => each.status)))
+    Promise.any([Promise.reject(1), Promise.reject(2)]).catch(e => console.log(e.name, e.errors))
+    `)
+    == "AggregateError [ 1, 2 ] | race fast failed | any slow | [ 'fulfilled', 'rejected' ]"
+}
+
+test "with no items, all settles at once and race never does, and with some they take a turn" {
+  expect outcome(`
+    console.log(Promise.all([]), Promise.race([]))
+    Promise.all([1]).then(() => console.log("all"))
+    Promise.resolve().then(() => console.log(1)).then(() => console.log(2))
+    `)
+    == `Promise { [] } Promise { <pending> } | 1 | all | 2`
+}
