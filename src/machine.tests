@@ -1,3 +1,4 @@
+import ./generated
 import ./helpers { outcome }
 
 test "expressions" {
@@ -378,4 +379,13 @@ test "with no items, all settles at once and race never does, and with some they
     Promise.resolve().then(() => console.log(1)).then(() => console.log(2))
     `)
     == `Promise { [] } Promise { <pending> } | 1 | all | 2`
+}
+
+test "generated exercises print what a plain model of the rules prints" (seed: u64) {
+  actions = generated.exercise(seed)
+  var run = Machine(generated.text_of(actions)), output = List<Text>()
+  while run.advance() is :printed(line) { output.push(line) }
+  model = generated.model_run(actions)
+  expect output == model.output
+  expect run.unhandled().size == model.unhandled
 }
