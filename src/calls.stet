@@ -43,7 +43,8 @@ fn Machine.call_native(edit self, native: Native, arguments: [Value]) -> Value {
   first = argument(arguments, 0)
   match native {
     :log => {
-      @output = arguments.map(each => @show(each)).join(" ")
+      text = arguments.map(each => @show(each)).join(" ")
+      for line in text.split('\n') { @output.push_back(line) }
       :undefined
     }
     :new_error => {

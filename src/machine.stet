@@ -24,12 +24,13 @@ pub type Machine {
   pub readonly running: Label,
   frames: List<Frame> = [],  // The calls that the running job is in.
   pub readonly site: Span,   // Where the exercise has got to.
-  output: Text? = none,      // What the current step printed.
+  // The lines that the last step printed, until `advance` returns them.
+  output: Deque<Text> = Deque(),
   failure_count: Int = 0,
   uncaught: List<Failure> = [],  // Throws that ended a job.
 }
 
-pub type Event = printed(Text) | finished
+pub type Event = printed(line: Text) | finished
 
 // `promise_site` is the code that made the rejected promise, or none for a throw that ended a job.
 pub data Unhandled { failure: Failure, promise_site: Span? }
@@ -69,9 +70,9 @@ pub fn Machine.new(text: Str) -> Machine {
 // Fails if the exercise reaches something that the language leaves out.
 pub fn Machine.advance(edit self) -> Event {
   loop {
+    if @output.pop_front() is some(line) { return :printed(line) }
     if @frames.is_empty() and not @start_next_job() { return :finished }
     @continue_job()
-    if @output.take() is some(text) { return :printed(text) }
   }
 }
 

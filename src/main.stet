@@ -1,38 +1,48 @@
-// The command. This is the only module that reads files or prints.
+// The command line, the files that it names, and the exit codes.
 import cli
 import io
 import system
-import ./machine { Machine }
-import ./report
-import ./source { Mistake }
+import ./commands
+import ./source
 
 // Runs an exercise about promises and timers on a virtual clock.
 type Command =
-  | run(exercise: cli.File)  // print what the exercise prints
+  // compare a prediction with the real output
+  | check(exercise: cli.File, prediction: cli.FileOrDash)
+  | run(exercise: cli.File)  // print the real output
 
 Command is cli.Cli
 
-// Returns the exit code.
-fn run_exercise(text: Str) -> u8 {
-  var run = Machine(text)
-  while run.advance() is :printed(line) { Console.print(line) }
-  failures = run.unhandled()
-  if failures.is_empty() { return 0 }
-  _ = Stdout.flush()
-  io.print_error(report.unhandled(text, run, failures))
-  1
+type Refusal { message: Text }
+
+fn read_prediction(file: cli.FileOrDash) -> Text {
+  io.reader_or_stdin(file.path()).read_all().into_text()
+    else fail Refusal { message: "the prediction isn't UTF-8 text" }
 }
 
-fn refuse(message: Str) -> u8 {
-  _ = Stdout.flush()
-  io.report(2, "what-runs-next: {system.unquoted_line(message)}")
+// Returns false for a wrong prediction, or for a run that leaves a failure unhandled.
+fn perform(command: Command) -> Bool {
+  (:check(exercise, _) | :run(exercise)) = command
+  text = io.read_text(exercise.path())
+  match command {
+    :check(_, prediction) => commands.check(text, read_prediction(prediction))
+    :run(_) => commands.run(text)
+  } catch source.Mistake(mistake) {
+    fail Refusal { message: "{exercise.text()}, line {mistake.site.line}: {mistake.message}" }
+  }
 }
 
 fn main() -> u8 {
   command = cli.read<Command>("what-runs-next") catch e { return cli.report(e) }
-  :run(exercise) = command
-  text = io.read_text(exercise.path()) catch e { return refuse("{e}") }
-  run_exercise(text) catch Mistake(mistake) {
-    refuse("{exercise.text()}, line {mistake.site.line}: {mistake.message}")
+  is_success = perform(command) catch e {
+    message = match e {
+      Refusal(refusal) => refusal.message
+      io.Error(error) => "{error}"
+    }
+
+    _ = Stdout.flush()
+    return io.report(2, "what-runs-next: {system.unquoted_line(message)}")
   }
+
+  if is_success { 0 } else { 1 }
 }

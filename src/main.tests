@@ -56,3 +56,76 @@ test "a reader that goes away ends the command with 141" with scenarios {
     expect process.wait_for_exit(1m) == 141
   })
 }
+
+test "check accepts a right prediction from a file or from standard input" with scenarios {
+  with_exercise(`setTimeout(() => console.log(" b ")); console.log("a\n\nc")`, () => {
+    right = CommandResult {
+      stdout: "Your prediction is right: 3 lines of output, in that order.\n",
+    }
+
+    write_file("guess", "a\r\nc\r\nb\r\n\r\n")
+    expect run_command("check a.js guess") == right
+    expect run_command("check a.js -", input: "a\nc\nb") == right
+  })
+}
+
+fn first_paragraph(result: CommandResult) -> Text { result.stdout.cut_text("\n\n").0.trim() }
+
+test "check shows the first difference, even if that's a missing or an extra line" with scenarios {
+  with_exercise(`setTimeout(() => console.log("b")); console.log("a")`, () => {
+    swapped = run_command("check a.js -", input: "b\na")
+    expect swapped.exit_code == 1 and first_paragraph(swapped) == `
+      The first difference is at line 1 of the output.
+        You predicted: "b"
+        It printed:    "a"
+      `
+
+    short = run_command("check a.js -", input: "a")
+    expect short.exit_code == 1 and first_paragraph(short) == `
+      The first difference is at line 2 of the output, after "a".
+        You predicted: nothing more
+        It printed:    "b"
+      `
+
+    long = run_command("check a.js -", input: "a\nb\nc")
+    expect long.exit_code == 1 and first_paragraph(long) == `
+      The first difference is at line 3 of the output, after "b".
+        You predicted: "c"
+        It printed:    nothing more
+      `
+  })
+}
+
+test "check reports what's unhandled at the end, whether or not the prediction is right"
+    with scenarios {
+  exercise = `
+    const handled = Promise.reject("handled later")
+    console.log("a")
+    await sleep(10)
+    handled.catch(() => {})
+    failingRequest("/users", 5)
+    `
+  with_exercise(exercise, () => {
+    ending = """
+
+      1 failure was left unhandled:
+        Error: /users failed
+          It failed at 15 ms, on line 5: failingRequest("/users", 5)
+          Nothing handles the promise from line 5: failingRequest("/users", 5)
+
+      """
+    right = run_command("check a.js -", input: "a")
+    expect right.exit_code == 0 and right.stdout.ends_with(ending)
+    wrong = run_command("check a.js -", input: "b")
+    expect wrong.exit_code == 1 and wrong.stdout.ends_with(ending)
+  })
+}
+
+test "a prediction that can't be read exits with 2" with scenarios {
+  with_exercise("", () => {
+    expect run_command("check a.js guess").exit_code == 2
+    write_file("guess", [u8(0xFF)])
+    expect run_command("check a.js guess")
+      == CommandResult { exit_code: 2, stderr: "what-runs-next: the prediction isn't UTF-8 text\n" }
+  })
+}

@@ -1,6 +1,7 @@
 // The wording of what the command tells its user.
 import printf
 import unicode
+import ./comparison { Comparison }
 import ./machine { Machine, Unhandled }
 import ./source { Span }
 
@@ -13,6 +14,24 @@ pub fn excerpt(text: Str, site: Span) -> Text {
 }
 
 fn code_at(text: Str, site: Span) -> Text { "line {site.line}: {excerpt(text, site)}" }
+
+// `printed` is the real line at the difference, or none if the output had ended.
+pub fn verdict(compared: Comparison, printed: Text?) -> Text {
+  if compared.is_right() {
+    return "Your prediction is right: {compared.matched.with_noun("line", "lines")} of output, in that order."
+  }
+
+  after = compared.predicted.get(compared.matched - 1).map(line => ", after {quoted(line)}") else ""
+  """
+    The first difference is at line {compared.matched + 1} of the output{after}.
+      You predicted: {quoted_or_end(compared.next_predicted())}
+      It printed:    {quoted_or_end(printed)}
+    """
+}
+
+fn quoted(line: Str) -> Text { "\"{printf.replace_control_chars(line)}\"" }
+
+fn quoted_or_end(line: Text?) -> Text { line.map(quoted) else "nothing more" }
 
 pub fn unhandled(text: Str, run: Machine, failures: [Unhandled]) -> Text {
   count = failures.size.with_noun("failure was", "failures were")
