@@ -10,12 +10,12 @@ fn Machine.call(edit self, callee: Value, arguments: [Value]) {
     :closure(node, scope) => @call_closure(node, scope, arguments)
     :method(function, receiver) => @call(function, [receiver] + arguments)
     :resolve(id) => {
-      if @heap.promises.mark_resolved(id) { @resolve(id, argument(arguments, 0)) }
+      if @heap.promises.mark_resolved(id) { @resolve(id, argument(arguments, 0), by_call: @site) }
       @push(:undefined)
     }
     :reject(id) => {
       if @heap.promises.mark_resolved(id) {
-        @settle(id, :rejected(@failure(argument(arguments, 0))))
+        @settle(id, :rejected(@failure(argument(arguments, 0))), by_call: @site)
       }
 
       @push(:undefined)

@@ -1,6 +1,7 @@
 // What each command prints. Both print as they go, since an exercise may never end.
 import io
 import ./comparison { Comparison }
+import ./explanation
 import ./machine { Machine }
 import ./report
 
@@ -25,6 +26,9 @@ pub fn check(text: Str, prediction: Str) -> Bool {
   }
 
   Console.print(report.verdict(compared, printed))
+  if not compared.is_right() {
+    Console.print("\n{explanation.queues(text, running, has_ended: printed is none)}")
+  }
 
   // A failure can still be handled, or happen, after the difference.
   while next_compared_line(edit running) is not none {}

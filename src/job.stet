@@ -4,9 +4,28 @@ import ./source { Span }
 import ./value { PromiseId, Value }
 
 pub data Job {
-  label: Label,
+  turn: Turn,
+  origin: Origin,
   frame: Frame,  // The job's turn lasts until this returns, throws or waits.
 }
+
+// No two turns of a run have the same number.
+pub data Turn { number: Int, label: Label }
+
+// What put a job in its queue. It's recorded at that moment, and never worked out afterward.
+pub data Origin { time_ms: Int, during: Turn, cause: Cause }
+
+// A promise is known by the code that made it.
+pub type Cause =
+  | timer_set(delay_ms: Int)
+  | interval_repeats(delay_ms: Int)
+  | microtask_queued
+  | settled(promise: Span, State, by_call: Span?)
+  | already_settled(promise: Span, State)
+  | plain_value_awaited
+  | resolved_with(leader: Span)
+
+pub type State = fulfilled | rejected
 
 // How a job is described to a learner. `site` is the code that asked for it.
 pub data Label { kind: Kind, site: Span }

@@ -4,7 +4,7 @@ part evaluation, calls, timers, reactions
 import ./display
 import ./frame { Frame, Jump, Step }
 import ./heap { Heap, Native, Object }
-import ./job { Callbacks, Job, Label, Waiter }
+import ./job { Callbacks, Cause, Job, Label, Origin, State, Turn, Waiter }
 import ./operators
 import ./parser
 import ./queues { Queues, TimerKey }
@@ -21,9 +21,11 @@ pub type Machine {
   pub readonly queues: Queues<Job>,
   timers: Map<Int, Timer> = Map(),
   timers_set: Int = 0,
-  pub readonly running: Label,
-  frames: List<Frame> = [],  // The calls that the running job is in.
-  pub readonly site: Span,   // Where the exercise has got to.
+  jobs_made: Int = 0,
+  pub readonly running: Turn,
+  pub readonly running_origin: Origin? = none,  // The main script was never in a queue.
+  frames: List<Frame> = [],                     // The calls that the running job is in.
+  pub readonly site: Span,                      // Where the exercise has got to.
   // The lines that the last step printed, until `advance` returns them.
   output: Deque<Text> = Deque(),
   failure_count: Int = 0,
@@ -55,7 +57,7 @@ pub fn Machine.new(text: Str) -> Machine {
   (program, script) = parser.parse(text, library, heap.scope(globals).variables.keys())
   site = program.nodes[script].site
   frames: List<Frame> = [Frame { steps: [:start(script)], scope: globals }]
-  running = Label { kind: :script, site }
+  running = Turn { number: 0, label: Label { kind: :script, site } }
   Machine {
     program: Frozen.of(program),
     heap,
@@ -82,8 +84,9 @@ fn Machine.start_next_job(edit self) -> Bool {
   proved require @frames.is_empty()
 
   job = @queues.take_next() else return false
-  @running = job.label
-  @site = job.label.site
+  @running = job.turn
+  @running_origin = job.origin
+  @site = job.turn.label.site
   @frames.push(job.frame)
   true
 }
@@ -99,7 +102,13 @@ fn Machine.continue_job(edit self) {
     }
   }
 
-  if @frames.is_empty() and @running.kind is :timer(id) { @finish_timer(id) }
+  if @frames.is_empty() and @running.label.kind is :timer(id) { @finish_timer(id) }
+}
+
+fn Machine.make_job(edit self, label: Label, cause: Cause, take frame: Frame) -> Job {
+  @jobs_made += 1
+  origin = Origin { time_ms: @queues.now_ms, during: @running, cause }
+  Job { turn: Turn { number: @jobs_made, label }, origin, frame }
 }
 
 // The failures that nothing has handled so far, in the order that they happened.

@@ -2,16 +2,19 @@ part of machine
 
 // A promise that's resolved with another one follows it. As in JavaScript, it takes a turn in the
 // promise queue to start following, and one more to pass the outcome on.
-fn Machine.resolve(edit self, id: PromiseId, resolution: Value) {
-  :promise(leader) = resolution else return @settle(id, :fulfilled(resolution))
+fn Machine.resolve(edit self, id: PromiseId, resolution: Value, by_call: Span? = none) {
+  :promise(leader) = resolution else return @settle(id, :fulfilled(resolution), by_call)
   if leader == id {
     cycle = @heap.add_error("TypeError", "Chaining cycle detected for promise")
-    return @settle(id, :rejected(@failure(cycle)))
+    return @settle(id, :rejected(@failure(cycle)), by_call)
   }
 
-  label = Label { kind: :link, site: @heap.promises.by_id[id].site }
-  @queue_ready(label, Frame { steps: [:follow(id, leader)], scope: @globals })
+  label = Label { kind: :link, site: @promise_site(id) }
+  frame = Frame { steps: [:follow(id, leader)], scope: @globals }
+  @queue_ready(label, :resolved_with(@promise_site(leader)), frame)
 }
+
+fn Machine.promise_site(self, id: PromiseId) -> Span { @heap.promises.by_id[id].site }
 
 fn Machine.follow(edit self, id: PromiseId, leader: PromiseId) {
   label = Label { kind: :handover, site: @site }
@@ -20,25 +23,34 @@ fn Machine.follow(edit self, id: PromiseId, leader: PromiseId) {
 
 // This is the only place where a function is put aside before it has ended. Its caller carries on.
 fn Machine.wait_for(edit self, awaited: Value) {
-  id = @to_promise(awaited)
   frame = @frames.pop() else panic("an `await` runs in a frame")
   label = Label { kind: :continuation, site: @site }
-  @subscribe(id, Waiter { label, reaction: :resume(frame) })
+  waiter = Waiter { label, reaction: :resume(frame) }
+  if awaited is :promise(id) {
+    @subscribe(id, waiter)
+  } else {
+    @wake(waiter, :fulfilled(awaited), :plain_value_awaited)
+  }
 }
 
-fn Machine.settle(edit self, id: PromiseId, outcome: Outcome) {
+fn Machine.settle(edit self, id: PromiseId, outcome: Outcome, by_call: Span? = none) {
   waiters = @heap.promises.settle(id, outcome)
-  for waiter in take waiters { @wake(waiter, outcome) }
+  cause: Cause = :settled(@promise_site(id), state_of(outcome), by_call)
+  for waiter in take waiters { @wake(waiter, outcome, cause) }
 }
 
 fn Machine.subscribe(edit self, id: PromiseId, take waiter: Waiter) {
   ready = @heap.promises.subscribe(id, waiter) else return
   outcome =
     copy @heap.promises.by_id[id].outcome else panic("only a settled promise gives a waiter back")
-  @wake(ready, outcome)
+  @wake(ready, outcome, :already_settled(@promise_site(id), state_of(outcome)))
 }
 
-fn Machine.wake(edit self, take waiter: Waiter, outcome: Outcome) {
+fn state_of(outcome: Outcome) -> State {
+  if outcome is :fulfilled(_) { :fulfilled } else { :rejected }
+}
+
+fn Machine.wake(edit self, take waiter: Waiter, outcome: Outcome, cause: Cause) {
   var label = copy waiter.label
   match take waiter.reaction {
     :callbacks(callbacks) => {
@@ -57,15 +69,16 @@ fn Machine.wake(edit self, take waiter: Waiter, outcome: Outcome) {
         }
       }
 
-      @queue_ready(label, Frame { steps, scope: @globals, promise: callbacks.result })
+      @queue_ready(label, cause, Frame { steps, scope: @globals, promise: callbacks.result })
     }
     :resume(frame) =>
-      @queue_ready(label, Frame { ..frame, steps: frame.steps + [:receive(outcome)] })
+      @queue_ready(label, cause, Frame { ..frame, steps: frame.steps + [:receive(outcome)] })
   }
 }
 
-fn Machine.queue_ready(edit self, label: Label, take frame: Frame) {
-  @queues.add_ready(Job { label, frame })
+fn Machine.queue_ready(edit self, label: Label, cause: Cause, take frame: Frame) {
+  job = @make_job(label, cause, frame)
+  @queues.add_ready(job)
 }
 
 // `Promise.resolve`, which leaves a promise as it is.
@@ -104,5 +117,5 @@ fn Machine.then(edit self, receiver: Value, on_fulfilled: Value, on_rejected: Va
 
 fn Machine.queue_microtask(edit self, passed: Value) {
   frame = Frame { steps: [:call(@callback(passed), [])], scope: @globals }
-  @queue_ready(Label { kind: :callback, site: @site }, frame)
+  @queue_ready(Label { kind: :callback, site: @site }, :microtask_queued, frame)
 }

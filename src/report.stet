@@ -13,7 +13,7 @@ pub fn excerpt(text: Str, site: Span) -> Text {
   unicode.truncate(printf.replace_control_chars(one_line), excerpt_columns)
 }
 
-fn code_at(text: Str, site: Span) -> Text { "line {site.line}: {excerpt(text, site)}" }
+pub fn code_at(text: Str, site: Span) -> Text { "line {site.line}: {excerpt(text, site)}" }
 
 // `printed` is the real line at the difference, or none if the output had ended.
 pub fn verdict(compared: Comparison, printed: Text?) -> Text {

@@ -40,11 +40,14 @@ fn delay_of(delay: Value) -> Size {
 
 fn Machine.queue_timer(edit self, id: Int) {
   timer = copy @timers[id]
-  job = Job {
-    label: Label { kind: :timer(id), site: timer.site },
-    frame: Frame { steps: [timer.call], scope: @globals },
+  cause: Cause = if timer.key is none {
+    :timer_set(timer.delay_ms)
+  } else {
+    :interval_repeats(timer.delay_ms)
   }
 
+  label = Label { kind: :timer(id), site: timer.site }
+  job = @make_job(label, cause, Frame { steps: [timer.call], scope: @globals })
   @timers[id].key = @queues.add_timer(timer.delay_ms, job)
 }
 

@@ -1,0 +1,108 @@
+// Describes both queues, and what put each entry there.
+import ./job { Cause, Label, Origin }
+import ./machine { Machine }
+import ./report { excerpt }
+import ./source { Span }
+
+pub fn queues(text: Str, run: Machine, has_ended: Bool) -> Text {
+  present = if has_ended {
+    "The exercise ended at {run.queues.now_ms} ms, with nothing left to run."
+  } else {
+    running(text, run)
+  }
+
+  var ready = List<Text>(), timers = List<Text>()
+  for job in run.queues.ready { ready.push(entry(text, job.turn.label, job.origin)) }
+  for (key, job) in run.queues.timers.pairs() {
+    timers.push("due at {key.due_ms} ms, {entry(text, job.turn.label, job.origin)}")
+  }
+
+  [present, numbered("Promise queue", ready), numbered("Timer queue", timers)].join("\n\n")
+}
+
+fn running(text: Str, run: Machine) -> Text {
+  label = run.running.label
+  described = run.running_origin.map(origin => entry(text, label, origin)) else name(label)
+  """
+    Running now, at {run.queues.now_ms} ms:
+      {indented(described, 2)}
+      It has reached {report.code_at(text, run.site)}
+    """
+}
+
+fn numbered(title: Str, entries: [Text]) -> Text {
+  if entries.is_empty() { return "{title}: empty" }
+  var lines: List<Text> = ["{title}, with the next to run first:"]
+  for index, each in entries {
+    marker = "  {index + 1}. "
+    lines.push(marker + indented(each, marker.size))
+  }
+
+  lines.join("\n")
+}
+
+// Indents every line but the first.
+pub fn indented(lines: Str, columns: Size) -> Text {
+  lines.replace("\n", "\n{" ".repeat(columns)}")
+}
+
+pub fn entry(text: Str, label: Label, origin: Origin) -> Text {
+  var lines: List<Text> = [
+    "{name(label)}: {excerpt(text, label.site)}",
+    "Queued at {origin.time_ms} ms by {name(origin.during.label)},",
+    "because {reason(text, label, origin.cause)}.",
+  ]
+  if remark(label) is some(note) { lines.push(note) }
+  lines.join("\n")
+}
+
+pub fn name(label: Label) -> Text {
+  line = label.site.line
+  match label.kind {
+    :script => "the main script"
+    :timer(_) => "the timer from line {line}"
+    :callback => "the callback from line {line}"
+    :continuation => "the code after the await on line {line}"
+    :library_step => "a built-in step from line {line}"
+    :skipped_callback => "the skipped callback from line {line}"
+    :link => "the link for the promise from line {line}"
+    :handover => "the handover to the promise from line {line}"
+  }
+}
+
+// Explains the turns that run none of the learner's code.
+fn remark(label: Label) -> Text? {
+  match label.kind {
+    :script | :timer(_) | :callback | :continuation | :library_step => none
+    :skipped_callback => "It isn't for that outcome, so its turn only passes the outcome on."
+    :link => "A promise takes a turn to start following another one."
+    :handover => "A promise takes a turn to get the outcome of the one that it follows."
+  }
+}
+
+fn reason(text: Str, label: Label, cause: Cause) -> Text {
+  match cause {
+    :timer_set(delay_ms) => "that set a timer for {delay_ms} ms"
+    :interval_repeats(delay_ms) =>
+      "an interval sets its next timer, for {delay_ms} ms, each time it fires"
+    :microtask_queued => "that called queueMicrotask"
+    :settled(promise, state, some(call)) if call != promise =>
+      "{code(text, call)} {state} {promise_name(text, label, promise)}"
+    :settled(promise, state, _) => "{promise_name(text, label, promise)} was {state}"
+    :already_settled(promise, state) => "{promise_name(text, label, promise)} was already {state}"
+    :plain_value_awaited => "await always waits for a turn, even if it isn't given a promise"
+    :resolved_with(leader) => "it was resolved with {promise_name(text, label, leader)}"
+  }
+}
+
+// The entry's own code stands for the promise that it returns, so that can't name another one.
+fn promise_name(text: Str, label: Label, promise: Span) -> Text {
+  if promise != label.site { return "the promise from {code(text, promise)}" }
+  if label.kind is :library_step {
+    "a promise that it made for its own use"
+  } else {
+    "another promise from the same code"
+  }
+}
+
+fn code(text: Str, site: Span) -> Text { "`{excerpt(text, site)}` on line {site.line}" }

@@ -1,0 +1,128 @@
+import ./generated
+
+// The queues at the moment that the exercise prints "here".
+fn shown(text: Str) -> Text {
+  var run = Machine(text)
+  while run.advance() is :printed(line) {
+    if line == "here" { return queues(text, run, has_ended: false) }
+  }
+
+  queues(text, run, has_ended: true)
+}
+
+test "both queues are shown in order, with what put each entry there" {
+  expect shown(`
+    const gate = Promise.withResolvers()
+    setTimeout(() => {}, 50)
+    gate.promise.then(() => {})
+    async function load() { await request("/users", 20) }
+    setTimeout(() => {
+      load()
+      gate.resolve()
+      queueMicrotask(() => {})
+      console.log("here")
+    }, 10)
+    `)
+    == `
+      Running now, at 10 ms:
+        the timer from line 5: setTimeout(() => { load() gate.resolve() queueMicrotask(() => {…
+        Queued at 0 ms by the main script,
+        because that set a timer for 10 ms.
+        It has reached line 9: console.log("here")
+
+      Promise queue, with the next to run first:
+        1. the callback from line 3: gate.promise.then(() => {})
+           Queued at 10 ms by the timer from line 5,
+           because `gate.resolve()` on line 7 fulfilled the promise from `Promise.withResolvers()` on line 1.
+        2. the callback from line 8: queueMicrotask(() => {})
+           Queued at 10 ms by the timer from line 5,
+           because that called queueMicrotask.
+
+      Timer queue, with the next to run first:
+        1. due at 30 ms, the timer from line 4: request("/users", 20)
+           Queued at 10 ms by the timer from line 5,
+           because that set a timer for 20 ms.
+        2. due at 50 ms, the timer from line 2: setTimeout(() => {}, 50)
+           Queued at 0 ms by the main script,
+           because that set a timer for 50 ms.
+      `
+}
+
+test "the turns that run none of the learner's code are shown too" {
+  expect shown(`
+    const leader = Promise.resolve()
+    new Promise(resolve => resolve(leader))
+    queueMicrotask(() => {
+      Promise.reject().then(() => {})
+      Promise.all([1])
+      ;(async () => await 0)()
+      new Promise(done => done(leader))
+      console.log("here")
+    })
+    `)
+      .cut_text("\n\n").1
+    == `
+      Promise queue, with the next to run first:
+        1. the handover to the promise from line 2: new Promise(resolve => resolve(leader))
+           Queued at 0 ms by the link for the promise from line 2,
+           because the promise from `Promise.resolve()` on line 1 was already fulfilled.
+           A promise takes a turn to get the outcome of the one that it follows.
+        2. the skipped callback from line 4: .then(() => {})
+           Queued at 0 ms by the callback from line 3,
+           because the promise from `Promise.reject()` on line 4 was already rejected.
+           It isn't for that outcome, so its turn only passes the outcome on.
+        3. a built-in step from line 5: Promise.all([1])
+           Queued at 0 ms by the callback from line 3,
+           because a promise that it made for its own use was already fulfilled.
+        4. the code after the await on line 6: await 0
+           Queued at 0 ms by the callback from line 3,
+           because await always waits for a turn, even if it isn't given a promise.
+        5. the link for the promise from line 7: new Promise(done => done(leader))
+           Queued at 0 ms by the callback from line 3,
+           because it was resolved with the promise from `Promise.resolve()` on line 1.
+           A promise takes a turn to start following another one.
+
+      Timer queue: empty
+      `
+}
+
+test "a cleared timer isn't shown, and an interval is shown as its next timer" {
+  expect shown(`
+    clearTimeout(setTimeout(() => {}, 99))
+    setInterval(() => {}, 10)
+    setTimeout(console.log, 15, "here")
+    `)
+    .ends_with(`
+      Timer queue, with the next to run first:
+        1. due at 20 ms, the timer from line 2: setInterval(() => {}, 10)
+           Queued at 10 ms by the timer from line 2,
+           because an interval sets its next timer, for 10 ms, each time it fires.
+      `)
+}
+
+test "both queues are empty once the exercise has ended" {
+  expect shown("await sleep(5)") == `
+    The exercise ended at 5 ms, with nothing left to run.
+
+    Promise queue: empty
+
+    Timer queue: empty
+    `
+}
+
+test "the turns in the queues go on to run in the order that they're shown" (seed: u64) {
+  var run = Machine(generated.text_of(generated.exercise(seed)))
+  var turns = List<Int>(), snapshots = List<List<Int>>()
+  while run.advance() is :printed(_) {
+    turns.push_unique(run.running.number)
+    ready = run.queues.ready.map(job => job.turn.number)
+    snapshots.push(
+      [run.running.number] + ready + run.queues.timers.values().map(job => job.turn.number)
+    )
+  }
+
+  // Only the turns that print can be seen to run.
+  for snapshot in snapshots {
+    expect snapshot.filter(turn => turns.has(turn)) == turns.filter(turn => snapshot.has(turn))
+  }
+}
