@@ -1,47 +1,71 @@
 // What each command prints. Both print as they go, since an exercise may never end.
 import io
 import ./comparison { Comparison }
+import ./diagnosis { Difference }
 import ./explanation
 import ./machine { Machine }
 import ./report
 
 // Returns false if a failure was left unhandled.
 pub fn run(text: Str) -> Bool {
-  var running = Machine(text)
-  while running.advance() is :printed(line) { Console.print(line) }
-  failures = running.unhandled()
+  var exercise = Machine(text)
+  while exercise.advance() is :printed(line) { Console.print(line) }
+  failures = exercise.unhandled()
   if failures.is_empty() { return true }
   _ = Stdout.flush()
-  io.print_error(report.unhandled(text, running, failures))
+  io.print_error(report.unhandled(text, exercise, failures))
   false
 }
 
 // Returns true if the prediction is right.
 pub fn check(text: Str, prediction: Str) -> Bool {
-  var running = Machine(text), compared = Comparison(comparison.prediction_lines(prediction))
-  var printed: Text? = none
-  while not compared.has_differed {
-    printed = next_compared_line(edit running)
-    compared.add_printed(printed else break)
+  var exercise = Machine(text), compared = Comparison(comparison.prediction_lines(prediction))
+  var printed = next_compared_line(edit exercise), last_matched_turn: Int? = none
+  while printed is some(line) {
+    compared.add_printed(line)
+    if compared.has_differed { break }
+    last_matched_turn = exercise.running.number
+    printed = next_compared_line(edit exercise)
   }
 
   Console.print(report.verdict(compared, printed))
   if not compared.is_right() {
-    Console.print("\n{explanation.queues(text, running, has_ended: printed is none)}")
+    print_section(explanation.queues(text, exercise, has_ended: printed is none))
+    if compared.next_predicted() is some(predicted) {
+      difference = Difference(exercise, is_mid_turn: last_matched_turn == exercise.running.number)
+      answer = find_later(text, edit exercise, difference, compared, predicted)
+      print_section("Why not {report.quoted(predicted)}?\n  {explanation.indented(answer, 2)}")
+    }
   }
 
   // A failure can still be handled, or happen, after the difference.
-  while next_compared_line(edit running) is not none {}
-  failures = running.unhandled()
-  if not failures.is_empty() {
-    Console.print("\n{report.unhandled(text, running, failures)}")
-  }
-
+  while next_compared_line(edit exercise) is not none {}
+  failures = exercise.unhandled()
+  if not failures.is_empty() { print_section(report.unhandled(text, exercise, failures)) }
   compared.is_right()
 }
 
-fn next_compared_line(edit running: Machine) -> Text? {
-  while running.advance() is :printed(line) {
+// Runs on from the difference until the predicted line is printed, and says what held it back.
+fn find_later(
+  text: Str,
+  edit exercise: Machine,
+  difference: Difference,
+  compared: Comparison,
+  predicted: Str,
+) -> Text {
+  var position = compared.matched + 1
+  while next_compared_line(edit exercise) is some(line) {
+    position += 1
+    if line == predicted { return difference.explain(text, exercise, position) }
+  }
+
+  diagnosis.never_printed(predicted, compared.predicted[..compared.matched])
+}
+
+fn print_section(section: Str) { Console.print("\n{section}") }
+
+fn next_compared_line(edit exercise: Machine) -> Text? {
+  while exercise.advance() is :printed(line) {
     if comparison.significant(line) is some(part) { return part }
   }
 

@@ -129,3 +129,76 @@ test "a prediction that can't be read exits with 2" with scenarios {
       == CommandResult { exit_code: 2, stderr: "what-runs-next: the prediction isn't UTF-8 text\n" }
   })
 }
+
+// What check says about the predicted line, without the heading.
+fn why_not(exercise: Str, prediction: Str) -> Text {
+  write_file("a.js", exercise)
+  output = run_command("check a.js -", input: prediction).stdout
+  answer = output.cut_text("?\n").1 else panic("there's no explanation in {output}")
+  answer.lines().map(line => line.trim()).join("\n")
+}
+
+test "check names the rule that the learner missed" with scenarios {
+  mixed = `
+    const log = console.log
+    setTimeout(log, 20, "late")
+    setTimeout(() => { log("first timer"); queueMicrotask(() => log("inner")); log("more") }, 10)
+    setTimeout(log, 10, "second timer")
+    Promise.resolve("a").then(log)
+    Promise.resolve("b").then(log)
+    new Promise(() => log("executor"))
+    log("end")
+    `
+  with_exercise("", () => {
+    expect why_not(mixed, "end") == `
+      It's printed later, as line 2 of the output, at 0 ms.
+      It comes from the main script, which is running now.
+      Code runs straight on until it waits. Calling an async function or making a promise puts nothing off.
+      `
+    expect why_not(mixed, "a") == `
+      It's printed later, as line 3 of the output, at 0 ms.
+      It comes from the callback from line 5, which is number 1 in the promise queue.
+      A running function is interrupted only where it waits, so what's running now finishes first.
+      `
+    expect why_not(mixed, "executor\nend\nb") == `
+      It's printed later, as line 4 of the output, at 0 ms.
+      It comes from the callback from line 6, which is number 1 in the promise queue.
+      Promise callbacks run in the order that they joined the queue.
+      `
+    expect why_not(mixed, "executor\nend\na\nfirst timer") == `
+      It's printed later, as line 5 of the output, at 10 ms.
+      It comes from the timer from line 3, which is number 1 in the timer queue.
+      All ready promise callbacks run before the next timer.
+      `
+    expect why_not(mixed, "executor\nend\na\nb\nlate") == `
+      It's printed later, as line 9 of the output, at 20 ms.
+      It comes from the timer from line 2, which is number 2 in the timer queue.
+      Timers fire in the order that they're due, and not the order that they were set.
+      `
+    expect why_not(mixed, "executor\nend\na\nb\nsecond timer") == `
+      It's printed later, as line 8 of the output, at 10 ms.
+      It comes from the timer from line 4, which is number 1 in the timer queue.
+      Timers that are due at the same time fire in the order that they were created.
+      `
+    expect why_not(mixed, "executor\nend\na\nb\nfirst timer\nsecond timer")
+      .ends_with("so what's running now finishes first.")
+  })
+}
+
+test "check says what a line that isn't queued yet is waiting for" with scenarios {
+  with_exercise("", () => {
+    exercise = "request('reply', 30)\n  .then(console.log)\nconsole.log('end')"
+    expect why_not(exercise, "reply") == `
+      It's printed later, as line 2 of the output, at 30 ms.
+      It comes from a turn that isn't in either queue yet:
+      the callback from line 2: .then(console.log)
+      Queued at 30 ms by the timer from line 1,
+      because the promise from `request('reply', 30)` on line 1 was fulfilled.
+      So it has to wait for the timer from line 1, which is number 1 in the timer queue.
+      Nothing can run until it has joined a queue and reached the front.
+      `
+    expect why_not(exercise, "Reply").starts_with("The exercise never prints that line.")
+    expect why_not(exercise, "end\nreply\nend")
+      == "It was printed as line 1 of the output, and isn't printed again."
+  })
+}

@@ -29,7 +29,7 @@ pub fn verdict(compared: Comparison, printed: Text?) -> Text {
     """
 }
 
-fn quoted(line: Str) -> Text { "\"{printf.replace_control_chars(line)}\"" }
+pub fn quoted(line: Str) -> Text { "\"{printf.replace_control_chars(line)}\"" }
 
 fn quoted_or_end(line: Text?) -> Text { line.map(quoted) else "nothing more" }
 

@@ -1,0 +1,92 @@
+// Says why the line that the learner predicted didn't come next. That's only known once the
+// exercise has run on past the difference, and printed the line.
+import ./explanation { name }
+import ./job { Origin, Turn }
+import ./machine { Machine }
+
+// What was where at the first difference.
+pub type Difference {
+  running: Turn,
+  is_mid_turn: Bool,  // The line before the difference came from this turn too.
+  now_ms: Int,
+  places: Map<Int, Place>,  // By turn number.
+}
+
+// Positions count from 1, as they're shown.
+type Place = running | ready(position: Int) | timer(position: Int, due_ms: Int)
+
+pub fn Difference.new(run: Machine, is_mid_turn: Bool) -> Difference {
+  var places = Map<Int, Place>()
+  places[run.running.number] = :running
+  for index, job in run.queues.ready { places[job.turn.number] = :ready(index + 1) }
+  var position = 0
+  for (key, job) in run.queues.timers.pairs() {
+    position += 1
+    places[job.turn.number] = :timer(position, key.due_ms)
+  }
+
+  Difference { running: run.running, is_mid_turn, now_ms: run.queues.now_ms, places }
+}
+
+table Rule        | wording: Str {
+  in_order        | "Code runs straight on until it waits. Calling an async function or making a promise puts nothing off."
+  not_interrupted | "A running function is interrupted only where it waits, so what's running now finishes first."
+  oldest_first    | "Promise callbacks run in the order that they joined the queue."
+  promises_first  | "All ready promise callbacks run before the next timer."
+  earliest_first  | "Timers fire in the order that they're due, and not the order that they were set."
+  creation_order  | "Timers that are due at the same time fire in the order that they were created."
+  not_queued      | "Nothing can run until it has joined a queue and reached the front."
+}
+
+// The rule that keeps a later turn from printing at the difference.
+fn Difference.rule(self, later: Turn, origin: Origin?) -> Rule {
+  place = @places.get(later.number) else return :not_queued
+  is_under_way = @is_mid_turn or origin?.during.number == @running.number
+  match place {
+    :running => :in_order
+    :ready(_) | :timer(_, _) if is_under_way => :not_interrupted
+    :ready(_) => :oldest_first
+    :timer(_, _) if @running.label.kind is not :timer(_) => :promises_first
+    :timer(_, due_ms) => if due_ms == @now_ms { :creation_order } else { :earliest_first }
+  }
+}
+
+// `run` has just printed the predicted line, as line `position` of its output.
+pub fn Difference.explain(self, text: Str, run: Machine, position: Int) -> Text {
+  later = run.running
+  var lines: List<Text> = [
+    "It's printed later, as line {position} of the output, at {run.queues.now_ms} ms.",
+  ]
+  if @place_name(later) is some(place) {
+    lines.push("It comes from {place}.")
+  } else {
+    origin =
+      run.running_origin else panic("the main script is running at any difference before it ends")
+    lines.push("It comes from a turn that isn't in either queue yet:")
+    lines.push("  {explanation.indented(explanation.entry(text, later.label, origin), 2)}")
+    if @place_name(origin.during) is some(place) { lines.push("So it has to wait for {place}.") }
+  }
+
+  lines.push(@rule(later, run.running_origin).wording)
+  lines.join("\n")
+}
+
+fn Difference.place_name(self, turn: Turn) -> Text? {
+  match try @places.get(turn.number) {
+    :running => "{name(turn.label)}, which is running now"
+    :ready(position) => "{name(turn.label)}, which is number {position} in the promise queue"
+    :timer(position, _) => "{name(turn.label)}, which is number {position} in the timer queue"
+  }
+}
+
+// `earlier` has the lines before the difference.
+pub fn never_printed(predicted: Str, earlier: [Text]) -> Text {
+  if earlier.find_last_where(line => line == predicted) is some(index) {
+    return "It was printed as line {index + 1} of the output, and isn't printed again."
+  }
+
+  """
+    The exercise never prints that line. If it's spelled right, then its code is skipped,
+    or its timer is cleared, or it waits for a promise that never settles.
+    """
+}
