@@ -41,7 +41,7 @@ pub type Function =
 pub type Cell = scope(Scope) | array(List<Value>) | object(Object) | function(Function)
 
 pub type Heap {
-  cells: Map<Address, Cell> = Map(),
+  pub readonly cells: Map<Address, Cell> = Map(),
   created: Int = 0,
   pub promises: Promises<Waiter>,
 }
@@ -53,6 +53,10 @@ pub fn Heap.add(edit self, take cell: Cell) -> Address {
   @created += 1
   @cells[address] = cell
   address
+}
+
+pub fn Heap.keep_only(edit self, reachable: Set<Address>) {
+  @cells.retain((address, _) => reachable.has(address))
 }
 
 pub fn Heap.scope(self, address: Address) -> edit Scope {

@@ -6,7 +6,7 @@ pub fn outcome(text: Str) -> Text {
   var parts = List<Text>()
   {
     var run = Machine(text)
-    while run.advance() is :printed(line) { parts.push(line) }
+    while next_line(edit run) is some(line) { parts.push(line) }
     for unhandled in run.unhandled() {
       failure = unhandled.failure
       parts.push("unhandled on line {failure.site.line}: {run.show(failure.reason)}")
@@ -16,4 +16,16 @@ pub fn outcome(text: Str) -> Text {
   }
 
   parts.join(" | ")
+}
+
+// Collects garbage after each of the first steps, so that every test also shows that nothing is
+// freed while it's in use.
+pub fn next_line(edit run: Machine) -> Text? {
+  loop {
+    match run.advance(pause_at: if run.steps_taken < 2000 { run.steps_taken + 1 } else { none }) {
+      :printed(line) => return line
+      :paused => run.collect_garbage()
+      :finished => return none
+    }
+  }
 }

@@ -3,6 +3,7 @@ part evaluation, calls, timers, reactions
 
 import ./display
 import ./frame { Frame, Jump, Step }
+import ./garbage { Collector }
 import ./heap { Heap, Native, Object }
 import ./job { Callbacks, Cause, Job, Label, Origin, State, Turn, Waiter }
 import ./operators
@@ -13,6 +14,9 @@ import ./syntax { Change, Loop, NodeId, Operation, Pattern, Program, Target }
 import ./value { Address, Failure, Fault, Outcome, PromiseId, Value, type_error }
 
 const library_text: Str = embed "library.js"
+
+// A small exercise never has its garbage collected.
+const first_collection = 10_000
 
 pub type Machine {
   program: Frozen<Program>,
@@ -28,11 +32,13 @@ pub type Machine {
   pub readonly site: Span,                      // Where the exercise has got to.
   // The lines that the last step printed, until `advance` returns them.
   output: Deque<Text> = Deque(),
+  pub readonly steps_taken: Int = 0,
+  collect_at: Int = first_collection,
   failure_count: Int = 0,
   uncaught: List<Failure> = [],  // Throws that ended a job.
 }
 
-pub type Event = printed(line: Text) | finished
+pub type Event = printed(line: Text) | paused | finished
 
 // `promise_site` is the code that made the rejected promise, or none for a throw that ended a job.
 pub data Unhandled { failure: Failure, promise_site: Span? }
@@ -69,12 +75,16 @@ pub fn Machine.new(text: Str) -> Machine {
   }
 }
 
-// Fails if the exercise reaches something that the language leaves out.
-pub fn Machine.advance(edit self) -> Event {
+// Runs until the exercise prints or ends, or has taken `pause_at` steps in all. Fails if it reaches
+// something that the language leaves out.
+pub fn Machine.advance(edit self, pause_at: Int? = none) -> Event {
   loop {
     if @output.pop_front() is some(line) { return :printed(line) }
     if @frames.is_empty() and not @start_next_job() { return :finished }
+    if @steps_taken == pause_at { return :paused }
+    @steps_taken += 1
     @continue_job()
+    if @held() >= @collect_at { @collect_garbage() }
   }
 }
 
@@ -109,6 +119,23 @@ fn Machine.make_job(edit self, label: Label, cause: Cause, take frame: Frame) ->
   @jobs_made += 1
   origin = Origin { time_ms: @queues.now_ms, during: @running, cause }
   Job { turn: Turn { number: @jobs_made, label }, origin, frame }
+}
+
+// Roughly how much a collection has to look through.
+pub fn Machine.held(self) -> Int {
+  @heap.cells.size + @heap.promises.by_id.size + @queues.ready.size + @timers.size + @uncaught.size
+}
+
+// Between steps, everything that the exercise can reach is in the machine's own fields.
+pub fn Machine.collect_garbage(edit self) {
+  var collector = Collector.new()
+  collector.keep_cell(@globals)
+  for frame in @frames { collector.keep_frame(frame) }
+  for job in @queues.ready { collector.keep_frame(job.frame) }
+  for _, timer in @timers { collector.keep_step(timer.call) }  // A timer's job holds nothing else.
+  for failure in @uncaught { collector.keep_value(failure.reason) }
+  collector.sweep(edit @heap)
+  @collect_at = max(first_collection, 2 * @held())
 }
 
 // The failures that nothing has handled so far, in the order that they happened.

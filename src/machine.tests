@@ -1,5 +1,5 @@
 import ./generated
-import ./helpers { outcome }
+import ./helpers { next_line, outcome }
 
 test "expressions" {
   expect outcome("const n = 2; console.log(`n is $\{n * 3}`, [n], typeof n)")
@@ -384,8 +384,20 @@ test "with no items, all settles at once and race never does, and with some they
 test "generated exercises print what a plain model of the rules prints" (seed: u64) {
   actions = generated.exercise(seed)
   var run = Machine(generated.text_of(actions)), output = List<Text>()
-  while run.advance() is :printed(line) { output.push(line) }
+  while next_line(edit run) is some(line) { output.push(line) }
   model = generated.model_run(actions)
   expect output == model.output
   expect run.unhandled().size == model.unhandled
+}
+
+test "a long exercise holds only what it can reach, and its unhandled failures" {
+  var run = Machine(`
+    Promise.reject(new Error("early"))
+    for (let i = 0; i < 5000; i++) await sleep(1).then(() => [i])
+    console.log(Date.now())
+    `)
+  expect run.advance() == :printed("5000") and run.held() <= first_collection
+  run.collect_garbage()
+  expect run.held() < 50
+  expect run.unhandled().map(each => run.show(each.failure.reason)) == ["Error: early"]
 }

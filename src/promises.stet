@@ -20,12 +20,18 @@ pub type Promises<Waiter> { pub readonly by_id: Map<PromiseId, Promise<Waiter>>,
   claim every id, _ in @by_id { id.number < @created }
 
   // A promise settles at most once.
-  claim every method {
+  claim every method except [keep_only] {
     every id, was in old @by_id {
       if was.outcome is not none {
         @by_id.get(id) is some(now) and identical(now.outcome, was.outcome)
       }
     }
+  }
+
+  // One that has been forgotten never comes back, since its id isn't used again.
+  claim every method {
+    @created >= old @created
+      and every id, _ in @by_id { (old @by_id).has(id) or id.number >= old @created }
   }
 
   // A failure counts as handled only once something has subscribed to its promise.
@@ -94,6 +100,16 @@ pub fn Promises.subscribe(edit self, id: PromiseId, take waiter: Waiter) -> Wait
   if promise.outcome is not none { return waiter }
   promise.waiters.push(waiter)
   none
+}
+
+// Forgets the promises that an exercise can't reach, apart from those that still have to be
+// reported.
+pub fn Promises.keep_only(edit self, reachable: Set<PromiseId>) {
+  claim every id, was in old @by_id {
+    if @by_id.get(id) is some(now) { identical(now, was) } else { not reachable.has(id) }
+  }
+
+  @by_id.retain((id, promise) => reachable.has(id) or promise.is_unhandled_failure())
 }
 
 // The promises that were rejected, and that nothing has subscribed to.
