@@ -6,10 +6,13 @@ import ./explanation
 import ./machine { Machine }
 import ./report
 
+// A few seconds of work. This isn't a limit: the exercise carries on after the warning.
+const steps_before_warning = 50_000_000
+
 // Returns false if a failure was left unhandled.
 pub fn run(text: Str) -> Bool {
   var exercise = Machine(text)
-  while exercise.advance() is :printed(line) { Console.print(line) }
+  while next_line(edit exercise) is some(line) { Console.print(line) }
   failures = exercise.unhandled()
   if failures.is_empty() { return true }
   _ = Stdout.flush()
@@ -65,9 +68,20 @@ fn find_later(
 fn print_section(section: Str) { Console.print("\n{section}") }
 
 fn next_compared_line(edit exercise: Machine) -> Text? {
-  while exercise.advance() is :printed(line) {
+  while next_line(edit exercise) is some(line) {
     if comparison.significant(line) is some(part) { return part }
   }
 
   none
+}
+
+fn next_line(edit exercise: Machine) -> Text? {
+  var event = exercise.advance(pause_at: steps_before_warning)
+  if event is :paused {
+    _ = Stdout.flush()
+    io.print_error(explanation.still_running(exercise))
+    event = exercise.advance()
+  }
+
+  if event is :printed(line) { line } else { none }
 }

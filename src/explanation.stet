@@ -30,6 +30,14 @@ fn running(text: Str, run: Machine) -> Text {
     """
 }
 
+pub fn still_running(run: Machine) -> Text {
+  """
+    This exercise has taken {run.steps_taken.with_commas()} steps, and may never end. Press Ctrl-C to stop it.
+      It's running {name(run.running.label)}, and the clock is at {run.queues.now_ms} ms.
+      Waiting: {run.queues.ready.size} in the promise queue, and {run.queues.timers.size} in the timer queue.
+    """
+}
+
 fn numbered(title: Str, entries: [Text]) -> Text {
   if entries.is_empty() { return "{title}: empty" }
   var lines: List<Text> = ["{title}, with the next to run first:"]

@@ -1,0 +1,26 @@
+#!/bin/sh
+# An exercise whose promise callbacks starve its timer never ends. The learner still gets the
+# explanation, and then a warning that says what's going on.
+set -eu
+
+cat > starve.js <<'END'
+setTimeout(() => console.log("timer"))
+const spin = () => { Promise.resolve().then(spin) }
+spin()
+console.log("end")
+END
+echo timer > guess
+: > err
+
+timeout 100 "$PROGRAM" check starve.js guess > out 2> err &
+pid=$!
+while ! grep -q Waiting err && kill -0 "$pid"; do sleep 0.2; done
+kill "$pid"
+
+grep -F 'It printed:    "end"' out
+cat > expected <<'END'
+This exercise has taken 50,000,000 steps, and may never end. Press Ctrl-C to stop it.
+  It's running the callback from line 2, and the clock is at 0 ms.
+END
+head -n 2 err | diff expected -
+grep -F 'and 1 in the timer queue.' err
