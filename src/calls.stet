@@ -69,13 +69,10 @@ fn Machine.call_native(edit self, native: Native, arguments: [Value]) -> Value {
     :on_failure => @then(first, :undefined, argument(arguments, 1))
     :push => {
       edit items = @heap.array(operators.array_of(@heap, first))
-      items.extend(arguments[1..])
+      for item in arguments[1..] { items.push_back(item) }
       :number(F64(items.size))
     }
-    :shift => {
-      edit items = @heap.array(operators.array_of(@heap, first))
-      if items.is_empty() { :undefined } else { items.remove(0) }
-    }
+    :shift => @heap.array(operators.array_of(@heap, first)).pop_front() else :undefined
     :join => @join(operators.array_of(@heap, first), argument(arguments, 1))
   }
 }

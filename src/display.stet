@@ -24,7 +24,7 @@ fn inspected(heap: Heap, shown: Value, depth: Int) -> Text {
   }
 }
 
-fn inspected_array(heap: Heap, items: [Value], depth: Int) -> Text {
+fn inspected_array(heap: Heap, items: Deque<Value>, depth: Int) -> Text {
   if items.is_empty() { return "[]" }
   if depth > deepest_shown { return "[Array]" }
   "[ {items.map(item => inspected(heap, item, depth + 1)).join(", ")} ]"

@@ -2,7 +2,7 @@ import ./value { string }
 
 test "a string is quoted only inside something else" {
   var heap = Heap.new()
-  list: Value = :array(heap.add(:array([string("a"), string("it's\n"), :number(1.5), :null])))
+  list = heap.add_array([string("a"), string("it's\n"), :number(1.5), :null])
   expect printed(heap, string("a")) == "a"
   expect printed(heap, list) == `[ 'a', "it's\n", 1.5, null ]`
   expect converted(heap, list) == "a,it's\n,1.5,"
@@ -19,8 +19,8 @@ test "objects and errors" {
 
 test "an array that holds itself doesn't hang the printer" {
   var heap = Heap.new()
-  address = heap.add(:array([]))
-  heap.array(address).push(:array(address))
+  address = heap.add(:array(Deque()))
+  heap.array(address).push_back(:array(address))
   expect printed(heap, :array(address)) == "[ [ [ [Array] ] ] ]"
   expect converted(heap, :array(address)) fails :unsupported(_)
 }

@@ -103,7 +103,7 @@ fn Machine.apply(edit self, operation: Operation, operands: [Value]) {
     :binary(operator) => @push(operators.binary(@heap, operator, operands[0], operands[1]))
     :unary(prefix) => @push(operators.unary(prefix, operands[0]))
     :template => @push(value.string(operands.map(part => display.converted(@heap, part)).join("")))
-    :array => @push(:array(@heap.add(:array(operands))))
+    :array => @push(@heap.add_array(operands))
     :object(keys) => @push(@make_object(keys, operands))
     :property => @push(@property(operands[0], operands[1]))
     :wait => @wait_for(operands[0])
@@ -173,7 +173,7 @@ fn Machine.bind(edit self, pattern: Pattern, bound: Value) {
     :items(names) => {
       array = operators.array_of(@heap, bound)
       for index, name in names {
-        @heap.initialize(scope, name, argument(@heap.array(array), index))
+        @heap.initialize(scope, name, @heap.array(array).get(index) else :undefined)
       }
     }
   }

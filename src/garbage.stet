@@ -11,6 +11,7 @@ pub type Collector {
   promises: Set<PromiseId> = Set(),
   unvisited_cells: List<Address> = [],
   unvisited_promises: List<PromiseId> = [],
+  pub readonly values_seen: Int = 0,
 }
 
 pub fn Collector.new() -> Collector { Collector {} }
@@ -24,6 +25,7 @@ fn Collector.keep_promise(edit self, id: PromiseId) {
 }
 
 pub fn Collector.keep_value(edit self, kept: Value) {
+  @values_seen += 1
   match kept {
     :undefined | :null | :bool(_) | :number(_) | :string(_) => {}
     :array(address) | :object(address) | :function(address) => @keep_cell(address)

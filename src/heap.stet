@@ -38,7 +38,7 @@ pub type Function =
   | resolve(PromiseId)
   | reject(PromiseId)
 
-pub type Cell = scope(Scope) | array(List<Value>) | object(Object) | function(Function)
+pub type Cell = scope(Scope) | array(Deque<Value>) | object(Object) | function(Function)
 
 pub type Heap {
   pub readonly cells: Map<Address, Cell> = Map(),
@@ -64,7 +64,7 @@ pub fn Heap.scope(self, address: Address) -> edit Scope {
   scope
 }
 
-pub fn Heap.array(self, address: Address) -> edit List<Value> {
+pub fn Heap.array(self, address: Address) -> edit Deque<Value> {
   :array(items) = edit @cells[address] else panic("a cell keeps its kind")
   items
 }
@@ -77,6 +77,10 @@ pub fn Heap.object(self, address: Address) -> edit Object {
 pub fn Heap.function(self, address: Address) -> Function {
   :function(function) = @cells[address] else panic("a cell keeps its kind")
   function
+}
+
+pub fn Heap.add_array(edit self, take items: List<Value>) -> Value {
+  :array(@add(:array(Deque.of(items))))
 }
 
 pub fn Heap.add_function(edit self, function: Function) -> Value {

@@ -121,7 +121,7 @@ fn Machine.make_job(edit self, label: Label, cause: Cause, take frame: Frame) ->
   Job { turn: Turn { number: @jobs_made, label }, origin, frame }
 }
 
-// Roughly how much a collection has to look through.
+// How many things the run is holding on to.
 pub fn Machine.held(self) -> Int {
   @heap.cells.size + @heap.promises.by_id.size + @queues.ready.size + @timers.size + @uncaught.size
 }
@@ -135,7 +135,9 @@ pub fn Machine.collect_garbage(edit self) {
   for _, timer in @timers { collector.keep_step(timer.call) }  // A timer's job holds nothing else.
   for failure in @uncaught { collector.keep_value(failure.reason) }
   collector.sweep(edit @heap)
-  @collect_at = max(first_collection, 2 * @held())
+
+  // The more work this took, the longer until the next one, so collecting takes linear time in all.
+  @collect_at = max(first_collection, 2 * @held() + collector.values_seen / 4)
 }
 
 // The failures that nothing has handled so far, in the order that they happened.

@@ -148,7 +148,7 @@ pub fn set_property(edit heap: Heap, owner: Value, key: Value, new_value: Value)
     :array(address) if name.to_int() is some(index) and index >= 0 => {
       edit items = heap.array(address)
       if index > items.size { fail Fault.unsupported("leaving a gap in an array") }
-      if index == items.size { items.push(new_value) } else { items[index] = new_value }
+      if index == items.size { items.push_back(new_value) } else { items[index] = new_value }
     }
     else => fail Fault.unsupported("setting `.{name}` of {kind_name(owner)}")
   }

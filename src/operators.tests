@@ -24,7 +24,7 @@ test "a string isn't silently used as a number" {
 
 test "an array grows at its end, and has nothing past it" {
   var heap = Heap.new()
-  list: Value = :array(heap.add(:array([])))
+  list = heap.add_array([])
   set_property(edit heap, list, :number(0.0), :null)
   expect property(heap, list, string("length")) == :number(1.0)
   expect property(heap, list, :number(0.0)) == :null

@@ -100,6 +100,7 @@ test "deep nesting is refused, and doesn't overflow the stack" {
     "f(",
     "if (1) ",
     "f = ",
+    "1 || 1 && 1 === 1 < 1 + 1 * (",
     "() => ",
     "function g() \{",
     "f(() => \{ if (1) return ",

@@ -1,0 +1,39 @@
+#!/bin/sh
+# Exercises that are far larger than a mentor would write finish, and none overflows the stack.
+set -eu
+
+expect_output() {
+  timeout 60 "$PROGRAM" run exercise.js > out
+  [ "$(cat out)" = "$1" ] || { echo "expected $1, but got: $(head -n 3 out)"; exit 1; }
+}
+
+# One expression with 100,000 links.
+{ echo 'Promise.resolve(0)'; yes '.then(n => n + 1)' | head -n 100000; echo '.then(console.log)'; } > exercise.js
+expect_output 100000
+
+# 100,000 requests that are in flight together.
+cat > exercise.js <<'END'
+const requests = []
+for (let i = 0; i < 100000; i++) requests.push(request("r", i * 7919 % 1000, i))
+const replies = await Promise.all(requests)
+console.log(replies[99999], Date.now())
+END
+expect_output '99999 999'
+
+# A long array that's used as a queue.
+cat > exercise.js <<'END'
+const queue = []
+for (let i = 0; i < 500000; i++) queue.push(1)
+let total = 0
+while (queue.length) total += queue.shift()
+console.log(total)
+END
+expect_output 500000
+
+# The last of 100,000 lines is wrong, and then the first, with every other timer in the queue.
+echo 'for (let i = 1; i <= 100000; i++) setTimeout(console.log, 5, i)' > exercise.js
+seq 100000 | timeout 60 "$PROGRAM" check exercise.js -
+seq 99999 | timeout 60 "$PROGRAM" check exercise.js - > out && exit 1
+grep -F 'The first difference is at line 100000 of the output' out
+echo 100000 | timeout 60 "$PROGRAM" check exercise.js - > out && exit 1
+grep -F 'which is number 99999 in the timer queue' out
