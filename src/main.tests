@@ -202,3 +202,23 @@ test "check says what a line that isn't queued yet is waiting for" with scenario
       == "It was printed as line 1 of the output, and isn't printed again."
   })
 }
+
+const examples = embed "../examples/"
+
+table answer(example: Str) -> Str {
+  "1-two-queues.js"      => "start\nend\npromise\ntimeout"
+  "2-settles-once.js"    => "charging\nwaiting\ngave up\ntimed out\nbank answered"
+  "3-lost-update.js"     => "Ayesha sees 1000\nBilal sees 1000\nbalance is 800"
+  "4-forgotten-await.js" => "all done"
+  "5-for-each.js"        => "loaded\nLahore\nQuetta\nKarachi"
+  else                   => panic("every example needs an answer")
+}
+
+test "each example has the answer that was worked out by hand" with scenarios {
+  with_exercise("", () => {
+    for (name, contents) in examples {
+      write_file("a.js", contents)
+      expect run_command("check a.js -", input: answer(name)).exit_code == 0
+    }
+  })
+}
