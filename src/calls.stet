@@ -3,6 +3,8 @@ part of machine
 // JavaScript throws at about this depth too, so runaway recursion is a failure that can be caught.
 const deepest_call = 10_000
 
+const formats = "%s %d %i %f %j %o %O %c %%"
+
 fn Machine.call(edit self, callee: Value, arguments: [Value]) {
   :function(address) = callee else fail type_error("{@show(callee)} is not a function")
   match @heap.function(address) {
@@ -43,8 +45,7 @@ fn Machine.call_native(edit self, native: Native, arguments: [Value]) -> Value {
   first = argument(arguments, 0)
   match native {
     :log => {
-      text = arguments.map(each => @show(each)).join(" ")
-      for line in text.split('\n') { @output.push_back(line) }
+      @log(arguments)
       :undefined
     }
     :new_error => {
@@ -75,6 +76,17 @@ fn Machine.call_native(edit self, native: Native, arguments: [Value]) -> Value {
     :shift => @heap.array(operators.array_of(@heap, first)).pop_front() else :undefined
     :join => @join(operators.array_of(@heap, first), argument(arguments, 1))
   }
+}
+
+fn Machine.log(edit self, arguments: [Value]) {
+  // JavaScript would put the other arguments into the first one.
+  if arguments is [:string(first), _, ..]
+      and formats.words().first_where(each => first.value.contains(each)) is some(format) {
+    fail Fault.unsupported("the format `{format}`")
+  }
+
+  text = arguments.map(each => @show(each)).join(" ")
+  for line in text.split('\n') { @output.push_back(line) }
 }
 
 fn Machine.join(self, array: Address, separator: Value) -> Value {

@@ -53,6 +53,11 @@ test "an exercise can't catch its use of something that the language leaves out"
     == "mistake on line 1: `.trim` of a string isn't part of the exercise language"
 }
 
+test "a format is refused, and isn't printed as it's written" {
+  expect outcome(`console.log("%s"); console.log("50% of", 8); console.log("got %d", 1)`)
+    == "%s | 50% of 8 | mistake on line 1: the format `%d` isn't part of the exercise language"
+}
+
 test "functions are hoisted, and keep the variables around them" {
   expect outcome(`
     const next = counter(10)
