@@ -1,5 +1,5 @@
 // Describes both queues, and what put each entry there.
-import ./job { Cause, Label, Origin }
+import ./job { Cause, Job, Label, Origin }
 import ./machine { Machine }
 import ./report { excerpt }
 import ./source { Span }
@@ -12,9 +12,9 @@ pub fn queues(text: Str, run: Machine, has_ended: Bool) -> Text {
   }
 
   var ready = List<Text>(), timers = List<Text>()
-  for job in run.queues.ready { ready.push(entry(text, job.turn.label, job.origin)) }
+  for job in run.queues.ready { ready.push(queued(text, run, job)) }
   for (key, job) in run.queues.timers.pairs() {
-    timers.push("due at {key.due_ms} ms, {entry(text, job.turn.label, job.origin)}")
+    timers.push("due at {key.due_ms} ms, {queued(text, run, job)}")
   }
 
   [present, numbered("Promise queue", ready), numbered("Timer queue", timers)].join("\n\n")
@@ -52,6 +52,14 @@ fn numbered(title: Str, entries: [Text]) -> Text {
 // Indents every line but the first.
 pub fn indented(lines: Str, columns: Size) -> Text {
   lines.replace("\n", "\n{" ".repeat(columns)}")
+}
+
+// The values tell apart entries that come from the same code, as in a loop.
+fn queued(text: Str, run: Machine, job: Job) -> Text {
+  described = entry(text, job.turn.label, job.origin)
+  carried = job.carried()
+  if carried.all(each => each is :undefined) { return described }
+  "{described}\nIt carries: {report.shortened(carried.map(each => run.show(each)).join(", "))}"
 }
 
 pub fn entry(text: Str, label: Label, origin: Origin) -> Text {

@@ -42,6 +42,7 @@ test "both queues are shown in order, with what put each entry there" {
         1. due at 30 ms, the timer from line 4: request("/users", 20)
            Queued at 10 ms by the timer from line 5,
            because that set a timer for 20 ms.
+           It carries: /users
         2. due at 50 ms, the timer from line 2: setTimeout(() => {}, 50)
            Queued at 0 ms by the main script,
            because that set a timer for 50 ms.
@@ -74,9 +75,11 @@ test "the turns that run none of the learner's code are shown too" {
         3. a built-in step from line 5: Promise.all([1])
            Queued at 0 ms by the callback from line 3,
            because a promise that it made for its own use was already fulfilled.
+           It carries: 1
         4. the code after the await on line 6: await 0
            Queued at 0 ms by the callback from line 3,
            because await always waits for a turn, even if it isn't given a promise.
+           It carries: 0
         5. the link for the promise from line 7: new Promise(done => done(leader))
            Queued at 0 ms by the callback from line 3,
            because it was resolved with the promise from `Promise.resolve()` on line 1.
@@ -84,6 +87,18 @@ test "the turns that run none of the learner's code are shown too" {
 
       Timer queue: empty
       `
+}
+
+test "entries from the same code are told apart by what they carry" {
+  lines = shown(`
+    for (const city of ["Karachi", "Lahore"]) request(city, 5)
+    for (const n of [1, 2]) Promise.reject(new Error(n)).then(() => {})
+    console.log("here")
+    `)
+    .lines()
+    .filter_map(line => line.trim().strip_prefix("It carries: "))
+    .join(" | ")
+  expect lines == "Error: 1 | Error: 2 | Karachi | Lahore"
 }
 
 test "a cleared timer isn't shown, and an interval is shown as its next timer" {

@@ -9,6 +9,16 @@ pub data Job {
   frame: Frame,  // The job's turn lasts until this returns, throws or waits.
 }
 
+// The values that the job's callback or `await` will get.
+pub fn Job.carried(self) -> List<Value> {
+  match @frame.steps.last() {
+    some(:call(_, arguments)) => arguments
+    some(:receive(:fulfilled(result))) => [result]
+    some(:receive(:rejected(failure))) => [failure.reason]
+    else => []
+  }
+}
+
 // No two turns of a run have the same number.
 pub data Turn { number: Int, label: Label }
 

@@ -9,8 +9,11 @@ const excerpt_columns = 64
 
 // A piece of the exercise, cut down to fit on one line.
 pub fn excerpt(text: Str, site: Span) -> Text {
-  one_line = text[site.start..site.end].words().list().join(" ")
-  unicode.truncate(printf.replace_control_chars(one_line), excerpt_columns)
+  shortened(text[site.start..site.end].words().list().join(" "))
+}
+
+pub fn shortened(line: Str) -> Text {
+  unicode.truncate(printf.replace_control_chars(line), excerpt_columns)
 }
 
 pub fn code_at(text: Str, site: Span) -> Text { "line {site.line}: {excerpt(text, site)}" }
