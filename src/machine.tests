@@ -12,6 +12,19 @@ test "expressions" {
     == `{ x: 2, y: 1 } undefined`
 }
 
+test "each kind of value has JavaScript's type, truth and printed form" {
+  values = `[undefined, null, false, 0, "", "a", [], {}, () => {}, new Error(), sleep(1)]`
+  expect outcome("console.log({values}.map(each => typeof each).join())")
+    == "undefined,object,boolean,number,string,string,object,object,function,object,object"
+  expect outcome("console.log({values}.filter(each => each))")
+    == `[ 'a', [], {}, [Function], Error, Promise { <pending> } ]`
+  expect outcome(`const p = Promise.reject(1); p.catch(); console.log(p, "" + p, [[[{ p }, p]]])`)
+    == `Promise { <rejected> 1 } [object Promise] [ [ [ [Object], [Promise] ] ] ] | unhandled on line 1: 1`
+  expect outcome(
+    `let n = 7; n *= 3; n -= 1; n /= 2; n %= 4; console.log(-n, !n, "a😀".length, "a" <= "b")`
+  ) == "-2 false 3 true"
+}
+
 test "a block has its own variables, apart from a var" {
   expect outcome(`let a = 1; { let a = 2; var b = a } console.log(a, b)`) == "1 2"
   expect outcome(`console.log(a); var a = 1`) == "undefined"
