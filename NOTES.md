@@ -7,6 +7,10 @@
 - **What is a "wait"?** It's taken to be `await`. There is also `sleep(ms)`, to have something to wait
   for.
 - **When are two timers "equal"?** When they're due at the same time, even if their delays differ.
+- **When is an interval's timer "created"?** Each repeat is a new timer, created when the last callback
+  ends, as in a browser. So it loses a tie with a timer that was set after `setInterval` but before that.
+- **Should an exercise that never ends be stopped?** The spec gives no limit, so it isn't. After 50 million
+  steps, a few seconds, a warning says what's running, and it carries on until Ctrl-C.
 
 ## Rules that must always hold
 1. A promise settles at most once.
@@ -17,3 +21,18 @@
 6. A prediction is called right only if it's the real output. Otherwise the difference that's shown is
    the first one.
 7. The queues that are shown are the real ones at that difference, with what put each entry there.
+
+## Other rules
+- A prediction is compared line by line, and case matters. Blank lines, and spaces around a line, are
+  ignored on both sides, and blank lines aren't counted in line numbers of the output.
+- Unhandled failures aren't part of the output to predict. They're listed in the order that they happened.
+- A rejection counts as handled if anything subscribes to its promise before the run ends, however late.
+  As in JavaScript, that includes a `Promise.all`, `any` or `race` that has already settled.
+- A throw that nothing catches ends only its own script or callback. The queues carry on, as in a browser.
+- A delay of 0 is 0 ms, and not Node.js's 1 ms. A missing or negative delay is 0, and a fraction is dropped.
+  One above 2,147,483,647 ms is refused, since JavaScript wouldn't wait for it.
+- A syntax mistake, or a name that's declared nowhere, is refused before anything runs. Anything else that
+  the language leaves out stops the run where it's reached, with exit code 2, and can't be caught.
+- More than 10,000 nested calls throw a RangeError, much as in JavaScript. Code that's nested many hundreds
+  of levels deep is refused.
+- Explanations cut a piece of code or a value to 64 columns, and replace control characters.

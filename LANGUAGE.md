@@ -1,0 +1,42 @@
+# The exercise language
+
+An exercise is a UTF-8 file in a small part of JavaScript. Syntax and built-in functions that aren't
+listed here are refused, with the line number. Semicolons are optional, as they are in JavaScript.
+
+## Waiting
+| Write | What happens |
+|-|-|
+| `await x` | The function is put aside, and its caller carries on. The rest of it joins the promise queue once `x` has settled. The main script can wait too. |
+| `async function`, `async () => …` | It runs at once, as far as its first `await`, and returns a promise. |
+| `new Promise((resolve, reject) => …)`, `Promise.withResolvers()` | Only the first `resolve` or `reject` counts. |
+| `Promise.resolve(x)`, `Promise.reject(x)` | A promise that has already settled. `Promise.resolve` leaves a promise as it is. |
+| `.then`, `.catch`, `.finally` | The callback joins the promise queue once the promise has settled. |
+| `Promise.all`, `.allSettled`, `.any`, `.race` | Each takes an array. |
+| `queueMicrotask(f)` | `f` joins the promise queue. |
+| `setTimeout(f, ms, …)`, `setInterval(f, ms, …)` | `f` joins the timer queue. `clearTimeout` and `clearInterval` take it out. |
+| `Date.now()` | The virtual clock, in ms. It starts at 0, and only moves when a timer fires. |
+
+These three aren't in JavaScript. Each returns a promise and sets one timer, and nothing is sent
+anywhere.
+
+| Write | After `ms`, the promise is |
+|-|-|
+| `sleep(ms)` | fulfilled with `undefined` |
+| `request(name, ms)`, `request(name, ms, reply)` | fulfilled with `reply`, or else with `name` |
+| `failingRequest(name, ms)` | rejected with an Error whose message is `name` and " failed" |
+
+## Everything else
+- **Values:** numbers, strings, `` `templates ${x}` ``, `true`, `false`, `null`, `undefined`, arrays,
+  objects, functions, `new Error(message)` and `new TypeError(message)`.
+- **Variables:** `let`, `const` and `var`. `[a, b]` takes an array apart, there or in a parameter.
+- **Statements:** `if`, `while`, `for (…; …; …)`, `for (const x of array)`, `break`, `continue`,
+  `return`, `throw`, and `try` with `catch` and `finally`.
+- **Operators:** `+ - * / %`, `=== !== < <= > >=`, `&& || ?? !`, `? :`, `typeof`, `= += -= *= /= %=`,
+  `++` and `--`.
+- **Arrays** have `length`, `push`, `shift`, `join`, `forEach`, `map` and `filter`. Strings have
+  `length`, and errors have `name` and `message`.
+- **`console.log`** prints its arguments with spaces between them. An array prints as `[ 1, 'a' ]`, an
+  object as `{ id: 7 }` and an error as `Error: message`, each on one line.
+
+Among the things that are left out are `==`, classes, `this`, default parameters, `...`, `?.`, objects
+with a `then` of their own, gaps in an array, and strings that are used as numbers.
