@@ -78,6 +78,8 @@ pub fn Machine.new(text: Str) -> Machine {
 // Runs until the exercise prints or ends, or has taken `pause_at` steps in all. Fails if it reaches
 // something that the language leaves out.
 pub fn Machine.advance(edit self, pause_at: Int? = none) -> Event {
+  claim never uses Queues.take_next except [Machine.start_next_job]
+
   loop {
     if @output.pop_front() is some(line) { return :printed(line) }
     if @frames.is_empty() and not @start_next_job() { return :finished }

@@ -34,7 +34,14 @@ pub type Promises<Waiter> { pub readonly by_id: Map<PromiseId, Promise<Waiter>>,
       and every id, _ in @by_id { (old @by_id).has(id) or id.number >= old @created }
   }
 
-  // A failure counts as handled only once something has subscribed to its promise.
+  // Only subscribing to a promise changes whether it counts as handled.
+  claim every method except [subscribe] {
+    every id, was in old @by_id {
+      if @by_id.get(id) is some(now) { now.is_handled == was.is_handled }
+    }
+  }
+
+  // Until then, a failure is never forgotten.
   claim every method except [subscribe] {
     every id, was in old @by_id {
       if was.is_unhandled_failure() { @by_id.get(id) is some(now) and now.is_unhandled_failure() }
