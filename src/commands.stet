@@ -16,7 +16,7 @@ pub fn run(text: Str) -> Bool {
   failures = exercise.unhandled()
   if failures.is_empty() { return true }
   _ = Stdout.flush()
-  io.print_error(report.unhandled(text, exercise, failures))
+  io.print_error(report.unhandled(exercise, failures))
   false
 }
 
@@ -33,10 +33,10 @@ pub fn check(text: Str, prediction: Str) -> Bool {
 
   Console.print(report.verdict(compared, printed))
   if not compared.is_right() {
-    print_section(explanation.queues(text, exercise, has_ended: printed is none))
+    print_section(explanation.queues(exercise, has_ended: printed is none))
     if compared.next_predicted() is some(predicted) {
       difference = Difference(exercise, is_mid_turn: last_matched_turn == exercise.running.number)
-      answer = find_later(text, edit exercise, difference, compared, predicted)
+      answer = find_later(edit exercise, difference, compared, predicted)
       print_section("Why not {report.quoted(predicted)}?\n  {explanation.indented(answer, 2)}")
     }
   }
@@ -44,13 +44,12 @@ pub fn check(text: Str, prediction: Str) -> Bool {
   // A failure can still be handled, or happen, after the difference.
   while next_compared_line(edit exercise) is not none {}
   failures = exercise.unhandled()
-  if not failures.is_empty() { print_section(report.unhandled(text, exercise, failures)) }
+  if not failures.is_empty() { print_section(report.unhandled(exercise, failures)) }
   compared.is_right()
 }
 
 // Runs on from the difference until the predicted line is printed, and says what held it back.
 fn find_later(
-  text: Str,
   edit exercise: Machine,
   difference: Difference,
   compared: Comparison,
@@ -59,7 +58,7 @@ fn find_later(
   var position = compared.matched + 1
   while next_compared_line(edit exercise) is some(line) {
     position += 1
-    if line == predicted { return difference.explain(text, exercise, position) }
+    if line == predicted { return difference.explain(exercise, position) }
   }
 
   diagnosis.never_printed(predicted, compared.predicted[..compared.matched])

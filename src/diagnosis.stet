@@ -52,7 +52,7 @@ fn Difference.rule(self, later: Turn, origin: Origin?) -> Rule {
 }
 
 // `run` has just printed the predicted line, as line `position` of its output.
-pub fn Difference.explain(self, text: Str, run: Machine, position: Int) -> Text {
+pub fn Difference.explain(self, run: Machine, position: Int) -> Text {
   later = run.running
   var lines: List<Text> = [
     "It's printed later, as line {position} of the output, at {run.queues.now_ms} ms.",
@@ -63,7 +63,7 @@ pub fn Difference.explain(self, text: Str, run: Machine, position: Int) -> Text 
     origin =
       run.running_origin else panic("the main script is running at any difference before it ends")
     lines.push("It comes from a turn that isn't in either queue yet:")
-    lines.push("  {explanation.indented(explanation.entry(text, later.label, origin), 2)}")
+    lines.push("  {explanation.indented(explanation.entry(run, later.label, origin), 2)}")
     if @place_name(origin.during) is some(place) { lines.push("So it has to wait for {place}.") }
   }
 

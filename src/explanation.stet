@@ -4,29 +4,29 @@ import ./machine { Machine }
 import ./report { excerpt }
 import ./source { Span }
 
-pub fn queues(text: Str, run: Machine, has_ended: Bool) -> Text {
+pub fn queues(run: Machine, has_ended: Bool) -> Text {
   present = if has_ended {
     "The exercise ended at {run.queues.now_ms} ms, with nothing left to run."
   } else {
-    running(text, run)
+    running(run)
   }
 
   var ready = List<Text>(), timers = List<Text>()
-  for job in run.queues.ready { ready.push(queued(text, run, job)) }
+  for job in run.queues.ready { ready.push(queued(run, job)) }
   for (key, job) in run.queues.timers.pairs() {
-    timers.push("due at {key.due_ms} ms, {queued(text, run, job)}")
+    timers.push("due at {key.due_ms} ms, {queued(run, job)}")
   }
 
   [present, numbered("Promise queue", ready), numbered("Timer queue", timers)].join("\n\n")
 }
 
-fn running(text: Str, run: Machine) -> Text {
+fn running(run: Machine) -> Text {
   label = run.running.label
-  described = run.running_origin.map(origin => entry(text, label, origin)) else name(label)
+  described = run.running_origin.map(origin => entry(run, label, origin)) else name(label)
   """
     Running now, at {run.queues.now_ms} ms:
       {indented(described, 2)}
-      It has reached {report.code_at(text, run.site)}
+      It has reached {report.code_at(run, run.site)}
     """
 }
 
@@ -55,18 +55,18 @@ pub fn indented(lines: Str, columns: Size) -> Text {
 }
 
 // The values tell apart entries that come from the same code, as in a loop.
-fn queued(text: Str, run: Machine, job: Job) -> Text {
-  described = entry(text, job.turn.label, job.origin)
+fn queued(run: Machine, job: Job) -> Text {
+  described = entry(run, job.turn.label, job.origin)
   carried = job.carried()
   if carried.all(each => each is :undefined) { return described }
   "{described}\nIt carries: {report.shortened(carried.map(each => run.show(each)).join(", "))}"
 }
 
-pub fn entry(text: Str, label: Label, origin: Origin) -> Text {
+pub fn entry(run: Machine, label: Label, origin: Origin) -> Text {
   var lines: List<Text> = [
-    "{name(label)}: {excerpt(text, label.site)}",
+    "{name(label)}: {excerpt(run, label.site)}",
     "Queued at {origin.time_ms} ms by {name(origin.during.label)},",
-    "because {reason(text, label, origin.cause)}.",
+    "because {reason(run, label, origin.cause)}.",
   ]
   if remark(label) is some(note) { lines.push(note) }
   lines.join("\n")
@@ -96,24 +96,24 @@ fn remark(label: Label) -> Text? {
   }
 }
 
-fn reason(text: Str, label: Label, cause: Cause) -> Text {
+fn reason(run: Machine, label: Label, cause: Cause) -> Text {
   match cause {
     :timer_set(delay_ms) => "that set a timer for {delay_ms} ms"
     :interval_repeats(delay_ms) =>
       "an interval sets its next timer, for {delay_ms} ms, each time it fires"
     :microtask_queued => "that called queueMicrotask"
     :settled(promise, state, some(call)) if call != promise =>
-      "{code(text, call)} {state} {promise_name(text, label, promise)}"
-    :settled(promise, state, _) => "{promise_name(text, label, promise)} was {state}"
-    :already_settled(promise, state) => "{promise_name(text, label, promise)} was already {state}"
+      "{code(run, call)} {state} {promise_name(run, label, promise)}"
+    :settled(promise, state, _) => "{promise_name(run, label, promise)} was {state}"
+    :already_settled(promise, state) => "{promise_name(run, label, promise)} was already {state}"
     :plain_value_awaited => "await always waits for a turn, even if it isn't given a promise"
-    :resolved_with(leader) => "it was resolved with {promise_name(text, label, leader)}"
+    :resolved_with(leader) => "it was resolved with {promise_name(run, label, leader)}"
   }
 }
 
 // The entry's own code stands for the promise that it returns, so that can't name another one.
-fn promise_name(text: Str, label: Label, promise: Span) -> Text {
-  if promise != label.site { return "the promise from {code(text, promise)}" }
+fn promise_name(run: Machine, label: Label, promise: Span) -> Text {
+  if promise != label.site { return "the promise from {code(run, promise)}" }
   if label.kind is :library_step {
     "a promise that it made for its own use"
   } else {
@@ -121,4 +121,4 @@ fn promise_name(text: Str, label: Label, promise: Span) -> Text {
   }
 }
 
-fn code(text: Str, site: Span) -> Text { "`{excerpt(text, site)}` on line {site.line}" }
+fn code(run: Machine, site: Span) -> Text { "`{excerpt(run, site)}` on line {site.line}" }

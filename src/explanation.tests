@@ -4,10 +4,10 @@ import ./generated
 fn shown(text: Str) -> Text {
   var run = Machine(text)
   while run.advance() is :printed(line) {
-    if line == "here" { return queues(text, run, has_ended: false) }
+    if line == "here" { return queues(run, has_ended: false) }
   }
 
-  queues(text, run, has_ended: true)
+  queues(run, has_ended: true)
 }
 
 test "both queues are shown in order, with what put each entry there" {

@@ -19,6 +19,7 @@ const library_text: Str = embed "library.js"
 const first_collection = 10_000
 
 pub type Machine {
+  pub readonly text: Text,  // The exercise, which every site is a part of.
   program: Frozen<Program>,
   heap: Heap,
   globals: Address,
@@ -65,6 +66,7 @@ pub fn Machine.new(text: Str) -> Machine {
   frames: List<Frame> = [Frame { steps: [:start(script)], scope: globals }]
   running = Turn { number: 0, label: Label { kind: :script, site } }
   Machine {
+    text,
     program: Frozen.of(program),
     heap,
     globals,

@@ -8,15 +8,15 @@ import ./source { Span }
 const excerpt_columns = 64
 
 // A piece of the exercise, cut down to fit on one line.
-pub fn excerpt(text: Str, site: Span) -> Text {
-  shortened(text[site.start..site.end].words().list().join(" "))
+pub fn excerpt(run: Machine, site: Span) -> Text {
+  shortened(run.text[site.start..site.end].words().list().join(" "))
 }
 
 pub fn shortened(line: Str) -> Text {
   unicode.truncate(printf.replace_control_chars(line), excerpt_columns)
 }
 
-pub fn code_at(text: Str, site: Span) -> Text { "line {site.line}: {excerpt(text, site)}" }
+pub fn code_at(run: Machine, site: Span) -> Text { "line {site.line}: {excerpt(run, site)}" }
 
 // `printed` is the real line at the difference, or none if the output had ended.
 pub fn verdict(compared: Comparison, printed: Text?) -> Text {
@@ -36,14 +36,14 @@ pub fn quoted(line: Str) -> Text { "\"{printf.replace_control_chars(line)}\"" }
 
 fn quoted_or_end(line: Text?) -> Text { line.map(quoted) else "nothing more" }
 
-pub fn unhandled(text: Str, run: Machine, failures: [Unhandled]) -> Text {
+pub fn unhandled(run: Machine, failures: [Unhandled]) -> Text {
   count = failures.size.with_noun("failure was", "failures were")
   var lines: List<Text> = ["{count} left unhandled:"]
   for each in failures {
     lines.push("  {printf.replace_control_chars(run.show(each.failure.reason))}")
-    lines.push("    It failed at {each.failure.time_ms} ms, on {code_at(text, each.failure.site)}")
+    lines.push("    It failed at {each.failure.time_ms} ms, on {code_at(run, each.failure.site)}")
     lines.push(match each.promise_site {
-      some(site) => "    Nothing handles the promise from {code_at(text, site)}"
+      some(site) => "    Nothing handles the promise from {code_at(run, site)}"
       none => "    Nothing caught it."
     })
   }
