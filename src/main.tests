@@ -203,6 +203,226 @@ test "check says what a line that isn't queued yet is waiting for" with scenario
   })
 }
 
+// Expects exit code 1, and `answer` as the whole output.
+fn expect_wrong(exercise: Str, prediction: Str, answer: Str) {
+  with_exercise(exercise, () => {
+    expect run_command("check a.js -", input: prediction)
+      == CommandResult { exit_code: 1, stdout: "{answer}\n" }
+  })
+}
+
+test "no cause is guessed for a line whose code prints a different value" with scenarios {
+  exercise = `
+    let balance = 1000
+
+    async function withdraw(name, amount) {
+      const seen = balance
+      console.log(`${name} sees ${seen}`)
+      await request("/approve", 50)
+      balance = seen - amount
+    }
+
+    await Promise.all([withdraw("Ayesha", 300), withdraw("Bilal", 200)])
+    console.log(`balance is ${balance}`)
+    `
+  expect_wrong(
+    exercise,
+    "Ayesha sees 1000\nBilal sees 700\nbalance is 500\n",
+    `
+      The first difference is at line 2 of the output, after "Ayesha sees 1000".
+        You predicted: "Bilal sees 700"
+        It printed:    "Bilal sees 1000"
+
+      Running now, at 0 ms:
+        the main script
+        It has reached line 5: console.log(`${name} sees ${seen}`)
+
+      Promise queue: empty
+
+      Timer queue, with the next to run first:
+        1. due at 50 ms, the timer from line 6: request("/approve", 50)
+           Queued at 0 ms by the main script,
+           because that set a timer for 50 ms.
+           It carries: /approve
+
+      Why not "Bilal sees 700"?
+        The exercise never prints that line.
+        Check its spelling, whether its code prints a different value, and whether its code ever runs.
+      `,
+  )
+}
+
+test "no cause is guessed for a line whose loop variable has moved on" with scenarios {
+  exercise = `
+    for (var i = 0; i < 3; i++) setTimeout(() => console.log(i), 0)
+    `
+  expect_wrong(
+    exercise,
+    "0\n1\n2\n",
+    `
+      The first difference is at line 1 of the output.
+        You predicted: "0"
+        It printed:    "3"
+
+      Running now, at 0 ms:
+        the timer from line 1: setTimeout(() => console.log(i), 0)
+        Queued at 0 ms by the main script,
+        because that set a timer for 0 ms.
+        It has reached line 1: console.log(i)
+
+      Promise queue: empty
+
+      Timer queue, with the next to run first:
+        1. due at 0 ms, the timer from line 1: setTimeout(() => console.log(i), 0)
+           Queued at 0 ms by the main script,
+           because that set a timer for 0 ms.
+        2. due at 0 ms, the timer from line 1: setTimeout(() => console.log(i), 0)
+           Queued at 0 ms by the main script,
+           because that set a timer for 0 ms.
+
+      Why not "0"?
+        The exercise never prints that line.
+        Check its spelling, whether its code prints a different value, and whether its code ever runs.
+      `,
+  )
+}
+
+test "no cause is guessed for a line in a catch that never runs" with scenarios {
+  exercise = `
+    async function save(order) {
+      await failingRequest(order, 20)
+      console.log("saved", order)
+    }
+
+    try {
+      save("order 7")
+      console.log("all done")
+    } catch (error) {
+      console.log("caught", error.message)
+    }
+    `
+  expect_wrong(
+    exercise,
+    "caught order 7 failed\n",
+    `
+      The first difference is at line 1 of the output.
+        You predicted: "caught order 7 failed"
+        It printed:    "all done"
+
+      Running now, at 0 ms:
+        the main script
+        It has reached line 8: console.log("all done")
+
+      Promise queue: empty
+
+      Timer queue, with the next to run first:
+        1. due at 20 ms, the timer from line 2: failingRequest(order, 20)
+           Queued at 0 ms by the main script,
+           because that set a timer for 20 ms.
+           It carries: Error: order 7 failed
+
+      Why not "caught order 7 failed"?
+        The exercise never prints that line.
+        Check its spelling, whether its code prints a different value, and whether its code ever runs.
+
+      1 failure was left unhandled:
+        Error: order 7 failed
+          It failed at 20 ms, on line 2: failingRequest(order, 20)
+          Nothing handles the promise from line 7: save("order 7")
+      `,
+  )
+}
+
+test "no cause is guessed for a line whose timer is cleared" with scenarios {
+  exercise = `
+    const id = setTimeout(() => console.log("late"), 10)
+    clearTimeout(id)
+    console.log("cleared")
+    `
+  expect_wrong(
+    exercise,
+    "cleared\nlate\n",
+    `
+      The first difference is at line 2 of the output, after "cleared".
+        You predicted: "late"
+        It printed:    nothing more
+
+      The exercise ended at 0 ms, with nothing left to run.
+
+      Promise queue: empty
+
+      Timer queue: empty
+
+      Why not "late"?
+        The exercise never prints that line.
+        Check its spelling, whether its code prints a different value, and whether its code ever runs.
+      `,
+  )
+}
+
+test "a line that was printed earlier isn't called never printed" with scenarios {
+  exercise = `
+    console.log("once")
+    Promise.resolve().then(() => console.log("then"))
+    `
+  expect_wrong(
+    exercise,
+    "once\nonce\nthen\n",
+    `
+      The first difference is at line 2 of the output, after "once".
+        You predicted: "once"
+        It printed:    "then"
+
+      Running now, at 0 ms:
+        the callback from line 2: .then(() => console.log("then"))
+        Queued at 0 ms by the main script,
+        because the promise from `Promise.resolve()` on line 2 was already fulfilled.
+        It has reached line 2: console.log("then")
+
+      Promise queue: empty
+
+      Timer queue: empty
+
+      Why not "once"?
+        It was printed as line 1 of the output, and isn't printed again.
+      `,
+  )
+}
+
+test "a line that's printed later isn't called never printed" with scenarios {
+  exercise = `
+    let n = 0
+    setTimeout(() => console.log("n is", n), 5)
+    console.log("n is", n)
+    n = 1
+    `
+  expect_wrong(
+    exercise,
+    "n is 1\nn is 0\n",
+    `
+      The first difference is at line 1 of the output.
+        You predicted: "n is 1"
+        It printed:    "n is 0"
+
+      Running now, at 0 ms:
+        the main script
+        It has reached line 3: console.log("n is", n)
+
+      Promise queue: empty
+
+      Timer queue, with the next to run first:
+        1. due at 5 ms, the timer from line 2: setTimeout(() => console.log("n is", n), 5)
+           Queued at 0 ms by the main script,
+           because that set a timer for 5 ms.
+
+      Why not "n is 1"?
+        It's printed later, as line 2 of the output, at 5 ms.
+        It comes from the timer from line 2, which is number 1 in the timer queue.
+        A running function is interrupted only where it waits, so what's running now finishes first.
+      `,
+  )
+}
+
 const examples = embed "../examples/"
 
 table answer(example: Str) -> Str {
