@@ -74,28 +74,42 @@ data Listener { on_success: List<Action>, on_failure: List<Action>? }
 
 data ModelPromise { state: State = :pending, listeners: List<Listener> = [] }
 
-data ModelTimer { due: Int, actions: List<Action> }
+pub type TurnKind = script | callback | timer
+
+pub data ModelTurn {
+  kind: TurnKind = :script,
+  number: Int = 0,        // Turns are numbered as they join a queue.
+  lines_before: Int = 0,  // How many lines had been printed by then.
+  time: Int = 0,          // When it runs.
+  actions: List<Action>,
+  is_sleep: Bool = false,  // Its actions don't run in this turn, but join the promise queue.
+}
 
 pub type Model {
   pub output: List<Text> = [],
+  pub printed_by: List<ModelTurn> = [],  // One for each line of the output.
   pub unhandled: Int = 0,
-  now: Int = 0,
+  running: ModelTurn,
+  turns_queued: Int = 0,
   promises: List<ModelPromise>,
-  ready: List<List<Action>> = [],
-  timers: List<ModelTimer> = [],  // In creation order.
+  ready: List<ModelTurn> = [],
+  timers: List<ModelTurn> = [],  // In creation order.
 }
 
 pub fn model_run(actions: [Action]) -> Model {
-  var model = Model { promises: List.filled(promise_count, ModelPromise {}) }
+  var model = Model {
+    running: ModelTurn { actions },
+    promises: List.filled(promise_count, ModelPromise {}),
+  }
+
   model.perform(actions)
   loop {
-    while not model.ready.is_empty() { model.perform(model.ready.remove(0)) }
-    earliest = model.timers.map(timer => timer.due).min() else break
+    while not model.ready.is_empty() { model.take_turn(model.ready.remove(0)) }
+    earliest = model.timers.map(timer => timer.time).min() else break
     timer = model.timers.remove(
-      model.timers.find_where(each => each.due == earliest) else panic("it's there")
+      model.timers.find_where(each => each.time == earliest) else panic("it's there")
     )
-    model.now = timer.due
-    model.perform(timer.actions)
+    model.take_turn(timer)
   }
 
   model.unhandled += model.promises.count(
@@ -104,18 +118,39 @@ pub fn model_run(actions: [Action]) -> Model {
   model
 }
 
+fn Model.take_turn(edit self, turn: ModelTurn) {
+  @running = turn
+  if turn.is_sleep { @queue(:callback, turn.actions) } else { @perform(turn.actions) }
+}
+
+fn Model.queue(edit self, kind: TurnKind, actions: [Action], ms: Int = 0, is_sleep: Bool = false) {
+  @turns_queued += 1
+  turn = ModelTurn {
+    kind,
+    number: @turns_queued,
+    lines_before: @output.size,
+    time: @running.time + ms,
+    actions,
+    is_sleep,
+  }
+
+  if kind is :timer { @timers.push(turn) } else { @ready.push(turn) }
+}
+
 fn Model.perform(edit self, actions: [Action]) {
   for index, action in actions {
     match action {
-      :print(number) => @output.push("{number} at {@now}")
+      :print(number) => {
+        @output.push("{number} at {@running.time}")
+        @printed_by.push(@running)
+      }
       :resolve(promise) => @settle(promise, :fulfilled)
       :reject(promise) => @settle(promise, :rejected)
       :wait(promise) =>
         return @listen(promise, Listener { on_success: actions[index + 1..], on_failure: none })
-      :sleep(ms) =>
-        return @timers.push(ModelTimer { due: @now + ms, actions: actions[index + 1..] })
+      :sleep(ms) => return @queue(:timer, actions[index + 1..], ms, is_sleep: true)
       :call(inner) => @perform(inner)
-      :set_timer(ms, inner) => @timers.push(ModelTimer { due: @now + ms, actions: inner })
+      :set_timer(ms, inner) => @queue(:timer, inner, ms)
       :then(promise, inner) => @listen(promise, Listener { on_success: inner, on_failure: none })
       :on_failure(promise, inner) =>
         @listen(promise, Listener { on_success: [], on_failure: inner })
@@ -137,9 +172,9 @@ fn Model.listen(edit self, promise: Int, listener: Listener) {
 fn Model.notify(edit self, listener: Listener, state: State) {
   match state {
     :pending => {}
-    :fulfilled => @ready.push(listener.on_success)
+    :fulfilled => @queue(:callback, listener.on_success)
     :rejected => if listener.on_failure is some(actions) {
-      @ready.push(actions)
+      @queue(:callback, actions)
     } else {
       @unhandled += 1
     }

@@ -1,5 +1,7 @@
 // These tests run the real main on a simulated machine.
+import sim
 import server/scenarios { CommandResult, run_command, start_command, write_file }
+import ./generated { Action, Model, ModelTurn }
 
 fn with_exercise(text: Str, scene: fn()) {
   scenarios.run(main, autostart: false, files: [("a.js", text)], scene)
@@ -130,12 +132,12 @@ test "a prediction that can't be read exits with 2" with scenarios {
   })
 }
 
-// What check says about the predicted line, without the heading.
+// What check says about the predicted line, without the heading or any later section.
 fn why_not(exercise: Str, prediction: Str) -> Text {
   write_file("a.js", exercise)
   output = run_command("check a.js -", input: prediction).stdout
   answer = output.cut_text("?\n").1 else panic("there's no explanation in {output}")
-  answer.lines().map(line => line.trim()).join("\n")
+  answer.cut_text("\n\n").0.lines().map(line => line.trim()).join("\n")
 }
 
 test "check names the rule that the learner missed" with scenarios {
@@ -421,6 +423,97 @@ test "a line that's printed later isn't called never printed" with scenarios {
         A running function is interrupted only where it waits, so what's running now finishes first.
       `,
   )
+}
+
+// Whether `rule` really is what puts the turn `later` after the turn `running`. A sentence that
+// isn't listed here counts as untrue.
+fn is_true_cause(rule: Str, running: ModelTurn, later: ModelTurn, is_queued: Bool) -> Bool {
+  kinds = (running.kind, later.kind)
+  match rule {
+    "Code runs straight on until it waits. Calling an async function or making a promise puts nothing off." =>
+      later.number == running.number
+    "A running function is interrupted only where it waits, so what's running now finishes first." =>
+      is_queued and later.number != running.number
+    "Promise callbacks run in the order that they joined the queue." =>
+      is_queued and kinds is (:callback, :callback) and running.number < later.number
+    "All ready promise callbacks run before the next timer." =>
+      is_queued and kinds is (:callback, :timer)
+    "Timers fire in the order that they're due, and not the order that they were set." =>
+      is_queued and kinds is (:timer, :timer) and running.time < later.time
+    "Timers that are due at the same time fire in the order that they were created." => is_queued
+      and kinds is (:timer, :timer)
+      and running.time == later.time
+      and running.number < later.number
+    "Nothing can run until it has joined a queue and reached the front." => not is_queued
+    else => false
+  }
+}
+
+// The model prints the predicted line at index `found`, which is after the difference at `at`.
+fn expect_true_of_later_line(answer: Str, model: Model, at: Int, found: Int) {
+  running = model.printed_by[at]
+  later = model.printed_by[found]
+  is_queued = later.lines_before <= at
+  lines = answer.lines()
+  expect lines[0] == "It's printed later, as line {found + 1} of the output, at {later.time} ms."
+  expect lines[1].ends_with(
+    if later.number == running.number {
+      "which is running now."
+    } else if not is_queued {
+      "isn't in either queue yet:"
+    } else if later.kind is :timer {
+      "in the timer queue."
+    } else {
+      "in the promise queue."
+    }
+  )
+  expect is_true_cause(lines[lines.size - 1], running, later, is_queued)
+}
+
+// Predicts the first `at` lines rightly, and then `guess`.
+fn expect_true_answer(actions: [Action], model: Model, at: Int, guess: Str) {
+  if model.output.get(at) == guess { return }
+  answer = why_not(generated.text_of(actions), "{model.output[..at].join("\n")}\n{guess}")
+  if model.output[at..].find_where(line => line == guess) is some(ahead) {
+    expect_true_of_later_line(answer, model, at, at + ahead)
+  } else if model.output.find_last_where(line => line == guess) is some(index) {
+    expect answer == "It was printed as line {index + 1} of the output, and isn't printed again."
+  } else {
+    expect answer == `
+      The exercise never prints that line.
+      Check its spelling, whether its code prints a different value, and whether its code ever runs.
+      `
+  }
+}
+
+test "the answer to a wrong prediction is true of the model's run" (seed: u64) with scenarios {
+  set_time_limit(120s)
+  actions = generated.exercise(seed)
+  model = generated.model_run(actions)
+  with_exercise("", () => {
+    for at, running in model.printed_by {
+      // The next turn's first line is the likeliest mistake, and brings out the rules about queues.
+      next = at + (model.printed_by[at..].find_where(turn => turn.number != running.number) else 0)
+
+      // This line's code may print it, or print another time, or never run.
+      invented = "{1 + Sim.below(model.output.size)} at {Sim.below(3) * 5}"
+      any_line = model.output[Sim.below(model.output.size)]
+      guesses: List<Text> = [model.output[next], any_line, invented]
+      expect_true_answer(actions, model, at, sim.one_of(guesses))
+    }
+  })
+}
+
+fn small_action() -> Action { each(Action.print(1), Action.print(2), Action.sleep(0)) }
+
+test "the answer is true wherever a line is repeated, or is missing" with scenarios {
+  actions: List<Action> = [small_action(), small_action(), small_action(), small_action()]
+  model = generated.model_run(actions)
+  with_exercise("", () => {
+    for at in 0..=model.output.size {
+      for guess in ["1 at 0", "2 at 0", "1 at"] { expect_true_answer(actions, model, at, guess) }
+    }
+  })
 }
 
 const examples = embed "../examples/"
