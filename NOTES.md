@@ -1,6 +1,12 @@
 # Notes
 
 ## Open questions
+- **May two descriptions of a turn be reworded to meet rule 8?** The owner asked for the queues, and the
+  answer for a later line, to stay as they are, so these do. Each misleads in one case:
+  - `.then(console.log("x"))` is skipped because it wasn't given a function, but its entry says "It isn't
+    for that outcome".
+  - When a loop repeats `p = p.finally(f)`, a step that waited for the previous round's promise is said to
+    have waited for "a promise that it made for its own use".
 - **Which language do the learners use at work?** The spec doesn't say. Its promises, timers and two
   queues are JavaScript's, so exercises are written in a small part of JavaScript, and where the spec
   is silent, callbacks run in the order that JavaScript gives them.
@@ -21,6 +27,8 @@
 6. A prediction is called right only if it's the real output. Otherwise the difference that's shown is
    the first one.
 7. The queues that are shown are the real ones at that difference, with what put each entry there.
+8. An explanation never states a cause that is untrue of the run.
+9. A line is said to be never printed exactly when it is nowhere in the real output.
 
 ## Other rules
 - A prediction is compared line by line, and case matters. Blank lines, and spaces around a line, are

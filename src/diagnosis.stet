@@ -85,8 +85,9 @@ pub fn never_printed(predicted: Str, earlier: [Text]) -> Text {
     return "It was printed as line {index + 1} of the output, and isn't printed again."
   }
 
+  // A prediction doesn't say which code the learner had in mind, so any cause would be a guess.
   """
-    The exercise never prints that line. If it's spelled right, then its code is skipped,
-    or its timer is cleared, or it waits for a promise that never settles.
+    The exercise never prints that line.
+    Check its spelling, whether its code prints a different value, and whether its code ever runs.
     """
 }
