@@ -1,12 +1,6 @@
 # Notes
 
 ## Open questions
-- **May two descriptions of a turn be reworded to meet rule 8?** The owner asked for the queues, and the
-  answer for a later line, to stay as they are, so these do. Each misleads in one case:
-  - `.then(console.log("x"))` is skipped because it wasn't given a function, but its entry says "It isn't
-    for that outcome".
-  - When a loop repeats `p = p.finally(f)`, a step that waited for the previous round's promise is said to
-    have waited for "a promise that it made for its own use".
 - **Which language do the learners use at work?** The spec doesn't say. Its promises, timers and two
   queues are JavaScript's, so exercises are written in a small part of JavaScript, and where the spec
   is silent, callbacks run in the order that JavaScript gives them.
@@ -29,6 +23,8 @@
 7. The queues that are shown are the real ones at that difference, with what put each entry there.
 8. An explanation never states a cause that is untrue of the run.
 9. A line is said to be never printed exactly when it is nowhere in the real output.
+10. What a queue entry says about why it is skipped is true of the run.
+11. A callback that isn't a function still takes one turn, and passes the outcome on unchanged.
 
 ## Other rules
 - A prediction is compared line by line, and case matters. Blank lines, and spaces around a line, are
@@ -43,4 +39,7 @@
   the language leaves out stops the run where it's reached, with exit code 2, and can't be caught.
 - More than 10,000 nested calls throw a RangeError, much as in JavaScript. Code that's nested many hundreds
   of levels deep is refused.
+- A skipped callback "isn't for that outcome" only if it's a `.catch` that a success reaches, or a `.then`
+  with fewer than two arguments that a failure reaches. Any other "wasn't given a function for that
+  outcome". A `.finally` with no function is shown as a built-in step, and not as skipped.
 - Explanations cut a piece of code or a value to 64 columns, and replace control characters.

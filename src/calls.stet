@@ -66,8 +66,8 @@ fn Machine.call_native(edit self, native: Native, arguments: [Value]) -> Value {
     :resolved => :promise(@to_promise(first))
     :rejected => :promise(@settled_promise(:rejected(@failure(first))))
     :with_resolvers => @promise_with_resolvers()
-    :then => @then(first, argument(arguments, 1), argument(arguments, 2))
-    :on_failure => @then(first, :undefined, argument(arguments, 1))
+    :then => @then(first, argument(arguments, 1), arguments.get(2))
+    :on_failure => @then(first, none, argument(arguments, 1))
     :push => {
       edit items = @heap.array(operators.array_of(@heap, first))
       for item in arguments[1..] { items.push_back(item) }

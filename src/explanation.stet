@@ -80,7 +80,7 @@ pub fn name(label: Label) -> Text {
     :callback => "the callback from line {line}"
     :continuation => "the code after the await on line {line}"
     :library_step => "a built-in step from line {line}"
-    :skipped_callback => "the skipped callback from line {line}"
+    :skipped_callback(_) => "the skipped callback from line {line}"
     :link => "the link for the promise from line {line}"
     :handover => "the handover to the promise from line {line}"
   }
@@ -90,7 +90,10 @@ pub fn name(label: Label) -> Text {
 fn remark(label: Label) -> Text? {
   match label.kind {
     :script | :timer(_) | :callback | :continuation | :library_step => none
-    :skipped_callback => "It isn't for that outcome, so its turn only passes the outcome on."
+    :skipped_callback(:for_other_outcome) =>
+      "It isn't for that outcome, so its turn only passes the outcome on."
+    :skipped_callback(:not_a_function) =>
+      "It wasn't given a function for that outcome, so its turn only passes the outcome on."
     :link => "A promise takes a turn to start following another one."
     :handover => "A promise takes a turn to get the outcome of the one that it follows."
   }

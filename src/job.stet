@@ -44,17 +44,22 @@ pub type Kind =
   | script
   | timer(id: Int)
   | callback
-  | continuation      // The rest of a function, after an `await`.
-  | library_step      // A callback that a built-in function, such as `.finally`, made for itself.
-  | skipped_callback  // A `.then` passes a failure on, or a `.catch` passes a value on.
-  | link              // A promise starts to follow the one that it was resolved with.
-  | handover          // It takes that one's outcome.
+  | continuation  // The rest of a function, after an `await`.
+  | library_step  // A callback that a built-in function, such as `.finally`, made for itself.
+  | skipped_callback(Skip)  // A `.then` or a `.catch` only passes the outcome on.
+  | link  // A promise starts to follow the one that it was resolved with.
+  | handover  // It takes that one's outcome.
+
+// Why a callback is skipped.
+pub type Skip = for_other_outcome | not_a_function
 
 // What becomes a job when a promise settles.
 pub data Waiter { label: Label, reaction: Reaction }
 
 pub type Reaction = callbacks(Callbacks) | resume(Frame)
 
+// What was given for each outcome, which may not be a function. It's none for an outcome that the
+// call isn't for, as a `.catch` isn't for success.
 pub data Callbacks {
   on_fulfilled: Value? = none,
   on_rejected: Value? = none,

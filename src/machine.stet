@@ -5,7 +5,7 @@ import ./display
 import ./frame { Frame, Jump, Step }
 import ./garbage { Collector }
 import ./heap { Heap, Native, Object }
-import ./job { Callbacks, Cause, Job, Label, Origin, State, Turn, Waiter }
+import ./job { Callbacks, Cause, Job, Label, Origin, Skip, State, Turn, Waiter }
 import ./operators
 import ./parser
 import ./queues { Queues, TimerKey }

@@ -54,19 +54,18 @@ fn Machine.wake(edit self, take waiter: Waiter, outcome: Outcome, cause: Cause) 
   var label = copy waiter.label
   match take waiter.reaction {
     :callbacks(callbacks) => {
-      steps: List<Step> = match outcome {
-        :fulfilled(result) if callbacks.on_fulfilled is some(callback) => [
-          :leave_with_result,
-          :call(callback, [result]),
-        ]
-        :rejected(failure) if callbacks.on_rejected is some(callback) => [
-          :leave_with_result,
-          :call(callback, [failure.reason]),
-        ]
-        else => {
-          if label.kind is :callback { label.kind = :skipped_callback }
-          [:leave_with_result, :receive(outcome)]
-        }
+      (given, carried) = match outcome {
+        :fulfilled(result) => (callbacks.on_fulfilled, result)
+        :rejected(failure) => (callbacks.on_rejected, failure.reason)
+      }
+
+      // As in JavaScript, a callback that isn't a function is ignored.
+      steps: List<Step> = if given is some(callback) and callback is :function(_) {
+        [:leave_with_result, :call(callback, [carried])]
+      } else {
+        skip: Skip = if given is none { :for_other_outcome } else { :not_a_function }
+        if label.kind is :callback { label.kind = :skipped_callback(skip) }
+        [:leave_with_result, :receive(outcome)]
       }
 
       @queue_ready(label, cause, Frame { steps, scope: @globals, promise: callbacks.result })
@@ -100,15 +99,9 @@ fn Machine.promise_with_resolvers(edit self) -> Value {
   @make_object(["promise", "resolve", "reject"], [:promise(id), resolve, reject])
 }
 
-// As in JavaScript, a callback that isn't a function is ignored.
-fn Machine.then(edit self, receiver: Value, on_fulfilled: Value, on_rejected: Value) -> Value {
+fn Machine.then(edit self, receiver: Value, on_fulfilled: Value?, on_rejected: Value?) -> Value {
   :promise(id) = receiver else panic("only a promise has this method")
-  callbacks = Callbacks {
-    on_fulfilled: if on_fulfilled is :function(_) { on_fulfilled } else { none },
-    on_rejected: if on_rejected is :function(_) { on_rejected } else { none },
-    result: @heap.promises.create(@site),
-  }
-
+  callbacks = Callbacks { on_fulfilled, on_rejected, result: @heap.promises.create(@site) }
   is_library = @frame().library_site is not none
   label = Label { kind: if is_library { :library_step } else { :callback }, site: @site }
   @subscribe(id, Waiter { label, reaction: :callbacks(callbacks) })
