@@ -247,3 +247,52 @@ test "a finally that isn't given a function is a built-in step, and isn't called
     Timer queue: empty
     `
 }
+
+// Why each turn after the first joined its queue, in the order that they run.
+fn reasons(text: Str) -> List<Text> {
+  var run = Machine(text), by_turn = Map<Int, Text>()
+  while run.advance(pause_at: run.steps_taken + 1) is not :finished {
+    origin = run.running_origin else continue
+    _ = by_turn.get_or_insert_by(
+      run.running.number,
+      () => reason(run, run.running.label, origin.cause),
+    )
+  }
+
+  by_turn.values()
+}
+
+test "a repeated finally doesn't call the previous round's promise its own" {
+  round = `
+    a promise that it made for its own use was already fulfilled
+    it was resolved with another promise from the same code
+    another promise from the same code was already fulfilled
+    `
+  expect reasons(`
+    let p = Promise.resolve()
+    for (let i = 0; i < 2; i++) p = p.finally(() => {})
+    `)
+      .join("\n")
+    == """
+      the promise from `Promise.resolve()` on line 1 was already fulfilled
+      {round}
+      another promise from the same code was fulfilled
+      {round}
+      """
+}
+
+test "a repeated Promise.all doesn't call the previous round's promise its own" {
+  expect reasons("let p = 1\nfor (let i = 0; i < 2; i++) p = Promise.all([p])") == [
+    "a promise that it made for its own use was already fulfilled",
+    "another promise from the same code was fulfilled",
+  ]
+}
+
+test "a finally doesn't call a promise its own when its callback got that from the same code" {
+  expect reasons(`
+    const retry = left => Promise.resolve().finally(() => left && retry(left - 1))
+    retry(1)
+    `)
+      .count(each => each.contains("its own use"))
+    == 1
+}
