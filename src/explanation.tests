@@ -296,3 +296,61 @@ test "a finally doesn't call a promise its own when its callback got that from t
       .count(each => each.contains("its own use"))
     == 1
 }
+
+// The built-in functions that wait, each with two operands. One makes a promise of its own for each
+// operand that it has to wait for, unless that's a promise already.
+table BuiltIn   | code: Str {
+  all_succeed   | "(a, b) => Promise.all([a, b])"
+  all_settled   | "(a, b) => Promise.allSettled([a, b])"
+  first_success | "(a, b) => Promise.any([a, b])"
+  race          | "(a, b) => Promise.race([a, b])"
+  cleanup       | "(a, b) => Promise.resolve(a).finally(() => b)"
+  async_cleanup | "(a, b) => Promise.resolve(a).finally(async () => b)"
+}
+
+table Operand | code: Str {
+  plain       | "1"
+  previous    | "p"
+  failed      | "Promise.reject()"
+  slow        | "sleep(5)"
+}
+
+data Round { built_in: BuiltIn, a: Operand, b: Operand }
+
+type Rounds = List<Round> where it.size <= 6
+
+fn Round.own_promises(self) -> Int {
+  match @built_in {
+    :all_succeed | :all_settled | :first_success | :race => [@a, @b].count(each => each is :plain)
+    :cleanup => if @b is :plain { 1 } else { 0 }
+    :async_cleanup => 1  // It calls the function, and nothing else can get that call's promise.
+  }
+}
+
+// Which turns are said to have waited for a promise of their own. The rounds either share the code
+// of each built-in function's call, or each have a copy.
+fn own_use_by_turn(rounds: [Round], shares_code: Bool) -> List<Bool> {
+  var text = "let p = Promise.resolve();\n"
+  for each in BuiltIn.all { text.add("const {each.name} = {each.code};\n") }
+  for round in rounds {
+    function = if shares_code { round.built_in.name } else { round.built_in.code }
+    text.add("p = ({function})({round.a.code}, {round.b.code});\n")
+  }
+
+  reasons(text).map(each => each.contains("its own use"))
+}
+
+fn expect_true_own_use(rounds: [Round]) {
+  said = own_use_by_turn(rounds, shares_code: true)
+  expect said.count(is_own => is_own) == rounds.sum(round => round.own_promises())
+  expect said == own_use_by_turn(rounds, shares_code: false)
+}
+
+test "a built-in step calls a promise its own just when its call made it" (rounds: Rounds) {
+  expect_true_own_use(rounds)
+}
+
+test "each built-in function tells its own promises from those of its last call" {
+  round = Round { built_in: each(BuiltIn.all), a: each(Operand.all), b: each(Operand.all) }
+  expect_true_own_use([round, round])
+}
