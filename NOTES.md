@@ -42,4 +42,7 @@
 - A skipped callback "isn't for that outcome" only if it's a `.catch` that a success reaches, or a `.then`
   with fewer than two arguments that a failure reaches. Any other "wasn't given a function for that
   outcome". A `.finally` with no function is shown as a built-in step, and not as skipped.
+- A built-in step waited for "a promise that it made for its own use" only if that very call made it, which
+  includes the promise of an `async` callback that `.finally` called. One from another call at the same
+  place, as in a loop, is "another promise from the same code".
 - Explanations cut a piece of code or a value to 64 columns, and replace control characters.

@@ -34,10 +34,15 @@ fn Machine.call_closure(edit self, node: NodeId, scope: Address, arguments: [Val
     @program.nodes[node].form else panic("a closure is made from a function")
 
   // An async function's result is its promise, whether it goes on to return, throw or wait.
-  promise: PromiseId? = if is_async { @heap.promises.create(@site) } else { none }
+  promise: PromiseId? = if is_async { @create_promise() } else { none }
   if promise is some(id) { @push(:promise(id)) }
-  library_site: Span? = if Int(node) < @program.library_size { @site } else { none }
-  @frames.push(Frame { scope, promise, library_site })
+  library_call: LibraryCall? = if Int(node) < @program.library_size {
+    @frame().library_call else LibraryCall { site: @site, number: @steps_taken }
+  } else {
+    none
+  }
+
+  @frames.push(Frame { scope, promise, library_call })
   @enter_block(body, arguments)
 }
 

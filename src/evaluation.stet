@@ -39,7 +39,7 @@ fn Machine.take_step(edit self) {
 }
 
 fn Machine.start(edit self, program: Program, id: NodeId) {
-  @site = @frame().library_site else program.nodes[id].site
+  @site = @frame().library_call?.site else program.nodes[id].site
   match program.nodes[id].form {
     :literal(constant) => @push(constant)
     :variable(name) => @push(@heap.read(@frame().scope, name))
@@ -71,7 +71,7 @@ fn Machine.evaluate_for(edit self, id: NodeId, operands: [NodeId]) {
 }
 
 fn Machine.finish(edit self, program: Program, id: NodeId) {
-  @site = @frame().library_site else program.nodes[id].site
+  @site = @frame().library_call?.site else program.nodes[id].site
   match program.nodes[id].form {
     :apply(operation, operands) => {
       edit values = @frame().values

@@ -79,7 +79,7 @@ pub fn name(label: Label) -> Text {
     :timer(_) => "the timer from line {line}"
     :callback => "the callback from line {line}"
     :continuation => "the code after the await on line {line}"
-    :library_step => "a built-in step from line {line}"
+    :library_step(_) => "a built-in step from line {line}"
     :skipped_callback(_) => "the skipped callback from line {line}"
     :link => "the link for the promise from line {line}"
     :handover => "the handover to the promise from line {line}"
@@ -89,7 +89,7 @@ pub fn name(label: Label) -> Text {
 // Explains the turns that run none of the learner's code.
 fn remark(label: Label) -> Text? {
   match label.kind {
-    :script | :timer(_) | :callback | :continuation | :library_step => none
+    :script | :timer(_) | :callback | :continuation | :library_step(_) => none
     :skipped_callback(:for_other_outcome) =>
       "It isn't for that outcome, so its turn only passes the outcome on."
     :skipped_callback(:not_a_function) =>
@@ -117,7 +117,7 @@ fn reason(run: Machine, label: Label, cause: Cause) -> Text {
 // The entry's own code stands for the promise that it returns, so that can't name another one.
 fn promise_name(run: Machine, label: Label, promise: Span) -> Text {
   if promise != label.site { return "the promise from {code(run, promise)}" }
-  if label.kind is :library_step {
+  if label.kind is :library_step(is_own_promise: true) {
     "a promise that it made for its own use"
   } else {
     "another promise from the same code"

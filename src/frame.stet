@@ -9,10 +9,14 @@ pub data Frame {
   // Operands that have been evaluated. There are none between statements.
   values: List<Value> = [],
   scope: Address,
-  promise: PromiseId? = none,  // If there is one, it gets what the call returns or throws.
+  promise: PromiseId? = none,         // If there is one, it gets what the call returns or throws.
+  library_call: LibraryCall? = none,  // It's none in the exercise's own code.
+}
 
-  // A learner can't see the library's code, so all that it does is put down to the exercise's call.
-  library_site: Span? = none,
+// A learner can't see the library's code, so all that it does is put down to the exercise's call.
+pub data LibraryCall {
+  site: Span,
+  number: Int,  // This tells apart calls from the same code, as in a loop.
 }
 
 pub type Step =

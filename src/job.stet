@@ -45,10 +45,12 @@ pub type Kind =
   | timer(id: Int)
   | callback
   | continuation  // The rest of a function, after an `await`.
-  | library_step  // A callback that a built-in function, such as `.finally`, made for itself.
+  // A callback that a built-in function, such as `.finally`, made for itself. The promise that it
+  // waits for is its own if the same call made that too.
+  | library_step(is_own_promise: Bool)
   | skipped_callback(Skip)  // A `.then` or a `.catch` only passes the outcome on.
-  | link  // A promise starts to follow the one that it was resolved with.
-  | handover  // It takes that one's outcome.
+  | link                    // A promise starts to follow the one that it was resolved with.
+  | handover                // It takes that one's outcome.
 
 // Why a callback is skipped.
 pub type Skip = for_other_outcome | not_a_function

@@ -2,10 +2,10 @@
 part evaluation, calls, timers, reactions
 
 import ./display
-import ./frame { Frame, Jump, Step }
+import ./frame { Frame, Jump, LibraryCall, Step }
 import ./garbage { Collector }
 import ./heap { Heap, Native, Object }
-import ./job { Callbacks, Cause, Job, Label, Origin, Skip, State, Turn, Waiter }
+import ./job { Callbacks, Cause, Job, Kind, Label, Origin, Skip, State, Turn, Waiter }
 import ./operators
 import ./parser
 import ./queues { Queues, TimerKey }

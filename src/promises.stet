@@ -3,7 +3,8 @@ import ./source { Span }
 import ./value { Outcome, PromiseId }
 
 pub data Promise<Waiter> {
-  site: Span,  // The code that made it.
+  site: Span,          // The code that made it.
+  library_call: Int?,  // The number of the call that made it, if the library did.
   outcome: Outcome? = none,
   is_resolved: Bool = false,  // It has settled, or it follows another promise.
   is_handled: Bool = false,   // Something has asked for its outcome.
@@ -50,13 +51,13 @@ pub type Promises<Waiter> { pub readonly by_id: Map<PromiseId, Promise<Waiter>>,
 
 pub fn Promises.new<Waiter>() -> Promises<Waiter> { Promises { by_id: Map() } }
 
-pub fn Promises.create(edit self, site: Span) -> PromiseId {
+pub fn Promises.create(edit self, site: Span, library_call: Int? = none) -> PromiseId {
   claim not (old @by_id).has(result)
   claim @by_id.get(result) is some(made) and made.outcome is none and not made.is_handled
 
   id = PromiseId { number: @created }
   @created += 1
-  @by_id[id] = Promise { site }
+  @by_id[id] = Promise { site, library_call }
   id
 }
 

@@ -14,6 +14,10 @@ fn Machine.resolve(edit self, id: PromiseId, resolution: Value, by_call: Span? =
   @queue_ready(label, :resolved_with(@promise_site(leader)), frame)
 }
 
+fn Machine.create_promise(edit self) -> PromiseId {
+  @heap.promises.create(@site, @frame().library_call?.number)
+}
+
 fn Machine.promise_site(self, id: PromiseId) -> Span { @heap.promises.by_id[id].site }
 
 fn Machine.follow(edit self, id: PromiseId, leader: PromiseId) {
@@ -87,13 +91,13 @@ fn Machine.to_promise(edit self, passed: Value) -> PromiseId {
 }
 
 fn Machine.settled_promise(edit self, outcome: Outcome) -> PromiseId {
-  id = @heap.promises.create(@site)
+  id = @create_promise()
   @settle(id, outcome)
   id
 }
 
 fn Machine.promise_with_resolvers(edit self) -> Value {
-  id = @heap.promises.create(@site)
+  id = @create_promise()
   resolve = @heap.add_function(:resolve(id))
   reject = @heap.add_function(:reject(id))
   @make_object(["promise", "resolve", "reject"], [:promise(id), resolve, reject])
@@ -101,9 +105,14 @@ fn Machine.promise_with_resolvers(edit self) -> Value {
 
 fn Machine.then(edit self, receiver: Value, on_fulfilled: Value?, on_rejected: Value?) -> Value {
   :promise(id) = receiver else panic("only a promise has this method")
-  callbacks = Callbacks { on_fulfilled, on_rejected, result: @heap.promises.create(@site) }
-  is_library = @frame().library_site is not none
-  label = Label { kind: if is_library { :library_step } else { :callback }, site: @site }
+  callbacks = Callbacks { on_fulfilled, on_rejected, result: @create_promise() }
+  kind: Kind = match @frame().library_call {
+    some(call) =>
+      :library_step(is_own_promise: @heap.promises.by_id[id].library_call == call.number)
+    none => :callback
+  }
+
+  label = Label { kind, site: @site }
   @subscribe(id, Waiter { label, reaction: :callbacks(callbacks) })
   :promise(callbacks.result)
 }
