@@ -1,16 +1,7 @@
 # Notes
 
 ## Open questions
-- **Which language do the learners use at work?** The spec doesn't say. Its promises, timers and two
-  queues are JavaScript's, so exercises are written in a small part of JavaScript, and where the spec
-  is silent, callbacks run in the order that JavaScript gives them.
-- **What is a "wait"?** It's taken to be `await`. There is also `sleep(ms)`, to have something to wait
-  for.
-- **When are two timers "equal"?** When they're due at the same time, even if their delays differ.
-- **When is an interval's timer "created"?** Each repeat is a new timer, created when the last callback
-  ends, as in a browser. So it loses a tie with a timer that was set after `setInterval` but before that.
-- **Should an exercise that never ends be stopped?** The spec gives no limit, so it isn't. After 50 million
-  steps, a few seconds, a warning says what's running, and it carries on until Ctrl-C.
+None.
 
 ## Rules that must always hold
 1. A promise settles at most once.
@@ -27,6 +18,14 @@
 11. A callback that isn't a function still takes one turn, and passes the outcome on unchanged.
 
 ## Other rules
+- Exercises are written in a small part of JavaScript. Where the spec is silent, callbacks run in the order
+  that JavaScript gives them.
+- A "wait" is an `await`. There is also `sleep(ms)`, to have something to wait for.
+- Two timers are "equal" when they're due at the same time, even if their delays differ.
+- Each repeat of an interval is a new timer, created when the last callback ends, as in a browser. So it
+  loses a tie with a timer that was set after `setInterval` but before that.
+- An exercise that never ends isn't stopped. After 50 million steps, a few seconds, a warning says what's
+  running, and it carries on until Ctrl-C.
 - A prediction is compared line by line, and case matters. Blank lines, and spaces around a line, are
   ignored on both sides, and blank lines aren't counted in line numbers of the output.
 - Unhandled failures aren't part of the output to predict. They're listed in the order that they happened.
