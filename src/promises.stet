@@ -20,6 +20,23 @@ pub fn Promise.is_unhandled_failure(self) -> Bool {
 pub type Promises<Waiter> { pub readonly by_id: Map<PromiseId, Promise<Waiter>>, created: Int = 0 }
   claim every id, _ in @by_id { id.number < @created }
 
+  // Nothing is left waiting for a promise that has settled, and its `resolve` and `reject` are
+  // spent.
+  claim every _, promise in @by_id {
+    if promise.outcome is not none { promise.waiters.is_empty() and promise.is_resolved }
+  }
+
+  // While a promise is pending, none of its waiters is lost or moved back.
+  claim every method except [keep_only] {
+    every id, was in old @by_id {
+      @by_id.get(id) is some(now)
+        and if now.outcome is none {
+          now.waiters.size >= was.waiters.size
+            and identical(now.waiters[..was.waiters.size], was.waiters[..])
+        }
+    }
+  }
+
   // A promise settles at most once.
   claim every method except [keep_only] {
     every id, was in old @by_id {
@@ -49,11 +66,29 @@ pub type Promises<Waiter> { pub readonly by_id: Map<PromiseId, Promise<Waiter>>,
     }
   }
 
-pub fn Promises.new<Waiter>() -> Promises<Waiter> { Promises { by_id: Map() } }
+// Every other promise is just as it was, with its waiters, and none has come or gone.
+spec fn differ_only_at<Waiter>(
+  now: Promises<Waiter>,
+  was: Promises<Waiter>,
+  id: PromiseId,
+) -> Bool {
+  every other: PromiseId {
+    other == id or identical(now.by_id.get(other), was.by_id.get(other))
+  }
+}
+
+pub fn Promises.new<Waiter>() -> Promises<Waiter> {
+  claim result.by_id.is_empty()
+
+  Promises { by_id: Map() }
+}
 
 pub fn Promises.create(edit self, site: Span, library_call: Int? = none) -> PromiseId {
   claim not (old @by_id).has(result)
   claim @by_id.get(result) is some(made) and made.outcome is none and not made.is_handled
+  claim not @by_id[result].is_resolved and @by_id[result].waiters.is_empty()
+  claim @by_id[result].site == site and @by_id[result].library_call == library_call
+  claim differ_only_at(self, old self, result)
 
   id = PromiseId { number: @created }
   @created += 1
@@ -65,7 +100,8 @@ pub fn Promises.create(edit self, site: Span, library_call: Int? = none) -> Prom
 // even if it passes another promise and so leaves this one pending.
 pub fn Promises.mark_resolved(edit self, id: PromiseId) -> Bool {
   claim result == not (old @by_id)[id].is_resolved
-  claim @by_id[id].is_resolved
+  claim identical(@by_id[id], Promise { ..(old @by_id)[id], is_resolved: true })
+  claim differ_only_at(self, old self, id)
 
   edit promise = @by_id[id]
   not replace(edit promise.is_resolved, true)
@@ -81,7 +117,14 @@ pub fn Promises.settle(edit self, id: PromiseId, outcome: Outcome) -> List<Waite
     result.is_empty()
   }
 
-  claim @by_id[id].is_handled == (old @by_id)[id].is_handled
+  claim identical(@by_id[id], Promise {
+    ..(old @by_id)[id],
+    outcome: @by_id[id].outcome,
+    is_resolved: true,
+    waiters: @by_id[id].waiters,
+  })
+
+  claim differ_only_at(self, old self, id)
 
   edit promise = @by_id[id]
   if promise.outcome is not none { return [] }
@@ -92,16 +135,19 @@ pub fn Promises.settle(edit self, id: PromiseId, outcome: Outcome) -> List<Waite
 
 // Keeps the waiter until the promise settles, or gives it straight back if that has happened.
 pub fn Promises.subscribe(edit self, id: PromiseId, take waiter: Waiter) -> Waiter? {
-  claim @by_id[id].is_handled
+  claim identical(@by_id[id], Promise {
+    ..(old @by_id)[id],
+    is_handled: true,
+    waiters: @by_id[id].waiters,
+  })
+
   claim if (old @by_id)[id].outcome is none {
     result is none and identical(@by_id[id].waiters, (old @by_id)[id].waiters + [old waiter])
   } else {
     identical(result, some(old waiter))
   }
 
-  claim every other, was in old @by_id {
-    other == id or (@by_id.get(other) is some(now) and identical(now, was))
-  }
+  claim differ_only_at(self, old self, id)
 
   edit promise = @by_id[id]
   promise.is_handled = true
@@ -116,6 +162,8 @@ pub fn Promises.keep_only(edit self, reachable: Set<PromiseId>) {
   claim every id, was in old @by_id {
     if @by_id.get(id) is some(now) { identical(now, was) } else { not reachable.has(id) }
   }
+
+  claim every id, promise in @by_id { reachable.has(id) or promise.is_unhandled_failure() }
 
   @by_id.retain((id, promise) => reachable.has(id) or promise.is_unhandled_failure())
 }
