@@ -9,8 +9,21 @@ import ./report
 // A few seconds of work. This isn't a limit: the exercise carries on after the warning.
 const steps_before_warning = 50_000_000
 
+// The run's unhandled failures were asked for, and the report was made from all of them.
+spec fn reports_unhandled() -> Bool {
+  last Machine.unhandled returned failures
+    and (failures.is_empty()
+      or any report.unhandled(_, listed) returned _ { identical(listed, failures[..]) })
+}
+
 // Returns false if a failure was left unhandled.
 pub fn run(text: Str) -> Bool {
+  claim before Machine.unhandled(_) { last Machine.advance returned :finished }
+  claim if succeeds { reports_unhandled() }
+  claim if succeeds {
+    last Machine.unhandled returned failures and result == failures.is_empty()
+  }
+
   var exercise = Machine(text)
   while next_line(edit exercise) is some(line) { Console.print(line) }
   failures = exercise.unhandled()
@@ -22,6 +35,9 @@ pub fn run(text: Str) -> Bool {
 
 // Returns true if the prediction is right.
 pub fn check(text: Str, prediction: Str) -> Bool {
+  claim before Machine.unhandled(_) { last Machine.advance returned :finished }
+  claim if succeeds { reports_unhandled() }
+
   var exercise = Machine(text), compared = Comparison(comparison.prediction_lines(prediction))
   var printed = next_compared_line(edit exercise), last_matched_turn: Int? = none
   while printed is some(line) {

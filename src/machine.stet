@@ -8,6 +8,7 @@ import ./heap { Heap, Native, Object }
 import ./job { Callbacks, Cause, Job, Kind, Label, Origin, Skip, State, Turn, Waiter }
 import ./operators
 import ./parser
+import ./promises { Promise }
 import ./queues { Queues, TimerKey }
 import ./source { Span }
 import ./syntax { Change, Loop, NodeId, Operation, Pattern, Program, Target }
@@ -43,6 +44,16 @@ pub type Event = printed(line: Text) | paused | finished
 
 // `promise_site` is the code that made the rejected promise, or none for a throw that ended a job.
 pub data Unhandled { failure: Failure, promise_site: Span? }
+
+spec fn Unhandled.is_throw(self, thrown: Failure) -> Bool {
+  identical(@failure, thrown) and @promise_site is none
+}
+
+spec fn Unhandled.is_rejection_of(self, promise: Promise<Waiter>) -> Bool {
+  promise.outcome is some(:rejected(failure))
+    and identical(@failure, failure)
+    and @promise_site == promise.site
+}
 
 pub fn Machine.new(text: Str) -> Machine {
   (library, library_functions) = parser.parse_library(library_text) catch _ {
@@ -146,6 +157,31 @@ pub fn Machine.collect_garbage(edit self) {
 
 // The failures that nothing has handled so far, in the order that they happened.
 pub fn Machine.unhandled(self) -> List<Unhandled> {
+  // Each throw that ended a job is listed, and so is each rejection that nothing subscribed to.
+  claim every failure in @uncaught {
+    any each in result { each.is_throw(failure) }
+  }
+
+  claim every _, promise in @heap.promises.by_id {
+    if promise.outcome is some(:rejected(_)) and not promise.is_handled {
+      any each in result { each.is_rejection_of(promise) }
+    }
+  }
+
+  // Nothing else is, and there are as many entries as failures.
+  claim every each in result {
+    (any failure in @uncaught { each.is_throw(failure) })
+      or any _, promise in @heap.promises.by_id {
+        each.is_rejection_of(promise) and not promise.is_handled
+      }
+  }
+
+  claim result.size
+    == @uncaught.size + @heap.promises.by_id.count((_, promise) => promise.is_unhandled_failure())
+
+  // The earliest comes first.
+  claim every i in 1..result.size { result[i - 1].failure.number <= result[i].failure.number }
+
   thrown = @uncaught.map(failure => Unhandled { failure, promise_site: none })
   rejected = @heap.promises.unhandled().map(id => {
     promise = @heap.promises.by_id[id]

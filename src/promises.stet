@@ -172,6 +172,7 @@ pub fn Promises.keep_only(edit self, reachable: Set<PromiseId>) {
 pub fn Promises.unhandled(self) -> List<PromiseId> {
   claim every id, promise in @by_id { result.has(id) == promise.is_unhandled_failure() }
   claim every id in result { @by_id.has(id) }
+  claim result.size == @by_id.count((_, promise) => promise.is_unhandled_failure())
 
   @by_id.keys().filter(id => @by_id[id].is_unhandled_failure())
 }
