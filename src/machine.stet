@@ -39,6 +39,48 @@ pub type Machine {
   failure_count: Int = 0,
   uncaught: List<Failure> = [],  // Throws that ended a job.
 }
+  // A throw that nothing caught is never forgotten.
+  claim every method except [frame] { extends(@uncaught, old @uncaught) }
+
+  // No step of an exercise moves the clock, or changes which turn is said to be running.
+  claim every method except [frame, advance, start_next_job] {
+    @queues.now_ms == old @queues.now_ms
+      and @running == old @running
+      and @running_origin == old @running_origin
+  }
+
+  // A step only adds to the promise queue, at the back, and what it adds is put down to its turn.
+  claim every method except [frame, advance, start_next_job] {
+    extends(@queues.ready.items(), old @queues.ready.items())
+      and every at in (old @queues.ready.size)..@queues.ready.size {
+        @is_queued_now(@queues.ready[at])
+      }
+  }
+
+  // So is a timer that it sets.
+  claim every method except [frame, advance, start_next_job] {
+    every timer in @queues.timers.entries() {
+      @is_queued_now(timer.value)
+        or any was in old @queues.timers.entries() { identical(was, timer) }
+    }
+  }
+
+  // No step changes the outcome of a promise that has settled.
+  claim every method except [frame, advance, collect_garbage] {
+    every id, was in old @heap.promises.by_id {
+      if was.outcome is not none {
+        @heap.promises.by_id.get(id) is some(now) and identical(now.outcome, was.outcome)
+      }
+    }
+  }
+
+spec fn extends<T: Exact>(now: [T], was: [T]) -> Bool {
+  was.size <= now.size and identical(now[..was.size], was)
+}
+
+spec fn Machine.is_queued_now(self, job: Job) -> Bool {
+  job.origin.during == @running and job.origin.time_ms == @queues.now_ms
+}
 
 pub type Event = printed(line: Text) | paused | finished
 
@@ -93,6 +135,14 @@ pub fn Machine.new(text: Str) -> Machine {
 pub fn Machine.advance(edit self, pause_at: Int? = none) -> Event {
   claim never uses Queues.take_next except [Machine.start_next_job]
 
+  // The run ends only when nothing is running or queued, and every line has been returned.
+  claim if succeeds and result is :finished {
+    @frames.is_empty()
+      and @output.is_empty()
+      and @queues.ready.is_empty()
+      and @queues.timers.entries().is_empty()
+  }
+
   loop {
     if @output.pop_front() is some(line) { return :printed(line) }
     if @frames.is_empty() and not @start_next_job() { return :finished }
@@ -107,6 +157,15 @@ pub fn Machine.advance(edit self, pause_at: Int? = none) -> Event {
 fn Machine.start_next_job(edit self) -> Bool {
   // Nothing else starts while a function is running.
   proved require @frames.is_empty()
+
+  // The turn that's said to be running is the one that the queues gave out, with its own origin.
+  claim last Queues<Job>.take_next returned next and match next {
+    some(job) => result
+      and @running == job.turn
+      and @running_origin == job.origin
+      and identical(@frames[..], [job.frame])
+    none => not result
+  }
 
   job = @queues.take_next() else return false
   @running = job.turn

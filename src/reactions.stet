@@ -38,6 +38,16 @@ fn Machine.wait_for(edit self, awaited: Value) {
 }
 
 fn Machine.settle(edit self, id: PromiseId, outcome: Outcome, by_call: Span? = none) {
+  // Each waiter joins the back of the promise queue, in the order that they subscribed.
+  spec promise = (old @heap.promises.by_id)[id]
+  spec queued = old @queues.ready.size
+  claim @queues.ready.size == queued + promise.waiters.size
+  claim every at, waiter in promise.waiters {
+    job = @queues.ready[queued + at]
+    job.turn.label.site == waiter.label.site
+      and job.origin.cause == :settled(promise.site, state_of(outcome), by_call)
+  }
+
   waiters = @heap.promises.settle(id, outcome)
   cause: Cause = :settled(@promise_site(id), state_of(outcome), by_call)
   for waiter in take waiters { @wake(waiter, outcome, cause) }
