@@ -1,182 +1,153 @@
-// Generated exercises, and a plain model of the spec's rules that says what each should print. The
-// model shares no code with the machine.
+// Generated exercises, and their code. model.tests says what each should do.
 import random
 
-// Every exercise has this many promises, so that different parts of it often use the same one.
-const promise_count = 3
+// Different parts of an exercise often use the same promise, since there are so few to choose from.
+// A gate is a promise that any code can resolve or reject, and a slot is a variable that holds a
+// promise. Each slot starts with a gate's promise, and those past the first few can be given
+// another.
+pub const gate_count = 3
+pub const slot_count = 6
 
-// Each list of actions is the body of an async function.
+// Each statement starts a line, and no other line is started, so a block ends on its last
+// statement's.
+pub data Statement { line: Int, action: Action }
+
+pub type Body = List<Statement>
+
+// Each function has one variable, `v`, which holds the last value that it was passed or waited for.
+pub data Function { body: Body }
+
+// A failure's reason is the number of its line, so that failures can be told apart.
 pub type Action =
   | print(Int)
-  | resolve(promise: Int)
-  | reject(promise: Int)
-  | wait(promise: Int)
-  | sleep(ms: Int)
-  | call(List<Action>)
-  | set_timer(ms: Int, List<Action>)
-  | then(promise: Int, List<Action>)
-  | on_failure(promise: Int, List<Action>)
+  | run(Expression)
+  | keep(slot: Int, Expression)
+  | wait(Expression)
+  | resolve(gate: Int, Expression)
+  | reject(gate: Int)
+  | set_timer(ms: Int, Function)
 
-pub fn exercise(seed: u64) -> List<Action> {
-  var rng = random.new(seed), prints = 0
-  body(edit rng, edit prints, depth: 0)
+pub type Operand = number(Int) | promise(slot: Int)
+
+pub type Expression =
+  | operand(Operand)
+  | sleep(ms: Int)
+  | call(Function)
+  | then(slot: Int, on_success: Function, on_failure: Function?)
+  | on_failure(slot: Int, Function)
+
+// Each gate is made on a line of its own, and then the variables are declared.
+const header_lines = gate_count + 1
+
+type Generator { rng: random.Rng, line: Int = header_lines }
+
+pub fn exercise(seed: u64) -> Body {
+  var generator = Generator { rng: random.new(seed) }
+  generator.body(depth: 0)
 }
 
-fn body(edit rng: random.Rng, edit prints: Int, depth: Int) -> List<Action> {
-  var actions = List<Action>()
-  for _ in 0..(if depth == 0 { 10 } else { rng.below(4) }) {
-    prints += 1
-    actions.push(:print(prints))
-    promise = rng.below(promise_count)
-    ms = rng.below(3) * 5
-    actions.push(match rng.below(if depth < 3 { 12 } else { 5 }) {
-      0 | 1 => :resolve(promise)
-      2 => :reject(promise)
-      3 if depth > 0 => :wait(promise)
-      3 | 4 => :sleep(ms)
-      5 | 6 => :call(body(edit rng, edit prints, depth + 1))
-      7 | 8 => :set_timer(ms, body(edit rng, edit prints, depth + 1))
-      9 | 10 => :then(promise, body(edit rng, edit prints, depth + 1))
-      else => :on_failure(promise, body(edit rng, edit prints, depth + 1))
-    })
+// An exercise whose actions hold no others.
+pub fn flat_exercise(actions: [Action]) -> Body {
+  List.filled_by(actions.size, at => Statement { line: header_lines + at + 1, action: actions[at] })
+}
+
+// It prints before and after each action, so that the order of everything can be seen.
+fn Generator.body(edit self, depth: Int) -> Body {
+  var body: Body = [@print()]
+  for _ in 0..(if depth == 0 { 10 } else { @rng.below(4) }) {
+    @line += 1
+    line = @line
+    body.push(Statement { line, action: @action(depth) })
+    body.push(@print())
   }
 
-  prints += 1
-  actions + [Action.print(prints)]
+  body
 }
 
-pub fn text_of(actions: [Action]) -> Text {
-  "const p = [{List.filled(promise_count, "Promise.withResolvers()").join(", ")}];\n{statements(actions)}"
+fn Generator.print(edit self) -> Statement {
+  @line += 1
+  Statement { line: @line, action: :print(@line) }
 }
 
-fn statements(actions: [Action]) -> Text {
-  actions
-    .map(action => match action {
-      :print(number) => "console.log({number}, 'at', Date.now());\n"
-      :resolve(promise) => "p[{promise}].resolve();\n"
-      :reject(promise) => "p[{promise}].reject();\n"
-      :wait(promise) => "await p[{promise}].promise;\n"
-      :sleep(ms) => "await sleep({ms});\n"
-      :call(inner) => "({function(inner)})();\n"
-      :set_timer(ms, inner) => "setTimeout({function(inner)}, {ms});\n"
-      :then(promise, inner) => "p[{promise}].promise.then({function(inner)});\n"
-      :on_failure(promise, inner) => "p[{promise}].promise.catch({function(inner)});\n"
+fn Generator.function(edit self, depth: Int) -> Function { Function { body: @body(depth + 1) } }
+
+fn Generator.action(edit self, depth: Int) -> Action {
+  gate = @rng.below(gate_count)
+  match @rng.below(if depth < 3 { 12 } else { 5 }) {
+    0 | 1 => :resolve(gate, :operand(:number(@line)))
+    2 => :reject(gate)
+    // The main script would seldom get far if it waited for a promise that may never be fulfilled.
+    3 if depth > 0 => :wait(:operand(@operand()))
+    3 | 4 => :wait(:sleep(@delay()))
+    5 | 6 => :set_timer(@delay(), @function(depth))
+    7 => :run(@promise(depth))
+    else => :keep(gate_count + @rng.below(slot_count - gate_count), @promise(depth))
+  }
+}
+
+// With so few delays, timers are often due together.
+fn Generator.delay(edit self) -> Int { @rng.below(3) * 5 }
+
+fn Generator.operand(edit self) -> Operand {
+  if @rng.below(4) == 0 { :number(@line) } else { :promise(@rng.below(slot_count)) }
+}
+
+// An expression that makes a promise.
+fn Generator.promise(edit self, depth: Int) -> Expression {
+  slot = @rng.below(slot_count)
+  match @rng.below(6) {
+    0 | 1 => :call(@function(depth))
+    2 | 3 => :then(slot, @function(depth), none)
+    4 => :then(slot, @function(depth), @function(depth))
+    else => :on_failure(slot, @function(depth))
+  }
+}
+
+pub fn text_of(exercise: Body) -> Text {
+  gates = List.filled(gate_count, "Promise.withResolvers()").join(",\n")
+  slots = List.filled_by(slot_count, slot => "g[{slot % gate_count}].promise").join(", ")
+  "const g = [{gates}];\nlet v, p = [{slots}];{statements(exercise)}"
+}
+
+fn statements(body: Body) -> Text {
+  body
+    .map(statement => match statement.action {
+      :keep(slot, _) => "\np[{slot}] = {statement.code()};"
+      :wait(_) => "\nv = {statement.code()};"
+      else => "\n{statement.code()};"
     })
     .join("")
 }
 
-fn function(actions: [Action]) -> Text { "async () => \{\n{statements(actions)}}" }
-
-type State = pending | fulfilled | rejected
-
-// With no actions for a failure, the failure goes unhandled.
-data Listener { on_success: List<Action>, on_failure: List<Action>? }
-
-data ModelPromise { state: State = :pending, listeners: List<Listener> = [] }
-
-pub type TurnKind = script | callback | timer
-
-pub data ModelTurn {
-  kind: TurnKind = :script,
-  number: Int = 0,        // Turns are numbered as they join a queue.
-  lines_before: Int = 0,  // How many lines had been printed by then.
-  time: Int = 0,          // When it runs.
-  actions: List<Action>,
-  is_sleep: Bool = false,  // Its actions don't run in this turn, but join the promise queue.
-}
-
-pub type Model {
-  pub output: List<Text> = [],
-  pub printed_by: List<ModelTurn> = [],  // One for each line of the output.
-  pub unhandled: Int = 0,
-  running: ModelTurn,
-  turns_queued: Int = 0,
-  promises: List<ModelPromise>,
-  ready: List<ModelTurn> = [],
-  timers: List<ModelTurn> = [],  // In creation order.
-}
-
-pub fn model_run(actions: [Action]) -> Model {
-  var model = Model {
-    running: ModelTurn { actions },
-    promises: List.filled(promise_count, ModelPromise {}),
-  }
-
-  model.perform(actions)
-  loop {
-    while not model.ready.is_empty() { model.take_turn(model.ready.remove(0)) }
-    earliest = model.timers.map(timer => timer.time).min() else break
-    timer = model.timers.remove(
-      model.timers.find_where(each => each.time == earliest) else panic("it's there")
-    )
-    model.take_turn(timer)
-  }
-
-  model.unhandled += model.promises.count(
-    each => each.state is :rejected and each.listeners.is_empty()
-  )
-  model
-}
-
-fn Model.take_turn(edit self, turn: ModelTurn) {
-  @running = turn
-  if turn.is_sleep { @queue(:callback, turn.actions) } else { @perform(turn.actions) }
-}
-
-fn Model.queue(edit self, kind: TurnKind, actions: [Action], ms: Int = 0, is_sleep: Bool = false) {
-  @turns_queued += 1
-  turn = ModelTurn {
-    kind,
-    number: @turns_queued,
-    lines_before: @output.size,
-    time: @running.time + ms,
-    actions,
-    is_sleep,
-  }
-
-  if kind is :timer { @timers.push(turn) } else { @ready.push(turn) }
-}
-
-fn Model.perform(edit self, actions: [Action]) {
-  for index, action in actions {
-    match action {
-      :print(number) => {
-        @output.push("{number} at {@running.time}")
-        @printed_by.push(@running)
-      }
-      :resolve(promise) => @settle(promise, :fulfilled)
-      :reject(promise) => @settle(promise, :rejected)
-      :wait(promise) =>
-        return @listen(promise, Listener { on_success: actions[index + 1..], on_failure: none })
-      :sleep(ms) => return @queue(:timer, actions[index + 1..], ms, is_sleep: true)
-      :call(inner) => @perform(inner)
-      :set_timer(ms, inner) => @queue(:timer, inner, ms)
-      :then(promise, inner) => @listen(promise, Listener { on_success: inner, on_failure: none })
-      :on_failure(promise, inner) =>
-        @listen(promise, Listener { on_success: [], on_failure: inner })
-    }
+// The part of the statement that an explanation would quote.
+pub fn Statement.code(self) -> Text {
+  match @action {
+    :print(number) => "console.log({number}, 'at', Date.now(), 'with', v)"
+    :run(expression) | :keep(_, expression) => expression.code()
+    :wait(expression) => "await {expression.code()}"
+    :resolve(gate, expression) => "g[{gate}].resolve({expression.code()})"
+    :reject(gate) => "g[{gate}].reject({@line})"
+    :set_timer(ms, function) => "setTimeout({function.code()}, {ms})"
   }
 }
 
-fn Model.settle(edit self, promise: Int, state: State) {
-  if @promises[promise].state is not :pending { return }
-  @promises[promise].state = state
-  for listener in copy @promises[promise].listeners { @notify(listener, state) }
-}
-
-fn Model.listen(edit self, promise: Int, listener: Listener) {
-  @promises[promise].listeners.push(listener)
-  @notify(listener, @promises[promise].state)
-}
-
-fn Model.notify(edit self, listener: Listener, state: State) {
-  match state {
-    :pending => {}
-    :fulfilled => @queue(:callback, listener.on_success)
-    :rejected => if listener.on_failure is some(actions) {
-      @queue(:callback, actions)
-    } else {
-      @unhandled += 1
-    }
+pub fn Expression.code(self) -> Text {
+  match self {
+    :operand(operand) => operand.code()
+    :sleep(ms) => "sleep({ms})"
+    :call(function) => "({function.code()})(v)"
+    :then(slot, on_success, none) => "p[{slot}].then({on_success.code()})"
+    :then(slot, on_success, some(on_failure)) =>
+      "p[{slot}].then({on_success.code()}, {on_failure.code()})"
+    :on_failure(slot, function) => "p[{slot}].catch({function.code()})"
   }
 }
+
+fn Operand.code(self) -> Text {
+  match self {
+    :number(number) => "{number}"
+    :promise(slot) => "p[{slot}]"
+  }
+}
+
+fn Function.code(self) -> Text { "async v => \{{statements(@body)} }" }

@@ -1,5 +1,7 @@
 import ./generated
 import ./helpers { next_line, outcome }
+import ./model { Model }
+import ./report
 
 test "expressions" {
   expect outcome("const n = 2; console.log(`n is $\{n * 3}`, [n], typeof n)")
@@ -399,13 +401,15 @@ test "with no items, all settles at once and race never does, and with some they
     == `Promise { [] } Promise { <pending> } | 1 | all | 2`
 }
 
-test "generated exercises print what a plain model of the rules prints" (seed: u64) {
-  actions = generated.exercise(seed)
-  var run = Machine(generated.text_of(actions)), output = List<Text>()
+test "generated exercises print, and leave unhandled, what a plain model does" (seed: u64) {
+  exercise = generated.exercise(seed)
+  var run = Machine(generated.text_of(exercise)), output = List<Text>()
   while next_line(edit run) is some(line) { output.push(line) }
-  model = generated.model_run(actions)
-  expect output == model.output
-  expect run.unhandled().size == model.unhandled
+  expected = Model(exercise)
+  expect output == expected.output
+  failures = run.unhandled()
+  reported: Text? = if failures.is_empty() { none } else { report.unhandled(run, failures) }
+  expect reported == expected.unhandled_report()
 }
 
 test "a long exercise holds only what it can reach, and its unhandled failures" {

@@ -1,7 +1,8 @@
 // These tests run the real main on a simulated machine.
 import sim
 import server/scenarios { CommandResult, run_command, start_command, write_file }
-import ./generated { Action, Model, ModelTurn }
+import ./generated { Action, Body }
+import ./model as plain { Model, Turn }
 
 fn with_exercise(text: Str, scene: fn()) {
   scenarios.run(main, autostart: false, files: [("a.js", text)], scene)
@@ -663,7 +664,7 @@ test "a callback that isn't a function takes a turn, and passes the outcome on" 
 
 // Whether `rule` really is what puts the turn `later` after the turn `running`. A sentence that
 // isn't listed here counts as untrue.
-fn is_true_cause(rule: Str, running: ModelTurn, later: ModelTurn, is_queued: Bool) -> Bool {
+fn is_true_cause(rule: Str, running: Turn, later: Turn, is_queued: Bool) -> Bool {
   kinds = (running.kind, later.kind)
   match rule {
     "Code runs straight on until it waits. Calling an async function or making a promise puts nothing off." =>
@@ -707,9 +708,9 @@ fn expect_true_of_later_line(answer: Str, model: Model, at: Int, found: Int) {
 }
 
 // Predicts the first `at` lines rightly, and then `guess`.
-fn expect_true_answer(actions: [Action], model: Model, at: Int, guess: Str) {
+fn expect_true_answer(exercise: Body, model: Model, at: Int, guess: Str) {
   if model.output.get(at) == guess { return }
-  answer = why_not(generated.text_of(actions), "{model.output[..at].join("\n")}\n{guess}")
+  answer = why_not(generated.text_of(exercise), "{model.output[..at].join("\n")}\n{guess}")
   if model.output[at..].find_where(line => line == guess) is some(ahead) {
     expect_true_of_later_line(answer, model, at, at + ahead)
   } else if model.output.find_last_where(line => line == guess) is some(index) {
@@ -724,30 +725,36 @@ fn expect_true_answer(actions: [Action], model: Model, at: Int, guess: Str) {
 
 test "the answer to a wrong prediction is true of the model's run" (seed: u64) with scenarios {
   set_time_limit(120s)
-  actions = generated.exercise(seed)
-  model = generated.model_run(actions)
+  exercise = generated.exercise(seed)
+  model = Model(exercise)
   with_exercise("", () => {
     for at, running in model.printed_by {
       // The next turn's first line is the likeliest mistake, and brings out the rules about queues.
       next = at + (model.printed_by[at..].find_where(turn => turn.number != running.number) else 0)
 
       // This line's code may print it, or print another time, or never run.
-      invented = "{1 + Sim.below(model.output.size)} at {Sim.below(3) * 5}"
+      invented =
+        "{1 + Sim.below(exercise[exercise.size - 1].line)} at {Sim.below(3) * 5} with undefined"
       any_line = model.output[Sim.below(model.output.size)]
       guesses: List<Text> = [model.output[next], any_line, invented]
-      expect_true_answer(actions, model, at, sim.one_of(guesses))
+      expect_true_answer(exercise, model, at, sim.one_of(guesses))
     }
   })
 }
 
-fn small_action() -> Action { each(Action.print(1), Action.print(2), Action.sleep(0)) }
+fn small_action() -> Action {
+  each(Action.print(1), Action.print(2), Action.wait(:sleep(0)))
+}
 
 test "the answer is true wherever a line is repeated, or is missing" with scenarios {
-  actions: List<Action> = [small_action(), small_action(), small_action(), small_action()]
-  model = generated.model_run(actions)
+  exercise =
+    generated.flat_exercise([small_action(), small_action(), small_action(), small_action()])
+  model = Model(exercise)
   with_exercise("", () => {
     for at in 0..=model.output.size {
-      for guess in ["1 at 0", "2 at 0", "1 at"] { expect_true_answer(actions, model, at, guess) }
+      for guess in ["1 at 0 with undefined", "2 at 0 with undefined", "1 at"] {
+        expect_true_answer(exercise, model, at, guess)
+      }
     }
   })
 }

@@ -1,0 +1,281 @@
+// A plain model of the spec's rules, and of JavaScript's where the spec is silent. It says what a
+// generated exercise should do, and shares no code with the machine or with library.js.
+import ./generated { Body, Expression, Function, Operand, Statement, gate_count, slot_count }
+
+pub data Site { line: Int, code: Text }
+
+// An explanation puts code on one line, and cuts it to 64 columns.
+fn site_of(line: Int, code: Str) -> Site { Site { line, code: cut(code.replace("\n", " ")) } }
+
+fn cut(text: Str) -> Text {
+  if text.size > 64 { "{text[..63]}…" } else { text }
+}
+
+fn Site.quoted(self) -> Text { "line {@line}: {@code}" }
+
+type Value = undefined | number(Int) | error(Text) | promise(Int)
+
+fn Value.shown(self) -> Text {
+  match self {
+    :undefined => "undefined"
+    :number(number) => "{number}"
+    :error(text) => text
+    :promise(_) => panic("no generated exercise prints a promise")
+  }
+}
+
+data Failure { reason: Value, site: Site, time: Int, number: Int }
+
+type Outcome = fulfilled(Value) | rejected(Failure)
+
+fn Outcome.value(self) -> Value {
+  match self {
+    :fulfilled(value) => value
+    :rejected(failure) => failure.reason
+  }
+}
+
+data Promise {
+  site: Site,
+  outcome: Outcome? = none,
+  is_resolved: Bool = false,
+  listeners: List<Work> = [],  // Everything that has ever asked for its outcome.
+}
+
+// How a function ends.
+type Ending = returned(Value, Site) | thrown(Failure)
+
+// What's left of a call. Only an async function has a promise.
+data Call { steps: Body, v: Value, site: Site, promise: Int? }
+
+// What a turn does, with the outcome that it's given.
+type Work =
+  | resume(Call)
+  | start(Function, Site)
+  | react(on_success: Function?, on_failure: Function?, next: Int)
+  | link(follower: Int, leader: Int)
+  | answer(promise: Int)
+
+pub type TurnKind = script | callback | timer
+
+pub data Turn {
+  kind: TurnKind = :script,
+  number: Int = 0,        // Turns are numbered as they join a queue.
+  lines_before: Int = 0,  // How many lines had been printed by then.
+  time: Int = 0,          // When it runs.
+}
+
+data Entry { turn: Turn, work: Work, outcome: Outcome }
+
+pub type Model {
+  pub output: List<Text> = [],
+  pub printed_by: List<Turn> = [],  // One for each line of the output.
+  running: Turn = Turn {},
+  turns_queued: Int = 0,
+  ready: List<Entry> = [],
+  timers: List<Entry> = [],  // In creation order.
+  promises: List<Promise>,   // The gates come first.
+  slots: List<Int>,
+  failures: Int = 0,
+  uncaught: List<Failure> = [],
+}
+
+// Runs the exercise to its end.
+pub fn Model.new(exercise: Body) -> Model {
+  var model = Model {
+    promises: List.filled_by(gate_count, gate => Promise {
+      site: site_of(gate + 1, "Promise.withResolvers()"),
+    }),
+    slots: List.filled_by(slot_count, slot => slot % gate_count),
+  }
+
+  script = Call { steps: exercise, v: :undefined, site: site_of(1, ""), promise: none }
+  model.take_turn(Entry { turn: Turn {}, work: :resume(script), outcome: :fulfilled(:undefined) })
+  loop {
+    while not model.ready.is_empty() { model.take_turn(model.ready.remove(0)) }
+    earliest = model.timers.map(timer => timer.turn.time).min() else return model
+    at = model.timers.find_where(timer => timer.turn.time == earliest) else panic("it's there")
+    model.take_turn(model.timers.remove(at))
+  }
+}
+
+// What both commands say about the failures that are left, or none if there are none.
+pub fn Model.unhandled_report(self) -> Text? {
+  var left = List<(Failure, Text)>()
+  for failure in @uncaught { left.push((failure, "Nothing caught it.")) }
+  for promise in @promises {
+    if promise.outcome is some(:rejected(failure)) and promise.listeners.is_empty() {
+      left.push((failure, "Nothing handles the promise from {promise.site.quoted()}"))
+    }
+  }
+
+  if left.is_empty() { return none }
+  var report = "{left.size.with_noun("failure was", "failures were")} left unhandled:"
+  for (failure, why) in left.sorted_by(each => each.0.number) {
+    report.add("\n  {failure.reason.shown()}")
+    report.add("\n    It failed at {failure.time} ms, on {failure.site.quoted()}\n    {why}")
+  }
+
+  report
+}
+
+fn Model.take_turn(edit self, entry: Entry) {
+  @running = entry.turn
+  match entry.work {
+    :resume(call) => @end_turn(@carry_on(call, entry.outcome))
+    :start(function, site) => @end_turn(@call(function, :undefined, site))
+    :react(on_success, on_failure, next) => {
+      chosen = if entry.outcome is :fulfilled(_) { on_success } else { on_failure }
+      function = chosen else return @settle(next, entry.outcome)
+      @complete(next, @call(function, entry.outcome.value(), @promises[next].site))
+    }
+    :link(follower, leader) => @listen(leader, :react(none, none, follower))
+    :answer(promise) => @settle(promise, entry.outcome)
+  }
+}
+
+fn Model.end_turn(edit self, ending: Ending) {
+  if ending is :thrown(failure) { @uncaught.push(failure) }
+}
+
+fn Model.call(edit self, function: Function, v: Value, site: Site) -> Ending {
+  promise = @new_promise(site)
+  @carry_on(Call { steps: function.body, v, site, promise }, :fulfilled(v))
+}
+
+// Runs a call until it ends or waits, and returns what its caller gets.
+fn Model.carry_on(edit self, start: Call, received: Outcome) -> Ending {
+  var call = Call { ..start, v: received.value() }
+  var ending: Ending? = if received is :rejected(failure) { :thrown(failure) } else { none }
+  var is_waiting = false
+  while not is_waiting and ending is none and not call.steps.is_empty() {
+    statement = call.steps.remove(0)
+    is_waiting = statement.action is :wait(_)
+    ending = @perform(statement, call)
+  }
+
+  result = ending else Ending.returned(:undefined, call.site)
+  promise = call.promise else return result
+  if not is_waiting { @complete(promise, result) }
+  :returned(:promise(promise), call.site)
+}
+
+// Returns none unless the statement ends its function.
+fn Model.perform(edit self, statement: Statement, call: Call) -> Ending? {
+  line = statement.line
+  site = site_of(line, statement.code())
+  match statement.action {
+    :print(number) => {
+      @output.push("{number} at {@running.time} with {call.v.shown()}")
+      @printed_by.push(@running)
+    }
+    :run(expression) => _ = @evaluate(expression, line, call.v)
+    :keep(slot, expression) => {
+      :promise(promise) = @evaluate(expression, line, call.v) else panic("a slot holds a promise")
+      @slots[slot] = promise
+    }
+    :wait(expression) => match @evaluate(expression, line, call.v) {
+      :promise(promise) => @listen(promise, :resume(call))
+      value => @queue(:resume(call), :fulfilled(value))
+    }
+    :resolve(gate, expression) => {
+      value = @evaluate(expression, line, call.v)
+      if @is_first_answer(gate) { @complete(gate, :returned(value, site)) }
+    }
+    :reject(gate) => if @is_first_answer(gate) {
+      @settle(gate, :rejected(@failure(:number(line), site)))
+    }
+    :set_timer(ms, function) => @set_timer(ms, :start(function, site))
+  }
+
+  none
+}
+
+fn Model.evaluate(edit self, expression: Expression, line: Int, v: Value) -> Value {
+  site = site_of(line, expression.code())
+  match expression {
+    :operand(operand) => @value_of(operand)
+    :sleep(ms) => {
+      promise = @new_promise(site)
+      @set_timer(ms, :answer(promise))
+      :promise(promise)
+    }
+    :call(function) => {
+      :returned(promise, _) = @call(function, v, site) else panic("an async function never throws")
+      promise
+    }
+    :then(slot, on_success, on_failure) => @then(slot, on_success, on_failure, site)
+    :on_failure(slot, function) => @then(slot, none, function, site)
+  }
+}
+
+fn Model.value_of(self, operand: Operand) -> Value {
+  match operand {
+    :number(number) => :number(number)
+    :promise(slot) => :promise(@slots[slot])
+  }
+}
+
+fn Model.then(
+  edit self,
+  slot: Int,
+  on_success: Function?,
+  on_failure: Function?,
+  site: Site,
+) -> Value {
+  next = @new_promise(site)
+  @listen(@slots[slot], :react(on_success, on_failure, next))
+  :promise(next)
+}
+
+fn Model.failure(edit self, reason: Value, site: Site) -> Failure {
+  @failures += 1
+  Failure { reason, site, time: @running.time, number: @failures }
+}
+
+fn Model.new_promise(edit self, site: Site) -> Int {
+  @promises.push(Promise { site })
+  @promises.size - 1
+}
+
+fn Model.is_first_answer(edit self, promise: Int) -> Bool {
+  not replace(edit @promises[promise].is_resolved, true)
+}
+
+// Gives a promise what a function returned or threw.
+fn Model.complete(edit self, promise: Int, ending: Ending) {
+  match ending {
+    :thrown(failure) => @settle(promise, :rejected(failure))
+    :returned(:promise(leader), _) => @queue(:link(promise, leader))
+    :returned(value, _) => @settle(promise, :fulfilled(value))
+  }
+}
+
+fn Model.settle(edit self, promise: Int, outcome: Outcome) {
+  if @promises[promise].outcome is not none {
+    panic("nothing in the model settles a promise twice")
+  }
+
+  @promises[promise].outcome = outcome
+  for listener in copy @promises[promise].listeners { @queue(listener, outcome) }
+}
+
+fn Model.listen(edit self, promise: Int, work: Work) {
+  @promises[promise].listeners.push(work)
+  if copy @promises[promise].outcome is some(outcome) { @queue(work, outcome) }
+}
+
+fn Model.queue(edit self, work: Work, outcome: Outcome = :fulfilled(:undefined)) {
+  turn = @new_turn(:callback, 0)
+  @ready.push(Entry { turn, work, outcome })
+}
+
+fn Model.set_timer(edit self, ms: Int, work: Work) {
+  turn = @new_turn(:timer, ms)
+  @timers.push(Entry { turn, work, outcome: :fulfilled(:undefined) })
+}
+
+fn Model.new_turn(edit self, kind: TurnKind, ms: Int) -> Turn {
+  @turns_queued += 1
+  Turn { kind, number: @turns_queued, lines_before: @output.size, time: @running.time + ms }
+}
