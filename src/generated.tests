@@ -15,7 +15,7 @@ pub data Statement { line: Int, action: Action }
 pub type Body = List<Statement>
 
 // Each function has one variable, `v`, which holds the last value that it was passed or waited for.
-pub data Function { body: Body }
+pub data Function { is_async: Bool, body: Body }
 
 // A failure's reason is the number of its line, so that failures can be told apart.
 pub type Action =
@@ -25,6 +25,8 @@ pub type Action =
   | wait(Expression)
   | resolve(gate: Int, Expression)
   | reject(gate: Int)
+  | leave(Expression)
+  | throw
   | set_timer(ms: Int, Function)
 
 pub type Operand = number(Int) | promise(slot: Int)
@@ -32,6 +34,10 @@ pub type Operand = number(Int) | promise(slot: Int)
 pub type Expression =
   | operand(Operand)
   | sleep(ms: Int)
+  | request(name: Int, ms: Int)
+  | failing_request(name: Int, ms: Int)
+  | resolved(Operand)
+  | rejected(reason: Int)
   | call(Function)
   | then(slot: Int, on_success: Function, on_failure: Function?)
   | on_failure(slot: Int, Function)
@@ -39,11 +45,17 @@ pub type Expression =
 // Each gate is made on a line of its own, and then the variables are declared.
 const header_lines = gate_count + 1
 
+// Code at this depth holds no more blocks.
+const deepest = 3
+
 type Generator { rng: random.Rng, line: Int = header_lines }
+
+// Where code is being generated.
+data Context { depth: Int = 0, can_wait: Bool = true, can_return: Bool = false }
 
 pub fn exercise(seed: u64) -> Body {
   var generator = Generator { rng: random.new(seed) }
-  generator.body(depth: 0)
+  generator.body(Context {})
 }
 
 // An exercise whose actions hold no others.
@@ -52,13 +64,20 @@ pub fn flat_exercise(actions: [Action]) -> Body {
 }
 
 // It prints before and after each action, so that the order of everything can be seen.
-fn Generator.body(edit self, depth: Int) -> Body {
+fn Generator.body(edit self, context: Context) -> Body {
   var body: Body = [@print()]
-  for _ in 0..(if depth == 0 { 10 } else { @rng.below(4) }) {
+  for _ in 0..(if context.depth == 0 { 12 } else { @rng.below(4) }) {
     @line += 1
     line = @line
-    body.push(Statement { line, action: @action(depth) })
+    body.push(Statement { line, action: @action(context) })
     body.push(@print())
+  }
+
+  // Anywhere else, this would only hide the rest of the body.
+  if @rng.below(2) == 0 {
+    @line += 1
+    line = @line
+    body.push(Statement { line, action: @ending(context) })
   }
 
   body
@@ -69,19 +88,29 @@ fn Generator.print(edit self) -> Statement {
   Statement { line: @line, action: :print(@line) }
 }
 
-fn Generator.function(edit self, depth: Int) -> Function { Function { body: @body(depth + 1) } }
+fn Generator.function(edit self, outer: Context, must_be_async: Bool = false) -> Function {
+  is_async = must_be_async or @rng.below(2) == 0
+  context = Context { depth: outer.depth + 1, can_wait: is_async, can_return: true }
+  Function { is_async, body: @body(context) }
+}
 
-fn Generator.action(edit self, depth: Int) -> Action {
+fn Generator.ending(edit self, context: Context) -> Action {
+  if context.can_return and @rng.below(3) > 0 { :leave(@expression(context)) } else { :throw }
+}
+
+fn Generator.action(edit self, context: Context) -> Action {
   gate = @rng.below(gate_count)
-  match @rng.below(if depth < 3 { 12 } else { 5 }) {
-    0 | 1 => :resolve(gate, :operand(:number(@line)))
+  match @rng.below(if context.depth < deepest { 14 } else { 7 }) {
+    0 => :resolve(gate, :operand(:number(@line)))
+    1 => :resolve(gate, @expression(context))
     2 => :reject(gate)
     // The main script would seldom get far if it waited for a promise that may never be fulfilled.
-    3 if depth > 0 => :wait(:operand(@operand()))
-    3 | 4 => :wait(:sleep(@delay()))
-    5 | 6 => :set_timer(@delay(), @function(depth))
-    7 => :run(@promise(depth))
-    else => :keep(gate_count + @rng.below(slot_count - gate_count), @promise(depth))
+    3 | 4 if context.can_wait and context.depth > 0 => :wait(@expression(context))
+    5 if context.can_wait => :wait(:sleep(@delay()))
+    7 | 8 => :set_timer(@delay(), @function(context))
+    9 if context.depth > 0 => :run(:call(@function(context)))
+    9 | 10 => :run(@promise(context))
+    else => :keep(gate_count + @rng.below(slot_count - gate_count), @promise(context))
   }
 }
 
@@ -92,14 +121,22 @@ fn Generator.operand(edit self) -> Operand {
   if @rng.below(4) == 0 { :number(@line) } else { :promise(@rng.below(slot_count)) }
 }
 
-// An expression that makes a promise.
-fn Generator.promise(edit self, depth: Int) -> Expression {
+fn Generator.expression(edit self, context: Context) -> Expression {
+  if @rng.below(2) == 0 { :operand(@operand()) } else { @promise(context) }
+}
+
+// An expression that gives a promise.
+fn Generator.promise(edit self, context: Context) -> Expression {
   slot = @rng.below(slot_count)
-  match @rng.below(6) {
-    0 | 1 => :call(@function(depth))
-    2 | 3 => :then(slot, @function(depth), none)
-    4 => :then(slot, @function(depth), @function(depth))
-    else => :on_failure(slot, @function(depth))
+  match @rng.below(if context.depth < deepest { 11 } else { 4 }) {
+    0 => :request(@line, @delay())
+    1 => :failing_request(@line, @delay())
+    2 => :resolved(@operand())
+    3 => :rejected(@line)
+    4 | 5 => :call(@function(context, must_be_async: true))
+    6 | 7 => :then(slot, @function(context), none)
+    8 => :then(slot, @function(context), @function(context))
+    else => :on_failure(slot, @function(context))
   }
 }
 
@@ -127,6 +164,8 @@ pub fn Statement.code(self) -> Text {
     :wait(expression) => "await {expression.code()}"
     :resolve(gate, expression) => "g[{gate}].resolve({expression.code()})"
     :reject(gate) => "g[{gate}].reject({@line})"
+    :leave(expression) => "return {expression.code()}"
+    :throw => "throw {@line}"
     :set_timer(ms, function) => "setTimeout({function.code()}, {ms})"
   }
 }
@@ -135,6 +174,10 @@ pub fn Expression.code(self) -> Text {
   match self {
     :operand(operand) => operand.code()
     :sleep(ms) => "sleep({ms})"
+    :request(name, ms) => "request({name}, {ms})"
+    :failing_request(name, ms) => "failingRequest({name}, {ms})"
+    :resolved(operand) => "Promise.resolve({operand.code()})"
+    :rejected(reason) => "Promise.reject({reason})"
     :call(function) => "({function.code()})(v)"
     :then(slot, on_success, none) => "p[{slot}].then({on_success.code()})"
     :then(slot, on_success, some(on_failure)) =>
@@ -150,4 +193,6 @@ fn Operand.code(self) -> Text {
   }
 }
 
-fn Function.code(self) -> Text { "async v => \{{statements(@body)} }" }
+fn Function.code(self) -> Text {
+  "{if @is_async { "async " } else { "" }}v => \{{statements(@body)} }"
+}

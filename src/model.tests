@@ -54,7 +54,8 @@ type Work =
   | start(Function, Site)
   | react(on_success: Function?, on_failure: Function?, next: Int)
   | link(follower: Int, leader: Int)
-  | answer(promise: Int)
+  | answer(promise: Int, reply: Value)
+  | refuse(promise: Int, reason: Value)
 
 pub type TurnKind = script | callback | timer
 
@@ -130,7 +131,8 @@ fn Model.take_turn(edit self, entry: Entry) {
       @complete(next, @call(function, entry.outcome.value(), @promises[next].site))
     }
     :link(follower, leader) => @listen(leader, :react(none, none, follower))
-    :answer(promise) => @settle(promise, entry.outcome)
+    :answer(promise, reply) => @settle(promise, :fulfilled(reply))
+    :refuse(promise, reason) => @reject(promise, reason, @promises[promise].site)
   }
 }
 
@@ -139,7 +141,7 @@ fn Model.end_turn(edit self, ending: Ending) {
 }
 
 fn Model.call(edit self, function: Function, v: Value, site: Site) -> Ending {
-  promise = @new_promise(site)
+  promise: Int? = if function.is_async { @new_promise(site) } else { none }
   @carry_on(Call { steps: function.body, v, site, promise }, :fulfilled(v))
 }
 
@@ -169,6 +171,9 @@ fn Model.perform(edit self, statement: Statement, call: Call) -> Ending? {
       @output.push("{number} at {@running.time} with {call.v.shown()}")
       @printed_by.push(@running)
     }
+    :run(:call(function)) => if @call(function, call.v, site) is :thrown(failure) {
+      return :thrown(failure)
+    }
     :run(expression) => _ = @evaluate(expression, line, call.v)
     :keep(slot, expression) => {
       :promise(promise) = @evaluate(expression, line, call.v) else panic("a slot holds a promise")
@@ -182,9 +187,9 @@ fn Model.perform(edit self, statement: Statement, call: Call) -> Ending? {
       value = @evaluate(expression, line, call.v)
       if @is_first_answer(gate) { @complete(gate, :returned(value, site)) }
     }
-    :reject(gate) => if @is_first_answer(gate) {
-      @settle(gate, :rejected(@failure(:number(line), site)))
-    }
+    :reject(gate) => if @is_first_answer(gate) { @reject(gate, :number(line), site) }
+    :leave(expression) => return :returned(@evaluate(expression, line, call.v), site)
+    :throw => return :thrown(@failure(:number(line), site))
     :set_timer(ms, function) => @set_timer(ms, :start(function, site))
   }
 
@@ -195,9 +200,14 @@ fn Model.evaluate(edit self, expression: Expression, line: Int, v: Value) -> Val
   site = site_of(line, expression.code())
   match expression {
     :operand(operand) => @value_of(operand)
-    :sleep(ms) => {
+    :sleep(ms) => @after(ms, site, promise => :answer(promise, :undefined))
+    :request(name, ms) => @after(ms, site, promise => :answer(promise, :number(name)))
+    :failing_request(name, ms) =>
+      @after(ms, site, promise => :refuse(promise, :error("Error: {name} failed")))
+    :resolved(operand) => :promise(@to_promise(@value_of(operand), site))
+    :rejected(reason) => {
       promise = @new_promise(site)
-      @set_timer(ms, :answer(promise))
+      @reject(promise, :number(reason), site)
       :promise(promise)
     }
     :call(function) => {
@@ -214,6 +224,20 @@ fn Model.value_of(self, operand: Operand) -> Value {
     :number(number) => :number(number)
     :promise(slot) => :promise(@slots[slot])
   }
+}
+
+// Makes a promise, and a timer that settles it.
+fn Model.after(edit self, ms: Int, site: Site, work: fn(Int) -> Work) -> Value {
+  promise = @new_promise(site)
+  @set_timer(ms, work(promise))
+  :promise(promise)
+}
+
+fn Model.to_promise(edit self, value: Value, site: Site) -> Int {
+  if value is :promise(promise) { return promise }
+  made = @new_promise(site)
+  @settle(made, :fulfilled(value))
+  made
 }
 
 fn Model.then(
@@ -246,9 +270,15 @@ fn Model.is_first_answer(edit self, promise: Int) -> Bool {
 fn Model.complete(edit self, promise: Int, ending: Ending) {
   match ending {
     :thrown(failure) => @settle(promise, :rejected(failure))
+    :returned(:promise(leader), site) if leader == promise =>
+      @reject(promise, :error("TypeError: Chaining cycle detected for promise"), site)
     :returned(:promise(leader), _) => @queue(:link(promise, leader))
     :returned(value, _) => @settle(promise, :fulfilled(value))
   }
+}
+
+fn Model.reject(edit self, promise: Int, reason: Value, site: Site) {
+  @settle(promise, :rejected(@failure(reason, site)))
 }
 
 fn Model.settle(edit self, promise: Int, outcome: Outcome) {
