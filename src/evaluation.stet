@@ -31,6 +31,7 @@ fn Machine.take_step(edit self) {
     :end_try(_) => {}
     :run_finalizer(finalizer) => @plan(:start(finalizer))
     :resume_jump(jump) => @jump(jump)
+    :go_back(site) => @site = site
     :receive(:fulfilled(result)) => @push(result)
     :receive(:rejected(failure)) => @jump(:throw(failure))
     :leave_with_result => @jump(:leave(@pop()))
@@ -240,6 +241,7 @@ fn Machine.take_within_frame(edit self, jump: Jump) -> Bool {
       }
       (:run_finalizer(finalizer), _) => {
         @plan(:resume_jump(jump))
+        @plan(:go_back(@site))
         @plan(:start(finalizer))
       }
       (:end_try(handler), :throw(failure)) => @enter_block(handler, [failure.reason])

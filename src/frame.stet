@@ -30,6 +30,7 @@ pub type Step =
   | end_try(handler: NodeId)
   | run_finalizer(NodeId)
   | resume_jump(Jump)  // A `finally` held this up.
+  | go_back(Span)      // To the code that made that jump.
   | receive(Outcome)   // Push the value, or throw the failure.
   | leave_with_result
   | follow(PromiseId, leader: PromiseId)

@@ -50,7 +50,7 @@ pub fn Collector.keep_frame(edit self, frame: Frame) {
 pub fn Collector.keep_step(edit self, step: Step) {
   match step {
     :start(_) | :finish(_) | :next_pass(_) | :end_try(_) | :run_finalizer(_) => {}
-    :resume_jump(:end_loop | :end_pass) | :leave_with_result => {}
+    :resume_jump(:end_loop | :end_pass) | :go_back(_) | :leave_with_result => {}
     :call(callee, arguments) => {
       @keep_value(callee)
       for argument in arguments { @keep_value(argument) }

@@ -14,7 +14,8 @@ pub data Statement { line: Int, action: Action }
 
 pub type Body = List<Statement>
 
-// Each function has one variable, `v`, which holds the last value that it was passed or waited for.
+// Each function has one variable, `v`, which holds the last value that it was passed, waited for or
+// caught.
 pub data Function { is_async: Bool, body: Body }
 
 // A failure's reason is the number of its line, so that failures can be told apart.
@@ -27,6 +28,7 @@ pub type Action =
   | reject(gate: Int)
   | leave(Expression)
   | throw
+  | attempt(Body, handler: Body?, finalizer: Body?)
   | set_timer(ms: Int, Function)
 
 pub type Operand = number(Int) | promise(slot: Int)
@@ -94,13 +96,22 @@ fn Generator.function(edit self, outer: Context, must_be_async: Bool = false) ->
   Function { is_async, body: @body(context) }
 }
 
+fn Generator.attempt(edit self, outer: Context) -> Action {
+  context = Context { ..outer, depth: outer.depth + 1 }
+  (has_catch, has_finally) = [(true, false), (false, true), (true, true)][@rng.below(3)]
+  body = @body(context)
+  handler: Body? = if has_catch { @body(context) } else { none }
+  finalizer: Body? = if has_finally { @body(context) } else { none }
+  :attempt(body, handler, finalizer)
+}
+
 fn Generator.ending(edit self, context: Context) -> Action {
   if context.can_return and @rng.below(3) > 0 { :leave(@expression(context)) } else { :throw }
 }
 
 fn Generator.action(edit self, context: Context) -> Action {
   gate = @rng.below(gate_count)
-  match @rng.below(if context.depth < deepest { 14 } else { 7 }) {
+  match @rng.below(if context.depth < deepest { 16 } else { 7 }) {
     0 => :resolve(gate, :operand(:number(@line)))
     1 => :resolve(gate, @expression(context))
     2 => :reject(gate)
@@ -110,6 +121,7 @@ fn Generator.action(edit self, context: Context) -> Action {
     7 | 8 => :set_timer(@delay(), @function(context))
     9 if context.depth > 0 => :run(:call(@function(context)))
     9 | 10 => :run(@promise(context))
+    11 | 12 if context.depth > 0 => @attempt(context)
     else => :keep(gate_count + @rng.below(slot_count - gate_count), @promise(context))
   }
 }
@@ -166,6 +178,11 @@ pub fn Statement.code(self) -> Text {
     :reject(gate) => "g[{gate}].reject({@line})"
     :leave(expression) => "return {expression.code()}"
     :throw => "throw {@line}"
+    :attempt(body, handler, finalizer) => [
+      "try \{{statements(body)} }",
+      handler.map(each => " catch (e) \{ v = e;{statements(each)} }") else "",
+      finalizer.map(each => " finally \{{statements(each)} }") else "",
+    ].join("")
     :set_timer(ms, function) => "setTimeout({function.code()}, {ms})"
   }
 }

@@ -228,6 +228,16 @@ test "a promise that's resolved with itself is rejected" {
     == "unhandled on line 1: TypeError: Chaining cycle detected for promise"
 }
 
+test "that failure is put down to the return, and not to a finally that ran after it" {
+  expect outcome(`
+    const p = Promise.resolve().then(() => {
+      try { return p }
+      finally { console.log("cleanup") }
+    })
+    `)
+    == "cleanup | unhandled on line 2: TypeError: Chaining cycle detected for promise"
+}
+
 test "an async function runs at once, as far as its first await" {
   expect outcome(`
     async function first() { console.log("first starts"); await second(); console.log("first ends") }

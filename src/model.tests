@@ -46,7 +46,15 @@ data Promise {
 type Ending = returned(Value, Site) | thrown(Failure)
 
 // What's left of a call. Only an async function has a promise.
-data Call { steps: Body, v: Value, site: Site, promise: Int? }
+data Call { steps: List<Step>, v: Value, site: Site, promise: Int? }
+
+type Step =
+  | perform(Statement)
+  | handler(Body)
+  | finalizer(Body)
+  | release(Ending?)  // How the code before a `finally` ended.
+
+fn steps_of(body: Body) -> List<Step> { body.map(statement => Step.perform(statement)) }
 
 // What a turn does, with the outcome that it's given.
 type Work =
@@ -90,7 +98,7 @@ pub fn Model.new(exercise: Body) -> Model {
     slots: List.filled_by(slot_count, slot => slot % gate_count),
   }
 
-  script = Call { steps: exercise, v: :undefined, site: site_of(1, ""), promise: none }
+  script = Call { steps: steps_of(exercise), v: :undefined, site: site_of(1, ""), promise: none }
   model.take_turn(Entry { turn: Turn {}, work: :resume(script), outcome: :fulfilled(:undefined) })
   loop {
     while not model.ready.is_empty() { model.take_turn(model.ready.remove(0)) }
@@ -142,18 +150,35 @@ fn Model.end_turn(edit self, ending: Ending) {
 
 fn Model.call(edit self, function: Function, v: Value, site: Site) -> Ending {
   promise: Int? = if function.is_async { @new_promise(site) } else { none }
-  @carry_on(Call { steps: function.body, v, site, promise }, :fulfilled(v))
+  @carry_on(Call { steps: steps_of(function.body), v, site, promise }, :fulfilled(v))
 }
 
 // Runs a call until it ends or waits, and returns what its caller gets.
 fn Model.carry_on(edit self, start: Call, received: Outcome) -> Ending {
-  var call = Call { ..start, v: received.value() }
-  var ending: Ending? = if received is :rejected(failure) { :thrown(failure) } else { none }
-  var is_waiting = false
-  while not is_waiting and ending is none and not call.steps.is_empty() {
-    statement = call.steps.remove(0)
-    is_waiting = statement.action is :wait(_)
-    ending = @perform(statement, call)
+  var call = copy start, ending: Ending? = none, is_waiting = false
+  match received {
+    :fulfilled(value) => call.v = value
+    :rejected(failure) => ending = :thrown(failure)
+  }
+
+  while not is_waiting and not call.steps.is_empty() {
+    match (call.steps.remove(0), copy ending) {
+      (:perform(statement), none) => {
+        is_waiting = statement.action is :wait(_)
+        ending = @perform(statement, edit call)
+      }
+      (:handler(body), some(:thrown(failure))) => {
+        call.steps = steps_of(body) + call.steps
+        call.v = failure.reason
+        ending = none
+      }
+      (:finalizer(body), held) => {
+        call.steps = steps_of(body) + [Step.release(held)] + call.steps
+        ending = none
+      }
+      (:release(held), none) => ending = held
+      else => {}
+    }
   }
 
   result = ending else Ending.returned(:undefined, call.site)
@@ -163,7 +188,7 @@ fn Model.carry_on(edit self, start: Call, received: Outcome) -> Ending {
 }
 
 // Returns none unless the statement ends its function.
-fn Model.perform(edit self, statement: Statement, call: Call) -> Ending? {
+fn Model.perform(edit self, statement: Statement, edit call: Call) -> Ending? {
   line = statement.line
   site = site_of(line, statement.code())
   match statement.action {
@@ -190,6 +215,11 @@ fn Model.perform(edit self, statement: Statement, call: Call) -> Ending? {
     :reject(gate) => if @is_first_answer(gate) { @reject(gate, :number(line), site) }
     :leave(expression) => return :returned(@evaluate(expression, line, call.v), site)
     :throw => return :thrown(@failure(:number(line), site))
+    :attempt(body, handler, finalizer) => {
+      if finalizer is some(each) { call.steps.insert(0, :finalizer(each)) }
+      if handler is some(each) { call.steps.insert(0, :handler(each)) }
+      call.steps = steps_of(body) + call.steps
+    }
     :set_timer(ms, function) => @set_timer(ms, :start(function, site))
   }
 
