@@ -29,6 +29,8 @@ None.
 - A prediction is compared line by line, and case matters. Blank lines, and spaces around a line, are
   ignored on both sides, and blank lines aren't counted in line numbers of the output.
 - Unhandled failures aren't part of the output to predict. They're listed in the order that they happened.
+- A failure keeps its time and its line as it passes through `await`, `.then`, `.finally` or a `finally`
+  block. One that's caught and thrown again is a new failure.
 - A rejection counts as handled if anything subscribes to its promise before the run ends, however late.
   As in JavaScript, that includes a `Promise.all`, `any` or `race` that has already settled.
 - A throw that nothing catches ends only its own script or callback. The queues carry on, as in a browser.

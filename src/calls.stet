@@ -71,6 +71,10 @@ fn Machine.call_native(edit self, native: Native, arguments: [Value]) -> Value {
     :resolved => :promise(@to_promise(first))
     :rejected => :promise(@settled_promise(:rejected(@failure(first))))
     :with_resolvers => @promise_with_resolvers()
+    :rethrow => {
+      @plan_rethrow(first)
+      :undefined
+    }
     :then => @then(first, argument(arguments, 1), arguments.get(2))
     :on_failure => @then(first, none, argument(arguments, 1))
     :push => {

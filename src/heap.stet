@@ -24,6 +24,7 @@ pub table Native  | spelling: Str {
   resolved        | "Promise.resolve"
   rejected        | "Promise.reject"
   with_resolvers  | "Promise.withResolvers"
+  rethrow         | "Promise.rethrow"  // Only the library can call this.
   then            | "Promise.prototype.then"
   on_failure      | "Promise.prototype.catch"
   push            | "Array.prototype.push"

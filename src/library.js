@@ -23,7 +23,7 @@
     if (typeof callback !== "function") return promise.then()
     return promise.then(
       value => Promise.resolve(callback()).then(() => value),
-      reason => Promise.resolve(callback()).then(() => { throw reason }),
+      () => Promise.resolve(callback()).then(() => Promise.rethrow(promise)),
     )
   },
 

@@ -114,7 +114,8 @@ pub fn Machine.new(text: Str) -> Machine {
     heap.define_constant(globals, name, function)
   }
 
-  (program, script) = parser.parse(text, library, heap.scope(globals).variables.keys())
+  built_in = heap.scope(globals).variables.keys().filter(name => name != Native.rethrow.spelling)
+  (program, script) = parser.parse(text, library, built_in)
   site = program.nodes[script].site
   frames: List<Frame> = [Frame { steps: [:start(script)], scope: globals }]
   running = Turn { number: 0, label: Label { kind: :script, site } }

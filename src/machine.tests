@@ -360,6 +360,11 @@ test "an exercise's own names don't disturb the built-in functions" {
     == "a"
 }
 
+test "an exercise can't call what's only for the library" {
+  expect outcome("Promise.rethrow(1)")
+    == "mistake on line 1: `Promise.rethrow` isn't declared, and isn't built in"
+}
+
 test "array methods" {
   expect outcome(`
     const a = [1]

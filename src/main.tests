@@ -33,6 +33,28 @@ test "run reports each unhandled failure, and exits with 1" with scenarios {
   )
 }
 
+test "a failure keeps its time, its line and its place in the list through a finally"
+    with scenarios {
+  exercise = `
+    failingRequest("/users", 5)
+      .finally(() => sleep(20))
+    failingRequest("/orders", 10)
+    `
+  with_exercise(exercise, () => {
+    stderr = """
+      2 failures were left unhandled:
+        Error: /users failed
+          It failed at 5 ms, on line 1: failingRequest("/users", 5)
+          Nothing handles the promise from line 2: .finally(() => sleep(20))
+        Error: /orders failed
+          It failed at 10 ms, on line 3: failingRequest("/orders", 10)
+          Nothing handles the promise from line 3: failingRequest("/orders", 10)
+
+      """
+    expect run_command("run a.js") == CommandResult { exit_code: 1, stderr }
+  })
+}
+
 test "an exercise that can't be read or run exits with 2" with scenarios {
   with_exercise("console.log('a')\nfetch('/users')", () => {
     expect run_command("run a.js") == CommandResult {

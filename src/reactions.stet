@@ -106,6 +106,13 @@ fn Machine.settled_promise(edit self, outcome: Outcome) -> PromiseId {
   id
 }
 
+// A `throw` of the same reason would be a new failure, with a later time and the library call's
+// line.
+fn Machine.plan_rethrow(edit self, rejected: Value) {
+  :promise(id) = rejected else panic("the library passes a promise")
+  @plan(:receive(copy @heap.promises.by_id[id].outcome else panic("it has been rejected")))
+}
+
 fn Machine.promise_with_resolvers(edit self) -> Value {
   id = @create_promise()
   resolve = @heap.add_function(:resolve(id))
