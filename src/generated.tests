@@ -43,6 +43,15 @@ pub type Expression =
   | call(Function)
   | then(slot: Int, on_success: Function, on_failure: Function?)
   | on_failure(slot: Int, Function)
+  | cleanup(slot: Int, Function)
+  | combine(Combinator, List<Operand>)
+
+pub table Combinator | spelling: Str {
+  all_succeed        | "Promise.all"
+  all_settled        | "Promise.allSettled"
+  first_success      | "Promise.any"
+  race               | "Promise.race"
+}
 
 // Each gate is made on a line of its own, and then the variables are declared.
 const header_lines = gate_count + 1
@@ -140,16 +149,24 @@ fn Generator.expression(edit self, context: Context) -> Expression {
 // An expression that gives a promise.
 fn Generator.promise(edit self, context: Context) -> Expression {
   slot = @rng.below(slot_count)
-  match @rng.below(if context.depth < deepest { 11 } else { 4 }) {
+  match @rng.below(if context.depth < deepest { 15 } else { 6 }) {
     0 => :request(@line, @delay())
     1 => :failing_request(@line, @delay())
     2 => :resolved(@operand())
     3 => :rejected(@line)
-    4 | 5 => :call(@function(context, must_be_async: true))
-    6 | 7 => :then(slot, @function(context), none)
-    8 => :then(slot, @function(context), @function(context))
+    4 | 5 => @combination()
+    6 | 7 => :call(@function(context, must_be_async: true))
+    8 | 9 => :then(slot, @function(context), none)
+    10 => :then(slot, @function(context), @function(context))
+    11 | 12 => :cleanup(slot, @function(context))
     else => :on_failure(slot, @function(context))
   }
+}
+
+fn Generator.combination(edit self) -> Expression {
+  var operands = List<Operand>()
+  for _ in 0..@rng.below(4) { operands.push(@operand()) }
+  :combine(Combinator.all[@rng.below(Combinator.all.size)], operands)
 }
 
 pub fn text_of(exercise: Body) -> Text {
@@ -200,6 +217,9 @@ pub fn Expression.code(self) -> Text {
     :then(slot, on_success, some(on_failure)) =>
       "p[{slot}].then({on_success.code()}, {on_failure.code()})"
     :on_failure(slot, function) => "p[{slot}].catch({function.code()})"
+    :cleanup(slot, function) => "p[{slot}].finally({function.code()})"
+    :combine(combinator, operands) =>
+      "{combinator.spelling}([{operands.map(each => each.code()).join(", ")}])"
   }
 }
 

@@ -1,6 +1,8 @@
 // A plain model of the spec's rules, and of JavaScript's where the spec is silent. It says what a
 // generated exercise should do, and shares no code with the machine or with library.js.
-import ./generated { Body, Expression, Function, Operand, Statement, gate_count, slot_count }
+import ./generated {
+  Body, Combinator, Expression, Function, Operand, Statement, gate_count, slot_count,
+}
 
 pub data Site { line: Int, code: Text }
 
@@ -13,13 +15,26 @@ fn cut(text: Str) -> Text {
 
 fn Site.quoted(self) -> Text { "line {@line}: {@code}" }
 
-type Value = undefined | number(Int) | error(Text) | promise(Int)
+type Value =
+  | undefined
+  | number(Int)
+  | error(Text)
+  | list(List<Value>)
+  | status(is_fulfilled: Bool, Value)  // What `Promise.allSettled` gives for one item.
+  | promise(Int)
 
-fn Value.shown(self) -> Text {
+// As `console.log` shows it.
+fn Value.shown(self, depth: Int = 0) -> Text {
   match self {
     :undefined => "undefined"
     :number(number) => "{number}"
     :error(text) => text
+    :list(items) if items.is_empty() => "[]"
+    :list(_) if depth > 2 => "[Array]"
+    :list(items) => "[ {items.map(item => item.shown(depth + 1)).join(", ")} ]"
+    :status(_, _) if depth > 2 => "[Object]"
+    :status(true, value) => "\{ status: 'fulfilled', value: {value.shown(depth + 1)} }"
+    :status(false, reason) => "\{ status: 'rejected', reason: {reason.shown(depth + 1)} }"
     :promise(_) => panic("no generated exercise prints a promise")
   }
 }
@@ -62,8 +77,14 @@ type Work =
   | start(Function, Site)
   | react(on_success: Function?, on_failure: Function?, next: Int)
   | link(follower: Int, leader: Int)
+  | clean_up(Function, next: Int)
+  | restore(earlier: Outcome, next: Int)  // What a `.finally` callback returned has settled.
+  | collect(group: Int, index: Int)
   | answer(promise: Int, reply: Value)
   | refuse(promise: Int, reason: Value)
+
+// A call of `Promise.all` or one of its relatives, with the outcomes that have reached it.
+data Group { combinator: Combinator, outcomes: List<Outcome?>, promise: Int }
 
 pub type TurnKind = script | callback | timer
 
@@ -85,6 +106,7 @@ pub type Model {
   timers: List<Entry> = [],  // In creation order.
   promises: List<Promise>,   // The gates come first.
   slots: List<Int>,
+  groups: List<Group> = [],
   failures: Int = 0,
   uncaught: List<Failure> = [],
 }
@@ -139,8 +161,48 @@ fn Model.take_turn(edit self, entry: Entry) {
       @complete(next, @call(function, entry.outcome.value(), @promises[next].site))
     }
     :link(follower, leader) => @listen(leader, :react(none, none, follower))
+    :clean_up(function, next) => @clean_up(function, entry.outcome, next)
+    :restore(earlier, next) =>
+      @settle(next, if entry.outcome is :rejected(_) { entry.outcome } else { earlier })
+    :collect(group, index) => {
+      @groups[group].outcomes[index] = entry.outcome
+      @decide(copy @groups[group], entry.outcome)
+    }
     :answer(promise, reply) => @settle(promise, :fulfilled(reply))
     :refuse(promise, reason) => @reject(promise, reason, @promises[promise].site)
+  }
+}
+
+// A `.finally` waits for what its callback returns, and its own promise follows that wait.
+fn Model.clean_up(edit self, function: Function, earlier: Outcome, next: Int) {
+  site = copy @promises[next].site
+  ending = @call(function, :undefined, site)
+  :returned(value, _) = ending else return @complete(next, ending)
+  awaited = @to_promise(value, site)
+  restored = @new_promise(site)
+  @listen(awaited, :restore(earlier, restored))
+  @complete(next, :returned(:promise(restored), site))
+}
+
+// Settles the group's promise, if the latest outcome to reach it is enough for that.
+fn Model.decide(edit self, group: Group, latest: Outcome?) {
+  promise = group.promise
+  if @promises[promise].outcome is not none { return }
+  site = copy @promises[promise].site
+  known = group.outcomes.filter_map(outcome => outcome)
+  is_complete = known.size == group.outcomes.size
+  match (group.combinator, latest) {
+    (:race | :all_succeed, some(:rejected(failure))) => @reject(promise, failure.reason, site)
+    (:race | :first_success, some(:fulfilled(value))) => @settle(promise, :fulfilled(value))
+    (:all_succeed, _) if is_complete =>
+      @settle(promise, :fulfilled(:list(known.map(each => each.value()))))
+    (:all_settled, _) if is_complete => {
+      statuses = known.map(each => Value.status(each is :fulfilled(_), each.value()))
+      @settle(promise, :fulfilled(:list(statuses)))
+    }
+    (:first_success, _) if is_complete =>
+      @reject(promise, :error("AggregateError: All promises were rejected"), site)
+    else => {}
   }
 }
 
@@ -244,8 +306,11 @@ fn Model.evaluate(edit self, expression: Expression, line: Int, v: Value) -> Val
       :returned(promise, _) = @call(function, v, site) else panic("an async function never throws")
       promise
     }
-    :then(slot, on_success, on_failure) => @then(slot, on_success, on_failure, site)
-    :on_failure(slot, function) => @then(slot, none, function, site)
+    :then(slot, on_success, on_failure) =>
+      @chain(slot, site, next => :react(on_success, on_failure, next))
+    :on_failure(slot, function) => @chain(slot, site, next => :react(none, function, next))
+    :cleanup(slot, function) => @chain(slot, site, next => :clean_up(function, next))
+    :combine(combinator, operands) => @combine(combinator, operands, site)
   }
 }
 
@@ -270,16 +335,24 @@ fn Model.to_promise(edit self, value: Value, site: Site) -> Int {
   made
 }
 
-fn Model.then(
-  edit self,
-  slot: Int,
-  on_success: Function?,
-  on_failure: Function?,
-  site: Site,
-) -> Value {
+// Makes the next promise in a chain, and a listener that settles it.
+fn Model.chain(edit self, slot: Int, site: Site, work: fn(Int) -> Work) -> Value {
   next = @new_promise(site)
-  @listen(@slots[slot], :react(on_success, on_failure, next))
+  @listen(@slots[slot], work(next))
   :promise(next)
+}
+
+fn Model.combine(edit self, combinator: Combinator, operands: [Operand], site: Site) -> Value {
+  promise = @new_promise(site)
+  group = Group { combinator, outcomes: operands.map(_ => none), promise }
+  @groups.push(group)
+  for index, operand in operands {
+    item = @to_promise(@value_of(operand), site)
+    @listen(item, :collect(@groups.size - 1, index))
+  }
+
+  @decide(group, none)  // There may be nothing to wait for.
+  :promise(promise)
 }
 
 fn Model.failure(edit self, reason: Value, site: Site) -> Failure {
