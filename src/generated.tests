@@ -8,6 +8,9 @@ import random
 pub const gate_count = 3
 pub const slot_count = 6
 
+// The variables that hold timers' ids.
+pub const handle_count = 3
+
 // Each statement starts a line, and no other line is started, so a block ends on its last
 // statement's.
 pub data Statement { line: Int, action: Action }
@@ -29,7 +32,11 @@ pub type Action =
   | leave(Expression)
   | throw
   | attempt(Body, handler: Body?, finalizer: Body?)
-  | set_timer(ms: Int, Function)
+  | queue_microtask(Function)
+  | set_timeout(handle: Int, ms: Int, Function)
+  // It clears itself as the last one starts.
+  | set_interval(handle: Int, ms: Int, Function, rounds: Int)
+  | clear_timer(handle: Int)
 
 pub type Operand = number(Int) | promise(slot: Int)
 
@@ -120,17 +127,21 @@ fn Generator.ending(edit self, context: Context) -> Action {
 
 fn Generator.action(edit self, context: Context) -> Action {
   gate = @rng.below(gate_count)
-  match @rng.below(if context.depth < deepest { 16 } else { 7 }) {
+  handle = @rng.below(handle_count)
+  match @rng.below(if context.depth < deepest { 20 } else { 8 }) {
     0 => :resolve(gate, :operand(:number(@line)))
     1 => :resolve(gate, @expression(context))
     2 => :reject(gate)
     // The main script would seldom get far if it waited for a promise that may never be fulfilled.
     3 | 4 if context.can_wait and context.depth > 0 => :wait(@expression(context))
     5 if context.can_wait => :wait(:sleep(@delay()))
-    7 | 8 => :set_timer(@delay(), @function(context))
-    9 if context.depth > 0 => :run(:call(@function(context)))
-    9 | 10 => :run(@promise(context))
-    11 | 12 if context.depth > 0 => @attempt(context)
+    6 => :clear_timer(handle)
+    8 | 9 => :set_timeout(handle, @delay(), @function(context))
+    10 => :set_interval(handle, @delay(), @function(context), rounds: 1 + @rng.below(3))
+    11 => :queue_microtask(@function(context))
+    12 if context.depth > 0 => :run(:call(@function(context)))
+    12 | 13 => :run(@promise(context))
+    14 | 15 if context.depth > 0 => @attempt(context)
     else => :keep(gate_count + @rng.below(slot_count - gate_count), @promise(context))
   }
 }
@@ -172,7 +183,8 @@ fn Generator.combination(edit self) -> Expression {
 pub fn text_of(exercise: Body) -> Text {
   gates = List.filled(gate_count, "Promise.withResolvers()").join(",\n")
   slots = List.filled_by(slot_count, slot => "g[{slot % gate_count}].promise").join(", ")
-  "const g = [{gates}];\nlet v, p = [{slots}];{statements(exercise)}"
+  handles = List.filled(handle_count, "null").join(", ")
+  "const g = [{gates}];\nlet v, t = [{handles}], p = [{slots}];{statements(exercise)}"
 }
 
 fn statements(body: Body) -> Text {
@@ -180,6 +192,9 @@ fn statements(body: Body) -> Text {
     .map(statement => match statement.action {
       :keep(slot, _) => "\np[{slot}] = {statement.code()};"
       :wait(_) => "\nv = {statement.code()};"
+      :set_timeout(handle, _, _) => "\nt[{handle}] = {statement.code()};"
+      :set_interval(handle, _, _, rounds) =>
+        "\n\{ let left = {rounds}; const id = t[{handle}] = {statement.code()}; }"
       else => "\n{statement.code()};"
     })
     .join("")
@@ -200,7 +215,11 @@ pub fn Statement.code(self) -> Text {
       handler.map(each => " catch (e) \{ v = e;{statements(each)} }") else "",
       finalizer.map(each => " finally \{{statements(each)} }") else "",
     ].join("")
-    :set_timer(ms, function) => "setTimeout({function.code()}, {ms})"
+    :queue_microtask(function) => "queueMicrotask({function.code()})"
+    :set_timeout(_, ms, function) => "setTimeout({function.code()}, {ms})"
+    :set_interval(_, ms, function, _) =>
+      "setInterval({function.code(" if (--left === 0) clearInterval(id);")}, {ms})"
+    :clear_timer(handle) => "clearTimeout(t[{handle}])"
   }
 }
 
@@ -230,6 +249,6 @@ fn Operand.code(self) -> Text {
   }
 }
 
-fn Function.code(self) -> Text {
-  "{if @is_async { "async " } else { "" }}v => \{{statements(@body)} }"
+fn Function.code(self, opening: Str = "") -> Text {
+  "{if @is_async { "async " } else { "" }}v => \{{opening}{statements(@body)} }"
 }

@@ -1,7 +1,7 @@
 // A plain model of the spec's rules, and of JavaScript's where the spec is silent. It says what a
 // generated exercise should do, and shares no code with the machine or with library.js.
 import ./generated {
-  Body, Combinator, Expression, Function, Operand, Statement, gate_count, slot_count,
+  Body, Combinator, Expression, Function, Operand, Statement, gate_count, handle_count, slot_count,
 }
 
 pub data Site { line: Int, code: Text }
@@ -75,6 +75,7 @@ fn steps_of(body: Body) -> List<Step> { body.map(statement => Step.perform(state
 type Work =
   | resume(Call)
   | start(Function, Site)
+  | fire(Timer)
   | react(on_success: Function?, on_failure: Function?, next: Int)
   | link(follower: Int, leader: Int)
   | clean_up(Function, next: Int)
@@ -82,6 +83,9 @@ type Work =
   | collect(group: Int, index: Int)
   | answer(promise: Int, reply: Value)
   | refuse(promise: Int, reason: Value)
+
+// A timeout has one round.
+data Timer { id: Int, function: Function, site: Site, ms: Int, rounds_left: Int }
 
 // A call of `Promise.all` or one of its relatives, with the outcomes that have reached it.
 data Group { combinator: Combinator, outcomes: List<Outcome?>, promise: Int }
@@ -107,6 +111,8 @@ pub type Model {
   promises: List<Promise>,   // The gates come first.
   slots: List<Int>,
   groups: List<Group> = [],
+  handles: List<Int?>,
+  is_cleared: List<Bool> = [],  // By a timer's id.
   failures: Int = 0,
   uncaught: List<Failure> = [],
 }
@@ -118,6 +124,7 @@ pub fn Model.new(exercise: Body) -> Model {
       site: site_of(gate + 1, "Promise.withResolvers()"),
     }),
     slots: List.filled_by(slot_count, slot => slot % gate_count),
+    handles: List.filled_by(handle_count, _ => none),
   }
 
   script = Call { steps: steps_of(exercise), v: :undefined, site: site_of(1, ""), promise: none }
@@ -155,6 +162,12 @@ fn Model.take_turn(edit self, entry: Entry) {
   match entry.work {
     :resume(call) => @end_turn(@carry_on(call, entry.outcome))
     :start(function, site) => @end_turn(@call(function, :undefined, site))
+    :fire(timer) => {
+      @end_turn(@call(timer.function, :undefined, timer.site))
+      if timer.rounds_left > 1 and not @is_cleared[timer.id] {
+        @set_timer(timer.ms, :fire(Timer { ..timer, rounds_left: timer.rounds_left - 1 }))
+      }
+    }
     :react(on_success, on_failure, next) => {
       chosen = if entry.outcome is :fulfilled(_) { on_success } else { on_failure }
       function = chosen else return @settle(next, entry.outcome)
@@ -282,10 +295,23 @@ fn Model.perform(edit self, statement: Statement, edit call: Call) -> Ending? {
       if handler is some(each) { call.steps.insert(0, :handler(each)) }
       call.steps = steps_of(body) + call.steps
     }
-    :set_timer(ms, function) => @set_timer(ms, :start(function, site))
+    :queue_microtask(function) => @queue(:start(function, site))
+    :set_timeout(handle, ms, function) => @start_timer(handle, function, site, ms, rounds: 1)
+    :set_interval(handle, ms, function, rounds) => @start_timer(handle, function, site, ms, rounds)
+    :clear_timer(handle) => if copy @handles[handle] is some(id) {
+      @is_cleared[id] = true
+      @timers.retain(entry => not (entry.work is :fire(timer) and timer.id == id))
+    }
   }
 
   none
+}
+
+fn Model.start_timer(edit self, handle: Int, function: Function, site: Site, ms: Int, rounds: Int) {
+  id = @is_cleared.size
+  @is_cleared.push(false)
+  @handles[handle] = id
+  @set_timer(ms, :fire(Timer { id, function, site, ms, rounds_left: rounds }))
 }
 
 fn Model.evaluate(edit self, expression: Expression, line: Int, v: Value) -> Value {
