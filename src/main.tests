@@ -2,7 +2,8 @@
 import sim
 import server/scenarios { CommandResult, run_command, start_command, write_file }
 import ./generated { Action, Body }
-import ./model as plain { Model, Turn }
+import ./model as plain { Model }
+import ./model_turns { Turn }
 
 fn with_exercise(text: Str, scene: fn()) {
   scenarios.run(main, autostart: false, files: [("a.js", text)], scene)
@@ -687,20 +688,20 @@ test "a callback that isn't a function takes a turn, and passes the outcome on" 
 // Whether `rule` really is what puts the turn `later` after the turn `running`. A sentence that
 // isn't listed here counts as untrue.
 fn is_true_cause(rule: Str, running: Turn, later: Turn, is_queued: Bool) -> Bool {
-  kinds = (running.kind, later.kind)
+  queues = (running.role.queue, later.role.queue)
   match rule {
     "Code runs straight on until it waits. Calling an async function or making a promise puts nothing off." =>
       later.number == running.number
     "A running function is interrupted only where it waits, so what's running now finishes first." =>
       is_queued and later.number != running.number
     "Promise callbacks run in the order that they joined the queue." =>
-      is_queued and kinds is (:callback, :callback) and running.number < later.number
+      is_queued and queues is (some(:promises), some(:promises)) and running.number < later.number
     "All ready promise callbacks run before the next timer." =>
-      is_queued and kinds is (:callback, :timer)
+      is_queued and queues is (some(:promises), some(:timers))
     "Timers fire in the order that they're due, and not the order that they were set." =>
-      is_queued and kinds is (:timer, :timer) and running.time < later.time
+      is_queued and queues is (some(:timers), some(:timers)) and running.time < later.time
     "Timers that are due at the same time fire in the order that they were created." => is_queued
-      and kinds is (:timer, :timer)
+      and queues is (some(:timers), some(:timers))
       and running.time == later.time
       and running.number < later.number
     "Nothing can run until it has joined a queue and reached the front." => not is_queued
@@ -710,8 +711,8 @@ fn is_true_cause(rule: Str, running: Turn, later: Turn, is_queued: Bool) -> Bool
 
 // The model prints the predicted line at index `found`, which is after the difference at `at`.
 fn expect_true_of_later_line(answer: Str, model: Model, at: Int, found: Int) {
-  running = model.printed_by[at]
-  later = model.printed_by[found]
+  running = model.snapshots[at].running
+  later = model.snapshots[found].running
   is_queued = later.lines_before <= at
   lines = answer.lines()
   expect lines[0] == "It's printed later, as line {found + 1} of the output, at {later.time} ms."
@@ -720,7 +721,7 @@ fn expect_true_of_later_line(answer: Str, model: Model, at: Int, found: Int) {
       "which is running now."
     } else if not is_queued {
       "isn't in either queue yet:"
-    } else if later.kind is :timer {
+    } else if later.role is :timer {
       "in the timer queue."
     } else {
       "in the promise queue."
@@ -750,9 +751,11 @@ test "the answer to a wrong prediction is true of the model's run" (seed: u64) w
   exercise = generated.exercise(seed)
   model = Model(exercise)
   with_exercise("", () => {
-    for at, running in model.printed_by {
+    for at, snapshot in model.snapshots {
       // The next turn's first line is the likeliest mistake, and brings out the rules about queues.
-      next = at + (model.printed_by[at..].find_where(turn => turn.number != running.number) else 0)
+      next = at
+        + (model.snapshots[at..].find_where(each => each.running.number != snapshot.running.number)
+          else 0)
 
       // This line's code may print it, or print another time, or never run.
       invented =

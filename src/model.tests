@@ -3,17 +3,7 @@
 import ./generated {
   Body, Combinator, Expression, Function, Operand, Statement, gate_count, handle_count, slot_count,
 }
-
-pub data Site { line: Int, code: Text }
-
-// An explanation puts code on one line, and cuts it to 64 columns.
-fn site_of(line: Int, code: Str) -> Site { Site { line, code: cut(code.replace("\n", " ")) } }
-
-fn cut(text: Str) -> Text {
-  if text.size > 64 { "{text[..63]}…" } else { text }
-}
-
-fn Site.quoted(self) -> Text { "line {@line}: {@code}" }
+import ./model_turns { Origin, Role, Site, Snapshot, Turn }
 
 type Value =
   | undefined
@@ -50,10 +40,16 @@ fn Outcome.value(self) -> Value {
   }
 }
 
+fn Outcome.state(self) -> Str {
+  if self is :fulfilled(_) { "fulfilled" } else { "rejected" }
+}
+
 data Promise {
   site: Site,
   outcome: Outcome? = none,
   is_resolved: Bool = false,
+  // A built-in function made it to wait for, and no other code can get it.
+  is_hidden: Bool = false,
   listeners: List<Work> = [],  // Everything that has ever asked for its outcome.
 }
 
@@ -73,11 +69,12 @@ fn steps_of(body: Body) -> List<Step> { body.map(statement => Step.perform(state
 
 // What a turn does, with the outcome that it's given.
 type Work =
-  | resume(Call)
+  | resume(Call, Site)
   | start(Function, Site)
   | fire(Timer)
   | react(on_success: Function?, on_failure: Function?, next: Int)
   | link(follower: Int, leader: Int)
+  | hand_over(follower: Int)
   | clean_up(Function, next: Int)
   | restore(earlier: Outcome, next: Int)  // What a `.finally` callback returned has settled.
   | collect(group: Int, index: Int)
@@ -90,21 +87,12 @@ data Timer { id: Int, function: Function, site: Site, ms: Int, rounds_left: Int 
 // A call of `Promise.all` or one of its relatives, with the outcomes that have reached it.
 data Group { combinator: Combinator, outcomes: List<Outcome?>, promise: Int }
 
-pub type TurnKind = script | callback | timer
-
-pub data Turn {
-  kind: TurnKind = :script,
-  number: Int = 0,        // Turns are numbered as they join a queue.
-  lines_before: Int = 0,  // How many lines had been printed by then.
-  time: Int = 0,          // When it runs.
-}
-
 data Entry { turn: Turn, work: Work, outcome: Outcome }
 
 pub type Model {
   pub output: List<Text> = [],
-  pub printed_by: List<Turn> = [],  // One for each line of the output.
-  running: Turn = Turn {},
+  pub snapshots: List<Snapshot> = [],  // One for each line of the output.
+  running: Turn,
   turns_queued: Int = 0,
   ready: List<Entry> = [],
   timers: List<Entry> = [],  // In creation order.
@@ -119,16 +107,18 @@ pub type Model {
 
 // Runs the exercise to its end.
 pub fn Model.new(exercise: Body) -> Model {
+  site = Site(1, "")
   var model = Model {
+    running: Turn { role: :script, site },
     promises: List.filled_by(gate_count, gate => Promise {
-      site: site_of(gate + 1, "Promise.withResolvers()"),
+      site: Site(gate + 1, "Promise.withResolvers()"),
     }),
     slots: List.filled_by(slot_count, slot => slot % gate_count),
     handles: List.filled_by(handle_count, _ => none),
   }
 
-  script = Call { steps: steps_of(exercise), v: :undefined, site: site_of(1, ""), promise: none }
-  model.take_turn(Entry { turn: Turn {}, work: :resume(script), outcome: :fulfilled(:undefined) })
+  script = Call { steps: steps_of(exercise), v: :undefined, site, promise: none }
+  model.end_turn(model.carry_on(script, :fulfilled(:undefined)))
   loop {
     while not model.ready.is_empty() { model.take_turn(model.ready.remove(0)) }
     earliest = model.timers.map(timer => timer.turn.time).min() else return model
@@ -160,12 +150,16 @@ pub fn Model.unhandled_report(self) -> Text? {
 fn Model.take_turn(edit self, entry: Entry) {
   @running = entry.turn
   match entry.work {
-    :resume(call) => @end_turn(@carry_on(call, entry.outcome))
+    :resume(call, _) => @end_turn(@carry_on(call, entry.outcome))
     :start(function, site) => @end_turn(@call(function, :undefined, site))
     :fire(timer) => {
       @end_turn(@call(timer.function, :undefined, timer.site))
       if timer.rounds_left > 1 and not @is_cleared[timer.id] {
-        @set_timer(timer.ms, :fire(Timer { ..timer, rounds_left: timer.rounds_left - 1 }))
+        @set_timer(
+          timer.ms,
+          :fire(Timer { ..timer, rounds_left: timer.rounds_left - 1 }),
+          is_repeat: true,
+        )
       }
     }
     :react(on_success, on_failure, next) => {
@@ -173,7 +167,8 @@ fn Model.take_turn(edit self, entry: Entry) {
       function = chosen else return @settle(next, entry.outcome)
       @complete(next, @call(function, entry.outcome.value(), @promises[next].site))
     }
-    :link(follower, leader) => @listen(leader, :react(none, none, follower))
+    :link(follower, leader) => @listen(leader, :hand_over(follower))
+    :hand_over(follower) => @settle(follower, entry.outcome)
     :clean_up(function, next) => @clean_up(function, entry.outcome, next)
     :restore(earlier, next) =>
       @settle(next, if entry.outcome is :rejected(_) { entry.outcome } else { earlier })
@@ -192,6 +187,7 @@ fn Model.clean_up(edit self, function: Function, earlier: Outcome, next: Int) {
   ending = @call(function, :undefined, site)
   :returned(value, _) = ending else return @complete(next, ending)
   awaited = @to_promise(value, site)
+  @promises[awaited].is_hidden = function.is_async or value is not :promise(_)
   restored = @new_promise(site)
   @listen(awaited, :restore(earlier, restored))
   @complete(next, :returned(:promise(restored), site))
@@ -265,11 +261,16 @@ fn Model.carry_on(edit self, start: Call, received: Outcome) -> Ending {
 // Returns none unless the statement ends its function.
 fn Model.perform(edit self, statement: Statement, edit call: Call) -> Ending? {
   line = statement.line
-  site = site_of(line, statement.code())
+  site = Site(line, statement.code())
   match statement.action {
     :print(number) => {
       @output.push("{number} at {@running.time} with {call.v.shown()}")
-      @printed_by.push(@running)
+      @snapshots.push(Snapshot {
+        running: @running,
+        reached: site,
+        ready: @ready.map(entry => entry.turn),
+        timers: @timers.map(entry => entry.turn).sorted_by(turn => turn.time),
+      })
     }
     :run(:call(function)) => if @call(function, call.v, site) is :thrown(failure) {
       return :thrown(failure)
@@ -280,14 +281,18 @@ fn Model.perform(edit self, statement: Statement, edit call: Call) -> Ending? {
       @slots[slot] = promise
     }
     :wait(expression) => match @evaluate(expression, line, call.v) {
-      :promise(promise) => @listen(promise, :resume(call))
-      value => @queue(:resume(call), :fulfilled(value))
+      :promise(promise) => @listen(promise, :resume(call, site))
+      value => @queue(
+        :resume(call, site),
+        "await always waits for a turn, even if it isn't given a promise",
+        :fulfilled(value),
+      )
     }
     :resolve(gate, expression) => {
       value = @evaluate(expression, line, call.v)
-      if @is_first_answer(gate) { @complete(gate, :returned(value, site)) }
+      if @is_first_answer(gate) { @complete(gate, :returned(value, site), by_call: site) }
     }
-    :reject(gate) => if @is_first_answer(gate) { @reject(gate, :number(line), site) }
+    :reject(gate) => if @is_first_answer(gate) { @reject(gate, :number(line), site, by_call: site) }
     :leave(expression) => return :returned(@evaluate(expression, line, call.v), site)
     :throw => return :thrown(@failure(:number(line), site))
     :attempt(body, handler, finalizer) => {
@@ -295,7 +300,7 @@ fn Model.perform(edit self, statement: Statement, edit call: Call) -> Ending? {
       if handler is some(each) { call.steps.insert(0, :handler(each)) }
       call.steps = steps_of(body) + call.steps
     }
-    :queue_microtask(function) => @queue(:start(function, site))
+    :queue_microtask(function) => @queue(:start(function, site), "that called queueMicrotask")
     :set_timeout(handle, ms, function) => @start_timer(handle, function, site, ms, rounds: 1)
     :set_interval(handle, ms, function, rounds) => @start_timer(handle, function, site, ms, rounds)
     :clear_timer(handle) => if copy @handles[handle] is some(id) {
@@ -315,7 +320,7 @@ fn Model.start_timer(edit self, handle: Int, function: Function, site: Site, ms:
 }
 
 fn Model.evaluate(edit self, expression: Expression, line: Int, v: Value) -> Value {
-  site = site_of(line, expression.code())
+  site = Site(line, expression.code())
   match expression {
     :operand(operand) => @value_of(operand)
     :sleep(ms) => @after(ms, site, promise => :answer(promise, :undefined))
@@ -374,6 +379,7 @@ fn Model.combine(edit self, combinator: Combinator, operands: [Operand], site: S
   @groups.push(group)
   for index, operand in operands {
     item = @to_promise(@value_of(operand), site)
+    @promises[item].is_hidden = operand is :number(_)
     @listen(item, :collect(@groups.size - 1, index))
   }
 
@@ -396,45 +402,108 @@ fn Model.is_first_answer(edit self, promise: Int) -> Bool {
 }
 
 // Gives a promise what a function returned or threw.
-fn Model.complete(edit self, promise: Int, ending: Ending) {
+fn Model.complete(edit self, promise: Int, ending: Ending, by_call: Site? = none) {
   match ending {
     :thrown(failure) => @settle(promise, :rejected(failure))
     :returned(:promise(leader), site) if leader == promise =>
-      @reject(promise, :error("TypeError: Chaining cycle detected for promise"), site)
-    :returned(:promise(leader), _) => @queue(:link(promise, leader))
-    :returned(value, _) => @settle(promise, :fulfilled(value))
+      @reject(promise, :error("TypeError: Chaining cycle detected for promise"), site, by_call)
+    :returned(:promise(leader), _) => {
+      link: Work = :link(promise, leader)
+      @queue(link, "it was resolved with {@promise_name(leader, link)}")
+    }
+    :returned(value, _) => @settle(promise, :fulfilled(value), by_call)
   }
 }
 
-fn Model.reject(edit self, promise: Int, reason: Value, site: Site) {
-  @settle(promise, :rejected(@failure(reason, site)))
+fn Model.reject(edit self, promise: Int, reason: Value, site: Site, by_call: Site? = none) {
+  @settle(promise, :rejected(@failure(reason, site)), by_call)
 }
 
-fn Model.settle(edit self, promise: Int, outcome: Outcome) {
+// `by_call` is the exercise's own call of `resolve` or `reject`, if that's what settles it.
+fn Model.settle(edit self, promise: Int, outcome: Outcome, by_call: Site? = none) {
   if @promises[promise].outcome is not none {
     panic("nothing in the model settles a promise twice")
   }
 
   @promises[promise].outcome = outcome
-  for listener in copy @promises[promise].listeners { @queue(listener, outcome) }
+  for listener in copy @promises[promise].listeners {
+    name = @promise_name(promise, listener)
+    cause = by_call.map(call => "{call.inline_code()} {outcome.state()} {name}")
+      else "{name} was {outcome.state()}"
+    @queue(listener, cause, outcome)
+  }
 }
 
 fn Model.listen(edit self, promise: Int, work: Work) {
   @promises[promise].listeners.push(work)
-  if copy @promises[promise].outcome is some(outcome) { @queue(work, outcome) }
+  if copy @promises[promise].outcome is some(outcome) {
+    @queue(work, "{@promise_name(promise, work)} was already {outcome.state()}", outcome)
+  }
 }
 
-fn Model.queue(edit self, work: Work, outcome: Outcome = :fulfilled(:undefined)) {
-  turn = @new_turn(:callback, 0)
+fn Model.promise_name(self, promise: Int, seen_from: Work) -> Text {
+  site = @promises[promise].site
+  if @promises[promise].is_hidden { return "a promise that it made for its own use" }
+  if site == @site_of(seen_from) { return "another promise from the same code" }
+  "the promise from {site.inline_code()}"
+}
+
+fn Model.queue(edit self, work: Work, cause: Str, outcome: Outcome = :fulfilled(:undefined)) {
+  turn = @new_turn(work, cause, outcome, ms: 0)
   @ready.push(Entry { turn, work, outcome })
 }
 
-fn Model.set_timer(edit self, ms: Int, work: Work) {
-  turn = @new_turn(:timer, ms)
-  @timers.push(Entry { turn, work, outcome: :fulfilled(:undefined) })
+fn Model.set_timer(edit self, ms: Int, work: Work, is_repeat: Bool = false) {
+  cause = if is_repeat {
+    "an interval sets its next timer, for {ms} ms, each time it fires"
+  } else {
+    "that set a timer for {ms} ms"
+  }
+
+  outcome: Outcome =
+    :fulfilled(if work is :answer(_, value) | :refuse(_, value) { value } else { :undefined })
+  turn = @new_turn(work, cause, outcome, ms)
+  @timers.push(Entry { turn, work, outcome })
 }
 
-fn Model.new_turn(edit self, kind: TurnKind, ms: Int) -> Turn {
+fn Model.new_turn(edit self, work: Work, cause: Str, outcome: Outcome, ms: Int) -> Turn {
   @turns_queued += 1
-  Turn { kind, number: @turns_queued, lines_before: @output.size, time: @running.time + ms }
+  carried = outcome.value()
+  Turn {
+    role: role_of(work, outcome),
+    site: @site_of(work),
+    number: @turns_queued,
+    lines_before: @output.size,
+    time: @running.time + ms,
+    origin: Origin { time: @running.time, by: @running.name(), by_number: @running.number, cause },
+    carries: if carried is :undefined { none } else { carried.shown() },
+  }
+}
+
+fn role_of(work: Work, outcome: Outcome) -> Role {
+  match (work, outcome) {
+    (:resume(_, _), _) => :after_await
+    (:react(none, _, _), :fulfilled(_)) | (:react(_, none, _), :rejected(_)) => :skipped
+    (:react(_, _, _) | :start(_, _), _) => :callback
+    (:link(_, _), _) => :link
+    (:hand_over(_), _) => :handover
+    (:clean_up(_, _) | :restore(_, _) | :collect(_, _), _) => :built_in
+    (:fire(_) | :answer(_, _) | :refuse(_, _), _) => :timer
+  }
+}
+
+// The code that asked for the work.
+fn Model.site_of(self, work: Work) -> Site {
+  match work {
+    :resume(_, site) | :start(_, site) => site
+    :fire(timer) => timer.site
+    :collect(group, _) => @promises[@groups[group].promise].site
+    :react(_, _, promise)
+      | :link(promise, _)
+      | :hand_over(promise)
+      | :clean_up(_, promise)
+      | :restore(_, promise)
+      | :answer(promise, _)
+      | :refuse(promise, _) => @promises[promise].site
+  }
 }

@@ -1,0 +1,83 @@
+// The turns of the model's run, and how an explanation should describe them.
+
+pub data Site { line: Int, code: Text }
+
+// An explanation puts code on one line.
+pub fn Site.new(line: Int, code: Str) -> Site { Site { line, code: cut(code.replace("\n", " ")) } }
+
+fn cut(text: Str) -> Text {
+  if text.size > 64 { "{text[..63]}…" } else { text }
+}
+
+pub fn Site.quoted(self) -> Text { "line {@line}: {@code}" }
+
+pub fn Site.inline_code(self) -> Text { "`{@code}` on line {@line}" }
+
+pub type Queue = promises | timers
+
+pub table Role | queue: Queue? | title: Str                         | remark: Str? {
+  script       | none          | "the main script"                  | none
+  timer        | :timers       | "the timer from"                   | none
+  callback     | :promises     | "the callback from"                | none
+  after_await  | :promises     | "the code after the await on"      | none
+  built_in     | :promises     | "a built-in step from"             | none
+  skipped      | :promises     | "the skipped callback from"        | "It isn't for that outcome, so its turn only passes the outcome on."
+  link         | :promises     | "the link for the promise from"    | "A promise takes a turn to start following another one."
+  handover     | :promises     | "the handover to the promise from" | "A promise takes a turn to get the outcome of the one that it follows."
+}
+
+pub data Origin { time: Int, by: Text, by_number: Int, cause: Text }
+
+pub data Turn {
+  role: Role,
+  site: Site,
+  number: Int = 0,        // Turns are numbered as they join a queue.
+  lines_before: Int = 0,  // How many lines had been printed by then.
+  time: Int = 0,          // When it runs.
+  origin: Origin? = none,
+  carries: Text? = none,
+}
+
+pub fn Turn.name(self) -> Text {
+  if @role is :script { @role.title } else { "{@role.title} line {@site.line}" }
+}
+
+pub fn Turn.description(self) -> List<Text> {
+  origin = @origin else return [@name()]
+  var lines: List<Text> = [
+    "{@name()}: {@site.code}",
+    "Queued at {origin.time} ms by {origin.by},",
+    "because {origin.cause}.",
+  ]
+  if @role.remark is some(remark) { lines.push(remark) }
+  lines
+}
+
+// What's where as a line is printed. Each queue is in the order that it will run.
+pub data Snapshot { running: Turn, reached: Site, ready: List<Turn>, timers: List<Turn> }
+
+pub fn Snapshot.description(self) -> Text {
+  """
+    Running now, at {@running.time} ms:
+      {@running.description().join("\n  ")}
+      It has reached {@reached.quoted()}
+
+    {listing("Promise queue", @ready)}
+
+    {listing("Timer queue", @timers)}
+    """
+}
+
+fn listing(title: Str, turns: [Turn]) -> Text {
+  if turns.is_empty() { return "{title}: empty" }
+  var text = "{title}, with the next to run first:"
+  for index, turn in turns {
+    marker = "  {index + 1}. "
+    due = if turn.role is :timer { "due at {turn.time} ms, " } else { "" }
+    var lines = turn.description()
+    if turn.carries is some(value) { lines.push("It carries: {cut(value)}") }
+    text.add("\n{marker}{due}{lines.join("\n{" ".repeat(marker.size)}")}")
+  }
+
+  text
+}
