@@ -3,7 +3,7 @@ import sim
 import server/scenarios { CommandResult, run_command, start_command, write_file }
 import ./generated { Action, Body }
 import ./model as plain { Model }
-import ./model_turns { Turn }
+import ./model_turns { Snapshot, Turn }
 
 fn with_exercise(text: Str, scene: fn()) {
   scenarios.run(main, autostart: false, files: [("a.js", text)], scene)
@@ -709,6 +709,19 @@ fn is_true_cause(rule: Str, running: Turn, later: Turn, is_queued: Bool) -> Bool
   }
 }
 
+// Where a turn is at the difference, or else what will queue it.
+fn whereabouts(later: Turn, snapshot: Snapshot) -> Text {
+  if snapshot.place_of(later.number) is some(place) { return "It comes from {place}." }
+  var lines: List<Text> = ["It comes from a turn that isn't in either queue yet:"]
+  lines.append(later.description())
+  origin = later.origin else panic("only the script has no origin, and it runs first")
+  if snapshot.place_of(origin.by_number) is some(place) {
+    lines.push("So it has to wait for {place}.")
+  }
+
+  lines.join("\n")
+}
+
 // The model prints the predicted line at index `found`, which is after the difference at `at`.
 fn expect_true_of_later_line(answer: Str, model: Model, at: Int, found: Int) {
   running = model.snapshots[at].running
@@ -716,17 +729,7 @@ fn expect_true_of_later_line(answer: Str, model: Model, at: Int, found: Int) {
   is_queued = later.lines_before <= at
   lines = answer.lines()
   expect lines[0] == "It's printed later, as line {found + 1} of the output, at {later.time} ms."
-  expect lines[1].ends_with(
-    if later.number == running.number {
-      "which is running now."
-    } else if not is_queued {
-      "isn't in either queue yet:"
-    } else if later.role is :timer {
-      "in the timer queue."
-    } else {
-      "in the promise queue."
-    }
-  )
+  expect lines[1..lines.size - 1].join("\n") == whereabouts(later, model.snapshots[at])
   expect is_true_cause(lines[lines.size - 1], running, later, is_queued)
 }
 
@@ -764,6 +767,59 @@ test "the answer to a wrong prediction is true of the model's run" (seed: u64) w
       guesses: List<Text> = [model.output[next], any_line, invented]
       expect_true_answer(exercise, model, at, sim.one_of(guesses))
     }
+  })
+}
+
+fn quoted_or_end(line: Text?) -> Text { line.map(each => "\"{each}\"") else "nothing more" }
+
+// Checks all that's said about a prediction, apart from the answer to "Why not".
+fn expect_true_verdict(model: Model, predicted: [Text]) {
+  var at = 0
+  while at < predicted.size and model.output.get(at) == predicted[at] { at += 1 }
+  is_right = predicted == model.output[..]
+  after = if at > 0 { ", after \"{predicted[at - 1]}\"" } else { "" }
+  verdict = if is_right {
+    "Your prediction is right: {at.with_noun("line", "lines")} of output, in that order."
+  } else {
+    """
+      The first difference is at line {at + 1} of the output{after}.
+        You predicted: {quoted_or_end(predicted.get(at))}
+        It printed:    {quoted_or_end(model.output.get(at))}
+
+      {model.queues_at(at)}
+      """
+  }
+
+  result = run_command("check a.js -", input: predicted.join("\n"))
+  expect result.exit_code == (if is_right { 0 } else { 1 }) and result.stderr == ""
+  sections = result.stdout.trim_suffix("\n")
+    .split_text("\n\n")
+    .filter(each => not each.starts_with("Why not"))
+  expect sections.join("\n\n")
+    == verdict + (model.unhandled_report().map(report => "\n\n{report}") else "")
+}
+
+test "both commands give the model's output, first difference, queues and failures" (seed: u64)
+    with scenarios {
+  set_time_limit(120s)
+  exercise = generated.exercise(seed)
+  model = Model(exercise)
+  output = model.output
+  with_exercise(generated.text_of(exercise), () => {
+    report = model.unhandled_report()
+    expect run_command("run a.js") == CommandResult {
+      exit_code: if report is none { 0 } else { 1 },
+      stdout: "{output.join("\n")}\n",
+      stderr: report.map(each => "{each}\n") else "",
+    }
+
+    at = Sim.below(output.size)
+    other = output[Sim.below(output.size)]
+    expect_true_verdict(model, output)
+    expect_true_verdict(model, output[..at])
+    expect_true_verdict(model, output + [other])
+    expect_true_verdict(model, output[..at] + output[at + 1..])
+    expect_true_verdict(model, output[..at] + [other] + output[at + 1..])
   })
 }
 

@@ -127,6 +127,17 @@ pub fn Model.new(exercise: Body) -> Model {
   }
 }
 
+// The queues as the line at index `at` is printed, or at the end if there's no such line.
+pub fn Model.queues_at(self, at: Int) -> Text {
+  @snapshots.get(at)?.description() else """
+    The exercise ended at {@running.time} ms, with nothing left to run.
+
+    Promise queue: empty
+
+    Timer queue: empty
+    """
+}
+
 // What both commands say about the failures that are left, or none if there are none.
 pub fn Model.unhandled_report(self) -> Text? {
   var left = List<(Failure, Text)>()

@@ -68,6 +68,17 @@ pub fn Snapshot.description(self) -> Text {
     """
 }
 
+// Names the turn with this number and says where it is, unless it's nowhere yet.
+pub fn Snapshot.place_of(self, number: Int) -> Text? {
+  if @running.number == number { return "{@running.name()}, which is running now" }
+  for (queue, turns) in [("promise", @ready), ("timer", @timers)] {
+    at = turns.find_where(turn => turn.number == number) else continue
+    return "{turns[at].name()}, which is number {at + 1} in the {queue} queue"
+  }
+
+  none
+}
+
 fn listing(title: Str, turns: [Turn]) -> Text {
   if turns.is_empty() { return "{title}: empty" }
   var text = "{title}, with the next to run first:"
