@@ -1,7 +1,8 @@
 # Notes
 
 ## Open questions
-None.
+- When `Promise.all` or `Promise.race` fails because an item did, should the report give that item's line
+  and time? Today it gives the call's own, and lists the failure by when the call failed.
 
 ## Rules that must always hold
 1. A promise settles at most once.
@@ -30,7 +31,10 @@ None.
   ignored on both sides, and blank lines aren't counted in line numbers of the output.
 - Unhandled failures aren't part of the output to predict. They're listed in the order that they happened.
 - A failure keeps its time and its line as it passes through `await`, `.then`, `.finally` or a `finally`
-  block. One that's caught and thrown again is a new failure.
+  block. One that's caught and thrown again is a new failure. So is that of `Promise.all`, `any` or `race`,
+  or of a `new Promise` whose function throws, and each of those is put down to that call.
+- A failure that reaches several dead ends is listed for each: first a throw that nothing caught, and then
+  the promises, oldest first.
 - A rejection counts as handled if anything subscribes to its promise before the run ends, however late.
   As in JavaScript, that includes a `Promise.all`, `any` or `race` that has already settled.
 - A throw that nothing catches ends only its own script or callback. The queues carry on, as in a browser.

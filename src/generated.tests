@@ -21,7 +21,7 @@ pub type Body = List<Statement>
 // caught.
 pub data Function { is_async: Bool, body: Body }
 
-// A failure's reason is the number of its line, so that failures can be told apart.
+// A failure's reason has the number of its line, so that failures can be told apart.
 pub type Action =
   | print(Int)
   | run(Expression)
@@ -209,7 +209,7 @@ pub fn Statement.code(self) -> Text {
     :resolve(gate, expression) => "g[{gate}].resolve({expression.code()})"
     :reject(gate) => "g[{gate}].reject({@line})"
     :leave(expression) => "return {expression.code()}"
-    :throw => "throw {@line}"
+    :throw => "throw new Error({@line})"
     :attempt(body, handler, finalizer) => [
       "try \{{statements(body)} }",
       handler.map(each => " catch (e) \{ v = e;{statements(each)} }") else "",

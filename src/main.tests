@@ -56,6 +56,27 @@ test "a failure keeps its time, its line and its place in the list through a fin
   })
 }
 
+test "a failure is listed for its uncaught throw, and then for each promise, oldest first"
+    with scenarios {
+  exercise = `
+    const failed = Promise.reject(7), older = Promise.withResolvers()
+    failed.then(() => {})
+    older.resolve(failed)
+    await failed
+    `
+  with_exercise(exercise, () => {
+    expect run_command("run a.js").stderr
+        .lines()
+        .filter(line => line.contains("Nothing"))
+        .join("\n")
+      == `
+            Nothing caught it.
+            Nothing handles the promise from line 1: Promise.withResolvers()
+            Nothing handles the promise from line 2: failed.then(() => {})
+        `
+  })
+}
+
 test "an exercise that can't be read or run exits with 2" with scenarios {
   with_exercise("console.log('a')\nfetch('/users')", () => {
     expect run_command("run a.js") == CommandResult {
@@ -687,13 +708,21 @@ test "a callback that isn't a function takes a turn, and passes the outcome on" 
 
 // Whether `rule` really is what puts the turn `later` after the turn `running`. A sentence that
 // isn't listed here counts as untrue.
-fn is_true_cause(rule: Str, running: Turn, later: Turn, is_queued: Bool) -> Bool {
+fn is_true_cause(
+  rule: Str,
+  running: Turn,
+  later: Turn,
+  is_queued: Bool,
+  is_mid_turn: Bool,
+) -> Bool {
   queues = (running.role.queue, later.role.queue)
   match rule {
     "Code runs straight on until it waits. Calling an async function or making a promise puts nothing off." =>
       later.number == running.number
     "A running function is interrupted only where it waits, so what's running now finishes first." =>
-      is_queued and later.number != running.number
+      is_queued
+        and later.number != running.number
+        and (is_mid_turn or later.origin?.by_number == running.number)
     "Promise callbacks run in the order that they joined the queue." =>
       is_queued and queues is (some(:promises), some(:promises)) and running.number < later.number
     "All ready promise callbacks run before the next timer." =>
@@ -730,7 +759,8 @@ fn expect_true_of_later_line(answer: Str, model: Model, at: Int, found: Int) {
   lines = answer.lines()
   expect lines[0] == "It's printed later, as line {found + 1} of the output, at {later.time} ms."
   expect lines[1..lines.size - 1].join("\n") == whereabouts(later, model.snapshots[at])
-  expect is_true_cause(lines[lines.size - 1], running, later, is_queued)
+  is_mid_turn = model.snapshots.get(at - 1)?.running.number == running.number
+  expect is_true_cause(lines[lines.size - 1], running, later, is_queued, is_mid_turn)
 }
 
 // Predicts the first `at` lines rightly, and then `guess`.

@@ -305,7 +305,7 @@ fn Model.perform(edit self, statement: Statement, edit call: Call) -> Ending? {
     }
     :reject(gate) => if @is_first_answer(gate) { @reject(gate, :number(line), site, by_call: site) }
     :leave(expression) => return :returned(@evaluate(expression, line, call.v), site)
-    :throw => return :thrown(@failure(:number(line), site))
+    :throw => return :thrown(@failure(:error("Error: {line}"), site))
     :attempt(body, handler, finalizer) => {
       if finalizer is some(each) { call.steps.insert(0, :finalizer(each)) }
       if handler is some(each) { call.steps.insert(0, :handler(each)) }
