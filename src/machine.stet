@@ -39,7 +39,8 @@ pub type Machine {
   failure_count: Int = 0,
   uncaught: List<Failure> = [],  // Throws that ended a job.
 }
-  // A throw that nothing caught is never forgotten.
+  // A throw that nothing caught is never forgotten. Each of these claims leaves out `frame`, which
+  // only lends a frame, and its callers answer for what they do with it.
   claim every method except [frame] { extends(@uncaught, old @uncaught) }
 
   // No step of an exercise moves the clock, or changes which turn is said to be running.

@@ -50,7 +50,11 @@ fn Machine.settle(edit self, id: PromiseId, outcome: Outcome, by_call: Span? = n
 
   waiters = @heap.promises.settle(id, outcome)
   cause: Cause = :settled(@promise_site(id), state_of(outcome), by_call)
-  for waiter in take waiters { @wake(waiter, outcome, cause) }
+  for done, waiter in take waiters {
+    invariant @queues.ready.size == queued + done
+
+    @wake(waiter, outcome, cause)
+  }
 }
 
 fn Machine.subscribe(edit self, id: PromiseId, take waiter: Waiter) {
@@ -65,6 +69,12 @@ fn state_of(outcome: Outcome) -> State {
 }
 
 fn Machine.wake(edit self, take waiter: Waiter, outcome: Outcome, cause: Cause) {
+  // A waiter gets one turn, even if it has no function to call.
+  claim @queues.ready.size == old @queues.ready.size + 1
+  claim @queues.ready.last() is some(job)
+    and job.turn.label.site == (old waiter).label.site
+    and job.origin.cause == cause
+
   var label = copy waiter.label
   match take waiter.reaction {
     :callbacks(callbacks) => {
