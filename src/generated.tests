@@ -34,7 +34,7 @@ pub type Action =
   | attempt(Body, handler: Body?, finalizer: Body?)
   | queue_microtask(Function)
   | set_timeout(handle: Int, ms: Int, Function)
-  // It clears itself as the last one starts.
+  // It clears itself as its last round starts.
   | set_interval(handle: Int, ms: Int, Function, rounds: Int)
   | clear_timer(handle: Int)
 
