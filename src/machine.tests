@@ -438,3 +438,10 @@ test "a long exercise holds only what it can reach, and its unhandled failures" 
   expect run.held() < 50
   expect run.unhandled().map(each => run.show(each.failure.reason)) == ["Error: early"]
 }
+
+test "a method that's passed on and not called is refused, since it needs `this`" {
+  expect outcome("const results = []\nrequest('a', 5).then(results.push)")
+    == "mistake on line 2: using `.push` without calling it isn't part of the exercise language"
+  expect outcome("console.log(1)\nconsole.log([1, 2].map(Promise.resolve))")
+    == "mistake on line 2: using `Promise.resolve` without calling it isn't part of the exercise language"
+}
