@@ -445,3 +445,39 @@ test "a method that's passed on and not called is refused, since it needs `this`
   expect outcome("console.log(1)\nconsole.log([1, 2].map(Promise.resolve))")
     == "mistake on line 2: using `Promise.resolve` without calling it isn't part of the exercise language"
 }
+
+// Each of these needs its `this` in JavaScript.
+fn any_method() -> Text {
+  methods = """
+    items.push items.shift items.join items.forEach items.map items.filter items['push']
+    promise.then promise.catch promise.finally Promise.resolve Promise.reject Promise.all
+    Promise.allSettled Promise.any Promise.race Promise.withResolvers
+    """
+  names = methods.words().list()
+  names[each(0..names.size)]
+}
+
+const owners = "const items = [1], promise = sleep(1)\n"
+
+test "no method is ever parted from its owner" {
+  method = any_method()
+  use = each(
+    "const f = METHOD",
+    "promise.then(METHOD)",
+    "setTimeout(METHOD)",
+    "[METHOD][0]()",
+    "(\{ f: METHOD }).f()",
+    "(() => METHOD)()()",
+    "(null ?? METHOD)()",
+    "METHOD === METHOD",
+  )
+  refusal = outcome("{owners};{use.replace("METHOD", method)}")
+  expect refusal.starts_with("mistake on line 2: using `")
+  expect refusal.ends_with("` without calling it isn't part of the exercise language")
+}
+
+test "every method can be called where it's named, and asked for its type" {
+  method = any_method()
+  expect outcome("{owners}console.log(typeof {method})") == "function"
+  expect not outcome("{owners};({method})(() => \{})").contains("mistake")
+}
