@@ -39,4 +39,6 @@ anywhere.
   object as `{ id: 7 }` and an error as `Error: message`, each on one line.
 
 Among the things that are left out are `==`, classes, `this`, default parameters, `...`, `?.`, objects
-with a `then` of their own, gaps in an array, and strings that are used as numbers.
+with a `then` of their own, gaps in an array, and strings that are used as numbers. The methods of arrays,
+promises and `Promise` need their `this`, so write `.then(x => results.push(x))` and not
+`.then(results.push)`.

@@ -107,6 +107,7 @@ fn Machine.apply(edit self, operation: Operation, operands: [Value]) {
     :array => @push(@heap.add_array(operands))
     :object(keys) => @push(@make_object(keys, operands))
     :property => @push(@property(operands[0], operands[1]))
+    :method => @push(@method_or_property(operands[0], operands[1]))
     :wait => @wait_for(operands[0])
     :call => @call(operands[0], operands[1..])
     :assign(target, change) => @assign(target, change, operands)
@@ -119,7 +120,16 @@ fn Machine.apply(edit self, operation: Operation, operands: [Value]) {
   }
 }
 
-fn Machine.property(edit self, owner: Value, key: Value) -> Value {
+// In JavaScript a method that's passed on loses its `this`, which the language leaves out.
+fn Machine.property(self, owner: Value, key: Value) -> Value {
+  if @method(owner, key) is not none {
+    fail Fault.unsupported("using `.{@show(key)}` without calling it")
+  }
+
+  operators.property(@heap, owner, key)
+}
+
+fn Machine.method_or_property(edit self, owner: Value, key: Value) -> Value {
   method = @method(owner, key) else return operators.property(@heap, owner, key)
   @heap.add_function(:method(method, owner))
 }

@@ -83,6 +83,7 @@ fn Parser.unary(edit self) -> NodeId {
   if Prefix.all.first_where(each => @is_at(each.symbol)) is some(prefix) {
     @advance()
     operand = @unary()
+    if prefix is :type_of { @allow_method(operand) }
     return @add(:apply(:unary(prefix), [operand]), @span_from(first))
   }
 
@@ -122,6 +123,7 @@ fn Parser.chain(edit self) -> NodeId {
   var node = @primary()
   loop {
     if @eat("(") {
+      @allow_method(node)
       arguments = @expressions_until(")")
       node = @add(:apply(:call, [node] + arguments), @span_from(first))
       first = @peek().span
@@ -136,6 +138,15 @@ fn Parser.chain(edit self) -> NodeId {
     } else {
       return node
     }
+  }
+}
+
+// A method needs its `this`, so it's refused anywhere that would make it a value of the exercise's.
+// `node` has just been read.
+fn Parser.allow_method(edit self, node: NodeId) {
+  if @uncalled.last() == node { _ = @uncalled.pop() }
+  if edit @program.nodes[node].form is :apply(operation, _) and operation is :property {
+    operation = :method
   }
 }
 
@@ -172,7 +183,12 @@ fn Parser.primary(edit self) -> NodeId {
     @use(name, @span_from(first))
   }
 
-  @add(form, @span_from(first))
+  node = @add(form, @span_from(first))
+  if @program.nodes[node].form is :variable(name) and name.starts_with("Promise.") {
+    @uncalled.push(node)
+  }
+
+  node
 }
 
 fn literal(token: Token) -> value.Value? {

@@ -479,5 +479,5 @@ test "no method is ever parted from its owner" {
 test "every method can be called where it's named, and asked for its type" {
   method = any_method()
   expect outcome("{owners}console.log(typeof {method})") == "function"
-  expect not outcome("{owners};({method})(() => \{})").contains("mistake")
+  expect not outcome("{owners};({method})()").contains("mistake")
 }

@@ -31,6 +31,7 @@ type Parser {
   context: Context = Context {},
   declared_names: Set<Text> = Set(),
   used_names: Map<Text, Span> = Map(),  // With the first use of each.
+  uncalled: List<NodeId> = [],          // Names such as `Promise.all`, until their call is read.
 }
 
 // What the code that's being read is allowed to do.
@@ -63,6 +64,12 @@ pub fn parse(text: Str, take library: Program, built_in: [Text]) -> (Program, No
     if not parser.declared_names.has(name) and not built_in.has(name) {
       fail Mistake { site, message: "`{name}` isn't declared, and isn't built in" }
     }
+  }
+
+  if parser.uncalled.first() is some(id) {
+    Node { form: :variable(name), site } =
+      parser.program.nodes[id] else panic("only names are listed")
+    fail unsupported(site, "using `{name}` without calling it")
   }
 
   (parser.program, script)

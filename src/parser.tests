@@ -39,8 +39,8 @@ test grouping {
   "a || b && !c === d"               => "(|| a (&& b (=== (! c) d)))"
   "a ? b : c ? d : e"                => "(? a b (? c d e))"
   "-(a + b)"                         => "(- (+ a b))"
-  "a.catch(b, c,)[0]"                => "(property (call (property a 'catch') b c) 0)"
-  "new Promise(f).then(console.log)" => "(call (property (call new Promise f) 'then') console.log)"
+  "a.catch(b, c,)[0]"                => "(property (call (method a 'catch') b c) 0)"
+  "new Promise(f).then(console.log)" => "(call (method (call new Promise f) 'then') console.log)"
   "a = b += 1"                       => "(assign (assign b 1))"
   "a.b++"                            => "(assign a 'b' old -1)"
   "\{ a, 'b c': [1, null] }"         => "(a,b c a (array 1 constant))"
