@@ -77,6 +77,25 @@ test "a failure is listed for its uncaught throw, and then for each promise, old
   })
 }
 
+test "the failure of an async executor isn't put down to the new promise, which has a catch"
+    with scenarios {
+  exercise = `
+    new Promise(
+      async resolve => resolve(await failingRequest("/users", 5)),
+    ).catch(() => console.log("caught"))
+    `
+  with_exercise(exercise, () => {
+    stderr = """
+      1 failure was left unhandled:
+        Error: /users failed
+          It failed at 5 ms, on line 2: failingRequest("/users", 5)
+          Nothing handles the promise from line 2: async resolve => resolve(await failingRequest("/users", 5))
+
+      """
+    expect run_command("run a.js") == CommandResult { exit_code: 1, stderr }
+  })
+}
+
 test "an exercise that can't be read or run exits with 2" with scenarios {
   with_exercise("console.log('a')\nfetch('/users')", () => {
     expect run_command("run a.js") == CommandResult {
