@@ -481,3 +481,32 @@ test "every method can be called where it's named, and asked for its type" {
   expect outcome("{owners}console.log(typeof {method})") == "function"
   expect not outcome("{owners};({method})()").contains("mistake")
 }
+
+test "code whose promise has a catch is never named as the promise that nothing handles" {
+  callback = each(
+    "async () => \{ throw 1 }",
+    "async () => \{ await sleep(1); throw 1 }",
+    "async () => Promise.reject(1)",
+    "() => \{ Promise.reject(1) }",
+    "fail",
+  )
+  call = each(
+    "new Promise(F)",
+    "done.then(F)",
+    "failed.catch(F)",
+    "done.finally(F)",
+    "failed.finally(F)",
+    "Promise.all([1, 2].map(F))",
+    "Promise.any([1, 2].filter(F))",
+    "request('a', 1, F)",
+  ).replace("F", callback)
+  var run = Machine("""
+    const done = sleep(0), failed = failingRequest("a", 0), fail = async () => \{ throw 1 }
+    {call}.catch(() => \{})
+    """)
+  while next_line(edit run) is not none {}
+  for unhandled in run.unhandled() {
+    site = unhandled.promise_site else panic("nothing is thrown outside a promise")
+    expect run.text[site.start..site.end] != call
+  }
+}
