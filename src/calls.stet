@@ -8,7 +8,7 @@ const formats = "%s %d %i %f %j %o %O %c %%"
 fn Machine.call(edit self, callee: Value, arguments: [Value]) {
   :function(address) = callee else fail type_error("{@show(callee)} is not a function")
   match @heap.function(address) {
-    :native(native) => @push(@call_native(native, arguments))
+    :native(native) => if @call_native(native, arguments) is some(result) { @push(result) }
     :closure(node, scope) => @call_closure(node, scope, arguments)
     :method(function, receiver) => @call(function, [receiver] + arguments)
     :resolve(id) => {
@@ -36,7 +36,7 @@ fn Machine.call_closure(edit self, node: NodeId, scope: Address, arguments: [Val
   // An async function's result is its promise, whether it goes on to return, throw or wait.
   promise: PromiseId? = if is_async { @create_promise() } else { none }
   if promise is some(id) { @push(:promise(id)) }
-  library_call: LibraryCall? = if Int(node) < @program.library_size {
+  library_call: LibraryCall? = if @program.is_in_library(node) {
     @frame().library_call else LibraryCall { site: @site, number: @steps_taken }
   } else {
     none
@@ -46,7 +46,8 @@ fn Machine.call_closure(edit self, node: NodeId, scope: Address, arguments: [Val
   @enter_block(body, arguments)
 }
 
-fn Machine.call_native(edit self, native: Native, arguments: [Value]) -> Value {
+// Returns none if the result is left to the steps that follow.
+fn Machine.call_native(edit self, native: Native, arguments: [Value]) -> Value? {
   first = argument(arguments, 0)
   match native {
     :log => {
@@ -73,7 +74,11 @@ fn Machine.call_native(edit self, native: Native, arguments: [Value]) -> Value {
     :with_resolvers => @promise_with_resolvers()
     :rethrow => {
       @plan_rethrow(first)
-      :undefined
+      none
+    }
+    :run_executor => {
+      @plan_executor(first, arguments[1..])
+      none
     }
     :then => @then(first, argument(arguments, 1), arguments.get(2))
     :on_failure => @then(first, none, argument(arguments, 1))

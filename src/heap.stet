@@ -24,13 +24,16 @@ pub table Native  | spelling: Str {
   resolved        | "Promise.resolve"
   rejected        | "Promise.reject"
   with_resolvers  | "Promise.withResolvers"
-  rethrow         | "Promise.rethrow"  // Only the library can call this.
+  rethrow         | "Promise.rethrow"
+  run_executor    | "Promise.runExecutor"
   then            | "Promise.prototype.then"
   on_failure      | "Promise.prototype.catch"
   push            | "Array.prototype.push"
   shift           | "Array.prototype.shift"
   join            | "Array.prototype.join"
 }
+
+pub fn Native.is_library_only(self) -> Bool { self is :rethrow | :run_executor }
 
 pub type Function =
   | native(Native)

@@ -12,7 +12,7 @@
     if (typeof executor !== "function") throw new TypeError("a new promise needs a function")
     const made = Promise.withResolvers()
     try {
-      executor(made.resolve, made.reject)
+      Promise.runExecutor(executor, made.resolve, made.reject)
     } catch (reason) {
       made.reject(reason)
     }

@@ -115,7 +115,8 @@ pub fn Machine.new(text: Str) -> Machine {
     heap.define_constant(globals, name, function)
   }
 
-  built_in = heap.scope(globals).variables.keys().filter(name => name != Native.rethrow.spelling)
+  built_in = library_functions.keys()
+    + Native.all.filter(native => not native.is_library_only()).map(native => "{native.spelling}")
   (program, script) = parser.parse(text, library, built_in)
   site = program.nodes[script].site
   frames: List<Frame> = [Frame { steps: [:start(script)], scope: globals }]

@@ -361,8 +361,8 @@ test "an exercise's own names don't disturb the built-in functions" {
 }
 
 test "an exercise can't call what's only for the library" {
-  expect outcome("Promise.rethrow(1)")
-    == "mistake on line 1: `Promise.rethrow` isn't declared, and isn't built in"
+  name = each("Promise.rethrow", "Promise.runExecutor")
+  expect outcome("{name}(1)") == "mistake on line 1: `{name}` isn't declared, and isn't built in"
 }
 
 test "array methods" {

@@ -123,6 +123,17 @@ fn Machine.plan_rethrow(edit self, rejected: Value) {
   @plan(:receive(copy @heap.promises.by_id[id].outcome else panic("it has been rejected")))
 }
 
+// An async executor has a promise of its own. That's known by the executor's code, since the call's
+// code stands for the new promise.
+fn Machine.plan_executor(edit self, executor: Value, arguments: [Value]) {
+  :function(address) = executor else panic("the library passes a function")
+  if @heap.function(address) is :closure(node, _) and not @program.is_in_library(node) {
+    @site = @program.nodes[node].site
+  }
+
+  @plan(:call(executor, arguments))
+}
+
 fn Machine.promise_with_resolvers(edit self) -> Value {
   id = @create_promise()
   resolve = @heap.add_function(:resolve(id))

@@ -10,6 +10,8 @@ pub data Program {
   library_size: Size = 0,  // This many nodes, at the start, aren't the exercise's own.
 }
 
+pub fn Program.is_in_library(self, id: NodeId) -> Bool { Int(id) < @library_size }
+
 pub data Node { form: Form, site: Span }
 
 // An expression leaves one value behind, and a statement leaves none.
