@@ -510,3 +510,12 @@ test "code whose promise has a catch is never named as the promise that nothing 
     expect run.text[site.start..site.end] != call
   }
 }
+
+test "an item that can't be taken apart is put down to the loop, and not to its last pass" {
+  expect outcome(`
+    for (const [name, ms] of [["a", 5], undefined]) {
+      console.log(name)
+    }
+    `)
+    == "a | unhandled on line 1: TypeError: undefined is not iterable"
+}
