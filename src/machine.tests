@@ -519,3 +519,29 @@ test "an item that can't be taken apart is put down to the loop, and not to its 
     `)
     == "a | unhandled on line 1: TypeError: undefined is not iterable"
 }
+
+test "whatever fails is put down to its own line, though code on another ran just before" {
+  failing = each(
+    "[][five()].a",
+    "five()()",
+    "[five()].forEach(5)",
+    "new Promise(five())",
+    "setTimeout(five())",
+    "const c = 1; c = five()",
+    "let early = [five(), early]",
+    "const [a] = five()",
+    "(([a]) => a)(five())",
+    "(async ([a]) => a)(five())",
+    "[[], 5].forEach(([a]) => five())",
+    "Promise.resolve().then(five).then(([a]) => a)",
+    "for (const a of five()) \{}",
+    "for (const [a] of [five()]) \{}",
+    "for (const [a] of [[], 5]) five()",
+    "for (const [a] of [[], 5]) await slow",
+    "try \{ fail() } catch ([a]) \{}",
+    "try \{ await slow.then(fail) } catch ([a]) \{}",
+    "try \{ null.a } finally \{ five() }",
+  )
+  expect outcome("const five = () => 5, fail = () => \{ throw 5 }, slow = sleep(1);\n{failing}")
+    .starts_with("unhandled on line 2: ")
+}
