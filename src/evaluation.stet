@@ -25,6 +25,7 @@ fn Machine.take_step(edit self) {
       @plan(:start(each.update))
     }
     :next_item(body, array, index) => if copy @heap.array(array).get(index) is some(item) {
+      @reach(body)
       @plan(:next_item(body, array, index + 1))
       @enter_block(body, [item])
     }
@@ -39,8 +40,13 @@ fn Machine.take_step(edit self) {
   }
 }
 
+// Whatever fails or is queued from now on is put down to this code.
+fn Machine.reach(edit self, id: NodeId) {
+  @site = @frame().library_call?.site else @program.nodes[id].site
+}
+
 fn Machine.start(edit self, program: Program, id: NodeId) {
-  @site = @frame().library_call?.site else program.nodes[id].site
+  @reach(id)
   match program.nodes[id].form {
     :literal(constant) => @push(constant)
     :variable(name) => @push(@heap.read(@frame().scope, name))
@@ -72,7 +78,7 @@ fn Machine.evaluate_for(edit self, id: NodeId, operands: [NodeId]) {
 }
 
 fn Machine.finish(edit self, program: Program, id: NodeId) {
-  @site = @frame().library_call?.site else program.nodes[id].site
+  @reach(id)
   match program.nodes[id].form {
     :apply(operation, operands) => {
       edit values = @frame().values
@@ -254,7 +260,10 @@ fn Machine.take_within_frame(edit self, jump: Jump) -> Bool {
         @plan(:go_back(@site))
         @plan(:start(finalizer))
       }
-      (:end_try(handler), :throw(failure)) => @enter_block(handler, [failure.reason])
+      (:end_try(handler), :throw(failure)) => {
+        @reach(handler)
+        @enter_block(handler, [failure.reason])
+      }
       (:next_pass(_) | :next_item(_, _, _), :end_loop) => {}
       (:next_pass(_) | :next_item(_, _, _), :end_pass) => @plan(step)
       else => continue

@@ -261,15 +261,17 @@ fn Parser.for_of(edit self, binding: Binding, first: Span) -> NodeId {
   @skip("of")
   items = @expression()
   @skip(")")
+  head = @span_from(first)
   statement = @loop_body()
-  body = @close_scope([item], [statement], first)
-  @add(:for_of(items, body), first)
+  body = @close_scope([item], [statement], head)
+  @add(:for_of(items, body), head)
 }
 
 fn Parser.try_statement(edit self, first: Span) -> NodeId {
   var statement = @block()
   if not @is_at("catch") and not @is_at("finally") { fail @expected("`catch` or `finally`") }
-  if @eat("catch") {
+  if @is_at("catch") {
+    keyword = @advance().span
     @scopes.push(Scope {})
     var parameters = List<Pattern>()
     if @eat("(") {
@@ -277,7 +279,9 @@ fn Parser.try_statement(edit self, first: Span) -> NodeId {
       @skip(")")
     }
 
+    head = @span_from(keyword)
     handler = @block_with(parameters)
+    @program.nodes[handler].site = head
     statement = @add(:try_catch(statement, handler), first)
   }
 
