@@ -545,3 +545,17 @@ test "whatever fails is put down to its own line, though code on another ran jus
   expect outcome("const five = () => 5, fail = () => \{ throw 5 }, slow = sleep(1);\n{failing}")
     .starts_with("unhandled on line 2: ")
 }
+
+test "an object that's filled in by id prints in the order of its ids" {
+  expect outcome(`
+    const users = {}
+    await Promise.all([1, 2].map(async id => users[id] = await request("user", 30 - id * 10)))
+    console.log(users)
+    `)
+    == "\{ '1': 'user', '2': 'user' }"
+}
+
+test "a key that only looks like a number isn't an index" {
+  expect outcome(`console.log(["a", "b"]["01"])`)
+    == "mistake on line 1: `.01` of an array isn't part of the exercise language"
+}
