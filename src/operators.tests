@@ -40,3 +40,44 @@ test "a property that JavaScript has and the language lacks is refused, and isn'
   expect set_property(edit heap, object, string("then"), :null) fails :unsupported(_)
   expect property(heap, :undefined, string("a")) fails :error("TypeError", _)
 }
+
+// An index is a key that JavaScript treats as a position. Those come first here, in order.
+table SampleKey | text: Str    | is_index: Bool {
+  zero          | "0"          | true
+  two           | "2"          | true
+  ten           | "10"         | true
+  highest       | "4294967294" | true
+  too_high      | "4294967295" | false
+  padded        | "02"         | false
+  signed        | "+2"         | false
+  minus_zero    | "-0"         | false
+  negative      | "-1"         | false
+  fraction      | "1.5"        | false
+  words         | "b c"        | false
+}
+
+test "an object lists its indexes in order, and then its other keys as they were first set" (
+  keys: List<SampleKey>,
+) {
+  var heap = Heap.new(), first_set = List<SampleKey>()
+  object: Value = :object(heap.add(:object(Object {})))
+  for key in keys {
+    set_property(edit heap, object, string(key.text), :null)
+    first_set.push_unique(key)
+  }
+
+  indexes = SampleKey.all.filter(key => key.is_index and keys.has(key))
+  listed = (indexes + first_set.filter(key => not key.is_index)).map(key => "'{key.text}': null")
+  expected = if keys.is_empty() { "\{}" } else { "\{ {listed.join(", ")} }" }
+  expect display.printed(heap, object) == expected
+}
+
+test "only an index reads or changes an item of an array" {
+  key = each(SampleKey.all)
+  if key.is_index { return }
+  var heap = Heap.new()
+  list = heap.add_array([:null, :null, :null])
+  found = property(heap, list, string(key.text)) catch :unsupported(_) { Value.undefined }
+  expect found == :undefined
+  expect set_property(edit heap, list, string(key.text), :bool(true)) fails :unsupported(_)
+}
