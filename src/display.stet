@@ -5,6 +5,8 @@ import ./value { Address, Fault, Outcome, Value }
 // As in Node.js, what's nested more deeply than this is only named. That also ends a cycle.
 const deepest_shown = 2
 
+const longest_array = 4_294_967_295  // In JavaScript.
+
 // How console.log shows a value.
 pub fn printed(heap: Heap, shown: Value) -> Text {
   if shown is :string(text) { text.value } else { inspected(heap, shown, 0) }
@@ -34,9 +36,16 @@ fn inspected_object(heap: Heap, object: Object, depth: Int) -> Text {
   if object.is_error { return error_text(object) }
   if object.properties.is_empty() { return "\{}" }
   if depth > deepest_shown { return "[Object]" }
-  parts =
-    object.properties.map((key, item) => "{key_text(key)}: {inspected(heap, item, depth + 1)}")
+  parts = object.properties.keys()
+    .sorted_by(key => key_rank(key))
+    .map(key => "{key_text(key)}: {inspected(heap, object.properties[key], depth + 1)}")
   "\{ {parts.join(", ")} }"
+}
+
+// As in JavaScript, keys that could be an array's indexes come first, from the lowest up.
+fn key_rank(key: Str) -> Int {
+  if value.whole_number(key) is some(index) and 0 <= index < longest_array { return index }
+  longest_array
 }
 
 fn inspected_promise(heap: Heap, outcome: Outcome?, depth: Int) -> Text {

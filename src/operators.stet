@@ -2,7 +2,7 @@
 import ./display
 import ./heap { Heap, Object }
 import ./syntax { Operator, Prefix, ShortCircuit }
-import ./value { Fault, Value, string, type_error }
+import ./value { Fault, Value, string, type_error, whole_number }
 
 // In JavaScript every object has these, or they change how it behaves. One with a `then` would
 // count as a promise.
@@ -109,7 +109,7 @@ pub fn property(heap: Heap, owner: Value, key: Value) -> Value {
       fail type_error("Cannot read properties of {display.printed(heap, owner)} (reading '{name}')")
     :object(address) => object_property(heap.object(address), name)
     :array(address) if name == "length" => :number(F64(heap.array(address).size))
-    :array(address) if name.to_int() is some(index) =>
+    :array(address) if whole_number(name) is some(index) =>
       heap.array(address).get(index) else :undefined
     :string(text) if name == "length" => :number(F64(utf16_length(text.value)))
     else => fail Fault.unsupported("`.{name}` of {kind_name(owner)}")
@@ -145,7 +145,7 @@ pub fn set_property(edit heap: Heap, owner: Value, key: Value, new_value: Value)
 
       object.properties[name] = new_value
     }
-    :array(address) if name.to_int() is some(index) and index >= 0 => {
+    :array(address) if whole_number(name) is some(index) and index >= 0 => {
       edit items = heap.array(address)
       if index > items.size { fail Fault.unsupported("leaving a gap in an array") }
       if index == items.size { items.push_back(new_value) } else { items[index] = new_value }

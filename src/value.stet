@@ -30,6 +30,12 @@ pub type Outcome = fulfilled(Value) | rejected(Failure)
 
 pub fn string(take text: Text) -> Value { :string(Frozen.of(text)) }
 
+// The whole number that a key spells. "01" and "+1" are other keys than 1.
+pub fn whole_number(key: Str) -> Int? {
+  number = try key.to_int()
+  if "{number}" == key { number } else { none }
+}
+
 // Why an operation has no result.
 pub type Fault =
   | error(name: Text, message: Text)  // JavaScript throws here, and the exercise can catch that.
