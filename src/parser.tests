@@ -108,3 +108,16 @@ test "deep nesting is refused, and doesn't overflow the stack" {
   )
   expect parsed(opener.repeat(5000)) == "line 1: this is nested too deeply"
 }
+
+test "what JavaScript would refuse, or read another way, is refused" {
+  expect parsed("f(null ?? 0 || 1)")
+    == "line 1: `??` needs parentheses to be mixed with `||` or `&&`"
+  expect parsed("throw\n1") == "line 1: a line can't end after `throw`"
+  expect parsed("f(a\n=> a)") == "line 2: a line can't start with `=>`"
+  expect parsed("async\nfunction g() \{}") == "line 1: a line can't end after `async`"
+  expect parsed("f()\n`a`")
+    == "line 2: a template straight after a value isn't part of the exercise language"
+  expect parsed("f(1__0)") == "line 1: `1__0` isn't a decimal number"
+  expect parsed("// a\rf()")
+    == "line 1: a line ending other than LF or CR LF isn't part of the exercise language"
+}
