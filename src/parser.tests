@@ -121,3 +121,53 @@ test "what JavaScript would refuse, or read another way, is refused" {
   expect parsed("// a\rf()")
     == "line 1: a line ending other than LF or CR LF isn't part of the exercise language"
 }
+
+fn is_refused(text: Str) -> Bool { parsed(text).starts_with("line ") }
+
+test "any run of operators is refused just if it mixes ?? with || or &&" {
+  symbols: [Str; 5] = ["??", "||", "&&", "===", "+"]
+  run = [each(symbols), each(symbols), each(symbols)]
+  is_mixed = run.has("??") and (run.has("||") or run.has("&&"))
+  expect is_refused("1 {run[0]} 2 {run[1]} 3 {run[2]} 4") == is_mixed
+  expect not is_refused("(1 {run[0]} 2) {run[1]} (3 {run[2]} 4)")
+}
+
+// A ~ is a gap between tokens where JavaScript allows no line break.
+test "a line break between any two tokens changes nothing, or is refused where it has to be" {
+  code = each(
+    "try \{ throw~f ( 1 ) } catch ( e ) \{ f ( e ) } finally \{ }",
+    "const g = async~( a , [ b ] )~=> await a ?? b",
+    "f ( a~=> a , async~b~=> \{ } , async~function ( ) \{ } )",
+    "async~function g ( a ) \{ for ( const b of a ) f ( `x` ) . then ( f ) }",
+    "if ( f ) `a` ; else f [ 0 ] = \{ a : - 1 }",
+  )
+  for at, byte in code.bytes {
+    if byte is not (' ' | '~') { continue }
+    broken = "{code[..at]}\n{code[at + 1..]}".replace("~", " ")
+    if byte == '~' {
+      expect is_refused(broken)
+    } else {
+      expect not is_refused(broken) and parsed(broken) == parsed(code.replace("~", " "))
+    }
+  }
+}
+
+test "a template after any value is refused, on the same line or the next" {
+  before = each("f", "f()", "f.a", "f[0]", "(f)", "`a`", "let a = f")
+  expect is_refused(before + each(" ", "\n") + each("`b`", "`$\{f}`"))
+  expect not is_refused("{before};\n`b`") and not is_refused("{before}\n'b'")
+}
+
+test "a separator in a number has to be between two digits, and not after a leading 0" {
+  start = each("", "0", "1", "1.", "1.0", "1e", "1e-", "1e1", "1_0")
+  end = each("", "1", "_1", ".5", "e1")
+  if start == "" or is_refused("{start}{end}") { return }
+  is_allowed = start != "0" and start[start.size - 1].is_digit() and end == "1"
+  expect is_refused("{start}_{end}") != is_allowed
+}
+
+test "each of JavaScript's line endings ends a line, or is refused" {
+  code = each("// a~f()", "f(() => \{ return~1 })", "/* ~ */ f(`a~b`)", "f('a~b')")
+  expect parsed(code.replace("~", "\r\n")) == parsed(code.replace("~", "\n"))
+  expect is_refused(code.replace("~", each("\r", "\u{2028}", "\u{2029}")))
+}
