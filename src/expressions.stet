@@ -58,7 +58,7 @@ fn Parser.assignment(
 // Reads operators that bind more tightly than `above`.
 fn Parser.binary(edit self, above: Int) -> NodeId {
   first = @peek().span
-  var left = @unary()
+  var left = @unary(), last_short_circuit: ShortCircuit? = none
   loop {
     if Operator.all.first_where(each => @is_at(each.symbol)) is some(operator)
         and operator.precedence > above {
@@ -67,8 +67,16 @@ fn Parser.binary(edit self, above: Int) -> NodeId {
       left = @add(:apply(:binary(operator), [left, right]), @span_from(first))
     } else if ShortCircuit.all.first_where(each => @is_at(each.symbol)) is some(operator)
         and operator.precedence > above {
-      @advance()
-      right = @binary(operator.precedence)
+      site = @advance().span
+      if last_short_circuit is some(last) and (last is :fallback) != (operator is :fallback) {
+        fail Mistake { site, message: "`??` needs parentheses to be mixed with `||` or `&&`" }
+      }
+
+      // An `&&` after a `??` is left for this loop to refuse.
+      last_short_circuit = operator
+      right = @binary(
+        if operator is :fallback { ShortCircuit.both.precedence } else { operator.precedence }
+      )
       left = @add(:short_circuit(operator, left, right), @span_from(first))
     } else {
       return left
@@ -135,6 +143,9 @@ fn Parser.chain(edit self) -> NodeId {
       key = @expression()
       @skip("]")
       node = @add(:apply(:property, [node, key]), @span_from(first))
+    } else if @peek().spelling.starts_with("`") {
+      // JavaScript would call the value, even from the next line.
+      fail unsupported(@peek().span, "a template straight after a value")
     } else {
       return node
     }

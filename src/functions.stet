@@ -17,8 +17,12 @@ fn Parser.is_at_arrow(self) -> Bool {
 
 fn Parser.arrow(edit self) -> NodeId {
   first = @peek().span
-  outer = @open_function(@eat("async"))
+  outer = @open_function(@eat_within_line("async"))
   parameters: List<Pattern> = if @is_at("(") { @parameters() } else { [@pattern(:hoisted)] }
+  if @peek().starts_line {
+    fail Mistake { site: @peek().span, message: "a line can't start with `=>`" }
+  }
+
   @skip("=>")
   body = if @is_at("\{") { @block_with(parameters) } else { @expression_body(parameters) }
   @close_function(outer, body, first)
@@ -34,7 +38,7 @@ fn Parser.expression_body(edit self, parameters: [Pattern]) -> NodeId {
 // The function exists from the start of its block, so nothing is left to run here.
 fn Parser.function_declaration(edit self) -> NodeId {
   first = @peek().span
-  is_async = @eat("async")
+  is_async = @eat_within_line("async")
   @skip("function")
   name = @name()
   function = @function_after_name(is_async, first)
@@ -44,7 +48,7 @@ fn Parser.function_declaration(edit self) -> NodeId {
 
 fn Parser.function_expression(edit self) -> NodeId {
   first = @peek().span
-  is_async = @eat("async")
+  is_async = @eat_within_line("async")
   @skip("function")
   if @is_at("(") { return @function_after_name(is_async, first) }
 

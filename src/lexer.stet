@@ -1,5 +1,6 @@
 // Splits the text of an exercise into tokens.
 import scan
+import unicode
 import ./source { Mistake, Span, unsupported }
 
 pub type Kind =
@@ -39,6 +40,11 @@ pub fn tokenize(text: Str) -> List<Token> {
     lines: scan.LineIndex.new(text),
   }
 
+  if other_line_ending(text) is some(at) {
+    site = Span { line: lexer.lines.line_at(at), start: at, end: at }
+    fail unsupported(site, "a line ending other than LF or CR LF")
+  }
+
   _ = lexer.input.eat("\u{FEFF}")
   var tokens = List<Token>()
   loop {
@@ -47,6 +53,15 @@ pub fn tokenize(text: Str) -> List<Token> {
     tokens.push(token)
     if is_last { return tokens }
   }
+}
+
+// JavaScript ends a line, and so a comment, at each of these too.
+fn other_line_ending(text: Str) -> Size? {
+  for (at, each) in unicode.char_indices(text) {
+    if each is '\u{2028}' | '\u{2029}' or (each == '\r' and text.get(at + 1) != '\n') { return at }
+  }
+
+  none
 }
 
 fn Lexer.next_token(edit self) -> Token {
@@ -94,9 +109,24 @@ fn Lexer.read_number(edit self, start: Size) -> F64 {
   written = @input.text_since(start)
 
   // JavaScript reads a number such as 010 as octal.
-  is_octal = written.size > 1 and written[0] == '0' and written[1].is_digit()
-  if not is_octal and written.replace("_", "").to_float() is some(number) { return number }
+  is_octal = written.size > 1 and written[0] == '0' and digits.has(written[1])
+  if not is_octal
+      and has_separators_between_digits(written)
+      and written.replace("_", "").to_float() is some(number) {
+    return number
+  }
+
   fail @mistake(start, "`{written}` isn't a decimal number")
+}
+
+fn has_separators_between_digits(number: Str) -> Bool {
+  for at, byte in number.bytes {
+    if byte == '_' and not [at - 1, at + 1].all(side => number.get(side)?.is_digit() == true) {
+      return false
+    }
+  }
+
+  true
 }
 
 fn Lexer.read_string(edit self, start: Size, quote: Char) -> Text {

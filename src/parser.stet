@@ -101,6 +101,15 @@ fn Parser.eat(edit self, spelling: Str) -> Bool {
   true
 }
 
+// For a keyword that JavaScript needs on the same line as what follows it.
+fn Parser.eat_within_line(edit self, keyword: Str) -> Bool {
+  if @is_at(keyword) and @peek(1).starts_line {
+    fail Mistake { site: @peek().span, message: "a line can't end after `{keyword}`" }
+  }
+
+  @eat(keyword)
+}
+
 fn Parser.skip(edit self, spelling: Str) {
   if not @eat(spelling) { fail @expected("`{spelling}`") }
 }

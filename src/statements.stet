@@ -169,7 +169,7 @@ fn Parser.simple_statement(edit self) -> NodeId {
     return @add(:apply(:leave, [returned]), @span_from(first))
   }
 
-  if @eat("throw") {
+  if @eat_within_line("throw") {
     reason = @expression()
     return @add(:apply(:throw, [reason]), @span_from(first))
   }
