@@ -559,3 +559,17 @@ test "a key that only looks like a number isn't an index" {
   expect outcome(`console.log(["a", "b"]["01"])`)
     == "mistake on line 1: `.01` of an array isn't part of the exercise language"
 }
+
+test "a name is declared, hidden and protected as it is in JavaScript" {
+  expect outcome("\{ var n = 1; let n = 2 }") == "mistake on line 1: `n` is already declared"
+  expect outcome("((n, n) => n)(1, 2)") == "mistake on line 1: `n` is already declared"
+  expect outcome("const job = [1]; for (const job of job) console.log(job)")
+    == "unhandled on line 1: ReferenceError: Cannot access 'job' before initialization"
+  expect outcome("(function f() \{ f = 1; console.log(f) })()")
+    == "unhandled on line 1: TypeError: Assignment to constant variable."
+}
+
+test "replacing a built-in function is refused, and isn't the exercise's own failure" {
+  expect outcome("try \{ console.log = () => \{} } catch \{ console.log('caught') }")
+    == "mistake on line 1: replacing `console.log` isn't part of the exercise language"
+}
