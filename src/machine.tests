@@ -573,3 +573,51 @@ test "replacing a built-in function is refused, and isn't the exercise's own fai
   expect outcome("try \{ console.log = () => \{} } catch \{ console.log('caught') }")
     == "mistake on line 1: replacing `console.log` isn't part of the exercise language"
 }
+
+// Ways to declare `n` in a block.
+table Declaration | code: Str               | is_var: Bool {
+  changeable      | "let n"                 | false
+  constant        | "const [n] = [1]"       | false
+  function        | "function n() \{}"      | false
+  hoisted         | "var n"                 | true
+  inner_block     | "\{ \{ var n = 1 } }"   | true
+  loop_head       | "for (var n of []) \{}" | true
+}
+
+test "two declarations of a name in a block clash in either order, unless both are vars" {
+  first = each(Declaration.all)
+  second = each(Declaration.all)
+  clash = "mistake on line 2: `n` is already declared"
+  expect outcome("\{ {first.code}\n{second.code} }")
+    == (if first.is_var and second.is_var { "" } else { clash })
+
+  // Neither is in the way of a function's own, or of one in the next block.
+  expect outcome("\{ {first.code}; (() => \{ {second.code} })() }") == ""
+  expect outcome("\{ {first.code} } \{ {second.code} }") == ""
+}
+
+test "a parameter clashes with another, and not with a var" {
+  parameters = each("n, n", "n, m, n", "[n, n]", "n, [n]", "[n], n")
+  expect outcome("({parameters}) => 1") == "mistake on line 1: `n` is already declared"
+  expect outcome("console.log((n => \{ var n; return n })(1))") == "1"
+}
+
+test "no let or const can be read by the code that gives it its value" {
+  declaration = each("let n", "const n", "let [n]", "const [m, n]")
+  items = each("n", "[n]", "(() => n)()", "await n")
+  code = each(
+    "\{ {declaration} = {items} }",
+    "for ({declaration} of {items}) \{}",
+    "for ({declaration} = {items}; false;) \{}",
+  )
+  expect outcome("const n = [[1]]; {code}")
+    == "unhandled on line 1: ReferenceError: Cannot access 'n' before initialization"
+}
+
+test "no built-in function can be replaced, but an exercise's own of the same name can" {
+  name = each("console.log", "Date.now", "setTimeout", "queueMicrotask", "sleep", "request")
+  expect outcome("{name} {each("=", "+=")} 1").starts_with("mistake on line 1: ")
+  if not name.has('.') {
+    expect outcome("let {name}; {name} = 1; console.log({name})") == "1"
+  }
+}
