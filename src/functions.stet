@@ -18,7 +18,7 @@ fn Parser.is_at_arrow(self) -> Bool {
 fn Parser.arrow(edit self) -> NodeId {
   first = @peek().span
   outer = @open_function(@eat_within_line("async"))
-  parameters: List<Pattern> = if @is_at("(") { @parameters() } else { [@pattern(:hoisted)] }
+  parameters: List<Pattern> = if @is_at("(") { @parameters() } else { [@pattern(:parameter)] }
   if @peek().starts_line {
     fail Mistake { site: @peek().span, message: "a line can't start with `=>`" }
   }
@@ -56,9 +56,10 @@ fn Parser.function_expression(edit self) -> NodeId {
   name = @name()
   @scopes.push(Scope {})
   function = @function_after_name(is_async, first)
-  @declare(name, :function(function), first)
+  @declare(name, :constant, first)
+  named = @add(:apply(:initialize(:name(name)), [function]), first)
   itself = @add(:variable(name), first)
-  @close_scope([], [itself], first)
+  @close_scope([], [named, itself], first)
 }
 
 fn Parser.function_after_name(edit self, is_async: Bool, first: Span) -> NodeId {
@@ -72,7 +73,7 @@ fn Parser.parameters(edit self) -> List<Pattern> {
   @skip("(")
   var parameters = List<Pattern>()
   while not @eat(")") {
-    parameters.push(@pattern(:hoisted))
+    parameters.push(@pattern(:parameter))
     @skip_comma(")")
   }
 

@@ -5,7 +5,9 @@ import ./syntax { Binding, NodeId }
 import ./value { Address, Fault, PromiseId, Value }
 
 // `value` is none until the declaration has run.
-pub data Variable { value: Value?, is_constant: Bool }
+pub data Variable { value: Value?, access: Access }
+
+pub type Access = changeable | constant | built_in
 
 pub data Scope { variables: Map<Text, Variable>, parent: Address? }
 
@@ -103,18 +105,19 @@ pub fn Heap.add_scope(edit self, declared: Map<Text, Binding>, parent: Address?)
   for name, binding in declared {
     initial: Value? = match binding {
       :changeable | :constant => none
-      :hoisted => :undefined
+      :hoisted | :parameter => :undefined
       :function(node) => @add_function(:closure(node, scope))
     }
 
-    @scope(scope).variables[name] = Variable { value: initial, is_constant: binding is :constant }
+    access: Access = if binding is :constant { :constant } else { :changeable }
+    @scope(scope).variables[name] = Variable { value: initial, access }
   }
 
   scope
 }
 
-pub fn Heap.define_constant(edit self, scope: Address, name: Str, constant: Value) {
-  @scope(scope).variables[name] = Variable { value: constant, is_constant: true }
+pub fn Heap.define_built_in(edit self, scope: Address, name: Str, function: Value) {
+  @scope(scope).variables[name] = Variable { value: function, access: :built_in }
 }
 
 // The nearest scope that declares the name.
@@ -139,8 +142,11 @@ pub fn Heap.initialize(edit self, scope: Address, name: Str, initial: Value) {
 pub fn Heap.assign(edit self, scope: Address, name: Str, new_value: Value) {
   edit variable = @scope(@owner(scope, name)).variables[name]
   if variable.value is none { fail too_early(name) }
-  if variable.is_constant { fail value.type_error("Assignment to constant variable.") }
-  variable.value = new_value
+  match variable.access {
+    :changeable => variable.value = new_value
+    :constant => fail value.type_error("Assignment to constant variable.")
+    :built_in => fail Fault.unsupported("replacing `{name}`")
+  }
 }
 
 fn too_early(name: Str) -> Fault {

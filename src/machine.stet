@@ -107,12 +107,12 @@ pub fn Machine.new(text: Str) -> Machine {
   globals = heap.add_scope(Map(), none)
   for native in Native.all {
     function = heap.add_function(:native(native))
-    heap.define_constant(globals, native.spelling, function)
+    heap.define_built_in(globals, native.spelling, function)
   }
 
   for name, node in library_functions {
     function = heap.add_function(:closure(node, globals))
-    heap.define_constant(globals, name, function)
+    heap.define_built_in(globals, name, function)
   }
 
   built_in = library_functions.keys()

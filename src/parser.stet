@@ -38,7 +38,11 @@ type Parser {
 type Context { can_break: Bool = false, can_return: Bool = false, can_wait: Bool = true }
 
 // A block that is still being read.
-type Scope { declared: Map<Text, Binding> = Map(), holds_vars: Bool = false }
+type Scope {
+  declared: Map<Text, Binding> = Map(),
+  holds_vars: Bool = false,
+  passing_vars: Set<Text> = Set(),  // They're declared in this block, and held by one around it.
+}
 
 // Starts a program from an object of functions, and returns those by name.
 pub fn parse_library(text: Str) -> (Program, Map<Text, NodeId>) {

@@ -74,7 +74,7 @@ test parsed {
   "let a = 1\n++a"                           => "(block[a] (init 1) (assign a -1))"
   "if (1) f(); else \{ var a; const b = 2 }" => "(block[a] (? 1 (call f) (block[b] (block[]) (init 2))))"
   "for (let i = 0; ; i++) break"             => "(block[] (block[i] (init 0) (loop constant (end_loop) (assign i -1))))"
-  "for (const [a, b] of f()) continue"       => "(block[] (of (call f) (block[a b] (end_pass))))"
+  "for (const [a, b] of f()) continue"       => "(block[] (of (block[a b] (call f)) (block[a b] (end_pass))))"
   "try \{} catch (e) \{ throw e } finally \{}" => "(block[] (finally (catch (block[]) (block[e] (throw e))) (block[])))"
   "f() f()"                                  => "line 1: expected `;` or a new line, but found `f`"
   "f()\nfetch()"                             => "line 2: `fetch` isn't declared, and isn't built in"

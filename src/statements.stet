@@ -106,7 +106,7 @@ fn Parser.declare(edit self, name: Str, binding: Binding, site: Span) {
   @declared_names.add(name)
   if binding is :hoisted { return @declare_var(name, site) }
   edit scope = @scopes[@scopes.size - 1]
-  if scope.declared.has(name) { fail already_declared(name, site) }
+  if scope.declared.has(name) or scope.passing_vars.has(name) { fail already_declared(name, site) }
   scope.declared[name] = binding
 }
 
@@ -114,14 +114,13 @@ fn Parser.declare(edit self, name: Str, binding: Binding, site: Span) {
 fn Parser.declare_var(edit self, name: Str, site: Span) {
   for depth in reverse 0..@scopes.size {
     edit scope = @scopes[depth]
-    if scope.declared.get(name) is some(:changeable | :constant) {
-      fail already_declared(name, site)
-    }
-
-    if scope.holds_vars {
+    if scope.holds_vars and scope.declared.get(name) is not some(:changeable | :constant) {
       if not scope.declared.has(name) { scope.declared[name] = :hoisted }
       return
     }
+
+    if scope.declared.has(name) { fail already_declared(name, site) }
+    _ = scope.passing_vars.add(name)
   }
 }
 
@@ -259,9 +258,13 @@ fn Parser.for_of(edit self, binding: Binding, first: Span) -> NodeId {
   item = @pattern(binding)
 
   @skip("of")
-  items = @expression()
+  listed = @expression()
   @skip(")")
   head = @span_from(first)
+
+  // The loop's variables hide any outer ones from its list too, though they have no values yet.
+  declared = @scopes[@scopes.size - 1].declared
+  items = @add(:block(Block { declared, statements: [listed] }), head)
   statement = @loop_body()
   body = @close_scope([item], [statement], head)
   @add(:for_of(items, body), head)

@@ -41,7 +41,8 @@ pub type Pattern = name(Text) | items(List<Text>)
 pub type Binding =
   | changeable  // `let`
   | constant
-  | hoisted  // `var` or a parameter, which can be read before its declaration has run
+  | hoisted  // `var`, which can be read before its declaration has run
+  | parameter
   | function(NodeId)
 
 pub data Loop {
