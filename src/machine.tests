@@ -621,3 +621,16 @@ test "no built-in function can be replaced, but an exercise's own of the same na
     expect outcome("let {name}; {name} = 1; console.log({name})") == "1"
   }
 }
+
+test "a built-in function doesn't quietly ignore what JavaScript would act on" {
+  expect outcome("const id = setTimeout(console.log, 5, 'fired'); clearTimeout('' + id)")
+    == "mistake on line 1: using a string as a number isn't part of the exercise language"
+  expect outcome("console.log(new Error('retry', \{ cause: 'timeout' }).cause)")
+    == "mistake on line 1: giving an error a `cause` as it's made isn't part of the exercise language"
+  expect outcome("[].forEach(console.log('now'))")
+    == "now | unhandled on line 1: TypeError: undefined is not a function"
+  expect outcome("const jobs = [1, 2, 3]; console.log(jobs.map(() => jobs.shift()).length)")
+    == "mistake on line 1: leaving a gap in an array isn't part of the exercise language"
+  expect outcome("console.log(\{}.toLocaleString)")
+    == "mistake on line 1: `.toLocaleString` of an object isn't part of the exercise language"
+}
