@@ -634,3 +634,67 @@ test "a built-in function doesn't quietly ignore what JavaScript would act on" {
   expect outcome("console.log(\{}.toLocaleString)")
     == "mistake on line 1: `.toLocaleString` of an object isn't part of the exercise language"
 }
+
+// The code of a value of each kind. Only the last is a function.
+fn any_value() -> Text {
+  each(
+    "undefined",
+    "null",
+    "false",
+    "7",
+    "'1'",
+    "[]",
+    "\{}",
+    "\{ cause: 1 }",
+    "sleep(1)",
+    "() => 1",
+  )
+}
+
+fn is_refusal(result: Str) -> Bool { result.ends_with("isn't part of the exercise language") }
+
+test "whatever needs a callback throws for any other value, even with nothing to call it on" {
+  caller = each(
+    "[].forEach",
+    "[].map",
+    "[].filter",
+    "[1].map",
+    "setTimeout",
+    "queueMicrotask",
+    "new Promise",
+  )
+  passed = any_value()
+  expect outcome("try \{ {caller}({passed}) } catch (e) \{ console.log(e.name) }")
+    == (if passed == "() => 1" { "" } else { "TypeError" })
+}
+
+test "an argument is ignored just if JavaScript ignores it, and is otherwise refused" {
+  passed = any_value()
+  cleared = outcome(
+    "setTimeout(console.log, 5, 'fired'); {each("clearTimeout", "clearInterval")}({passed})"
+  )
+  expect if passed == "'1'" { is_refusal(cleared) } else { cleared == "fired" }
+  cause = outcome("console.log(new {each("Error", "TypeError")}('a', {passed}).cause)")
+  expect if passed.contains("cause") { is_refusal(cause) } else { cause == "undefined" }
+}
+
+test "map gives an item for each that it started with, or is refused, whatever its callback does" {
+  change = each("0", "items.push(0)", "items.shift()", "items.push(items.shift())")
+  size = each(0..=3)
+  result =
+    outcome("const items = [{"0,".repeat(size)}]; console.log(items.map(() => {change}).length)")
+  expect if change == "items.shift()" and size > 1 {
+    is_refusal(result)
+  } else {
+    result == "{size}"
+  }
+}
+
+test "nothing that every object has in JavaScript is undefined" {
+  inherited = """
+    constructor hasOwnProperty isPrototypeOf propertyIsEnumerable toLocaleString toString valueOf
+    __proto__ __defineGetter__ __defineSetter__ __lookupGetter__ __lookupSetter__
+    """
+  owner = each("\{}", "new Error()", "[]", "sleep(1)", "sleep", "'a'", "1")
+  for name in inherited.words() { expect is_refusal(outcome("({owner}).{name}")) }
+}
