@@ -55,6 +55,11 @@ fn Machine.call_native(edit self, native: Native, arguments: [Value]) -> Value? 
       :undefined
     }
     :new_error => {
+      if argument(arguments, 1) is :object(options)
+          and @heap.object(options).properties.has("cause") {
+        fail Fault.unsupported("giving an error a `cause` as it's made")
+      }
+
       message = if first is :undefined { "" } else { display.converted(@heap, first) }
       @heap.add_error("Error", message)
     }

@@ -2,8 +2,8 @@
 // They follow the steps of the JavaScript standard, so they take as many turns as the real ones.
 // A method gets its receiver as its first argument.
 ({
-  "new TypeError": message => {
-    const error = new Error(message)
+  "new TypeError": (message, options) => {
+    const error = new Error(message, options)
     error.name = "TypeError"
     return error
   },
@@ -79,19 +79,25 @@
     for (const item of items) Promise.resolve(item).then(resolve, reject)
   }),
 
-  // These leave out any items that the callback adds.
+  // These leave out any items that the callback adds. A callback that isn't a function is called
+  // at once, so that they throw even if there are no items.
   "Array.prototype.forEach": (items, callback) => {
+    if (typeof callback !== "function") callback()
     const length = items.length
     for (var i = 0; i < length && i < items.length; i++) callback(items[i], i, items)
   },
 
   "Array.prototype.map": (items, callback) => {
-    const results = []
+    if (typeof callback !== "function") callback()
+    const results = [], length = items.length
     items.forEach((item, index) => results.push(callback(item, index, items)))
+    // Items that the callback removed would be gaps, and this has them refused like any other.
+    if (results.length < length) results[length] = undefined
     return results
   },
 
   "Array.prototype.filter": (items, callback) => {
+    if (typeof callback !== "function") callback()
     const kept = []
     items.forEach((item, index) => { if (callback(item, index, items)) kept.push(item) })
     return kept

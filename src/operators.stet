@@ -6,7 +6,10 @@ import ./value { Fault, Value, string, type_error, whole_number }
 
 // In JavaScript every object has these, or they change how it behaves. One with a `then` would
 // count as a promise.
-const special_properties = "__proto__ constructor hasOwnProperty then toString valueOf"
+const special_properties = """
+  __defineGetter__ __defineSetter__ __lookupGetter__ __lookupSetter__ __proto__ constructor
+  hasOwnProperty isPrototypeOf propertyIsEnumerable then toLocaleString toString valueOf
+  """
 
 pub fn is_truthy(tested: Value) -> Bool {
   match tested {

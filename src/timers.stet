@@ -51,10 +51,10 @@ fn Machine.queue_timer(edit self, id: Int) {
   @timers[id].key = @queues.add_timer(timer.delay_ms, job)
 }
 
-// As in JavaScript, anything that isn't a live timer's id is ignored.
+// As in JavaScript, anything that can't be a live timer's id is ignored.
 fn Machine.clear_timer(edit self, passed: Value) {
-  :number(number) = passed else return
-  id = number.to_int() else return
+  if passed is not (:number(_) | :string(_)) { return }
+  id = operators.to_number(passed).to_int() else return
   if @timers.swap_remove(id)?.key is some(key) { @queues.cancel_timer(key) }
 }
 
