@@ -698,3 +698,9 @@ test "nothing that every object has in JavaScript is undefined" {
   owner = each("\{}", "new Error()", "[]", "sleep(1)", "sleep", "'a'", "1")
   for name in inherited.words() { expect is_refusal(outcome("({owner}).{name}")) }
 }
+
+test "minus zero, an error with no name and the order of strings are as in JavaScript" {
+  expect outcome("const owed = 0; console.log(-owed, [-owed], '' + -owed)") == "-0 [ -0 ] 0"
+  expect outcome("const e = new Error('a'); e.name = ''; console.log('' + e)") == "a"
+  expect outcome("console.log('😀' < 'ﷲ')") == "true"
+}
