@@ -24,3 +24,22 @@ test "an array that holds itself doesn't hang the printer" {
   expect printed(heap, :array(address)) == "[ [ [ [Array] ] ] ]"
   expect converted(heap, :array(address)) fails :unsupported(_)
 }
+
+test "a printed number reads back as the same one, and only minus zero differs as a string" (
+  drawn: F64,
+) {
+  empty = Heap.new()
+  for number in [drawn, drawn * 0.0, drawn * -0.0] {
+    if not number.is_finite() { continue }
+    text = printed(empty, :number(number))
+    expect text.to_float()?.bits() == number.bits()
+    expect converted(empty, :number(number)) == (if number == 0.0 { "0" } else { text })
+  }
+}
+
+test "an error's name and message have a colon between them just if it has both" {
+  var heap = Heap.new()
+  parts: [Str; 2] = [each("", "Error"), each("", "boom")]
+  error = heap.add_error(parts[0], parts[1])
+  expect converted(heap, error) == parts.filter(part => not part.is_empty()).join(": ")
+}

@@ -81,3 +81,27 @@ test "only an index reads or changes an item of an array" {
   expect found == :undefined
   expect set_property(edit heap, list, string(key.text), :bool(true)) fails :unsupported(_)
 }
+
+fn utf16(text: Str) -> List<Int> {
+  text.char_list().flat_map(each => {
+    above = Int(each) - 0x10000
+    units: List<Int> = if above < 0 {
+      [Int(each)]
+    } else {
+      [0xD800 + above / 1024, 0xDC00 + above % 1024]
+    }
+
+    units
+  })
+}
+
+fn edge_character() -> Text {
+  each("", "a", "\u{D7FF}", "\u{E000}", "\u{FFFF}", "\u{10000}", "\u{10FFFF}")
+}
+
+test "strings are in the order of their UTF-16 units" {
+  a = edge_character() + edge_character()
+  b = edge_character() + edge_character()
+  expect computed(string(a), :less, string(b)) == "{utf16(a) < utf16(b)}"
+  expect computed(string(a), :at_most, string(b)) == "{utf16(a) <= utf16(b)}"
+}
