@@ -17,7 +17,7 @@ fn inspected(heap: Heap, shown: Value, depth: Int) -> Text {
     :undefined => "undefined"
     :null => "null"
     :bool(truth) => "{truth}"
-    :number(number) => "{number}"
+    :number(number) => if number == 0.0 and 1.0 / number < 0.0 { "-0" } else { "{number}" }
     :string(text) => quoted(text.value)
     :array(address) => inspected_array(heap, heap.array(address), depth)
     :object(address) => inspected_object(heap, heap.object(address), depth)
@@ -76,7 +76,8 @@ fn quoted(text: Str) -> Text {
 fn error_text(error: Object) -> Text {
   (:string(name), :string(message)) = (error.properties["name"], error.properties["message"])
     else panic("an error's name and message are strings")
-  if message.value.is_empty() { name.value } else { "{name.value}: {message.value}" }
+  separator = if name.value.is_empty() or message.value.is_empty() { "" } else { ": " }
+  "{name.value}{separator}{message.value}"
 }
 
 // What a value becomes in a template, or when it's added to a string.
@@ -90,7 +91,8 @@ fn converted_within(heap: Heap, shown: Value) -> Text {
   max_depth 1000
 
   match shown {
-    :undefined | :null | :bool(_) | :number(_) | :string(_) => printed(heap, shown)
+    :undefined | :null | :bool(_) | :string(_) => printed(heap, shown)
+    :number(number) => "{number}"  // This drops the sign of -0, as JavaScript does here.
     :array(address) => heap.array(address).map(item => item_text(heap, item)).join(",")
     :object(address) => converted_object(heap, address)
     :function(_) => fail Fault.unsupported("making a string of a function")

@@ -95,14 +95,28 @@ fn sum(heap: Heap, left: Value, right: Value) -> Value {
 }
 
 fn is_less(left: Value, right: Value) -> Bool {
-  if (left, right) is (:string(a), :string(b)) { return a.value < b.value }
+  if (left, right) is (:string(a), :string(b)) { return comes_before(a.value, b.value) }
   to_number(left) < to_number(right)
 }
 
 // This isn't the opposite of `is_less`, since NaN makes both false.
 fn is_at_most(left: Value, right: Value) -> Bool {
-  if (left, right) is (:string(a), :string(b)) { return a.value <= b.value }
+  if (left, right) is (:string(a), :string(b)) { return not comes_before(b.value, a.value) }
   to_number(left) <= to_number(right)
+}
+
+// JavaScript compares UTF-16. That has the order of UTF-8, except that U+E000 to U+FFFF come last.
+fn comes_before(a: Str, b: Str) -> Bool {
+  for at in 0..min(a.size, b.size) {
+    if a[at] != b[at] { return utf16_rank(a[at]) < utf16_rank(b[at]) }
+  }
+
+  a.size < b.size
+}
+
+// Those characters, and no others, start with one of these two bytes.
+fn utf16_rank(byte: u8) -> Int {
+  if byte is 0xEE | 0xEF { Int(byte) + 256 } else { byte }
 }
 
 pub fn property(heap: Heap, owner: Value, key: Value) -> Value {
