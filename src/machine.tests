@@ -704,3 +704,39 @@ test "minus zero, an error with no name and the order of strings are as in JavaS
   expect outcome("const e = new Error('a'); e.name = ''; console.log('' + e)") == "a"
   expect outcome("console.log('😀' < 'ﷲ')") == "true"
 }
+
+// The most bytes of text that the heap holds when any line is printed.
+fn most_text_held(text: Str) -> Int {
+  var run = Machine(text), most = 0
+  while run.advance() is :printed(_) {
+    var values = List<Value>(), key_bytes = 0
+    for _, cell in run.heap.cells {
+      match cell {
+        :scope(scope) => values.append(scope.variables.filter_map((_, variable) => variable.value))
+        :array(items) => for item in items { values.push(item) }
+        :object(object) => {
+          values.append(object.properties.values())
+          key_bytes += object.properties.keys().sum(key => key.size)
+        }
+        :function(_) => {}
+      }
+    }
+
+    text_bytes = values.sum(each => if each is :string(held) { held.value.size } else { 0 })
+    most = max(most, key_bytes + text_bytes)
+  }
+
+  most
+}
+
+test "the old versions of a string that grows are freed" {
+  held = most_text_held(`
+    let log = ""
+    for (let i = 1; i <= 2000; i++) {
+      const longer = log + "one more line of the log\n"
+      log = longer
+      if (i % 100 === 0) console.log(i)
+    }
+    `)
+  expect held < 5_000_000
+}
