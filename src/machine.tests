@@ -740,3 +740,21 @@ test "the old versions of a string that grows are freed" {
     `)
   expect held < 5_000_000
 }
+
+test "text that can't be reached doesn't pile up, however it was made" {
+  making = each(
+    "const made = long + i",
+    "let made = long; made += i",
+    "const made = `$\{long}$\{i}`",
+    "const made = [i, i].join(long)",
+    "const made = new Error(long)",
+    "const made = \{}; made[long] = i",
+    "try \{ long() } catch (made) \{}",
+  )
+  held = most_text_held("""
+    let long = "a"
+    while (long.length < 100000) long += long
+    for (let i = 1; i <= 200; i++) \{ {making}; if (i % 10 === 0) console.log(i) }
+    """)
+  expect held < 10_000_000
+}
