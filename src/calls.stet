@@ -108,9 +108,9 @@ fn Machine.log(edit self, arguments: [Value]) {
   for line in text.split('\n') { @output.push_back(line) }
 }
 
-fn Machine.join(self, array: Address, separator: Value) -> Value {
+fn Machine.join(edit self, array: Address, separator: Value) -> Value {
   between = if separator is :undefined { "," } else { display.converted(@heap, separator) }
   parts = @heap.array(array)
     .map(item => if item is :undefined | :null { "" } else { display.converted(@heap, item) })
-  value.string(parts.join(between))
+  @heap.add_string(parts.join(between))
 }

@@ -107,9 +107,10 @@ fn Machine.finish(edit self, program: Program, id: NodeId) {
 
 fn Machine.apply(edit self, operation: Operation, operands: [Value]) {
   match operation {
-    :binary(operator) => @push(operators.binary(@heap, operator, operands[0], operands[1]))
+    :binary(operator) => @push(operators.binary(edit @heap, operator, operands[0], operands[1]))
     :unary(prefix) => @push(operators.unary(prefix, operands[0]))
-    :template => @push(value.string(operands.map(part => display.converted(@heap, part)).join("")))
+    :template =>
+      @push(@heap.add_string(operands.map(part => display.converted(@heap, part)).join("")))
     :array => @push(@heap.add_array(operands))
     :object(keys) => @push(@make_object(keys, operands))
     :property => @push(@property(operands[0], operands[1]))
@@ -166,7 +167,7 @@ fn Machine.assign(edit self, target: Target, change: Change, operands: [Value]) 
   stored = match change {
     :replace => operands[last]
     :combine(operator) | :combine_after(operator) =>
-      operators.binary(@heap, operator, operands[last - 1], operands[last])
+      operators.binary(edit @heap, operator, operands[last - 1], operands[last])
   }
 
   match target {

@@ -49,6 +49,7 @@ pub type Cell = scope(Scope) | array(Deque<Value>) | object(Object) | function(F
 pub type Heap {
   pub readonly cells: Map<Address, Cell> = Map(),
   created: Int = 0,
+  pub readonly new_text_bytes: Int = 0,  // Made since the last collection.
   pub promises: Promises<Waiter>,
 }
 
@@ -63,6 +64,15 @@ pub fn Heap.add(edit self, take cell: Cell) -> Address {
 
 pub fn Heap.keep_only(edit self, reachable: Set<Address>) {
   @cells.retain((address, _) => reachable.has(address))
+  @new_text_bytes = 0
+}
+
+// A few cells can hold a lot of text, so all that an exercise makes counts toward a collection.
+pub fn Heap.count_text(edit self, made: Str) { @new_text_bytes += made.size }
+
+pub fn Heap.add_string(edit self, take text: Text) -> Value {
+  @count_text(text)
+  value.string(text)
 }
 
 pub fn Heap.scope(self, address: Address) -> edit Scope {
@@ -95,8 +105,8 @@ pub fn Heap.add_function(edit self, function: Function) -> Value {
 
 pub fn Heap.add_error(edit self, name: Str, message: Str) -> Value {
   var error = Object { is_error: true }
-  error.properties["name"] = value.string(name)
-  error.properties["message"] = value.string(message)
+  error.properties["name"] = @add_string(name)
+  error.properties["message"] = @add_string(message)
   :object(@add(:object(error)))
 }
 

@@ -19,6 +19,9 @@ const library_text: Str = embed "library.js"
 // A small exercise never has its garbage collected.
 const first_collection = 10_000
 
+// About the size of a cell or a promise.
+const bytes_per_thing = 256
+
 pub type Machine {
   pub readonly text: Text,  // The exercise, which every site is a part of.
   program: Frozen<Program>,
@@ -152,7 +155,7 @@ pub fn Machine.advance(edit self, pause_at: Int? = none) -> Event {
     if @steps_taken == pause_at { return :paused }
     @steps_taken += 1
     @continue_job()
-    if @held() >= @collect_at { @collect_garbage() }
+    if @held() + @heap.new_text_bytes / bytes_per_thing >= @collect_at { @collect_garbage() }
   }
 }
 

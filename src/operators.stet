@@ -70,7 +70,7 @@ pub fn unary(prefix: Prefix, operand: Value) -> Value {
   }
 }
 
-pub fn binary(heap: Heap, operator: Operator, left: Value, right: Value) -> Value {
+pub fn binary(edit heap: Heap, operator: Operator, left: Value, right: Value) -> Value {
   match operator {
     :equal => :bool(left == right)
     :not_equal => :bool(left != right)
@@ -78,7 +78,7 @@ pub fn binary(heap: Heap, operator: Operator, left: Value, right: Value) -> Valu
     :greater => :bool(is_less(right, left))
     :at_most => :bool(is_at_most(left, right))
     :at_least => :bool(is_at_most(right, left))
-    :add => sum(heap, left, right)
+    :add => sum(edit heap, left, right)
     :subtract => :number(to_number(left) - to_number(right))
     :multiply => :number(to_number(left) * to_number(right))
     :divide => :number(to_number(left) / to_number(right))
@@ -86,12 +86,12 @@ pub fn binary(heap: Heap, operator: Operator, left: Value, right: Value) -> Valu
   }
 }
 
-fn sum(heap: Heap, left: Value, right: Value) -> Value {
+fn sum(edit heap: Heap, left: Value, right: Value) -> Value {
   if is_arithmetic(left) and is_arithmetic(right) {
     return :number(to_number(left) + to_number(right))
   }
 
-  string(display.converted(heap, left) + display.converted(heap, right))
+  heap.add_string(display.converted(heap, left) + display.converted(heap, right))
 }
 
 fn is_less(left: Value, right: Value) -> Bool {
@@ -150,6 +150,7 @@ fn utf16_length(text: Str) -> Int {
 
 pub fn set_property(edit heap: Heap, owner: Value, key: Value, new_value: Value) {
   name = display.converted(heap, key)
+  heap.count_text(name)
   match owner {
     :undefined | :null =>
       fail type_error("Cannot set properties of {display.printed(heap, owner)} (setting '{name}')")

@@ -1,6 +1,7 @@
 fn computed(left: Value, operator: Operator, right: Value) -> Text {
-  empty = Heap.new()
-  display.printed(empty, binary(empty, operator, left, right))
+  var heap = Heap.new()
+  result = binary(edit heap, operator, left, right)
+  display.printed(heap, result)
 }
 
 test computed {
@@ -19,7 +20,8 @@ test computed {
 }
 
 test "a string isn't silently used as a number" {
-  expect binary(Heap.new(), :multiply, string("2"), :number(2.0)) fails :unsupported(_)
+  var heap = Heap.new()
+  expect binary(edit heap, :multiply, string("2"), :number(2.0)) fails :unsupported(_)
 }
 
 test "an array grows at its end, and has nothing past it" {
