@@ -37,6 +37,9 @@ pub fn run(text: Str) -> Bool {
 pub fn check(text: Str, prediction: Str) -> Bool {
   claim before Machine.unhandled(_) { last Machine.advance returned :finished }
   claim if succeeds { reports_unhandled() }
+  claim if succeeds {
+    last Comparison.is_right returned is_right and result == is_right
+  }
 
   var exercise = Machine(text), compared = Comparison(comparison.prediction_lines(prediction))
   var printed = next_compared_line(edit exercise), last_matched_turn: Int? = none

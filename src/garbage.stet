@@ -99,6 +99,8 @@ fn Collector.visit_reaction(edit self, reaction: Reaction) {
 
 // Frees everything that can't be reached from what was kept, or from an unhandled failure.
 pub fn Collector.sweep(edit self, edit heap: Heap) {
+  claim heap.promises.is_pruned_from(old heap.promises)
+
   for id in heap.promises.unhandled() { @keep_promise(id) }
   loop {
     while @unvisited_cells.pop() is some(address) { @visit_cell(heap.cells[address]) }

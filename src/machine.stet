@@ -8,7 +8,7 @@ import ./heap { Heap, Native, Object }
 import ./job { Callbacks, Cause, Job, Kind, Label, Origin, Skip, State, Turn, Waiter }
 import ./operators
 import ./parser
-import ./promises { Promise }
+import ./promises { Promise, Promises }
 import ./queues { Queues, TimerKey }
 import ./source { Span }
 import ./syntax { Change, Loop, NodeId, Operation, Pattern, Program, Target }
@@ -141,6 +141,10 @@ pub fn Machine.new(text: Str) -> Machine {
 pub fn Machine.advance(edit self, pause_at: Int? = none) -> Event {
   claim never uses Queues.take_next except [Machine.start_next_job]
 
+  // Nothing settles a promise without waking its waiters, or takes a timer out unasked.
+  claim never uses Promises.settle except [Machine.settle]
+  claim never uses Queues.cancel_timer except [Machine.clear_timer]
+
   // The run ends only when nothing is running or queued, and every line has been returned.
   claim if succeeds and result is :finished {
     @frames.is_empty()
@@ -208,6 +212,8 @@ pub fn Machine.held(self) -> Int {
 
 // Between steps, everything that the exercise can reach is in the machine's own fields.
 pub fn Machine.collect_garbage(edit self) {
+  claim @heap.promises.is_pruned_from(old @heap.promises)
+
   var collector = Collector.new()
   collector.keep_cell(@globals)
   for frame in @frames { collector.keep_frame(frame) }

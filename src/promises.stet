@@ -77,6 +77,13 @@ spec fn differ_only_at<Waiter>(
   }
 }
 
+// Each promise is just as it was, or has gone, and none that has gone had to be reported.
+pub spec fn Promises.is_pruned_from(self, earlier: Promises<Waiter>) -> Bool {
+  every id, was in earlier.by_id {
+    if @by_id.get(id) is some(now) { identical(now, was) } else { not was.is_unhandled_failure() }
+  }
+}
+
 pub fn Promises.new<Waiter>() -> Promises<Waiter> {
   claim result.by_id.is_empty()
 
