@@ -103,7 +103,7 @@ pub fn Heap.add_function(edit self, function: Function) -> Value {
   :function(@add(:function(function)))
 }
 
-pub fn Heap.add_error(edit self, name: Str, message: Str) -> Value {
+pub fn Heap.add_error(edit self, name: Str, take message: Text) -> Value {
   var error = Object { is_error: true }
   error.properties["name"] = @add_string(name)
   error.properties["message"] = @add_string(message)

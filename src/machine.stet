@@ -190,7 +190,7 @@ fn Machine.continue_job(edit self) {
   claim Queues.take_next never called
 
   @take_step() catch fault {
-    match fault {
+    match take fault {
       :error(name, message) => @throw(@heap.add_error(name, message))
       :unsupported(feature) => fail source.unsupported(@site, feature)
     }

@@ -58,10 +58,10 @@ pub type Operation =
   | template
   | array
   | object(keys: List<Text>)
-  | property  // owner, key
-  | method  // The same, where what it gives is called at once, or only its type is asked.
-  | wait  // `await`
-  | call  // function, arguments…
+  | property                // owner, key
+  | method                  // A property that's called, or given to `typeof`
+  | wait                    // `await`
+  | call                    // function, arguments…
   | assign(Target, Change)  // [owner, key], [old value], operand
   | initialize(Pattern)
   | discard
