@@ -2,6 +2,7 @@
 
 An exercise is a UTF-8 file in a small part of JavaScript. Syntax and built-in functions that aren't
 listed here are refused, with the line number. Semicolons are optional, as they are in JavaScript.
+Lines end with LF or CR LF.
 
 ## Waiting
 | Write | What happens |
@@ -36,9 +37,11 @@ anywhere.
 - **Arrays** have `length`, `push`, `shift`, `join`, `forEach`, `map` and `filter`. Strings have
   `length`, and errors have `name` and `message`.
 - **`console.log`** prints its arguments with spaces between them. An array prints as `[ 1, 'a' ]`, an
-  object as `{ id: 7 }` and an error as `Error: message`, each on one line.
+  object as `{ id: 7 }` and an error as `Error: message`, each on one line. A function prints as
+  `[Function]`, and a promise as `Promise { <pending> }`, `Promise { 7 }` or `Promise { <rejected> 7 }`. What's
+  nested more than three deep is only named, as `[Array]` or `[Object]`, even if it holds itself.
 
 Among the things that are left out are `==`, classes, `this`, default parameters, `...`, `?.`, objects
 with a `then` of their own, gaps in an array, and strings that are used as numbers. The methods of arrays,
 promises and `Promise` need their `this`, so write `.then(x => results.push(x))` and not
-`.then(results.push)`.
+`.then(results.push)`. A built-in function can't be assigned to, and `new Error` can't be given a `cause`.

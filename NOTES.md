@@ -2,7 +2,18 @@
 
 ## Open questions
 - When `Promise.all` or `Promise.race` fails because an item did, should the report give that item's line
-  and time? Today it gives the call's own, and lists the failure by when the call failed.
+  and time? Today it gives the call's own, and lists the failure by when the call failed. A throw in the
+  function of a `new Promise` is likewise put down to that call, and not to the `throw`.
+- Should timers of 0 ms that keep setting one another move the clock? Today they don't, so
+  `while (!done) await sleep(0)` or `setInterval(f, 0)` keeps every later timer from firing, and never ends.
+  Real JavaScript ends. A browser waits 4 ms from the sixth nested timer on, and Node.js always waits 1 ms.
+  Either rule would change the order or the times of some exercises that work today.
+- Should a loop that watches `Date.now()`, to show code blocking a timer, move the clock? Today it never
+  ends. The alternatives are to refuse it, or to add a function such as `block(ms)`.
+- If a promise callback of an interval's callback sets a timer that ties with the next repeat, which fires
+  first? Today the repeat does, as in Node.js. From memory, the HTML standard has it the other way.
+- Should `user.name` be `undefined` when `user` is a promise, as after a forgotten `await`? JavaScript says
+  so. Today it's refused, like any other property that a promise lacks.
 
 ## Rules that must always hold
 1. A promise settles at most once.
@@ -23,7 +34,7 @@
   that JavaScript gives them.
 - A "wait" is an `await`. There is also `sleep(ms)`, to have something to wait for.
 - Two timers are "equal" when they're due at the same time, even if their delays differ.
-- Each repeat of an interval is a new timer, created when the last callback ends, as in a browser. So it
+- Each repeat of an interval is a new timer, created when the last callback ends, as in Node.js. So it
   loses a tie with a timer that was set after `setInterval` but before that.
 - An exercise that never ends isn't stopped. After 50 million steps, a few seconds, a warning says what's
   running, and it carries on until Ctrl-C.
@@ -33,6 +44,8 @@
 - A failure keeps its time and its line as it passes through `await`, `.then`, `.finally` or a `finally`
   block. One that's caught and thrown again is a new failure. So is that of `Promise.all`, `any` or `race`,
   or of a `new Promise` whose function throws, and each of those is put down to that call.
+- The promise of an `async` function that's given to `new Promise` is named by that function's code, since
+  it isn't the new promise.
 - A failure that reaches several dead ends is listed for each: first a throw that nothing caught, and then
   the promises, oldest first.
 - A rejection counts as handled if anything subscribes to its promise before the run ends, however late.
@@ -40,8 +53,9 @@
 - A throw that nothing catches ends only its own script or callback. The queues carry on, as in a browser.
 - A delay of 0 is 0 ms, and not Node.js's 1 ms. A missing or negative delay is 0, and a fraction is dropped.
   One above 2,147,483,647 ms is refused, since JavaScript wouldn't wait for it.
-- A syntax mistake, or a name that's declared nowhere, is refused before anything runs. Anything else that
-  the language leaves out stops the run where it's reached, with exit code 2, and can't be caught.
+- A syntax mistake, a name that's declared nowhere, or a method of `Promise` that isn't called, is refused
+  before anything runs. Anything else that the language leaves out stops the run where it's reached, with
+  exit code 2, and can't be caught.
 - More than 10,000 nested calls throw a RangeError, much as in JavaScript. Code that's nested many hundreds
   of levels deep is refused.
 - A skipped callback "isn't for that outcome" only if it's a `.catch` that a success reaches, or a `.then`
