@@ -758,3 +758,52 @@ test "text that can't be reached doesn't pile up, however it was made" {
     """)
   expect held < 10_000_000
 }
+
+// What an exercise prints, with " | " between the lines. One that goes on and on is cut off.
+fn output_unless_endless(text: Str) -> Text {
+  var run = Machine(text), lines = List<Text>()
+  loop {
+    match run.advance(pause_at: 200_000) {
+      :printed(line) => lines.push(line)
+      :paused => return "still running at {run.queues.now_ms} ms"
+      :finished => return lines.join(" | ")
+    }
+  }
+}
+
+test "a loop that polls with sleep(0) lets the timer that it waits for fire" {
+  expect output_unless_endless(`
+    let done = false
+    setTimeout(() => { done = true }, 10)
+    while (!done) await sleep(0)
+    console.log("done", Date.now())
+    `)
+    == "done 12"
+}
+
+test "an interval of 0 ms slows down at its sixth round, and loses a tie with an older timer" {
+  expect output_unless_endless(`
+    const id = setInterval(() => console.log("tick", Date.now()), 0)
+    setTimeout(() => console.log("tie", Date.now()), 4)
+    setTimeout(() => clearInterval(id), 10)
+    `)
+    == "tick 0 | tick 0 | tick 0 | tick 0 | tick 0 | tie 4 | tick 4 | tick 8"
+}
+
+test "timers of 0 ms that are set together share a number, and a longer timer ends a chain" {
+  expect outcome(`
+    for (let i = 1; i <= 7; i++) setTimeout(() => { if (i === 7) console.log("side by side", Date.now()) }, 0)
+    await sleep(0)
+    await request("a", 0)
+    await sleep(-1)
+    await sleep(0.5)
+    await new Promise(resolve => setTimeout(resolve))
+    console.log("five", Date.now())
+    await failingRequest("b", 0).catch(() => {})
+    console.log("six", Date.now())
+    await sleep(1)
+    await sleep(0)
+    console.log("afresh", Date.now())
+    `)
+    == "side by side 0 | five 0 | six 4 | afresh 5"
+}

@@ -725,6 +725,74 @@ test "a callback that isn't a function takes a turn, and passes the outcome on" 
   })
 }
 
+test "a slowed timer in the queue has its real due time, and says why" with scenarios {
+  exercise = `
+    function again(n) {
+      if (n === 6) console.log("sixth")
+      else setTimeout(again, 0, n + 1)
+    }
+    again(0)
+    setTimeout(() => console.log("timeout"), 2)
+    `
+  expect_wrong(
+    exercise,
+    "sixth\ntimeout\n",
+    `
+      The first difference is at line 1 of the output.
+        You predicted: "sixth"
+        It printed:    "timeout"
+
+      Running now, at 2 ms:
+        the timer from line 6: setTimeout(() => console.log("timeout"), 2)
+        Queued at 0 ms by the main script,
+        because that set a timer for 2 ms.
+        It has reached line 6: console.log("timeout")
+
+      Promise queue: empty
+
+      Timer queue, with the next to run first:
+        1. due at 4 ms, the timer from line 3: setTimeout(again, 0, n + 1)
+           Queued at 0 ms by the timer from line 3,
+           because that set a timer for 0 ms.
+           It's number 6 in a chain of 0 ms timers, so it waits 4 ms.
+           It carries: 6
+
+      Why not "sixth"?
+        It's printed later, as line 2 of the output, at 4 ms.
+        It comes from the timer from line 3, which is number 1 in the timer queue.
+        Timers fire in the order that they're due, and not the order that they were set.
+      `,
+  )
+}
+
+test "a slowed repeat says why as it runs, even if it has cleared its interval" with scenarios {
+  exercise = `
+    let n = 0
+    const id = setInterval(() => { if (++n === 7) stop() }, 0)
+    function stop() { clearInterval(id); console.log("seventh") }
+    `
+  expect_wrong(
+    exercise,
+    "",
+    `
+      The first difference is at line 1 of the output.
+        You predicted: nothing more
+        It printed:    "seventh"
+
+      Running now, at 8 ms:
+        the timer from line 2: setInterval(() => { if (++n === 7) stop() }, 0)
+        Queued at 4 ms by the timer from line 2,
+        because an interval sets its next timer, for 0 ms, each time it fires.
+        It's number 7 in a chain of 0 ms timers, so it waits 4 ms.
+        It has reached line 3: console.log("seventh")
+
+      Promise queue: empty
+
+      Timer queue: empty
+      `,
+  )
+}
+
 // Whether `rule` really is what puts the turn `later` after the turn `running`. A sentence that
 // isn't listed here counts as untrue.
 fn is_true_cause(
