@@ -66,14 +66,22 @@ const header_lines = gate_count + 1
 // Code at this depth holds no more blocks.
 const deepest = 3
 
-type Generator { rng: random.Rng, line: Int = header_lines }
+type Generator { rng: random.Rng, delays: List<Int>, line: Int = header_lines }
 
 // Where code is being generated.
 data Context { depth: Int = 0, can_wait: Bool = true, can_return: Bool = false }
 
 pub fn exercise(seed: u64) -> Body {
-  var generator = Generator { rng: random.new(seed) }
-  generator.body(Context {})
+  // With so few delays, timers are often due together.
+  var generator = Generator { rng: random.new(seed), delays: [0, 5, 10] }
+  if generator.rng.below(3) > 0 { return generator.body(Context {}) }
+
+  // The rest start some way into a chain of 0 ms timers. Their other delays end a chain before,
+  // with or after a timer that was slowed.
+  generator.delays = [0, 0, 0, 0, 0, 1, 4, 5]
+  lead_in = flat_exercise(List.filled(3 + generator.rng.below(3), Action.wait(:sleep(0))))
+  generator.line += lead_in.size
+  lead_in + generator.body(Context {})
 }
 
 // An exercise whose actions hold no others.
@@ -146,8 +154,7 @@ fn Generator.action(edit self, context: Context) -> Action {
   }
 }
 
-// With so few delays, timers are often due together.
-fn Generator.delay(edit self) -> Int { @rng.below(3) * 5 }
+fn Generator.delay(edit self) -> Int { @delays[@rng.below(@delays.size)] }
 
 fn Generator.operand(edit self) -> Operand {
   if @rng.below(4) == 0 { :number(@line) } else { :promise(@rng.below(slot_count)) }

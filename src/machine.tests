@@ -807,3 +807,48 @@ test "timers of 0 ms that are set together share a number, and a longer timer en
     `)
     == "side by side 0 | five 0 | six 4 | afresh 5"
 }
+
+// Ways to keep setting timers for DELAY until `done` is true.
+table Poller | code: Str {
+  sleeping   | "while (!done) await sleep(DELAY)"
+  requesting | "while (!done) await request('a', DELAY)"
+  retrying   | "while (!done) await failingRequest('a', DELAY).catch(() => \{})"
+  nested     | "const f = () => done || setTimeout(f, DELAY); f()"
+  repeating  | "const id = setInterval(() => done && clearInterval(id), DELAY)"
+  renewing   | "const f = () => \{ const id = setInterval(() => \{ clearInterval(id); done || f() }, DELAY) }; f()"
+  deferring  | "const f = () => done || queueMicrotask(() => setTimeout(f, DELAY)); f()"
+  throwing   | "const f = () => \{ done || setTimeout(f, DELAY); throw 1 }; setTimeout(f, DELAY)"
+  clearing   | "while (!done) \{ clearTimeout(setTimeout(() => \{}, 1)); await sleep(DELAY) }"
+  racing     | "while (!done) await Promise.race([sleep(1), sleep(DELAY)])"
+}
+
+// Each of these counts as 0 ms.
+table NoDelay | code: Str {
+  zero        | "0"
+  missing     | "undefined"
+  null        | "null"
+  negative    | "-3"
+  fraction    | "0.9"
+  not_number  | "0 / 0"
+}
+
+type Polls = List<(Poller, NoDelay)> where it.size <= 4
+type Deadline = Int where 1 <= it <= 30
+
+fn expect_timer_fires_during(polls: [(Poller, NoDelay)], deadline_ms: Int) {
+  var text = "let done = false;\n"
+  for (poller, delay) in polls {
+    text.add("(async () => \{ {poller.code.replace("DELAY", delay.code)} })();\n")
+  }
+
+  text.add("setTimeout(() => \{ done = true; console.log(Date.now()) }, {deadline_ms})")
+  expect output_unless_endless(text) == "{deadline_ms}"
+}
+
+test "no way of polling with 0 ms timers keeps a later timer from firing on time" {
+  expect_timer_fires_during([(each(Poller.all), each(NoDelay.all))], deadline_ms: 10)
+}
+
+test "nor do several polls at once" (polls: Polls, deadline_ms: Deadline) {
+  expect_timer_fires_during(polls, deadline_ms)
+}

@@ -93,6 +93,7 @@ pub type Model {
   pub output: List<Text> = [],
   pub snapshots: List<Snapshot> = [],  // One for each line of the output.
   running: Turn,
+  fired: List<Turn> = [],  // The timers, in the order that they fired.
   turns_queued: Int = 0,
   ready: List<Entry> = [],
   timers: List<Entry> = [],  // In creation order.
@@ -160,6 +161,7 @@ pub fn Model.unhandled_report(self) -> Text? {
 
 fn Model.take_turn(edit self, entry: Entry) {
   @running = entry.turn
+  if entry.turn.role is :timer { @fired.push(entry.turn) }
   match entry.work {
     :resume(call, _) => @end_turn(@carry_on(call, entry.outcome))
     :start(function, site) => @end_turn(@call(function, :undefined, site))
@@ -473,7 +475,13 @@ fn Model.set_timer(edit self, ms: Int, work: Work, is_repeat: Bool = false) {
 
   outcome: Outcome =
     :fulfilled(if work is :answer(_, value) | :refuse(_, value) { value } else { :undefined })
-  turn = @new_turn(work, cause, outcome, ms)
+  var turn = @new_turn(work, cause, outcome, ms)
+  if ms == 0 {
+    number = if @fired.last()?.chain_number is some(previous) { previous + 1 } else { 1 }
+    turn.chain_number = number
+    if number >= 6 { turn.time += 4 }
+  }
+
   @timers.push(Entry { turn, work, outcome })
 }
 

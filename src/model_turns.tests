@@ -35,6 +35,7 @@ pub data Turn {
   lines_before: Int = 0,  // How many lines had been printed by then.
   time: Int = 0,          // When it runs.
   origin: Origin? = none,
+  chain_number: Int? = none,  // Only a 0 ms timer has one.
   carries: Text? = none,
 }
 
@@ -49,6 +50,10 @@ pub fn Turn.description(self) -> List<Text> {
     "Queued at {origin.time} ms by {origin.by},",
     "because {origin.cause}.",
   ]
+  if @chain_number is some(number) and @time > origin.time {
+    lines.push("It's number {number} in a chain of 0 ms timers, so it waits 4 ms.")
+  }
+
   if @role.remark is some(remark) { lines.push(remark) }
   lines
 }
