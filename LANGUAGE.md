@@ -14,7 +14,7 @@ Lines end with LF or CR LF.
 | `.then`, `.catch`, `.finally` | The callback joins the promise queue once the promise has settled. |
 | `Promise.all`, `.allSettled`, `.any`, `.race` | Each takes an array. |
 | `queueMicrotask(f)` | `f` joins the promise queue. |
-| `setTimeout(f, ms, …)`, `setInterval(f, ms, …)` | `f` joins the timer queue. `clearTimeout` and `clearInterval` take it out. |
+| `setTimeout(f, ms, …)`, `setInterval(f, ms, …)` | `f` joins the timer queue. `clearTimeout` and `clearInterval` take it out. From the sixth in a chain of 0 ms timers, each waits 4 ms ([README.md](README.md#the-clock)). |
 | `Date.now()` | The virtual clock, in ms. It starts at 0, and only moves when a timer fires. |
 
 These three aren't in JavaScript. Each returns a promise and sets one timer, and nothing is sent

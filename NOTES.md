@@ -1,17 +1,6 @@
 # Notes
 
 ## Open questions
-- When `Promise.all` or `Promise.race` fails because an item did, should the report give that item's line
-  and time? Today it gives the call's own, and lists the failure by when the call failed. A throw in the
-  function of a `new Promise` is likewise put down to that call, and not to the `throw`.
-- Should timers of 0 ms that keep setting one another move the clock? Today they don't, so
-  `while (!done) await sleep(0)` or `setInterval(f, 0)` keeps every later timer from firing, and never ends.
-  Real JavaScript ends. A browser waits 4 ms from the sixth nested timer on, and Node.js always waits 1 ms.
-  Either rule would change the order or the times of some exercises that work today.
-- Should a loop that watches `Date.now()`, to show code blocking a timer, move the clock? Today it never
-  ends. The alternatives are to refuse it, or to add a function such as `block(ms)`.
-- If a promise callback of an interval's callback sets a timer that ties with the next repeat, which fires
-  first? Today the repeat does, as in Node.js. From memory, the HTML standard has it the other way.
 - Should `user.name` be `undefined` when `user` is a promise, as after a forgotten `await`? JavaScript says
   so. Today it's refused, like any other property that a promise lacks.
 
@@ -19,7 +8,7 @@
 1. A promise settles at most once.
 2. A running function is interrupted only where it waits.
 3. All ready promise callbacks run before the next timer, in the order that they became ready.
-4. Timers fire in the order that they're due, and equal timers fire in creation order.
+4. Timers fire in the order that they're really due, and equal timers fire in creation order.
 5. Every failure that's left unhandled at the end is reported, and no other is.
 6. A prediction is called right only if it's the real output. Otherwise the difference that's shown is
    the first one.
@@ -28,6 +17,7 @@
 9. A line is said to be never printed exactly when it is nowhere in the real output.
 10. What a queue entry says about why it is skipped is true of the run.
 11. A callback that isn't a function still takes one turn, and passes the outcome on unchanged.
+12. Timers of 0 ms can't keep a later timer from firing for ever.
 
 ## Other rules
 - Exercises are written in a small part of JavaScript. Where the spec is silent, callbacks run in the order
@@ -35,7 +25,9 @@
 - A "wait" is an `await`. There is also `sleep(ms)`, to have something to wait for.
 - Two timers are "equal" when they're due at the same time, even if their delays differ.
 - Each repeat of an interval is a new timer, created when the last callback ends, as in Node.js. So it
-  loses a tie with a timer that was set after `setInterval` but before that.
+  loses a tie with a timer that was set after `setInterval` but before that, and wins one with a timer that
+  one of that callback's promise callbacks sets.
+- Reading `Date.now()` never moves the clock.
 - An exercise that never ends isn't stopped. After 50 million steps, a few seconds, a warning says what's
   running, and it carries on until Ctrl-C.
 - A prediction is compared line by line, and case matters. Blank lines, and spaces around a line, are
@@ -51,8 +43,9 @@
 - A rejection counts as handled if anything subscribes to its promise before the run ends, however late.
   As in JavaScript, that includes a `Promise.all`, `any` or `race` that has already settled.
 - A throw that nothing catches ends only its own script or callback. The queues carry on, as in a browser.
-- A delay of 0 is 0 ms, and not Node.js's 1 ms. A missing or negative delay is 0, and a fraction is dropped.
-  One above 2,147,483,647 ms is refused, since JavaScript wouldn't wait for it.
+- A delay of 0 is 0 ms, and not Node.js's 1 ms, until a chain of them is slowed as README.md says. A missing or
+  negative delay is 0, and a fraction is dropped. One above 2,147,483,647 ms is refused, since JavaScript
+  wouldn't wait for it.
 - A syntax mistake, a name that's declared nowhere, or a method of `Promise` that isn't called, is refused
   before anything runs. Anything else that the language leaves out stops the run where it's reached, with
   exit code 2, and can't be caught.

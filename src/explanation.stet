@@ -68,6 +68,12 @@ pub fn entry(run: Machine, label: Label, origin: Origin) -> Text {
     "Queued at {origin.time_ms} ms by {name(origin.during.label)},",
     "because {reason(run, label, origin.cause)}.",
   ]
+  if origin.cause.delay() is some(delay) and delay.is_slowed() {
+    lines.push(
+      "It's number {delay.chain_number} in a chain of 0 ms timers, so it waits {delay.real_ms()} ms."
+    )
+  }
+
   if remark(label) is some(note) { lines.push(note) }
   lines.join("\n")
 }
@@ -101,9 +107,9 @@ fn remark(label: Label) -> Text? {
 
 fn reason(run: Machine, label: Label, cause: Cause) -> Text {
   match cause {
-    :timer_set(delay_ms) => "that set a timer for {delay_ms} ms"
-    :interval_repeats(delay_ms) =>
-      "an interval sets its next timer, for {delay_ms} ms, each time it fires"
+    :timer_set(delay) => "that set a timer for {delay.asked_ms} ms"
+    :interval_repeats(delay) =>
+      "an interval sets its next timer, for {delay.asked_ms} ms, each time it fires"
     :microtask_queued => "that called queueMicrotask"
     :settled(promise, state, some(call)) if call != promise =>
       "{code(run, call)} {state} {promise_name(run, label, promise)}"

@@ -1,4 +1,5 @@
 // What waits in a queue.
+import ./delay { Delay }
 import ./frame { Frame }
 import ./source { Span }
 import ./value { PromiseId, Value }
@@ -27,13 +28,18 @@ pub data Origin { time_ms: Int, during: Turn, cause: Cause }
 
 // A promise is known by the code that made it.
 pub type Cause =
-  | timer_set(delay_ms: Int)
-  | interval_repeats(delay_ms: Int)
+  | timer_set(Delay)
+  | interval_repeats(Delay)
   | microtask_queued
   | settled(promise: Span, State, by_call: Span?)
   | already_settled(promise: Span, State)
   | plain_value_awaited
   | resolved_with(leader: Span)
+
+// It's none unless the job is a timer's.
+pub fn Cause.delay(self) -> Delay? {
+  if self is :timer_set(delay) | :interval_repeats(delay) { delay } else { none }
+}
 
 pub type State = fulfilled | rejected
 

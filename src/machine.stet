@@ -1,6 +1,7 @@
 // Runs an exercise a step at a time, and pauses whenever it prints.
 part evaluation, calls, timers, reactions
 
+import ./delay { Delay }
 import ./display
 import ./frame { Frame, Jump, LibraryCall, Step }
 import ./garbage { Collector }
@@ -30,6 +31,7 @@ pub type Machine {
   pub readonly queues: Queues<Job>,
   timers: Map<Int, Timer> = Map(),
   timers_set: Int = 0,
+  last_chain_number: Int = 0,  // That of the timer that fired most recently.
   jobs_made: Int = 0,
   pub readonly running: Turn,
   pub readonly running_origin: Origin? = none,  // The main script was never in a queue.
@@ -180,6 +182,7 @@ fn Machine.start_next_job(edit self) -> Bool {
   job = @queues.take_next() else return false
   @running = job.turn
   @running_origin = job.origin
+  if job.origin.cause.delay() is some(delay) { @last_chain_number = delay.chain_number }
   @site = job.turn.label.site
   @frames.push(job.frame)
   true

@@ -40,15 +40,11 @@ fn delay_of(delay: Value) -> Size {
 
 fn Machine.queue_timer(edit self, id: Int) {
   timer = copy @timers[id]
-  cause: Cause = if timer.key is none {
-    :timer_set(timer.delay_ms)
-  } else {
-    :interval_repeats(timer.delay_ms)
-  }
-
+  delay = Delay(timer.delay_ms, @last_chain_number)
+  cause: Cause = if timer.key is none { :timer_set(delay) } else { :interval_repeats(delay) }
   label = Label { kind: :timer(id), site: timer.site }
   job = @make_job(label, cause, Frame { steps: [timer.call], scope: @globals })
-  @timers[id].key = @queues.add_timer(timer.delay_ms, job)
+  @timers[id].key = @queues.add_timer(delay.real_ms(), job)
 }
 
 // As in JavaScript, anything that can't be a live timer's id is ignored.
