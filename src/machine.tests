@@ -852,3 +852,24 @@ test "no way of polling with 0 ms timers keeps a later timer from firing on time
 test "nor do several polls at once" (polls: Polls, deadline_ms: Deadline) {
   expect_timer_fires_during(polls, deadline_ms)
 }
+
+test "a property of a promise is undefined, before and after it settles" {
+  expect outcome(`
+    async function getUser() { await sleep(10); return { name: "Sana" } }
+    const user = getUser()
+    console.log("Hello", user.name, user.length, user[0])
+    console.log("Hello", (await user).name)
+    console.log("Hello", user.name)
+    `)
+    == "Hello undefined undefined undefined | Hello Sana | Hello undefined"
+}
+
+test "a promise has none of its result's methods, and counts as NaN" {
+  expect outcome(`
+    const users = request("users", 5, ["Sana"])
+    try { users.map(u => u) } catch (e) { console.log(e.name) }
+    const balance = request("balance", 5, 700)
+    console.log(balance - 100, 2 * balance, balance > 100, 100 >= balance)
+    `)
+    == "TypeError | NaN NaN false false"
+}

@@ -96,6 +96,19 @@ test "the failure of an async executor isn't put down to the new promise, which 
   })
 }
 
+test "a failure is still reported after a property of its promise has been read" with scenarios {
+  with_exercise("const user = failingRequest('user', 5)\nconsole.log(user.name)", () => {
+    stderr = """
+      1 failure was left unhandled:
+        Error: user failed
+          It failed at 5 ms, on line 1: failingRequest('user', 5)
+          Nothing handles the promise from line 1: failingRequest('user', 5)
+
+      """
+    expect run_command("run a.js") == CommandResult { exit_code: 1, stdout: "undefined\n", stderr }
+  })
+}
+
 test "an exercise that can't be read or run exits with 2" with scenarios {
   with_exercise("console.log('a')\nfetch('/users')", () => {
     expect run_command("run a.js") == CommandResult {
