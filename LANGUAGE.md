@@ -26,6 +26,16 @@ anywhere.
 | `request(name, ms)`, `request(name, ms, reply)` | fulfilled with `reply`, or else with `name` |
 | `failingRequest(name, ms)` | rejected with an Error whose message is `name` and " failed" |
 
+## A forgotten `await`
+As in JavaScript, a promise doesn't stand in for its result, even once it has settled.
+- A property or an index that it lacks, such as `user.name` or `users[0]`, is `undefined`. So `users.map(f)`
+  throws a TypeError. Reading one doesn't handle the promise's failure.
+- It counts as NaN in arithmetic other than `+`, and when `<`, `<=`, `>` or `>=` compares it with a number.
+  `+` makes it the text `[object Promise]`.
+
+Setting a property of a promise is refused. So is reading one that every object has, such as `constructor`,
+using those four comparisons with anything but a number, and giving a promise as a delay.
+
 ## Everything else
 - **Values:** numbers, strings, `` `templates ${x}` ``, `true`, `false`, `null`, `undefined`, arrays,
   objects, functions, `new Error(message)` and `new TypeError(message)`.

@@ -1,8 +1,9 @@
 # Notes
 
 ## Open questions
-- Should `user.name` be `undefined` when `user` is a promise, as after a forgotten `await`? JavaScript says
-  so. Today it's refused, like any other property that a promise lacks.
+- Should a promise also count as NaN when it's compared with `undefined`, `null`, `true` or `false`, or given
+  as a delay, as in `sleep(getDelay())`? JavaScript says so. Today those are refused, since a promise is only
+  NaN in arithmetic and beside a number.
 
 ## Rules that must always hold
 1. A promise settles at most once.
@@ -18,6 +19,8 @@
 10. What a queue entry says about why it is skipped is true of the run.
 11. A callback that isn't a function still takes one turn, and passes the outcome on unchanged.
 12. Timers of 0 ms can't keep a later timer from firing for ever.
+13. Reading from a promise without waiting for it never gives its result, and never counts as handling its
+    failure.
 
 ## Other rules
 - Exercises are written in a small part of JavaScript. Where the spec is silent, callbacks run in the order
@@ -49,6 +52,9 @@
 - A syntax mistake, a name that's declared nowhere, or a method of `Promise` that isn't called, is refused
   before anything runs. Anything else that the language leaves out stops the run where it's reached, with
   exit code 2, and can't be caught.
+- `-promise`, `++` and `--` are arithmetic, so they make a promise NaN too.
+- Showing a promise isn't reading from it. `console.log(promise)`, and a TypeError that quotes one, show its
+  state and any outcome, and handle no failure.
 - More than 10,000 nested calls throw a RangeError, much as in JavaScript. Code that's nested many hundreds
   of levels deep is refused.
 - A skipped callback "isn't for that outcome" only if it's a `.catch` that a success reaches, or a `.then`

@@ -177,7 +177,7 @@ fn Machine.assign(edit self, target: Target, change: Change, operands: [Value]) 
 
   @push(
     if change is :combine_after(_) {
-      :number(operators.to_number(operands[last - 1]))
+      :number(operators.to_operand(operands[last - 1]))
     } else {
       stored
     }

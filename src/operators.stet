@@ -42,6 +42,11 @@ pub fn to_number(operand: Value) -> F64 {
   }
 }
 
+// Arithmetic also takes a promise, so that a forgotten `await` gives NaN as it does in JavaScript.
+pub fn to_operand(operand: Value) -> F64 {
+  if operand is :promise(_) { F64.nan() } else { to_number(operand) }
+}
+
 fn type_name(operand: Value) -> Text {
   match operand {
     :undefined => "undefined"
@@ -65,7 +70,7 @@ fn kind_name(operand: Value) -> Text {
 pub fn unary(prefix: Prefix, operand: Value) -> Value {
   match prefix {
     :invert => :bool(not is_truthy(operand))
-    :negate => :number(-to_number(operand))
+    :negate => :number(-to_operand(operand))
     :type_of => string(type_name(operand))
   }
 }
@@ -79,10 +84,10 @@ pub fn binary(edit heap: Heap, operator: Operator, left: Value, right: Value) ->
     :at_most => :bool(is_at_most(left, right))
     :at_least => :bool(is_at_most(right, left))
     :add => sum(edit heap, left, right)
-    :subtract => :number(to_number(left) - to_number(right))
-    :multiply => :number(to_number(left) * to_number(right))
-    :divide => :number(to_number(left) / to_number(right))
-    :remainder => :number(to_number(left) % to_number(right))
+    :subtract => :number(to_operand(left) - to_operand(right))
+    :multiply => :number(to_operand(left) * to_operand(right))
+    :divide => :number(to_operand(left) / to_operand(right))
+    :remainder => :number(to_operand(left) % to_operand(right))
   }
 }
 
@@ -96,13 +101,19 @@ fn sum(edit heap: Heap, left: Value, right: Value) -> Value {
 
 fn is_less(left: Value, right: Value) -> Bool {
   if (left, right) is (:string(a), :string(b)) { return comes_before(a.value, b.value) }
-  to_number(left) < to_number(right)
+  not is_promise_and_number(left, right) and to_number(left) < to_number(right)
 }
 
 // This isn't the opposite of `is_less`, since NaN makes both false.
 fn is_at_most(left: Value, right: Value) -> Bool {
   if (left, right) is (:string(a), :string(b)) { return not comes_before(b.value, a.value) }
-  to_number(left) <= to_number(right)
+  not is_promise_and_number(left, right) and to_number(left) <= to_number(right)
+}
+
+// Beside a number, a promise counts as NaN. Beside a string or an object, JavaScript would compare
+// its text.
+fn is_promise_and_number(left: Value, right: Value) -> Bool {
+  (left, right) is (:promise(_), :number(_)) | (:number(_), :promise(_))
 }
 
 // JavaScript compares UTF-16. That has the order of UTF-8, except that U+E000 to U+FFFF come last.
@@ -129,6 +140,7 @@ pub fn property(heap: Heap, owner: Value, key: Value) -> Value {
     :array(address) if whole_number(name) is some(index) =>
       heap.array(address).get(index) else :undefined
     :string(text) if name == "length" => :number(F64(utf16_length(text.value)))
+    :promise(_) if not is_promise_property(name) => :undefined
     else => fail Fault.unsupported("`.{name}` of {kind_name(owner)}")
   }
 }
@@ -140,8 +152,12 @@ fn object_property(object: Object, name: Str) -> Value {
 }
 
 fn is_special(object: Object, name: Str) -> Bool {
-  special_properties.words().any(special => special == name)
-    or (object.is_error and name == "stack")
+  special_properties.words().has(name) or (object.is_error and name == "stack")
+}
+
+// Whether a promise has it in JavaScript.
+fn is_promise_property(name: Str) -> Bool {
+  special_properties.words().has(name) or name is "catch" | "finally"
 }
 
 fn utf16_length(text: Str) -> Int {
