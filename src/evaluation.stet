@@ -129,6 +129,8 @@ fn Machine.apply(edit self, operation: Operation, operands: [Value]) {
 
 // In JavaScript a method that's passed on loses its `this`, which the language leaves out.
 fn Machine.property(self, owner: Value, key: Value) -> Value {
+  claim if succeeds and owner is :promise(_) { result is :undefined }
+
   if @method(owner, key) is not none {
     fail Fault.unsupported("using `.{@show(key)}` without calling it")
   }
@@ -137,6 +139,14 @@ fn Machine.property(self, owner: Value, key: Value) -> Value {
 }
 
 fn Machine.method_or_property(edit self, owner: Value, key: Value) -> Value {
+  // Looking at a promise neither gives its result nor handles its failure.
+  claim if succeeds and owner is :promise(_) {
+    result is :undefined
+      or (result is :function(address) and @heap.cells[address] is :function(:method(_, _)))
+  }
+
+  claim identical(@heap.promises, old @heap.promises)
+
   method = @method(owner, key) else return operators.property(@heap, owner, key)
   @heap.add_function(:method(method, owner))
 }

@@ -48,11 +48,13 @@ pub type Machine {
   // only lends a frame, and its callers answer for what they do with it.
   claim every method except [frame] { extends(@uncaught, old @uncaught) }
 
-  // No step of an exercise moves the clock, or changes which turn is said to be running.
+  // No step of an exercise moves the clock, or changes which turn is said to be running, or which
+  // timer fired last.
   claim every method except [frame, advance, start_next_job] {
     @queues.now_ms == old @queues.now_ms
       and @running == old @running
       and @running_origin == old @running_origin
+      and @last_chain_number == old @last_chain_number
   }
 
   // A step only adds to the promise queue, at the back, and what it adds is put down to its turn.
@@ -63,10 +65,12 @@ pub type Machine {
       }
   }
 
-  // So is a timer that it sets.
+  // So is a timer that it sets. That keeps the rule for chains, and can't hold the clock still.
   claim every method except [frame, advance, start_next_job] {
     every timer in @queues.timers.entries() {
-      @is_queued_now(timer.value)
+      (@is_queued_now(timer.value)
+          and @keeps_chain_rule(timer.key, timer.value)
+          and @lets_time_pass(timer.key, timer.value))
         or any was in old @queues.timers.entries() { identical(was, timer) }
     }
   }
@@ -86,6 +90,23 @@ spec fn extends<T: Exact>(now: [T], was: [T]) -> Bool {
 
 spec fn Machine.is_queued_now(self, job: Job) -> Bool {
   job.origin.during == @running and job.origin.time_ms == @queues.now_ms
+}
+
+// A new 0 ms timer is numbered after the timer that fired last, and waits 4 ms from number 6 on.
+// Any other waits as long as it asked to, and is in no chain.
+spec fn Machine.keeps_chain_rule(self, key: TimerKey, job: Job) -> Bool {
+  (:timer_set(delay) | :interval_repeats(delay)) = job.origin.cause else return false
+  wait_ms = key.due_ms - @queues.now_ms
+  if delay.asked_ms > 0 { return wait_ms == delay.asked_ms and delay.chain_number == 0 }
+  delay.chain_number == @last_chain_number + 1
+    and wait_ms == (if delay.chain_number <= 5 { 0 } else { 4 })
+}
+
+// A new timer is due later than now, or else its number is nearer to a fixed limit than that of the
+// timer that fired last. So timers can't go on setting one another at the same instant.
+spec fn Machine.lets_time_pass(self, key: TimerKey, job: Job) -> Bool {
+  (:timer_set(delay) | :interval_repeats(delay)) = job.origin.cause else return false
+  key.due_ms > @queues.now_ms or @last_chain_number < delay.chain_number <= 5
 }
 
 pub type Event = printed(line: Text) | paused | finished
@@ -178,6 +199,14 @@ fn Machine.start_next_job(edit self) -> Bool {
       and identical(@frames[..], [job.frame])
     none => not result
   }
+
+  // Each timer that fires sets the number that a chain goes on from, and nothing else does.
+  claim @last_chain_number
+    == if result and @running_origin?.cause is some(:timer_set(delay) | :interval_repeats(delay)) {
+      delay.chain_number
+    } else {
+      old @last_chain_number
+    }
 
   job = @queues.take_next() else return false
   @running = job.turn
