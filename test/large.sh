@@ -20,6 +20,15 @@ console.log(replies[99999], Date.now())
 END
 expect_output '99999 999'
 
+# A loop that polls 250,000 times.
+cat > exercise.js <<'END'
+let done = false
+setTimeout(() => { done = true }, 1000000)
+while (!done) await sleep(0)
+console.log(Date.now())
+END
+expect_output 1000000
+
 # A long array that's used as a queue.
 cat > exercise.js <<'END'
 const queue = []
