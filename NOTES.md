@@ -1,9 +1,9 @@
 # Notes
 
 ## Open questions
-- Should a promise also count as NaN when it's compared with `undefined`, `null`, `true` or `false`, or given
-  as a delay, as in `sleep(getDelay())`? JavaScript says so. Today those are refused, since a promise is only
-  NaN in arithmetic and beside a number.
+- Should `trace` list a `.finally` whose callback ran, and returned a promise that never settled? Today it
+  doesn't, and nor does it list such a `.then`: "whose promise never settled" is taken to mean the promise that
+  it was called on. Whatever waits further down that chain is listed.
 
 ## Rules that must always hold
 1. A promise settles at most once.
@@ -21,11 +21,17 @@
 12. Timers of 0 ms can't keep a later timer from firing for ever.
 13. Reading from a promise without waiting for it never gives its result, and never counts as handling its
     failure.
+14. A trace is the real run: each turn appears once, in the order that it ran, and names the turn that really
+    queued it.
+15. An option of `trace` only leaves turns out, and never changes one that it shows.
+16. At the end of a trace, every wait that never ended is listed, and no other.
 
 ## Other rules
 - Exercises are written in a small part of JavaScript. Where the spec is silent, callbacks run in the order
   that JavaScript gives them.
-- A "wait" is an `await`. There is also `sleep(ms)`, to have something to wait for.
+- A function "waits" at an `await`. There is also `sleep(ms)`, to have something to wait for. The waits that
+  a trace lists at its end are each `await`, `.then`, `.catch` and `.finally` that's written in the exercise,
+  and not those inside a built-in function such as `Promise.all`.
 - Two timers are "equal" when they're due at the same time, even if their delays differ.
 - Each repeat of an interval is a new timer, created when the last callback ends, as in Node.js. So it
   loses a tie with a timer that was set after `setInterval` but before that, and wins one with a timer that
@@ -52,7 +58,8 @@
 - A syntax mistake, a name that's declared nowhere, or a method of `Promise` that isn't called, is refused
   before anything runs. Anything else that the language leaves out stops the run where it's reached, with
   exit code 2, and can't be caught.
-- `-promise`, `++` and `--` are arithmetic, so they make a promise NaN too.
+- `-promise`, `++` and `--` are arithmetic, so they make a promise NaN too. Comparing one with
+  `undefined`, `null`, `true` or `false` by `<`, `<=`, `>` or `>=`, or giving one as a delay, is refused.
 - Showing a promise isn't reading from it. `console.log(promise)`, and a TypeError that quotes one, show its
   state and any outcome, and handle no failure.
 - More than 10,000 nested calls throw a RangeError, much as in JavaScript. Code that's nested many hundreds
@@ -64,3 +71,8 @@
   includes the promise of an `async` callback that `.finally` called. One from another call at the same
   place, as in a loop, is "another promise from the same code".
 - Explanations cut a piece of code or a value to 64 columns, and replace control characters.
+- A trace shows a late `resolve` or `reject` only if the call is written in the exercise, so not for
+  `setTimeout(resolve, 5)` or `.then(resolve)`. The earlier call may have come from anywhere.
+- A mistake that stops a run leaves its trace as far as it got, so the last turn has no "Leaves". `--why` shows
+  no turns if the mistake comes before its line. Neither option sees a mistake in a turn after it has stopped.
+- MS and N are written in digits alone, and may be of any size.
