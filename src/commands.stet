@@ -46,7 +46,7 @@ pub fn check(text: Str, prediction: Str) -> Bool {
   while printed is some(line) {
     compared.add_printed(line)
     if compared.has_differed { break }
-    last_matched_turn = exercise.running.number
+    last_matched_turn = exercise.running.id
     printed = next_compared_line(edit exercise)
   }
 
@@ -54,7 +54,7 @@ pub fn check(text: Str, prediction: Str) -> Bool {
   if not compared.is_right() {
     print_section(explanation.queues(exercise, has_ended: printed is none))
     if compared.next_predicted() is some(predicted) {
-      difference = Difference(exercise, is_mid_turn: last_matched_turn == exercise.running.number)
+      difference = Difference(exercise, is_mid_turn: last_matched_turn == exercise.running.id)
       answer = find_later(edit exercise, difference, compared, predicted)
       print_section("Why not {report.quoted(predicted)}?\n  {explanation.indented(answer, 2)}")
     }

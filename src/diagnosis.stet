@@ -9,7 +9,7 @@ pub type Difference {
   running: Turn,
   is_mid_turn: Bool,  // The line before the difference came from this turn too.
   now_ms: Int,
-  places: Map<Int, Place>,  // By turn number.
+  places: Map<Int, Place>,  // By a turn's id.
 }
 
 // Positions count from 1, as they're shown.
@@ -17,12 +17,12 @@ type Place = running | ready(position: Int) | timer(position: Int, due_ms: Int)
 
 pub fn Difference.new(run: Machine, is_mid_turn: Bool) -> Difference {
   var places = Map<Int, Place>()
-  places[run.running.number] = :running
-  for index, job in run.queues.ready { places[job.turn.number] = :ready(index + 1) }
+  places[run.running.id] = :running
+  for index, job in run.queues.ready { places[job.turn.id] = :ready(index + 1) }
   var position = 0
   for (key, job) in run.queues.timers.pairs() {
     position += 1
-    places[job.turn.number] = :timer(position, key.due_ms)
+    places[job.turn.id] = :timer(position, key.due_ms)
   }
 
   Difference { running: run.running, is_mid_turn, now_ms: run.queues.now_ms, places }
@@ -40,8 +40,8 @@ table Rule        | wording: Str {
 
 // The rule that keeps a later turn from printing at the difference.
 fn Difference.rule(self, later: Turn, origin: Origin?) -> Rule {
-  place = @places.get(later.number) else return :not_queued
-  is_under_way = @is_mid_turn or origin?.during.number == @running.number
+  place = @places.get(later.id) else return :not_queued
+  is_under_way = @is_mid_turn or origin?.during.id == @running.id
   match place {
     :running => :in_order
     :ready(_) | :timer(_, _) if is_under_way => :not_interrupted
@@ -72,7 +72,7 @@ pub fn Difference.explain(self, run: Machine, position: Int) -> Text {
 }
 
 fn Difference.place_name(self, turn: Turn) -> Text? {
-  match try @places.get(turn.number) {
+  match try @places.get(turn.id) {
     :running => "{name(turn.label)}, which is running now"
     :ready(position) => "{name(turn.label)}, which is number {position} in the promise queue"
     :timer(position, _) => "{name(turn.label)}, which is number {position} in the timer queue"

@@ -130,11 +130,9 @@ test "the turns in the queues go on to run in the order that they're shown" (see
   var run = Machine(generated.text_of(generated.exercise(seed)))
   var turns = List<Int>(), snapshots = List<List<Int>>()
   while run.advance() is :printed(_) {
-    turns.push_unique(run.running.number)
-    ready = run.queues.ready.map(job => job.turn.number)
-    snapshots.push(
-      [run.running.number] + ready + run.queues.timers.values().map(job => job.turn.number)
-    )
+    turns.push_unique(run.running.id)
+    ready = run.queues.ready.map(job => job.turn.id)
+    snapshots.push([run.running.id] + ready + run.queues.timers.values().map(job => job.turn.id))
   }
 
   // Only the turns that print can be seen to run.
@@ -265,10 +263,7 @@ fn reasons(text: Str) -> List<Text> {
   var run = Machine(text), by_turn = Map<Int, Text>()
   while run.advance(pause_at: run.steps_taken + 1) is not :finished {
     origin = run.running_origin else continue
-    _ = by_turn.get_or_insert_by(
-      run.running.number,
-      () => reason(run, run.running.label, origin.cause),
-    )
+    _ = by_turn.get_or_insert_by(run.running.id, () => reason(run, run.running.label, origin.cause))
   }
 
   by_turn.values()

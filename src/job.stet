@@ -20,8 +20,8 @@ pub fn Job.carried(self) -> List<Value> {
   }
 }
 
-// No two turns of a run have the same number.
-pub data Turn { number: Int, label: Label }
+// No two turns of a run have the same id. It doesn't say in what order they run.
+pub data Turn { id: Int, label: Label }
 
 // What put a job in its queue. It's recorded at that moment, and never worked out afterward.
 pub data Origin { time_ms: Int, during: Turn, cause: Cause }

@@ -146,7 +146,7 @@ pub fn Machine.new(text: Str) -> Machine {
   (program, script) = parser.parse(text, library, built_in)
   site = program.nodes[script].site
   frames: List<Frame> = [Frame { steps: [:start(script)], scope: globals }]
-  running = Turn { number: 0, label: Label { kind: :script, site } }
+  running = Turn { id: 0, label: Label { kind: :script, site } }
   Machine {
     text,
     program: Frozen.of(program),
@@ -234,7 +234,7 @@ fn Machine.continue_job(edit self) {
 fn Machine.make_job(edit self, label: Label, cause: Cause, take frame: Frame) -> Job {
   @jobs_made += 1
   origin = Origin { time_ms: @queues.now_ms, during: @running, cause }
-  Job { turn: Turn { number: @jobs_made, label }, origin, frame }
+  Job { turn: Turn { id: @jobs_made, label }, origin, frame }
 }
 
 // How many things the run is holding on to.
