@@ -1,9 +1,10 @@
-// What each command prints. Both print as they go, since an exercise may never end.
+// What each command prints. They all print as they go, since an exercise may never end.
 import io
 import ./comparison { Comparison }
 import ./diagnosis { Difference }
 import ./explanation
-import ./machine { Machine }
+import ./machine { Event, Machine }
+import ./narration { Narrator }
 import ./report
 
 // A few seconds of work. This isn't a limit: the exercise carries on after the warning.
@@ -83,6 +84,19 @@ fn find_later(
   diagnosis.never_printed(predicted, compared.predicted[..compared.matched])
 }
 
+// Prints each turn as it runs. Returns false if a failure was left unhandled.
+pub fn trace_run(text: Str) -> Bool {
+  var exercise = Machine(text, is_traced: true), narrator = Narrator.new()
+  while next_event(edit exercise) is some(event) {
+    if narrator.describe(exercise, event) is some(lines) { Console.print(lines) }
+  }
+
+  print_section(explanation.ended(exercise))
+  failures = exercise.unhandled()
+  if not failures.is_empty() { print_section(report.unhandled(exercise, failures)) }
+  failures.is_empty()
+}
+
 fn print_section(section: Str) { Console.print("\n{section}") }
 
 fn next_compared_line(edit exercise: Machine) -> Text? {
@@ -94,6 +108,15 @@ fn next_compared_line(edit exercise: Machine) -> Text? {
 }
 
 fn next_line(edit exercise: Machine) -> Text? {
+  while next_event(edit exercise) is some(event) {
+    if event is :printed(line) { return line }
+  }
+
+  none
+}
+
+// Returns none once the run has finished.
+fn next_event(edit exercise: Machine) -> Event? {
   var event = exercise.advance(pause_at: steps_before_warning)
   if event is :paused {
     _ = Stdout.flush()
@@ -101,5 +124,5 @@ fn next_line(edit exercise: Machine) -> Text? {
     event = exercise.advance()
   }
 
-  if event is :printed(line) { line } else { none }
+  if event is :finished { none } else { event }
 }

@@ -3,21 +3,28 @@ import ./job { Cause, Job, Label, Origin }
 import ./machine { Machine }
 import ./report { excerpt }
 import ./source { Span }
+import ./value { Value }
+
+// How an entry names the turn that queued it.
+pub type Naming = by_code | by_number
 
 pub fn queues(run: Machine, has_ended: Bool) -> Text {
-  present = if has_ended {
-    "The exercise ended at {run.queues.now_ms} ms, with nothing left to run."
-  } else {
-    running(run)
-  }
+  present = if has_ended { ended(run) } else { running(run) }
+  "{present}\n\n{listing(run, :by_code)}"
+}
 
+pub fn ended(run: Machine) -> Text {
+  "The exercise ended at {run.queues.now_ms} ms, with nothing left to run."
+}
+
+pub fn listing(run: Machine, naming: Naming) -> Text {
   var ready = List<Text>(), timers = List<Text>()
-  for job in run.queues.ready { ready.push(queued(run, job)) }
+  for job in run.queues.ready { ready.push(queued(run, job, naming)) }
   for (key, job) in run.queues.timers.pairs() {
-    timers.push("due at {key.due_ms} ms, {queued(run, job)}")
+    timers.push("due at {key.due_ms} ms, {queued(run, job, naming)}")
   }
 
-  [present, numbered("Promise queue", ready), numbered("Timer queue", timers)].join("\n\n")
+  [numbered("Promise queue", ready), numbered("Timer queue", timers)].join("\n\n")
 }
 
 fn running(run: Machine) -> Text {
@@ -54,18 +61,32 @@ pub fn indented(lines: Str, columns: Size) -> Text {
   lines.replace("\n", "\n{" ".repeat(columns)}")
 }
 
+fn queued(run: Machine, job: Job, naming: Naming) -> Text {
+  with_carried(run, entry(run, job.turn.label, job.origin, naming), job.frame.carried())
+}
+
+// The turn that has just started, as it was in its queue.
+pub fn started(run: Machine) -> Text {
+  label = run.running.label
+  origin = run.running_origin else return name(label)
+  with_carried(run, entry(run, label, origin, :by_number), run.carried())
+}
+
 // The values tell apart entries that come from the same code, as in a loop.
-fn queued(run: Machine, job: Job) -> Text {
-  described = entry(run, job.turn.label, job.origin)
-  carried = job.carried()
+fn with_carried(run: Machine, take described: Text, carried: [Value]) -> Text {
   if carried.all(each => each is :undefined) { return described }
   "{described}\nIt carries: {report.shortened(carried.map(each => run.show(each)).join(", "))}"
 }
 
-pub fn entry(run: Machine, label: Label, origin: Origin) -> Text {
+pub fn entry(run: Machine, label: Label, origin: Origin, naming: Naming = :by_code) -> Text {
+  queuer = match naming {
+    :by_code => name(origin.during.label)
+    :by_number => "turn {origin.turn_number}"
+  }
+
   var lines: List<Text> = [
     "{name(label)}: {excerpt(run, label.site)}",
-    "Queued at {origin.time_ms} ms by {name(origin.during.label)},",
+    "Queued at {origin.time_ms} ms by {queuer},",
     "because {reason(run, label, origin.cause)}.",
   ]
   if origin.cause.delay() is some(delay) and delay.is_slowed() {

@@ -211,7 +211,7 @@ fn expect_true_entries(starts_rejected: Bool, links: [Link]) {
   var passed = Passed { is_failure: starts_rejected, carried: "start" }
   for index, link in links {
     expect run.advance() is :printed(_) and run.queues.ready.size == 1
-    lines = queued(run, run.queues.ready[0]).lines()
+    lines = queued(run, run.queues.ready[0], :by_code).lines()
     expect lines[2].ends_with(if passed.is_failure { " rejected." } else { " fulfilled." })
     carries = "It carries: {passed.carried}"
     if link.result(passed) is some(next) {

@@ -13,6 +13,16 @@ pub data Frame {
   library_call: LibraryCall? = none,  // It's none in the exercise's own code.
 }
 
+// The values that a job's callback or `await` will get, if this is its frame and hasn't started.
+pub fn Frame.carried(self) -> List<Value> {
+  match @steps.last() {
+    some(:call(_, arguments)) => arguments
+    some(:receive(:fulfilled(result))) => [result]
+    some(:receive(:rejected(failure))) => [failure.reason]
+    else => []
+  }
+}
+
 // A learner can't see the library's code, so all that it does is put down to the exercise's call.
 pub data LibraryCall {
   site: Span,

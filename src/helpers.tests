@@ -24,6 +24,7 @@ pub fn next_line(edit run: Machine) -> Text? {
   loop {
     match run.advance(pause_at: if run.steps_taken < 2000 { run.steps_taken + 1 } else { none }) {
       :printed(line) => return line
+      :noted(_) => panic("this run isn't traced")
       :paused => run.collect_garbage()
       :finished => return none
     }

@@ -10,21 +10,16 @@ pub data Job {
   frame: Frame,  // The job's turn lasts until this returns, throws or waits.
 }
 
-// The values that the job's callback or `await` will get.
-pub fn Job.carried(self) -> List<Value> {
-  match @frame.steps.last() {
-    some(:call(_, arguments)) => arguments
-    some(:receive(:fulfilled(result))) => [result]
-    some(:receive(:rejected(failure))) => [failure.reason]
-    else => []
-  }
-}
-
 // No two turns of a run have the same id. It doesn't say in what order they run.
 pub data Turn { id: Int, label: Label }
 
 // What put a job in its queue. It's recorded at that moment, and never worked out afterward.
-pub data Origin { time_ms: Int, during: Turn, cause: Cause }
+pub data Origin {
+  time_ms: Int,
+  during: Turn,
+  turn_number: Int,  // That turn's place in the run.
+  cause: Cause,
+}
 
 // A promise is known by the code that made it.
 pub type Cause =

@@ -34,11 +34,14 @@ pub type Machine {
   last_chain_number: Int = 0,  // That of the timer that fired most recently.
   jobs_made: Int = 0,
   pub readonly running: Turn,
+  pub readonly turn_number: Int = 1,            // How many turns have started.
   pub readonly running_origin: Origin? = none,  // The main script was never in a queue.
   frames: List<Frame> = [],                     // The calls that the running job is in.
   pub readonly site: Span,                      // Where the exercise has got to.
   // The lines that the last step printed, until `advance` returns them.
   output: Deque<Text> = Deque(),
+  is_traced: Bool,
+  notes: Deque<Note> = Deque(),  // What else that step did, after any printing, in a traced run.
   pub readonly steps_taken: Int = 0,
   collect_at: Int = first_collection,
   failure_count: Int = 0,
@@ -53,6 +56,7 @@ pub type Machine {
   claim every method except [frame, advance, start_next_job] {
     @queues.now_ms == old @queues.now_ms
       and @running == old @running
+      and @turn_number == old @turn_number
       and @running_origin == old @running_origin
       and @last_chain_number == old @last_chain_number
   }
@@ -89,7 +93,9 @@ spec fn extends<T: Exact>(now: [T], was: [T]) -> Bool {
 }
 
 spec fn Machine.is_queued_now(self, job: Job) -> Bool {
-  job.origin.during == @running and job.origin.time_ms == @queues.now_ms
+  job.origin.during == @running
+    and job.origin.turn_number == @turn_number
+    and job.origin.time_ms == @queues.now_ms
 }
 
 // A new 0 ms timer is numbered after the timer that fired last, and waits 4 ms from number 6 on.
@@ -109,7 +115,11 @@ spec fn Machine.lets_time_pass(self, key: TimerKey, job: Job) -> Bool {
   key.due_ms > @queues.now_ms or @last_chain_number < delay.chain_number <= 5
 }
 
-pub type Event = printed(line: Text) | paused | finished
+pub type Event = printed(line: Text) | noted(Note) | paused | finished
+
+// What only a traced run reports. A turn has taken no step when it's said to have started, and the
+// next is still in its queue when it's said to have ended.
+pub type Note = turn_started | turn_ended
 
 // `promise_site` is the code that made the rejected promise, or none for a throw that ended a job.
 pub data Unhandled { failure: Failure, promise_site: Span? }
@@ -124,7 +134,7 @@ spec fn Unhandled.is_rejection_of(self, promise: Promise<Waiter>) -> Bool {
     and @promise_site == promise.site
 }
 
-pub fn Machine.new(text: Str) -> Machine {
+pub fn Machine.new(text: Str, is_traced: Bool = false) -> Machine {
   (library, library_functions) = parser.parse_library(library_text) catch _ {
     panic("the library is well formed")
   }
@@ -147,7 +157,7 @@ pub fn Machine.new(text: Str) -> Machine {
   site = program.nodes[script].site
   frames: List<Frame> = [Frame { steps: [:start(script)], scope: globals }]
   running = Turn { id: 0, label: Label { kind: :script, site } }
-  Machine {
+  var machine = Machine {
     text,
     program: Frozen.of(program),
     heap,
@@ -156,11 +166,15 @@ pub fn Machine.new(text: Str) -> Machine {
     running,
     frames,
     site,
+    is_traced,
   }
+
+  machine.note(:turn_started)
+  machine
 }
 
-// Runs until the exercise prints or ends, or has taken `pause_at` steps in all. Fails if it reaches
-// something that the language leaves out.
+// Runs until the exercise prints or ends, or there's a note, or it has taken `pause_at` steps in
+// all. Fails if it reaches something that the language leaves out.
 pub fn Machine.advance(edit self, pause_at: Int? = none) -> Event {
   claim never uses Queues.take_next except [Machine.start_next_job]
 
@@ -168,17 +182,23 @@ pub fn Machine.advance(edit self, pause_at: Int? = none) -> Event {
   claim never uses Promises.settle except [Machine.settle]
   claim never uses Queues.cancel_timer except [Machine.clear_timer]
 
-  // The run ends only when nothing is running or queued, and every line has been returned.
+  // The run ends only when nothing is running or queued, and every line and note has been returned.
   claim if succeeds and result is :finished {
     @frames.is_empty()
       and @output.is_empty()
+      and @notes.is_empty()
       and @queues.ready.is_empty()
       and @queues.timers.entries().is_empty()
   }
 
   loop {
     if @output.pop_front() is some(line) { return :printed(line) }
-    if @frames.is_empty() and not @start_next_job() { return :finished }
+    if @notes.pop_front() is some(note) { return :noted(note) }
+    if @frames.is_empty() {
+      if not @start_next_job() { return :finished }
+      continue
+    }
+
     if @steps_taken == pause_at { return :paused }
     @steps_taken += 1
     @continue_job()
@@ -210,10 +230,12 @@ fn Machine.start_next_job(edit self) -> Bool {
 
   job = @queues.take_next() else return false
   @running = job.turn
+  @turn_number += 1
   @running_origin = job.origin
   if job.origin.cause.delay() is some(delay) { @last_chain_number = delay.chain_number }
   @site = job.turn.label.site
   @frames.push(job.frame)
+  @note(:turn_started)
   true
 }
 
@@ -228,12 +250,21 @@ fn Machine.continue_job(edit self) {
     }
   }
 
-  if @frames.is_empty() and @running.label.kind is :timer(id) { @finish_timer(id) }
+  if not @frames.is_empty() { return }
+  if @running.label.kind is :timer(id) { @finish_timer(id) }
+  @note(:turn_ended)
 }
+
+fn Machine.note(edit self, note: Note) {
+  if @is_traced { @notes.push_back(note) }
+}
+
+// What the turn that has just started carries.
+pub fn Machine.carried(self) -> List<Value> { @frame().carried() }
 
 fn Machine.make_job(edit self, label: Label, cause: Cause, take frame: Frame) -> Job {
   @jobs_made += 1
-  origin = Origin { time_ms: @queues.now_ms, during: @running, cause }
+  origin = Origin { time_ms: @queues.now_ms, during: @running, turn_number: @turn_number, cause }
   Job { turn: Turn { id: @jobs_made, label }, origin, frame }
 }
 

@@ -765,6 +765,7 @@ fn output_unless_endless(text: Str) -> Text {
   loop {
     match run.advance(pause_at: 200_000) {
       :printed(line) => lines.push(line)
+      :noted(_) => panic("this run isn't traced")
       :paused => return "still running at {run.queues.now_ms} ms"
       :finished => return lines.join(" | ")
     }

@@ -9,7 +9,8 @@ import ./source
 type Command =
   // compare a prediction with the real output
   | check(exercise: cli.File, prediction: cli.FileOrDash)
-  | run(exercise: cli.File)  // print the real output
+  | run(exercise: cli.File)    // print the real output
+  | trace(exercise: cli.File)  // show the run, turn by turn
 
 Command is cli.Cli
 
@@ -22,17 +23,18 @@ fn read_prediction(file: cli.FileOrDash) -> Text {
 
 // Returns false for a wrong prediction, or for a run that leaves a failure unhandled.
 fn perform(command: Command) -> Bool {
-  (:check(exercise, _) | :run(exercise)) = command
+  (:check(exercise, _) | :run(exercise) | :trace(exercise)) = command
   text = io.read_text(exercise.path())
   match command {
     :check(_, prediction) => commands.check(text, read_prediction(prediction))
     :run(_) => commands.run(text)
+    :trace(_) => commands.trace_run(text)
   } catch source.Mistake(mistake) {
     fail Refusal { message: "{exercise.text()}, line {mistake.site.line}: {mistake.message}" }
   }
 }
 
-fn main() -> u8 {
+pub fn main() -> u8 {
   command = cli.read<Command>("what-runs-next") catch e { return cli.report(e) }
   is_success = perform(command) catch e {
     message = match e {

@@ -3,7 +3,7 @@
 import ./generated {
   Body, Combinator, Expression, Function, Operand, Statement, gate_count, handle_count, slot_count,
 }
-import ./model_turns { Origin, Role, Site, Snapshot, Turn }
+import ./model_turns { Origin, Role, Site, Snapshot, Taken, Turn }
 
 type Value =
   | undefined
@@ -92,6 +92,7 @@ data Entry { turn: Turn, work: Work, outcome: Outcome }
 pub type Model {
   pub output: List<Text> = [],
   pub snapshots: List<Snapshot> = [],  // One for each line of the output.
+  pub taken: List<Taken> = [],         // Every turn, in the order that they ran.
   running: Turn,
   fired: List<Turn> = [],  // The timers, in the order that they fired.
   turns_queued: Int = 0,
@@ -119,7 +120,12 @@ pub fn Model.new(exercise: Body) -> Model {
   }
 
   script = Call { steps: steps_of(exercise), v: :undefined, site, promise: none }
-  model.end_turn(model.carry_on(script, :fulfilled(:undefined)))
+  model.take_turn(Entry {
+    turn: model.running,
+    work: :resume(script, site),
+    outcome: :fulfilled(:undefined),
+  })
+
   loop {
     while not model.ready.is_empty() { model.take_turn(model.ready.remove(0)) }
     earliest = model.timers.map(timer => timer.turn.time).min() else return model
@@ -139,7 +145,7 @@ pub fn Model.queues_at(self, at: Int) -> Text {
     """
 }
 
-// What both commands say about the failures that are left, or none if there are none.
+// What each command says about the failures that are left, or none if there are none.
 pub fn Model.unhandled_report(self) -> Text? {
   var left = List<(Failure, Text)>()
   for failure in @uncaught { left.push((failure, "Nothing caught it.")) }
@@ -162,6 +168,14 @@ pub fn Model.unhandled_report(self) -> Text? {
 fn Model.take_turn(edit self, entry: Entry) {
   @running = entry.turn
   if entry.turn.role is :timer { @fired.push(entry.turn) }
+  @taken.push(Taken { turn: entry.turn })
+  @do_work(entry)
+  @record("Leaves {@ready.size} in the promise queue, and {@timers.size} in the timer queue.")
+}
+
+fn Model.record(edit self, deed: Str) { @taken[@taken.size - 1].deeds.push(deed) }
+
+fn Model.do_work(edit self, entry: Entry) {
   match entry.work {
     :resume(call, _) => @end_turn(@carry_on(call, entry.outcome))
     :start(function, site) => @end_turn(@call(function, :undefined, site))
@@ -277,7 +291,9 @@ fn Model.perform(edit self, statement: Statement, edit call: Call) -> Ending? {
   site = Site(line, statement.code())
   match statement.action {
     :print(number) => {
-      @output.push("{number} at {@running.time} with {call.v.shown()}")
+      printed = "{number} at {@running.time} with {call.v.shown()}"
+      @output.push(printed)
+      @record("Prints output line {@output.size}: \"{printed}\"")
       @snapshots.push(Snapshot {
         running: @running,
         reached: site,

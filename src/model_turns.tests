@@ -58,6 +58,35 @@ pub fn Turn.description(self) -> List<Text> {
   lines
 }
 
+fn Turn.entry(self) -> List<Text> {
+  var lines = @description()
+  if @carries is some(value) { lines.push("It carries: {cut(value)}") }
+  lines
+}
+
+// A turn that has run, and a sentence for each thing that it did.
+pub data Taken { turn: Turn, deeds: List<Text> = [] }
+
+// Where the turn that queued this one is in the run, counting from 0.
+pub fn Turn.queuer(self, run: [Taken]) -> Int? {
+  run.find_where(taken => @origin?.by_number == taken.turn.number)
+}
+
+// A trace names the turn that queued this one by its place in the run.
+fn Turn.traced(self, run: [Taken]) -> Turn {
+  origin = @origin else return self
+  at = @queuer(run) else panic("only a turn that has run can queue another")
+  Turn { ..self, origin: Origin { ..origin, by: "turn {at + 1}" } }
+}
+
+// How a trace shows each turn.
+pub fn sections(run: [Taken]) -> List<Text> {
+  List.filled_by(run.size, at => {
+    turn = run[at].turn.traced(run)
+    "Turn {at + 1}, at {turn.time} ms: {(turn.entry() + run[at].deeds).join("\n  ")}"
+  })
+}
+
 // What's where as a line is printed. Each queue is in the order that it will run.
 pub data Snapshot { running: Turn, reached: Site, ready: List<Turn>, timers: List<Turn> }
 
@@ -90,9 +119,7 @@ fn listing(title: Str, turns: [Turn]) -> Text {
   for index, turn in turns {
     marker = "  {index + 1}. "
     due = if turn.role is :timer { "due at {turn.time} ms, " } else { "" }
-    var lines = turn.description()
-    if turn.carries is some(value) { lines.push("It carries: {cut(value)}") }
-    text.add("\n{marker}{due}{lines.join("\n{" ".repeat(marker.size)}")}")
+    text.add("\n{marker}{due}{turn.entry().join("\n{" ".repeat(marker.size)}")}")
   }
 
   text

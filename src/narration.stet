@@ -1,0 +1,34 @@
+// The wording of a trace.
+import ./comparison
+import ./explanation
+import ./machine { Event, Machine, Note }
+import ./report
+
+pub type Narrator { lines_printed: Int = 0 }
+
+pub fn Narrator.new() -> Narrator { Narrator {} }
+
+// What a trace says about the event that `run` has just returned. This numbers the output, so it
+// has to be given every line that's printed.
+pub fn Narrator.describe(edit self, run: Machine, event: Event) -> Text? {
+  match event {
+    :printed(line) => {
+      shown = try comparison.significant(line)
+      @lines_printed += 1
+      "  Prints output line {@lines_printed}: {report.quoted(shown)}"
+    }
+    :noted(note) => describe_note(run, note)
+    :paused | :finished => none
+  }
+}
+
+fn describe_note(run: Machine, note: Note) -> Text {
+  match note {
+    :turn_started => {
+      gap = if run.turn_number == 1 { "" } else { "\n" }
+      entry = explanation.indented(explanation.started(run), 2)
+      "{gap}Turn {run.turn_number}, at {run.queues.now_ms} ms: {entry}"
+    }
+    :turn_ended => "  Leaves {run.queues.ready.size} in the promise queue, and {run.queues.timers.size} in the timer queue."
+  }
+}

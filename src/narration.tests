@@ -1,0 +1,122 @@
+// These tests run `trace` through the real main, on a simulated machine.
+import server/scenarios { CommandResult, run_command }
+import ./generated
+import ./main
+import ./model as plain { Model }
+import ./model_turns { sections }
+
+fn with_exercise(text: Str, scene: fn()) {
+  scenarios.run(main.main, autostart: false, files: [("a.js", text)], scene)
+}
+
+fn expect_trace(exercise: Str, shown: Str, exit_code: u8 = 0) {
+  with_exercise(exercise, () => {
+    expect run_command("trace a.js") == CommandResult { exit_code, stdout: "{shown}\n" }
+  })
+}
+
+// Looks only at the lines of the trace that begin with `start`, and not at their indent.
+fn expect_lines(exercise: Str, start: Str, expected: Str) {
+  with_exercise(exercise, () => {
+    result = run_command("trace a.js")
+    expect result.stderr == ""
+    lines = result.stdout.lines().map(line => "{line.trim()}")
+    expect lines.filter(line => line.starts_with(start)).join("\n") == expected
+  })
+}
+
+test "each turn is shown in the order that it ran, and not the order that it was queued"
+    with scenarios {
+  exercise = `
+    console.log("start")
+    setTimeout(() => console.log("timeout"), 0)
+    Promise.resolve().then(() => console.log("promise"))
+    console.log("end")
+    `
+  shown = `
+    Turn 1, at 0 ms: the main script
+      Prints output line 1: "start"
+      Prints output line 2: "end"
+      Leaves 1 in the promise queue, and 1 in the timer queue.
+
+    Turn 2, at 0 ms: the callback from line 3: .then(() => console.log("promise"))
+      Queued at 0 ms by turn 1,
+      because the promise from `Promise.resolve()` on line 3 was already fulfilled.
+      Prints output line 3: "promise"
+      Leaves 0 in the promise queue, and 1 in the timer queue.
+
+    Turn 3, at 0 ms: the timer from line 2: setTimeout(() => console.log("timeout"), 0)
+      Queued at 0 ms by turn 1,
+      because that set a timer for 0 ms.
+      Prints output line 4: "timeout"
+      Leaves 0 in the promise queue, and 0 in the timer queue.
+
+    The exercise ended at 0 ms, with nothing left to run.
+    `
+  expect_trace(exercise, shown)
+}
+
+test "a turn carries its values as they are when it starts" with scenarios {
+  exercise = `
+    const items = [1]
+    setTimeout(list => list.push(3), 10, items, "Sana")
+    items.push(2)
+    `
+  expect_lines(exercise, "It carries", "It carries: [ 1, 2 ], Sana")
+}
+
+test "output is trimmed and numbered as in check, and isn't cut" with scenarios {
+  long = "x".repeat(100)
+  exercise = "console.log(' a \\n\\n\\tb'); console.log(); await 0; console.log('{long}')"
+  expect_lines(
+    exercise,
+    "Prints",
+    """
+      Prints output line 1: "a"
+      Prints output line 2: "b"
+      Prints output line 3: "{long}"
+      """,
+  )
+}
+
+test "an empty exercise has one turn" with scenarios {
+  expect_trace(
+    "",
+    `
+      Turn 1, at 0 ms: the main script
+        Leaves 0 in the promise queue, and 0 in the timer queue.
+
+      The exercise ended at 0 ms, with nothing left to run.
+      `,
+  )
+}
+
+test "a mistake leaves the trace as far as it got, and exits with 2" with scenarios {
+  with_exercise("console.log('a')\nconsole.log('%d', 1)", () => {
+    expect run_command("trace a.js") == CommandResult {
+      exit_code: 2,
+      stdout: "Turn 1, at 0 ms: the main script\n  Prints output line 1: \"a\"\n",
+      stderr: "what-runs-next: a.js, line 2: the format `%d` isn't part of the exercise language\n",
+    }
+  })
+}
+
+fn whole_trace(model: Model) -> CommandResult {
+  var parts = sections(model.taken)
+  ended_at = model.taken[model.taken.size - 1].turn.time
+  parts.push("The exercise ended at {ended_at} ms, with nothing left to run.")
+  failures = model.unhandled_report()
+  if failures is some(listed) { parts.push(listed) }
+  CommandResult {
+    exit_code: if failures is none { 0 } else { 1 },
+    stdout: "{parts.join("\n\n")}\n",
+  }
+}
+
+test "a trace is the model's run" (seed: u64) with scenarios {
+  set_time_limit(120s)
+  exercise = generated.exercise(seed)
+  with_exercise(generated.text_of(exercise), () => {
+    expect run_command("trace a.js") == whole_trace(Model(exercise))
+  })
+}
