@@ -5,19 +5,27 @@ const deepest_call = 10_000
 
 const formats = "%s %d %i %f %j %o %O %c %%"
 
-fn Machine.call(edit self, callee: Value, arguments: [Value]) {
+// `is_written` is true of a call in the exercise's code, and not one by the library or a queue.
+fn Machine.call(edit self, callee: Value, arguments: [Value], is_written: Bool = false) {
   :function(address) = callee else fail type_error("{@show(callee)} is not a function")
   match @heap.function(address) {
     :native(native) => if @call_native(native, arguments) is some(result) { @push(result) }
     :closure(node, scope) => @call_closure(node, scope, arguments)
     :method(function, receiver) => @call(function, [receiver] + arguments)
     :resolve(id) => {
-      if @heap.promises.mark_resolved(id) { @resolve(id, argument(arguments, 0), by_call: @site) }
+      if @heap.promises.mark_resolved(id) {
+        @resolve(id, argument(arguments, 0), by_call: @site)
+      } else if is_written {
+        @note(:ignored(@site))
+      }
+
       @push(:undefined)
     }
     :reject(id) => {
       if @heap.promises.mark_resolved(id) {
         @settle(id, :rejected(@failure(argument(arguments, 0))), by_call: @site)
+      } else if is_written {
+        @note(:ignored(@site))
       }
 
       @push(:undefined)

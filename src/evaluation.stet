@@ -116,7 +116,7 @@ fn Machine.apply(edit self, operation: Operation, operands: [Value]) {
     :property => @push(@property(operands[0], operands[1]))
     :method => @push(@method_or_property(operands[0], operands[1]))
     :wait => @wait_for(operands[0])
-    :call => @call(operands[0], operands[1..])
+    :call => @call(operands[0], operands[1..], is_written: @frame().library_call is none)
     :assign(target, change) => @assign(target, change, operands)
     :initialize(pattern) => @bind(pattern, operands[0])
     :discard => {}

@@ -119,7 +119,12 @@ pub type Event = printed(line: Text) | noted(Note) | paused | finished
 
 // What only a traced run reports. A turn has taken no step when it's said to have started, and the
 // next is still in its queue when it's said to have ended.
-pub type Note = turn_started | turn_ended
+pub type Note =
+  | turn_started
+  | waited(Span)
+  | cleared(timer: Span)
+  | ignored(late_call: Span)
+  | turn_ended
 
 // `promise_site` is the code that made the rejected promise, or none for a throw that ended a job.
 pub data Unhandled { failure: Failure, promise_site: Span? }

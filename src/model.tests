@@ -82,7 +82,7 @@ type Work =
   | refuse(promise: Int, reason: Value)
 
 // A timeout has one round.
-data Timer { id: Int, function: Function, site: Site, ms: Int, rounds_left: Int }
+data Timer { id: Int, function: Function, site: Site, ms: Int, rounds_left: Int, is_interval: Bool }
 
 // A call of `Promise.all` or one of its relatives, with the outcomes that have reached it.
 data Group { combinator: Combinator, outcomes: List<Outcome?>, promise: Int }
@@ -94,6 +94,7 @@ pub type Model {
   pub snapshots: List<Snapshot> = [],  // One for each line of the output.
   pub taken: List<Taken> = [],         // Every turn, in the order that they ran.
   running: Turn,
+  running_interval: Timer? = none,
   fired: List<Turn> = [],  // The timers, in the order that they fired.
   turns_queued: Int = 0,
   ready: List<Entry> = [],
@@ -168,6 +169,7 @@ pub fn Model.unhandled_report(self) -> Text? {
 fn Model.take_turn(edit self, entry: Entry) {
   @running = entry.turn
   if entry.turn.role is :timer { @fired.push(entry.turn) }
+  @running_interval = if entry.work is :fire(timer) and timer.is_interval { timer } else { none }
   @taken.push(Taken { turn: entry.turn })
   @do_work(entry)
   @record("Leaves {@ready.size} in the promise queue, and {@timers.size} in the timer queue.")
@@ -180,6 +182,7 @@ fn Model.do_work(edit self, entry: Entry) {
     :resume(call, _) => @end_turn(@carry_on(call, entry.outcome))
     :start(function, site) => @end_turn(@call(function, :undefined, site))
     :fire(timer) => {
+      if timer.is_interval and timer.rounds_left == 1 { @clear(timer.id) }
       @end_turn(@call(timer.function, :undefined, timer.site))
       if timer.rounds_left > 1 and not @is_cleared[timer.id] {
         @set_timer(
@@ -264,6 +267,9 @@ fn Model.carry_on(edit self, start: Call, received: Outcome) -> Ending {
       (:perform(statement), none) => {
         is_waiting = statement.action is :wait(_)
         ending = @perform(statement, edit call)
+        if is_waiting {
+          @record("Waits at {Site(statement.line, statement.code()).quoted()}")
+        }
       }
       (:handler(body), some(:thrown(failure))) => {
         call.steps = steps_of(body) + call.steps
@@ -319,9 +325,11 @@ fn Model.perform(edit self, statement: Statement, edit call: Call) -> Ending? {
     }
     :resolve(gate, expression) => {
       value = @evaluate(expression, line, call.v)
-      if @is_first_answer(gate) { @complete(gate, :returned(value, site), by_call: site) }
+      if @is_first_answer(gate, site) { @complete(gate, :returned(value, site), by_call: site) }
     }
-    :reject(gate) => if @is_first_answer(gate) { @reject(gate, :number(line), site, by_call: site) }
+    :reject(gate) => if @is_first_answer(gate, site) {
+      @reject(gate, :number(line), site, by_call: site)
+    }
     :leave(expression) => return :returned(@evaluate(expression, line, call.v), site)
     :throw => return :thrown(@failure(:error("Error: {line}"), site))
     :attempt(body, handler, finalizer) => {
@@ -330,22 +338,45 @@ fn Model.perform(edit self, statement: Statement, edit call: Call) -> Ending? {
       call.steps = steps_of(body) + call.steps
     }
     :queue_microtask(function) => @queue(:start(function, site), "that called queueMicrotask")
-    :set_timeout(handle, ms, function) => @start_timer(handle, function, site, ms, rounds: 1)
+    :set_timeout(handle, ms, function) => @start_timer(handle, function, site, ms, rounds: none)
     :set_interval(handle, ms, function, rounds) => @start_timer(handle, function, site, ms, rounds)
-    :clear_timer(handle) => if copy @handles[handle] is some(id) {
-      @is_cleared[id] = true
-      @timers.retain(entry => not (entry.work is :fire(timer) and timer.id == id))
-    }
+    :clear_timer(handle) => if copy @handles[handle] is some(id) { @clear(id) }
   }
 
   none
 }
 
-fn Model.start_timer(edit self, handle: Int, function: Function, site: Site, ms: Int, rounds: Int) {
+fn Model.clear(edit self, id: Int) {
+  if @timers.find_where(entry => entry.work is :fire(timer) and timer.id == id) is some(at) {
+    removed = @timers.remove(at)
+    @record("Clears the timer from line {removed.turn.site.line}.")
+  } else if @running_interval?.id == id and not @is_cleared[id] {
+    @record("Clears the timer from line {@running.site.line}.")
+  }
+
+  @is_cleared[id] = true
+}
+
+// `rounds` is none for a timeout.
+fn Model.start_timer(
+  edit self,
+  handle: Int,
+  function: Function,
+  site: Site,
+  ms: Int,
+  rounds: Int?,
+) {
   id = @is_cleared.size
   @is_cleared.push(false)
   @handles[handle] = id
-  @set_timer(ms, :fire(Timer { id, function, site, ms, rounds_left: rounds }))
+  @set_timer(ms, :fire(Timer {
+    id,
+    function,
+    site,
+    ms,
+    rounds_left: rounds else 1,
+    is_interval: rounds is not none,
+  }))
 }
 
 fn Model.evaluate(edit self, expression: Expression, line: Int, v: Value) -> Value {
@@ -426,7 +457,8 @@ fn Model.new_promise(edit self, site: Site) -> Int {
   @promises.size - 1
 }
 
-fn Model.is_first_answer(edit self, promise: Int) -> Bool {
+fn Model.is_first_answer(edit self, promise: Int, call: Site) -> Bool {
+  if @promises[promise].is_resolved { @record("Ignores a late call at {call.quoted()}") }
   not replace(edit @promises[promise].is_resolved, true)
 }
 

@@ -29,6 +29,9 @@ fn describe_note(run: Machine, note: Note) -> Text {
       entry = explanation.indented(explanation.started(run), 2)
       "{gap}Turn {run.turn_number}, at {run.queues.now_ms} ms: {entry}"
     }
+    :waited(site) => "  Waits at {report.code_at(run, site)}"
+    :cleared(timer) => "  Clears the timer from line {timer.line}."
+    :ignored(call) => "  Ignores a late call at {report.code_at(run, call)}"
     :turn_ended => "  Leaves {run.queues.ready.size} in the promise queue, and {run.queues.timers.size} in the timer queue."
   }
 }

@@ -101,6 +101,120 @@ test "a mistake leaves the trace as far as it got, and exits with 2" with scenar
   })
 }
 
+test "a turn shows where it waits, what it clears and each call that it ignores" with scenarios {
+  exercise = `
+    const payment = new Promise((resolve, reject) => {
+      const limit = setTimeout(() => reject(new Error("timed out")), 100)
+      setTimeout(() => {
+        resolve("paid")
+        clearTimeout(limit)
+        clearTimeout(limit)
+        resolve("paid twice")
+      }, 40)
+    })
+    console.log(await payment)
+    `
+  shown = `
+    Turn 1, at 0 ms: the main script
+      Waits at line 10: await payment
+      Leaves 0 in the promise queue, and 2 in the timer queue.
+
+    Turn 2, at 40 ms: the timer from line 3: setTimeout(() => { resolve("paid") clearTimeout(limit) clearTim…
+      Queued at 0 ms by turn 1,
+      because that set a timer for 40 ms.
+      Clears the timer from line 2.
+      Ignores a late call at line 7: resolve("paid twice")
+      Leaves 1 in the promise queue, and 0 in the timer queue.
+
+    Turn 3, at 40 ms: the code after the await on line 10: await payment
+      Queued at 40 ms by turn 2,
+      because `resolve("paid")` on line 4 fulfilled the promise from `new Promise((resolve, reject) => { const limit = setTimeout(() …` on line 1.
+      It carries: paid
+      Prints output line 1: "paid"
+      Leaves 0 in the promise queue, and 0 in the timer queue.
+
+    The exercise ended at 40 ms, with nothing left to run.
+    `
+  expect_trace(exercise, shown)
+}
+
+test "a function that's put aside is shown before its caller carries on" with scenarios {
+  exercise = `
+    async function inner() { await 1 }
+    async function outer() { await inner() }
+    await outer()
+    `
+  expect_lines(
+    exercise,
+    "Waits",
+    `
+      Waits at line 1: await 1
+      Waits at line 2: await inner()
+      Waits at line 3: await outer()
+      `,
+  )
+}
+
+test "clearing is shown only if it takes a timer out or stops the running interval" with scenarios {
+  exercise = `
+    const fired = setTimeout(() => clearTimeout(fired), 1)
+    const own = setInterval(() => { clearInterval(own); clearInterval(own) }, 2)
+    const repeat = setInterval(async () => { await 0; clearInterval(repeat) }, 3)
+    const queued = setTimeout(() => {}, 99)
+    setTimeout(clearTimeout, 4, queued)
+    setTimeout(() => [fired, own, repeat, queued, 77, null].forEach(id => clearTimeout(id)), 5)
+    `
+  expect_lines(
+    exercise,
+    "Clears",
+    `
+      Clears the timer from line 2.
+      Clears the timer from line 3.
+      Clears the timer from line 4.
+      `,
+  )
+}
+
+const gate = "const g = Promise.withResolvers(); g.promise.catch(() => 0)"
+
+// Code that has `resolve` or `reject` called, without a call of either being written.
+fn indirect_answer() -> Text {
+  answer = each("g.resolve", "g.reject")
+  each(
+    "setTimeout({answer})",
+    "queueMicrotask({answer})",
+    "Promise.resolve().then({answer})",
+    "Promise.resolve().finally({answer})",
+    "[1].forEach({answer})",
+    "new Promise({answer})",
+  )
+}
+
+test "a late call is shown only if it's written, whatever made the first" with scenarios {
+  indirect = indirect_answer()
+  late = each("g.resolve(2)", "g.reject(2)")
+  exercise = "{gate}; {indirect}; {indirect}; await sleep(5);\n[1].forEach(() => {late})"
+  expect_lines(exercise, "Ignores", "Ignores a late call at line 2: {late}")
+}
+
+test "a call is late even if the promise only follows another, or its function threw"
+    with scenarios {
+  exercise = `
+    new Promise((resolve, reject) => { resolve(sleep(5)); reject("pending") })
+    let kept
+    new Promise(resolve => { kept = resolve; throw 1 }).catch(() => kept("thrown"))
+    new Promise(resolve => { resolve(); throw 2 })
+    `
+  expect_lines(
+    exercise,
+    "Ignores",
+    `
+      Ignores a late call at line 1: reject("pending")
+      Ignores a late call at line 3: kept("thrown")
+      `,
+  )
+}
+
 fn whole_trace(model: Model) -> CommandResult {
   var parts = sections(model.taken)
   ended_at = model.taken[model.taken.size - 1].turn.time

@@ -28,6 +28,7 @@ fn Machine.follow(edit self, id: PromiseId, leader: PromiseId) {
 // This is the only place where a function is put aside before it has ended. Its caller carries on.
 fn Machine.wait_for(edit self, awaited: Value) {
   frame = @frames.pop() else panic("an `await` runs in a frame")
+  @note(:waited(@site))
   label = Label { kind: :continuation, site: @site }
   waiter = Waiter { label, reaction: :resume(frame) }
   if awaited is :promise(id) {

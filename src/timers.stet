@@ -51,7 +51,11 @@ fn Machine.queue_timer(edit self, id: Int) {
 fn Machine.clear_timer(edit self, passed: Value) {
   if passed is not (:number(_) | :string(_)) { return }
   id = operators.to_number(passed).to_int() else return
-  if @timers.swap_remove(id)?.key is some(key) { @queues.cancel_timer(key) }
+  timer = @timers.swap_remove(id) else return
+  if timer.key is some(key) { @queues.cancel_timer(key) }
+
+  // A timeout that's running has left the queue, and has no repeat to stop.
+  if timer.repeats or @running.label.kind != :timer(id) { @note(:cleared(timer.site)) }
 }
 
 // Each repeat of an interval is a new timer, which is created when the last callback ends.
