@@ -11,7 +11,12 @@ fn Machine.call(edit self, callee: Value, arguments: [Value], is_written: Bool =
   match @heap.function(address) {
     :native(native) => if @call_native(native, arguments) is some(result) { @push(result) }
     :closure(node, scope) => @call_closure(node, scope, arguments)
-    :method(function, receiver) => @call(function, [receiver] + arguments)
+    :method(function, receiver) => {
+      @call(function, [receiver] + arguments)
+
+      // Each method of a promise waits for it.
+      if is_written and receiver is :promise(id) { @begin_wait(id) }
+    }
     :resolve(id) => {
       if @heap.promises.mark_resolved(id) {
         @resolve(id, argument(arguments, 0), by_call: @site)

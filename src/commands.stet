@@ -92,6 +92,8 @@ pub fn trace_run(text: Str) -> Bool {
   }
 
   print_section(explanation.ended(exercise))
+  left = exercise.waits.oldest_first()
+  if not left.is_empty() { print_section(narration.still_waiting(exercise, left)) }
   failures = exercise.unhandled()
   if not failures.is_empty() { print_section(report.unhandled(exercise, failures)) }
   failures.is_empty()

@@ -14,6 +14,7 @@ import ./queues { Queues, TimerKey }
 import ./source { Span }
 import ./syntax { Change, Loop, NodeId, Operation, Pattern, Program, Target }
 import ./value { Address, Failure, Fault, Outcome, PromiseId, Value, type_error }
+import ./waits { Waits }
 
 const library_text: Str = embed "library.js"
 
@@ -42,6 +43,7 @@ pub type Machine {
   output: Deque<Text> = Deque(),
   is_traced: Bool,
   notes: Deque<Note> = Deque(),  // What else that step did, after any printing, in a traced run.
+  pub readonly waits: Waits = Waits.new(),  // Only a traced run keeps any.
   pub readonly steps_taken: Int = 0,
   collect_at: Int = first_collection,
   failure_count: Int = 0,

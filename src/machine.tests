@@ -439,6 +439,12 @@ test "a long exercise holds only what it can reach, and its unhandled failures" 
   expect run.unhandled().map(each => run.show(each.failure.reason)) == ["Error: early"]
 }
 
+test "a run that isn't traced keeps nothing for a wait that can never end" {
+  var run = Machine("await new Promise(() => 0)")
+  expect run.advance() is :finished
+  expect run.waits.by_promise.is_empty()
+}
+
 test "a method that's passed on and not called is refused, since it needs `this`" {
   expect outcome("const results = []\nrequest('a', 5).then(results.push)")
     == "mistake on line 2: using `.push` without calling it isn't part of the exercise language"

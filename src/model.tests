@@ -104,6 +104,8 @@ pub type Model {
   groups: List<Group> = [],
   handles: List<Int?>,
   is_cleared: List<Bool> = [],  // By a timer's id.
+  // Every one that's written: its promise, and how it would be listed.
+  waits: List<(Int, Text)> = [],
   failures: Int = 0,
   uncaught: List<Failure> = [],
 }
@@ -164,6 +166,13 @@ pub fn Model.unhandled_report(self) -> Text? {
   }
 
   report
+}
+
+// What a trace says about the waits that never ended, or none if they all did.
+pub fn Model.waiting_report(self) -> Text? {
+  left = @waits.filter(wait => @promises[wait.0].outcome is none).map(wait => wait.1)
+  if left.is_empty() { return none }
+  "Still waiting for a promise that never settled:\n  {left.join("\n  ")}"
 }
 
 fn Model.take_turn(edit self, entry: Entry) {
@@ -497,6 +506,10 @@ fn Model.settle(edit self, promise: Int, outcome: Outcome, by_call: Site? = none
 
 fn Model.listen(edit self, promise: Int, work: Work) {
   @promises[promise].listeners.push(work)
+  if work is :resume(_, _) | :react(_, _, _) | :clean_up(_, _) {
+    @waits.push((promise, "since turn {@taken.size}, {@site_of(work).quoted()}"))
+  }
+
   if copy @promises[promise].outcome is some(outcome) {
     @queue(work, "{@promise_name(promise, work)} was already {outcome.state()}", outcome)
   }

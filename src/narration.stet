@@ -3,6 +3,7 @@ import ./comparison
 import ./explanation
 import ./machine { Event, Machine, Note }
 import ./report
+import ./waits { Wait }
 
 pub type Narrator { lines_printed: Int = 0 }
 
@@ -34,4 +35,9 @@ fn describe_note(run: Machine, note: Note) -> Text {
     :ignored(call) => "  Ignores a late call at {report.code_at(run, call)}"
     :turn_ended => "  Leaves {run.queues.ready.size} in the promise queue, and {run.queues.timers.size} in the timer queue."
   }
+}
+
+pub fn still_waiting(run: Machine, left: [Wait]) -> Text {
+  lines = left.map(wait => "  since turn {wait.turn_number}, {report.code_at(run, wait.site)}")
+  "Still waiting for a promise that never settled:\n{lines.join("\n")}"
 }

@@ -215,10 +215,103 @@ test "a call is late even if the promise only follows another, or its function t
   )
 }
 
+test "the waits that never ended are listed, and then the unhandled failures" with scenarios {
+  exercise = `
+    function loadConfig() {
+      return new Promise(resolve => { setTimeout(() => console.log("config read"), 5) })
+    }
+    async function start(name) {
+      await loadConfig()
+      console.log("started", name)
+    }
+    start("shop").then(() => console.log("ready")).catch(() => console.log("broken"))
+    failingRequest("/ping", 5)
+    `
+  shown = `
+    Turn 1, at 0 ms: the main script
+      Waits at line 5: await loadConfig()
+      Leaves 0 in the promise queue, and 2 in the timer queue.
+
+    Turn 2, at 5 ms: the timer from line 2: setTimeout(() => console.log("config read"), 5)
+      Queued at 0 ms by turn 1,
+      because that set a timer for 5 ms.
+      Prints output line 1: "config read"
+      Leaves 0 in the promise queue, and 1 in the timer queue.
+
+    Turn 3, at 5 ms: the timer from line 9: failingRequest("/ping", 5)
+      Queued at 0 ms by turn 1,
+      because that set a timer for 5 ms.
+      It carries: Error: /ping failed
+      Leaves 0 in the promise queue, and 0 in the timer queue.
+
+    The exercise ended at 5 ms, with nothing left to run.
+
+    Still waiting for a promise that never settled:
+      since turn 1, line 5: await loadConfig()
+      since turn 1, line 8: .then(() => console.log("ready"))
+      since turn 1, line 8: .catch(() => console.log("broken"))
+
+    1 failure was left unhandled:
+      Error: /ping failed
+        It failed at 5 ms, on line 9: failingRequest("/ping", 5)
+        Nothing handles the promise from line 9: failingRequest("/ping", 5)
+    `
+  expect_trace(exercise, shown, exit_code: 1)
+}
+
+test "only a wait that's written is listed, and only if its own promise never settled"
+    with scenarios {
+  exercise = `
+    const never = new Promise(() => {})
+    Promise.all([never, never]); Promise.any([never]); Promise.allSettled([never])
+    Promise.race([never, 1]).then(() => never)
+    Promise.resolve().finally(() => never).then()
+    new Promise(resolve => resolve(never)).finally(5)
+    for (const ms of [1, 2]) { await sleep(ms); never.finally(() => {}) }
+    await Promise.race([])
+    `
+  expect_lines(
+    exercise,
+    "since",
+    `
+      since turn 1, line 4: .then()
+      since turn 1, line 5: .finally(5)
+      since turn 9, line 6: never.finally(() => {})
+      since turn 11, line 6: never.finally(() => {})
+      since turn 11, line 7: await Promise.race([])
+      `,
+  )
+}
+
+test "a wait is still listed after its promise has been freed" with scenarios {
+  exercise = `
+    (async () => { await new Promise(() => {}) })().catch(() => {})
+    for (let i = 0; i < 20000; i++) [i]
+    `
+  expect_lines(
+    exercise,
+    "since",
+    `
+      since turn 1, line 1: await new Promise(() => {})
+      since turn 1, line 1: .catch(() => {})
+      `,
+  )
+}
+
+test "a finally that throws for want of stack isn't waiting" with scenarios {
+  exercise = `
+    const never = new Promise(() => {})
+    function dive() { try { dive() } catch (e) { never.finally() } }
+    dive()
+    `
+  expect_lines(exercise, "since", "since turn 1, line 2: never.finally()")
+}
+
 fn whole_trace(model: Model) -> CommandResult {
   var parts = sections(model.taken)
   ended_at = model.taken[model.taken.size - 1].turn.time
   parts.push("The exercise ended at {ended_at} ms, with nothing left to run.")
+  if model.waiting_report() is some(listed) { parts.push(listed) }
   failures = model.unhandled_report()
   if failures is some(listed) { parts.push(listed) }
   CommandResult {

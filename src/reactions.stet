@@ -33,8 +33,15 @@ fn Machine.wait_for(edit self, awaited: Value) {
   waiter = Waiter { label, reaction: :resume(frame) }
   if awaited is :promise(id) {
     @subscribe(id, waiter)
+    @begin_wait(id)
   } else {
     @wake(waiter, :fulfilled(awaited), :plain_value_awaited)
+  }
+}
+
+fn Machine.begin_wait(edit self, id: PromiseId) {
+  if @is_traced and @heap.promises.by_id[id].outcome is none {
+    @waits.begin(id, @turn_number, @site)
   }
 }
 
@@ -50,6 +57,7 @@ fn Machine.settle(edit self, id: PromiseId, outcome: Outcome, by_call: Span? = n
   }
 
   waiters = @heap.promises.settle(id, outcome)
+  @waits.end(id)
   cause: Cause = :settled(@promise_site(id), state_of(outcome), by_call)
   for done, waiter in take waiters {
     invariant @queues.ready.size == queued + done
