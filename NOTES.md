@@ -75,4 +75,4 @@
   `setTimeout(resolve, 5)` or `.then(resolve)`. The earlier call may have come from anywhere.
 - A mistake that stops a run leaves its trace as far as it got, so the last turn has no "Leaves". `--why` shows
   no turns if the mistake comes before its line. Neither option sees a mistake in a turn after it has stopped.
-- MS and N are written in digits alone, and may be of any size.
+- MS and N are written in digits alone, and may be of any size. If an option is repeated, the last one counts.

@@ -84,11 +84,18 @@ fn find_later(
   diagnosis.never_printed(predicted, compared.predicted[..compared.matched])
 }
 
-// Prints each turn as it runs. Returns false if a failure was left unhandled.
-pub fn trace_run(text: Str) -> Bool {
+// Prints each turn as it runs. Returns false if the run ends with a failure left unhandled.
+pub fn trace_run(text: Str, until_ms: Int?) -> Bool {
   var exercise = Machine(text, is_traced: true), narrator = Narrator.new()
   while next_event(edit exercise) is some(event) {
     if narrator.describe(exercise, event) is some(lines) { Console.print(lines) }
+    if event is :noted(:turn_ended)
+        and until_ms is some(ms)
+        and exercise.queues.has_only_timers_after(ms) {
+      print_section("Stopped after {ms} ms.")
+      print_section(explanation.listing(exercise, :by_number))
+      return true
+    }
   }
 
   print_section(explanation.ended(exercise))

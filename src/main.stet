@@ -4,15 +4,21 @@ import io
 import system
 import ./commands
 import ./source
+import ./whole_number { WholeNumber }
 
 // Runs an exercise about promises and timers on a virtual clock.
 type Command =
   // compare a prediction with the real output
   | check(exercise: cli.File, prediction: cli.FileOrDash)
-  | run(exercise: cli.File)    // print the real output
-  | trace(exercise: cli.File)  // show the run, turn by turn
+  | run(exercise: cli.File)                  // print the real output
+  | trace(exercise: cli.File, TraceOptions)  // show the run, turn by turn
+
+data TraceOptions {
+  until: WholeNumber?,  // run only the turns at this time or earlier
+}
 
 Command is cli.Cli
+TraceOptions is cli.Cli { until as "--until MS" }
 
 type Refusal { message: Text }
 
@@ -23,12 +29,12 @@ fn read_prediction(file: cli.FileOrDash) -> Text {
 
 // Returns false for a wrong prediction, or for a run that leaves a failure unhandled.
 fn perform(command: Command) -> Bool {
-  (:check(exercise, _) | :run(exercise) | :trace(exercise)) = command
+  (:check(exercise, _) | :run(exercise) | :trace(exercise, _)) = command
   text = io.read_text(exercise.path())
   match command {
     :check(_, prediction) => commands.check(text, read_prediction(prediction))
     :run(_) => commands.run(text)
-    :trace(_) => commands.trace_run(text)
+    :trace(_, options) => commands.trace_run(text, options.until?.value)
   } catch source.Mistake(mistake) {
     fail Refusal { message: "{exercise.text()}, line {mistake.site.line}: {mistake.message}" }
   }

@@ -182,6 +182,11 @@ fn Model.take_turn(edit self, entry: Entry) {
   @taken.push(Taken { turn: entry.turn })
   @do_work(entry)
   @record("Leaves {@ready.size} in the promise queue, and {@timers.size} in the timer queue.")
+  @taken[@taken.size - 1].timers_left = @timer_queue()
+}
+
+fn Model.timer_queue(self) -> List<Turn> {
+  @timers.map(entry => entry.turn).sorted_by(turn => turn.time)
 }
 
 fn Model.record(edit self, deed: Str) { @taken[@taken.size - 1].deeds.push(deed) }
@@ -313,7 +318,7 @@ fn Model.perform(edit self, statement: Statement, edit call: Call) -> Ending? {
         running: @running,
         reached: site,
         ready: @ready.map(entry => entry.turn),
-        timers: @timers.map(entry => entry.turn).sorted_by(turn => turn.time),
+        timers: @timer_queue(),
       })
     }
     :run(:call(function)) => if @call(function, call.v, site) is :thrown(failure) {

@@ -64,8 +64,8 @@ fn Turn.entry(self) -> List<Text> {
   lines
 }
 
-// A turn that has run, and a sentence for each thing that it did.
-pub data Taken { turn: Turn, deeds: List<Text> = [] }
+// A turn that has run, a sentence for each thing that it did, and the timer queue after it.
+pub data Taken { turn: Turn, deeds: List<Text> = [], timers_left: List<Turn> = [] }
 
 // Where the turn that queued this one is in the run, counting from 0.
 pub fn Turn.queuer(self, run: [Taken]) -> Int? {
@@ -85,6 +85,12 @@ pub fn sections(run: [Taken]) -> List<Text> {
     turn = run[at].turn.traced(run)
     "Turn {at + 1}, at {turn.time} ms: {(turn.entry() + run[at].deeds).join("\n  ")}"
   })
+}
+
+// How a trace shows the timer queue after the last of these turns, or none if that's empty.
+pub fn timers_left(run: [Taken]) -> Text? {
+  left = run[run.size - 1].timers_left
+  if left.is_empty() { none } else { listing("Timer queue", left.map(turn => turn.traced(run))) }
 }
 
 // What's where as a line is printed. Each queue is in the order that it will run.

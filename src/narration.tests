@@ -3,15 +3,15 @@ import server/scenarios { CommandResult, run_command }
 import ./generated
 import ./main
 import ./model as plain { Model }
-import ./model_turns { sections }
+import ./model_turns { sections, timers_left }
 
 fn with_exercise(text: Str, scene: fn()) {
   scenarios.run(main.main, autostart: false, files: [("a.js", text)], scene)
 }
 
-fn expect_trace(exercise: Str, shown: Str, exit_code: u8 = 0) {
+fn expect_trace(exercise: Str, shown: Str, options: Str = "", exit_code: u8 = 0) {
   with_exercise(exercise, () => {
-    expect run_command("trace a.js") == CommandResult { exit_code, stdout: "{shown}\n" }
+    expect run_command("trace a.js {options}") == CommandResult { exit_code, stdout: "{shown}\n" }
   })
 }
 
@@ -325,5 +325,142 @@ test "a trace is the model's run" (seed: u64) with scenarios {
   exercise = generated.exercise(seed)
   with_exercise(generated.text_of(exercise), () => {
     expect run_command("trace a.js") == whole_trace(Model(exercise))
+  })
+}
+
+test "--until stops an endless interval, and shows the queues but no failures" with scenarios {
+  exercise = `
+    let n = 0
+    setInterval(() => console.log("tick", ++n), 10)
+    failingRequest("/ping", 15)
+    `
+  shown = `
+    Turn 1, at 0 ms: the main script
+      Leaves 0 in the promise queue, and 2 in the timer queue.
+
+    Turn 2, at 10 ms: the timer from line 2: setInterval(() => console.log("tick", ++n), 10)
+      Queued at 0 ms by turn 1,
+      because that set a timer for 10 ms.
+      Prints output line 1: "tick 1"
+      Leaves 0 in the promise queue, and 2 in the timer queue.
+
+    Turn 3, at 15 ms: the timer from line 3: failingRequest("/ping", 15)
+      Queued at 0 ms by turn 1,
+      because that set a timer for 15 ms.
+      It carries: Error: /ping failed
+      Leaves 0 in the promise queue, and 1 in the timer queue.
+
+    Turn 4, at 20 ms: the timer from line 2: setInterval(() => console.log("tick", ++n), 10)
+      Queued at 10 ms by turn 2,
+      because an interval sets its next timer, for 10 ms, each time it fires.
+      Prints output line 2: "tick 2"
+      Leaves 0 in the promise queue, and 1 in the timer queue.
+
+    Stopped after 20 ms.
+
+    Promise queue: empty
+
+    Timer queue, with the next to run first:
+      1. due at 30 ms, the timer from line 2: setInterval(() => console.log("tick", ++n), 10)
+         Queued at 20 ms by turn 4,
+         because an interval sets its next timer, for 10 ms, each time it fires.
+    `
+  expect_trace(exercise, shown, options: "--until 20")
+}
+
+test "--until ends as usual if no later timer remains" with scenarios {
+  exercise = `
+    const h = setInterval(() => {
+      console.log("  a\n\nb")
+      clearInterval(h)
+    }, 5)
+    Promise.resolve(1).catch(() => 0)
+    await null
+    `
+  shown = `
+    Turn 1, at 0 ms: the main script
+      Waits at line 6: await null
+      Leaves 2 in the promise queue, and 1 in the timer queue.
+
+    Turn 2, at 0 ms: the skipped callback from line 5: .catch(() => 0)
+      Queued at 0 ms by turn 1,
+      because the promise from `Promise.resolve(1)` on line 5 was already fulfilled.
+      It isn't for that outcome, so its turn only passes the outcome on.
+      It carries: 1
+      Leaves 1 in the promise queue, and 1 in the timer queue.
+
+    Turn 3, at 0 ms: the code after the await on line 6: await null
+      Queued at 0 ms by turn 1,
+      because await always waits for a turn, even if it isn't given a promise.
+      It carries: null
+      Leaves 0 in the promise queue, and 1 in the timer queue.
+
+    Turn 4, at 5 ms: the timer from line 1: setInterval(() => { console.log(" a\n\nb") clearInterval(h) }, …
+      Queued at 0 ms by turn 1,
+      because that set a timer for 5 ms.
+      Prints output line 1: "a"
+      Prints output line 2: "b"
+      Clears the timer from line 1.
+      Leaves 0 in the promise queue, and 0 in the timer queue.
+
+    The exercise ended at 5 ms, with nothing left to run.
+    `
+  expect_trace(exercise, shown, options: "--until 1000")
+}
+
+test "--until doesn't run a later turn, and lists no waits" with scenarios {
+  shown = `
+    Turn 1, at 0 ms: the main script
+      Waits at line 1: await sleep(8)
+      Leaves 0 in the promise queue, and 1 in the timer queue.
+
+    Stopped after 7 ms.
+
+    Promise queue: empty
+
+    Timer queue, with the next to run first:
+      1. due at 8 ms, the timer from line 1: sleep(8)
+         Queued at 0 ms by turn 1,
+         because that set a timer for 8 ms.
+    `
+  expect_trace("await sleep(8); console.log('%d', 1)", shown, options: "--until 7")
+}
+
+test "--until takes a number of any size" with scenarios {
+  with_exercise("failingRequest('/a', 2147483647)", () => {
+    expect run_command("trace a.js --until {"9".repeat(30)}") == run_command("trace a.js")
+  })
+}
+
+fn expect_refused(options: Str, message: Str) {
+  with_exercise("console.log(1)", () => {
+    result = run_command("trace a.js {options}")
+    expect result.exit_code == 2 and result.stdout == ""
+    expect result.stderr.contains(message)
+  })
+}
+
+test "an option that isn't given a whole number exits with 2" with scenarios {
+  option = "--until"
+  given = each("", "=", " -1", " -0", " +1", " 1.5", " 1.0", " 1e3", " 0x1", " 1_0", " 5ms")
+  expect_refused("{option}{given}", option)
+}
+
+test "--until shows the model's turns up to that time, unchanged" (seed: u64) with scenarios {
+  set_time_limit(120s)
+  exercise = generated.exercise(seed)
+  model = Model(exercise)
+  with_exercise(generated.text_of(exercise), () => {
+    for ms in 0..=model.taken[model.taken.size - 1].turn.time + 1 {
+      shown = model.taken.filter(taken => taken.turn.time <= ms)
+      expected = match timers_left(shown) {
+        none => whole_trace(model)
+        some(timers) => CommandResult {
+          stdout: "{sections(shown).join("\n\n")}\n\nStopped after {ms} ms.\n\nPromise queue: empty\n\n{timers}\n",
+        }
+      }
+
+      expect run_command("trace a.js --until {ms}") == expected
+    }
   })
 }

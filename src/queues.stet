@@ -58,6 +58,11 @@ pub fn Queues.cancel_timer(edit self, key: TimerKey) {
   _ = @timers.remove(key)
 }
 
+// Whether a timer is due after `ms`, and nothing else is left to run.
+pub fn Queues.has_only_timers_after(self, ms: Int) -> Bool {
+  @ready.is_empty() and @timers.first() is some(timer) and timer.key.due_ms > ms
+}
+
 // Removes the job that runs next. If that's a timer, the clock jumps to when it's due.
 pub fn Queues.take_next(edit self) -> Job? {
   // The run ends only when both queues are empty.
