@@ -3,6 +3,7 @@ import io
 import ./comparison { Comparison }
 import ./diagnosis { Difference }
 import ./explanation
+import ./lineage { Lineage }
 import ./machine { Event, Machine }
 import ./narration { Narrator }
 import ./report
@@ -106,6 +107,40 @@ pub fn trace_run(text: Str, until_ms: Int?) -> Bool {
   failures.is_empty()
 }
 
+// The run ended without the line that was asked about.
+pub data NoSuchLine { lines_printed: Int }
+
+// Prints only the turns that lead to a line of the output. An exercise always runs the same way, so
+// one run finds them and a second prints them, and no turn's text has to be kept.
+pub fn trace_line(text: Str, line_number: Int) {
+  (found, has_warned) = turns_back_from(text, line_number)
+  var turns = found, exercise = Machine(text, is_traced: true), narrator = Narrator.new()
+  while not turns.is_empty() {
+    event =
+      next_event(edit exercise, has_warned) else panic("the first run got as far as these turns")
+    if turns.last() == exercise.turn_number {
+      if narrator.describe(exercise, event) is some(lines) { Console.print(lines) }
+      if event is :noted(:turn_ended) { _ = turns.pop() }
+    } else {
+      narrator.pass_over(event)
+    }
+  }
+}
+
+// Returns the turns that lead to the line, latest first, and whether finding them gave the warning.
+fn turns_back_from(text: Str, line_number: Int) -> (List<Int>, Bool) {
+  var exercise = Machine(text, is_traced: true), narrator = Narrator.new(), turns = Lineage.new()
+  while narrator.lines_printed < line_number {
+    event = next_event(edit exercise) else fail NoSuchLine { lines_printed: narrator.lines_printed }
+    narrator.pass_over(event)
+    if event is :noted(:turn_started) and exercise.running_origin is some(origin) {
+      turns.add_turn(origin.turn_number)
+    }
+  }
+
+  (turns.back_from_latest(), exercise.steps_taken > steps_before_warning)
+}
+
 fn print_section(section: Str) { Console.print("\n{section}") }
 
 fn next_compared_line(edit exercise: Machine) -> Text? {
@@ -125,8 +160,8 @@ fn next_line(edit exercise: Machine) -> Text? {
 }
 
 // Returns none once the run has finished.
-fn next_event(edit exercise: Machine) -> Event? {
-  var event = exercise.advance(pause_at: steps_before_warning)
+fn next_event(edit exercise: Machine, has_warned: Bool = false) -> Event? {
+  var event = exercise.advance(pause_at: if has_warned { none } else { steps_before_warning })
   if event is :paused {
     _ = Stdout.flush()
     io.print_error(explanation.still_running(exercise))

@@ -15,10 +15,13 @@ type Command =
 
 data TraceOptions {
   until: WholeNumber?,  // run only the turns at this time or earlier
-}
+  why: LineNumber?,     // show only the turns that lead to this line of the output
+} where until is none or why is none, "--until and --why can't be used together"
+
+type LineNumber = WholeNumber where it.value >= 1, "has to be 1 or more"
 
 Command is cli.Cli
-TraceOptions is cli.Cli { until as "--until MS" }
+TraceOptions is cli.Cli { until as "--until MS", why as "--why N" }
 
 type Refusal { message: Text }
 
@@ -34,7 +37,12 @@ fn perform(command: Command) -> Bool {
   match command {
     :check(_, prediction) => commands.check(text, read_prediction(prediction))
     :run(_) => commands.run(text)
-    :trace(_, options) => commands.trace_run(text, options.until?.value)
+    :trace(_, options) => if options.why is some(line) {
+      commands.trace_line(text, line.value)
+      true
+    } else {
+      commands.trace_run(text, options.until?.value)
+    }
   } catch source.Mistake(mistake) {
     fail Refusal { message: "{exercise.text()}, line {mistake.site.line}: {mistake.message}" }
   }
@@ -45,6 +53,7 @@ pub fn main() -> u8 {
   is_success = perform(command) catch e {
     message = match e {
       Refusal(refusal) => refusal.message
+      commands.NoSuchLine(ended) => "the exercise ended without that line, after printing {ended.lines_printed} {if ended.lines_printed == 1 { "line" } else { "lines" }}"
       io.Error(error) => "{error}"
     }
 

@@ -5,12 +5,11 @@ import ./machine { Event, Machine, Note }
 import ./report
 import ./waits { Wait }
 
-pub type Narrator { lines_printed: Int = 0 }
+pub type Narrator { pub readonly lines_printed: Int = 0 }
 
 pub fn Narrator.new() -> Narrator { Narrator {} }
 
-// What a trace says about the event that `run` has just returned. This numbers the output, so it
-// has to be given every line that's printed.
+// What a trace says about the event that `run` has just returned.
 pub fn Narrator.describe(edit self, run: Machine, event: Event) -> Text? {
   match event {
     :printed(line) => {
@@ -21,6 +20,11 @@ pub fn Narrator.describe(edit self, run: Machine, event: Event) -> Text? {
     :noted(note) => describe_note(run, note)
     :paused | :finished => none
   }
+}
+
+// For an event in a turn that's left out, whose lines still count.
+pub fn Narrator.pass_over(edit self, event: Event) {
+  if event is :printed(line) and comparison.significant(line) is not none { @lines_printed += 1 }
 }
 
 fn describe_note(run: Machine, note: Note) -> Text {

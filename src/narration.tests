@@ -441,7 +441,7 @@ fn expect_refused(options: Str, message: Str) {
 }
 
 test "an option that isn't given a whole number exits with 2" with scenarios {
-  option = "--until"
+  option = each("--until", "--why")
   given = each("", "=", " -1", " -0", " +1", " 1.5", " 1.0", " 1e3", " 0x1", " 1_0", " 5ms")
   expect_refused("{option}{given}", option)
 }
@@ -461,6 +461,183 @@ test "--until shows the model's turns up to that time, unchanged" (seed: u64) wi
       }
 
       expect run_command("trace a.js --until {ms}") == expected
+    }
+  })
+}
+
+test "--why shows only the turns that lead to the line" with scenarios {
+  exercise = `
+    async function load(id) {
+      const user = await request("/user", 20, { id })
+      return request("/orders", 10, [7, 8])
+    }
+    load(1).then(orders => console.log("orders", orders.length)).finally(() => console.log("spinner off"))
+    request("/banner", 30).then(name => console.log(name))
+    console.log("loading")
+    `
+  shown = `
+    Turn 1, at 0 ms: the main script
+      Waits at line 2: await request("/user", 20, { id })
+      Prints output line 1: "loading"
+      Leaves 0 in the promise queue, and 2 in the timer queue.
+
+    Turn 2, at 20 ms: the timer from line 2: request("/user", 20, { id })
+      Queued at 0 ms by turn 1,
+      because that set a timer for 20 ms.
+      It carries: { id: 1 }
+      Leaves 1 in the promise queue, and 1 in the timer queue.
+
+    Turn 3, at 20 ms: the code after the await on line 2: await request("/user", 20, { id })
+      Queued at 20 ms by turn 2,
+      because the promise from `request("/user", 20, { id })` on line 2 was fulfilled.
+      It carries: { id: 1 }
+      Leaves 1 in the promise queue, and 2 in the timer queue.
+
+    Turn 7, at 30 ms: the timer from line 3: request("/orders", 10, [7, 8])
+      Queued at 20 ms by turn 3,
+      because that set a timer for 10 ms.
+      It carries: [ 7, 8 ]
+      Leaves 1 in the promise queue, and 0 in the timer queue.
+
+    Turn 8, at 30 ms: the handover to the promise from line 5: load(1)
+      Queued at 30 ms by turn 7,
+      because the promise from `request("/orders", 10, [7, 8])` on line 3 was fulfilled.
+      A promise takes a turn to get the outcome of the one that it follows.
+      It carries: [ 7, 8 ]
+      Leaves 1 in the promise queue, and 0 in the timer queue.
+
+    Turn 9, at 30 ms: the callback from line 5: .then(orders => console.log("orders", orders.length))
+      Queued at 30 ms by turn 8,
+      because the promise from `load(1)` on line 5 was fulfilled.
+      It carries: [ 7, 8 ]
+      Prints output line 3: "orders 2"
+      Leaves 1 in the promise queue, and 0 in the timer queue.
+    `
+  expect_trace(exercise, shown, options: "--why 3")
+}
+
+test "--why stops an endless exercise once the printing turn is over" with scenarios {
+  exercise = `
+    setInterval(() => console.log("tick"), 0)
+    `
+  shown = `
+    Turn 1, at 0 ms: the main script
+      Leaves 0 in the promise queue, and 1 in the timer queue.
+
+    Turn 2, at 0 ms: the timer from line 1: setInterval(() => console.log("tick"), 0)
+      Queued at 0 ms by turn 1,
+      because that set a timer for 0 ms.
+      Prints output line 1: "tick"
+      Leaves 0 in the promise queue, and 1 in the timer queue.
+
+    Turn 3, at 0 ms: the timer from line 1: setInterval(() => console.log("tick"), 0)
+      Queued at 0 ms by turn 2,
+      because an interval sets its next timer, for 0 ms, each time it fires.
+      Prints output line 2: "tick"
+      Leaves 0 in the promise queue, and 1 in the timer queue.
+
+    Turn 4, at 0 ms: the timer from line 1: setInterval(() => console.log("tick"), 0)
+      Queued at 0 ms by turn 3,
+      because an interval sets its next timer, for 0 ms, each time it fires.
+      Prints output line 3: "tick"
+      Leaves 0 in the promise queue, and 1 in the timer queue.
+
+    Turn 5, at 0 ms: the timer from line 1: setInterval(() => console.log("tick"), 0)
+      Queued at 0 ms by turn 4,
+      because an interval sets its next timer, for 0 ms, each time it fires.
+      Prints output line 4: "tick"
+      Leaves 0 in the promise queue, and 1 in the timer queue.
+
+    Turn 6, at 0 ms: the timer from line 1: setInterval(() => console.log("tick"), 0)
+      Queued at 0 ms by turn 5,
+      because an interval sets its next timer, for 0 ms, each time it fires.
+      Prints output line 5: "tick"
+      Leaves 0 in the promise queue, and 1 in the timer queue.
+
+    Turn 7, at 4 ms: the timer from line 1: setInterval(() => console.log("tick"), 0)
+      Queued at 0 ms by turn 6,
+      because an interval sets its next timer, for 0 ms, each time it fires.
+      It's number 6 in a chain of 0 ms timers, so it waits 4 ms.
+      Prints output line 6: "tick"
+      Leaves 0 in the promise queue, and 1 in the timer queue.
+    `
+  expect_trace(exercise, shown, options: "--why 6")
+}
+
+test "--why says how many lines were printed, if its line wasn't" with scenarios {
+  two_queues = `
+    console.log("start")
+    setTimeout(() => console.log("timeout"), 0)
+    Promise.resolve().then(() => console.log("promise"))
+    console.log("end")
+    `
+  (exercise, count) =
+    each((two_queues, "4 lines"), (`console.log("\n\n\n\na")`, "1 line"), ("throw 1", "0 lines"))
+  with_exercise(exercise, () => {
+    expect run_command("trace a.js --why 5") == CommandResult {
+      exit_code: 2,
+      stderr: "what-runs-next: the exercise ended without that line, after printing {count}\n",
+    }
+  })
+}
+
+test "--why is refused with 0, or with --until" with scenarios {
+  (options, message) =
+    each(("--why 0", "1 or more"), ("--why 1 --until 0", "can't be used together"))
+  expect_refused(options, message)
+}
+
+test "--why counts no blank line in a turn that it leaves out, and runs no later turn"
+    with scenarios {
+  exercise = `
+    queueMicrotask(() => console.log("a\n \nb"))
+    await 0
+    console.log("c\nd")
+    queueMicrotask(() => console.log("%d", 1))
+    throw 1
+    `
+  shown = `
+    Turn 1, at 0 ms: the main script
+      Waits at line 2: await 0
+      Leaves 2 in the promise queue, and 0 in the timer queue.
+
+    Turn 3, at 0 ms: the code after the await on line 2: await 0
+      Queued at 0 ms by turn 1,
+      because await always waits for a turn, even if it isn't given a promise.
+      It carries: 0
+      Prints output line 3: "c"
+      Prints output line 4: "d"
+      Leaves 1 in the promise queue, and 0 in the timer queue.
+    `
+  expect_trace(exercise, shown, options: "--why 3")
+}
+
+test "--why shows its turns if a mistake comes after the line, and none if it comes before"
+    with scenarios {
+  with_exercise("await 0; console.log('a'); console.log('%d', 1)", () => {
+    whole = run_command("trace a.js")
+    expect whole.exit_code == 2
+    expect run_command("trace a.js --why 1") == whole
+    expect run_command("trace a.js --why 2") == CommandResult { ..whole, stdout: "" }
+  })
+}
+
+test "--why shows the model's turns that lead to each line, unchanged" (seed: u64) with scenarios {
+  set_time_limit(120s)
+  exercise = generated.exercise(seed)
+  model = Model(exercise)
+  every_turn = sections(model.taken)
+  with_exercise(generated.text_of(exercise), () => {
+    for index, snapshot in model.snapshots {
+      var shown = List<Text>()
+      var next = model.taken.find_where(taken => taken.turn.number == snapshot.running.number)
+      while next is some(at) {
+        shown.insert(0, every_turn[at])
+        next = model.taken[at].turn.queuer(model.taken)
+      }
+
+      expect run_command("trace a.js --why {index + 1}")
+        == CommandResult { stdout: "{shown.join("\n\n")}\n" }
     }
   })
 }
