@@ -67,7 +67,12 @@ pub fn Difference.explain(self, run: Machine, position: Int) -> Text {
     if @place_name(origin.during) is some(place) { lines.push("So it has to wait for {place}.") }
   }
 
-  lines.push(@rule(later, run.running_origin).wording)
+  rule = @rule(later, run.running_origin)
+  lines.push(rule.wording)
+  if rule is :not_queued {
+    lines.push("To see the turns that lead to it, use trace with --why {position}.")
+  }
+
   lines.join("\n")
 }
 

@@ -275,6 +275,7 @@ test "check says what a line that isn't queued yet is waiting for" with scenario
       because the promise from `request('reply', 30)` on line 1 was fulfilled.
       So it has to wait for the timer from line 1, which is number 1 in the timer queue.
       Nothing can run until it has joined a queue and reached the front.
+      To see the turns that lead to it, use trace with --why 2.
       `
     expect why_not(exercise, "Reply").starts_with("The exercise never prints that line.")
     expect why_not(exercise, "end\nreply\nend")
@@ -537,6 +538,7 @@ test "a callback that was called and not passed is said not to be a function" wi
           because the promise from `.then(console.log("saved"))` on line 2 was fulfilled.
         So it has to wait for the skipped callback from line 2, which is number 1 in the promise queue.
         Nothing can run until it has joined a queue and reached the front.
+        To see the turns that lead to it, use trace with --why 3.
       `,
   )
 }
@@ -580,6 +582,7 @@ test "a number or a promise is said not to be a function, further down a chain t
           because the promise from `.then(Promise.resolve(3))` on line 3 was fulfilled.
         So it has to wait for the skipped callback from line 3, which is number 1 in the promise queue.
         Nothing can run until it has joined a queue and reached the front.
+        To see the turns that lead to it, use trace with --why 2.
       `,
   )
 }
@@ -856,7 +859,11 @@ fn expect_true_of_later_line(answer: Str, model: Model, at: Int, found: Int) {
   running = model.snapshots[at].running
   later = model.snapshots[found].running
   is_queued = later.lines_before <= at
-  lines = answer.lines()
+  var lines = answer.lines()
+  if not is_queued {
+    expect lines.pop() == "To see the turns that lead to it, use trace with --why {found + 1}."
+  }
+
   expect lines[0] == "It's printed later, as line {found + 1} of the output, at {later.time} ms."
   expect lines[1..lines.size - 1].join("\n") == whereabouts(later, model.snapshots[at])
   is_mid_turn = model.snapshots.get(at - 1)?.running.number == running.number
