@@ -24,3 +24,9 @@ This exercise has taken 50,000,000 steps, and may never end. Press Ctrl-C to sto
 END
 head -n 2 err | diff expected -
 grep -F 'and 1 in the timer queue.' err
+
+# `trace --why` runs an exercise twice, but gives the warning only once.
+echo 'for (var i = 0; i < 4000000; i++) {} console.log("end")' > slow.js
+timeout 100 "$PROGRAM" trace slow.js --why 1 > out 2> err
+grep -F 'Prints output line 1: "end"' out
+[ "$(grep -c 'may never end' err)" = 1 ]

@@ -46,3 +46,21 @@ seq 99999 | timeout 60 "$PROGRAM" check exercise.js - > out && exit 1
 grep -F 'The first difference is at line 100000 of the output' out
 echo 100000 | timeout 60 "$PROGRAM" check exercise.js - > out && exit 1
 grep -F 'which is number 99999 in the timer queue' out
+
+# A trace of 200,001 turns, each queued by the one before, which leaves 100,000 waits.
+cat > exercise.js <<'END'
+for (let i = 1; i <= 100000; i++) {
+  new Promise(() => {}).then(console.log)
+  await sleep(1)
+  console.log(i)
+}
+END
+timeout 60 "$PROGRAM" trace exercise.js > whole
+[ "$(grep -c '^Turn ' whole)" = 200001 ]
+seq -f '  since turn %.0f, line 2: .then(console.log)' 1 2 199999 > expected
+grep '^  since ' whole | cmp expected -
+timeout 60 "$PROGRAM" trace exercise.js --why 100000 > out
+echo >> out
+sed '/^The exercise ended/,$d' whole | cmp out -
+timeout 60 "$PROGRAM" trace exercise.js --until 99999 > out
+[ "$(grep -c '^Turn ' out)" = 199999 ]
