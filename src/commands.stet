@@ -108,7 +108,13 @@ pub fn trace_run(text: Str, until_ms: Int?) -> Bool {
 }
 
 // The run ended without the line that was asked about.
-pub data NoSuchLine { lines_printed: Int }
+pub type NoSuchLine { lines_printed: Int }
+
+// The count has no commas, so that it can be given to `--why`.
+pub fn NoSuchLine.message(self) -> Text {
+  noun = if @lines_printed == 1 { "line" } else { "lines" }
+  "the exercise ended without that line, after printing {@lines_printed} {noun}"
+}
 
 // Prints only the turns that lead to a line of the output. An exercise always runs the same way, so
 // one run finds them and a second prints them, and no turn's text has to be kept.

@@ -53,7 +53,7 @@ pub fn main() -> u8 {
   is_success = perform(command) catch e {
     message = match e {
       Refusal(refusal) => refusal.message
-      commands.NoSuchLine(ended) => "the exercise ended without that line, after printing {ended.lines_printed} {if ended.lines_printed == 1 { "line" } else { "lines" }}"
+      commands.NoSuchLine(missing) => missing.message()
       io.Error(error) => "{error}"
     }
 
