@@ -7,6 +7,7 @@ import ./lineage { Lineage }
 import ./machine { Event, Machine }
 import ./narration { Narrator }
 import ./report
+import ./waits { Waits }
 
 // A few seconds of work. This isn't a limit: the exercise carries on after the warning.
 const steps_before_warning = 50_000_000
@@ -87,6 +88,17 @@ fn find_later(
 
 // Prints each turn as it runs. Returns false if the run ends with a failure left unhandled.
 pub fn trace_run(text: Str, until_ms: Int?) -> Bool {
+  claim before Machine.unhandled(_) { last Machine.advance returned :finished }
+  claim before Waits.oldest_first(_) { last Machine.advance returned :finished }
+
+  // Either the run finished and its failures were reported, or `until_ms` stopped it first.
+  claim if succeeds {
+    (reports_unhandled()
+        and last Machine.unhandled returned failures
+        and result == failures.is_empty())
+      or (until_ms is not none and result and not (last Machine.advance returned :finished))
+  }
+
   var exercise = Machine(text, is_traced: true), narrator = Narrator.new()
   while next_event(edit exercise) is some(event) {
     if narrator.describe(exercise, event) is some(lines) { Console.print(lines) }

@@ -90,6 +90,26 @@ pub type Machine {
     }
   }
 
+  // No wait is kept for a promise that has settled.
+  claim every method except [frame] {
+    every id, _ in @waits.by_promise {
+      if @has_settled(id) {
+        (old @waits.by_promise).has(id) and (old self).has_settled(id)
+      }
+    }
+  }
+
+  // Until then, none is forgotten, even if its promise is freed.
+  claim every method except [frame, advance] {
+    every id, was in old @waits.by_promise {
+      @has_settled(id) or (@waits.by_promise.get(id) is some(now) and extends(now, was))
+    }
+  }
+
+spec fn Machine.has_settled(self, id: PromiseId) -> Bool {
+  @heap.promises.by_id.get(id) is some(promise) and promise.outcome is not none
+}
+
 spec fn extends<T: Exact>(now: [T], was: [T]) -> Bool {
   was.size <= now.size and identical(now[..was.size], was)
 }
@@ -226,6 +246,9 @@ fn Machine.start_next_job(edit self) -> Bool {
       and identical(@frames[..], [job.frame])
     none => not result
   }
+
+  // Turns are numbered in the order that they start, with no gaps.
+  claim @turn_number == old @turn_number + (if result { 1 } else { 0 })
 
   // Each timer that fires sets the number that a chain goes on from, and nothing else does.
   claim @last_chain_number

@@ -60,6 +60,11 @@ pub fn Queues.cancel_timer(edit self, key: TimerKey) {
 
 // Whether a timer is due after `ms`, and nothing else is left to run.
 pub fn Queues.has_only_timers_after(self, ms: Int) -> Bool {
+  claim result
+    == (@ready.is_empty()
+      and not @timers.entries().is_empty()
+      and every timer in @timers.entries() { timer.key.due_ms > ms })
+
   @ready.is_empty() and @timers.first() is some(timer) and timer.key.due_ms > ms
 }
 
