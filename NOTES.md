@@ -1,9 +1,7 @@
 # Notes
 
 ## Open questions
-- Should `trace` list a `.finally` whose callback ran, and returned a promise that never settled? Today it
-  doesn't, and nor does it list such a `.then`: "whose promise never settled" is taken to mean the promise that
-  it was called on. Whatever waits further down that chain is listed.
+None.
 
 ## Rules that must always hold
 1. A promise settles at most once.
@@ -25,6 +23,8 @@
     queued it.
 15. An option of `trace` only leaves turns out, and never changes one that it shows.
 16. At the end of a trace, every wait that never ended is listed, and no other.
+17. `block` moves the clock by exactly its time, and the clock never goes back.
+18. An exercise that doesn't use `block` gives the same answers as it did before there was one.
 
 ## Other rules
 - Exercises are written in a small part of JavaScript. Where the spec is silent, callbacks run in the order
@@ -32,11 +32,19 @@
 - A function "waits" at an `await`. There is also `sleep(ms)`, to have something to wait for. The waits that
   a trace lists at its end are each `await`, `.then`, `.catch` and `.finally` that's written in the exercise,
   and not those inside a built-in function such as `Promise.all`.
-- Two timers are "equal" when they're due at the same time, even if their delays differ.
+- A `.then` or `.finally` whose callback has run isn't listed as a wait, even if that returned a promise that
+  never settled. Whatever waits further down that chain is listed.
+- Two timers are "equal" when they're due at the same time, even if their delays differ. Being late doesn't
+  make them equal: late timers keep their due times, and `check` explains their order by those.
 - Each repeat of an interval is a new timer, created when the last callback ends, as in Node.js. So it
   loses a tie with a timer that was set after `setInterval` but before that, and wins one with a timer that
   one of that callback's promise callbacks sets.
 - Reading `Date.now()` never moves the clock.
+- An exercise's own `block` hides the built-in one only where it's in scope, as with `sleep`.
+- `block` neither ends a chain of 0 ms timers nor counts in one. A timer that's slowed by that rule is late only
+  if it starts after its 4 ms.
+- A trace shows a call of `block` even if it isn't written, as in `setTimeout(block, 5, 50)` or `.then(block)`,
+  and quotes the code that passed it on. The time that it shows is the time that the clock moved by.
 - An exercise that never ends isn't stopped. After 50 million steps, a few seconds, a warning says what's
   running, and it carries on until Ctrl-C.
 - A prediction is compared line by line, and case matters. Blank lines, and spaces around a line, are
