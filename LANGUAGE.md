@@ -15,7 +15,7 @@ Lines end with LF or CR LF.
 | `Promise.all`, `.allSettled`, `.any`, `.race` | Each takes an array. |
 | `queueMicrotask(f)` | `f` joins the promise queue. |
 | `setTimeout(f, ms, …)`, `setInterval(f, ms, …)` | `f` joins the timer queue. `clearTimeout` and `clearInterval` take it out. From the sixth in a chain of 0 ms timers, each waits 4 ms ([README.md](README.md#the-clock)). |
-| `Date.now()` | The virtual clock, in ms. It starts at 0, and only moves when a timer fires. |
+| `Date.now()` | The virtual clock, in ms. It starts at 0, and only moves when a timer fires or `block` is called. |
 
 These three aren't in JavaScript. Each returns a promise and sets one timer, and nothing is sent
 anywhere.
@@ -25,6 +25,16 @@ anywhere.
 | `sleep(ms)` | fulfilled with `undefined` |
 | `request(name, ms)`, `request(name, ms, reply)` | fulfilled with `reply`, or else with `name` |
 | `failingRequest(name, ms)` | rejected with an Error whose message is `name` and " failed" |
+
+## Slow work
+Code takes no time, apart from `block(ms)`, which isn't in JavaScript either. It stands for slow work, such as a
+big calculation. It moves the clock forward by `ms` and returns `undefined`, and the code after it carries
+straight on. It sets no timer.
+- `ms` is read as a timer's delay is. A missing or negative one is 0, a fraction is dropped, and the same values
+  are refused.
+- Whatever happens afterward sees the new time. New timers count from it, and so does an interval's repeat.
+- A timer whose time goes by meanwhile fires late, as soon as it can.
+- An exercise that declares its own `block` keeps its own.
 
 ## A forgotten `await`
 As in JavaScript, a promise doesn't stand in for its result, even once it has settled.

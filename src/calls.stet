@@ -87,6 +87,10 @@ fn Machine.call_native(edit self, native: Native, arguments: [Value]) -> Value? 
       @queue_microtask(first)
       :undefined
     }
+    :block => {
+      @block(first)
+      :undefined
+    }
     :resolved => :promise(@to_promise(first))
     :rejected => :promise(@settled_promise(:rejected(@failure(first))))
     :with_resolvers => @promise_with_resolvers()

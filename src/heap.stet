@@ -23,6 +23,7 @@ pub table Native  | spelling: Str {
   clear_timeout   | "clearTimeout"
   clear_interval  | "clearInterval"
   queue_microtask | "queueMicrotask"
+  block           | "block"
   resolved        | "Promise.resolve"
   rejected        | "Promise.reject"
   with_resolvers  | "Promise.withResolvers"

@@ -621,7 +621,8 @@ test "no let or const can be read by the code that gives it its value" {
 }
 
 test "no built-in function can be replaced, but an exercise's own of the same name can" {
-  name = each("console.log", "Date.now", "setTimeout", "queueMicrotask", "sleep", "request")
+  name =
+    each("console.log", "Date.now", "setTimeout", "queueMicrotask", "sleep", "request", "block")
   expect outcome("{name} {each("=", "+=")} 1").starts_with("mistake on line 1: ")
   if not name.has('.') {
     expect outcome("let {name}; {name} = 1; console.log({name})") == "1"
@@ -969,4 +970,82 @@ test "any other use of a promise as an object or a number is refused" {
     "sleep(p)",
   )
   expect is_refusal(outcome("const p = Promise.resolve(1); {use}"))
+}
+
+test "block moves the clock, and a timer whose time goes by fires late" {
+  expect outcome(`
+    setTimeout(() => console.log("timer at", Date.now()), 10)
+    console.log("before", Date.now())
+    block(50)
+    console.log("after", Date.now())
+    `)
+    == "before 0 | after 50 | timer at 50"
+}
+
+test "a new timer counts from after a block, and one that isn't due yet is still on time" {
+  expect outcome(`
+    setTimeout(() => console.log("on time", Date.now()), 100)
+    console.log(block(), Date.now())
+    block(-5)
+    block(2.9)
+    console.log(Date.now())
+    await sleep(10)
+    console.log("slept", Date.now())
+    `)
+    == "undefined 0 | 2 | slept 12 | on time 100"
+}
+
+test "an interval's repeat counts from the end of its slow callback" {
+  expect outcome(`
+    let ticks = 0
+    const id = setInterval(() => {
+      console.log("tick", Date.now())
+      block(25)
+      if (++ticks === 3) clearInterval(id)
+    }, 10)
+    `)
+    == "tick 10 | tick 45 | tick 80"
+}
+
+test "late timers wait for promise callbacks, keep their order, and can still be cleared" {
+  expect outcome(`
+    const log = name => console.log(name, Date.now())
+    setTimeout(log, 20, "second")
+    setTimeout(log, 10, "first")
+    const cleared = setTimeout(log, 5, "cleared")
+    block(50)
+    setTimeout(log, 0, "new")
+    queueMicrotask(() => { log("promise"); clearTimeout(cleared) })
+    `)
+    == "promise 50 | first 50 | second 50 | new 50"
+}
+
+test "block reads its time as a timer reads its delay, and refuses the same values" {
+  passed =
+    each(any_value(), "true", "-3", "0.9", "0 / 0", "1 / 0", "-1 / 0", "2147483647.9", "2147483648")
+  expect outcome("block({passed}); console.log(Date.now())")
+    == outcome("setTimeout(() => console.log(Date.now()), {passed})")
+}
+
+test "a block that's too long stops the run where it's reached" {
+  expect outcome("console.log('start')\nblock(2147483648)\nconsole.log('end')")
+    == "start | mistake on line 2: a delay of more than 2,147,483,647 ms isn't part of the exercise language"
+}
+
+test "block takes no timer's id, and leaves a chain of 0 ms timers as it was" {
+  expect outcome("block(0); block(5); console.log(setTimeout(() => 0))") == "1"
+  expect outcome(
+    "for (let i = 0; i < 6; i++) \{ block(10); await sleep(0) } console.log(Date.now())"
+  ) == "64"
+}
+
+test "an exercise's own block is kept, wherever it's in scope" {
+  expect outcome(`
+    function block(user) { console.log("blocked", user, Date.now()) }
+    block(7)
+    block(8)
+    `)
+    == "blocked 7 0 | blocked 8 0"
+  expect outcome("const f = block => block(7); f(console.log); block(8); console.log(Date.now())")
+    == "7 | 8"
 }

@@ -14,9 +14,6 @@ pub type Queues<Job> {
   pub readonly timers_created: Int = 0,
 }
   claim @timers.is_valid()
-
-  // The clock never passes a timer that hasn't fired.
-  claim every timer in @timers.entries() { timer.key.due_ms >= @now_ms }
   claim every timer in @timers.entries() { timer.key.number < @timers_created }
 
   // Time never goes back.
@@ -58,6 +55,9 @@ pub fn Queues.cancel_timer(edit self, key: TimerKey) {
   _ = @timers.remove(key)
 }
 
+// A timer whose time goes by keeps its place, and fires late.
+pub fn Queues.pass_time(edit self, ms: Size) { @now_ms += ms }
+
 // Whether a timer is due after `ms`, and nothing else is left to run.
 pub fn Queues.has_only_timers_after(self, ms: Int) -> Bool {
   claim result
@@ -68,7 +68,7 @@ pub fn Queues.has_only_timers_after(self, ms: Int) -> Bool {
   @ready.is_empty() and @timers.first() is some(timer) and timer.key.due_ms > ms
 }
 
-// Removes the job that runs next. If that's a timer, the clock jumps to when it's due.
+// Removes the job that runs next. If that's a timer that isn't due yet, the clock jumps to then.
 pub fn Queues.take_next(edit self) -> Job? {
   // The run ends only when both queues are empty.
   claim (result is none) == (old @ready.is_empty() and old @timers.entries().is_empty())
@@ -80,22 +80,22 @@ pub fn Queues.take_next(edit self) -> Job? {
       and @now_ms == old @now_ms
   }
 
-  // Otherwise just one timer fires, exactly when it's due. Each one that's left is due later, or is
-  // due at the same time and was created later.
+  // Otherwise just one timer fires, exactly when it's due, or at once if it's late. Each one that's
+  // left is due later, or is due at the same time and was created later.
   claim if result is some(job) and old @ready.is_empty() {
     fired = (old @timers.entries())[0]
     identical(job, fired.value)
-      and @now_ms == fired.key.due_ms
+      and @now_ms == (if fired.key.due_ms < old @now_ms { old @now_ms } else { fired.key.due_ms })
       and @ready.is_empty()
       and sorted.are_same_entries(old @timers.entries(), [fired] + @timers.entries())
       and every left in @timers.entries() {
-        left.key.due_ms > @now_ms
-          or (left.key.due_ms == @now_ms and left.key.number > fired.key.number)
+        left.key.due_ms > fired.key.due_ms
+          or (left.key.due_ms == fired.key.due_ms and left.key.number > fired.key.number)
       }
   }
 
   if @ready.pop_front() is some(job) { return job }
   timer = try @timers.pop_first()
-  @now_ms = timer.key.due_ms
+  @now_ms = max(@now_ms, timer.key.due_ms)
   timer.value
 }

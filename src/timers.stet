@@ -38,6 +38,9 @@ fn delay_of(delay: Value) -> Size {
     else fail Fault.unsupported("a delay of more than {longest_delay_ms.with_commas()} ms")
 }
 
+// Slow work, which takes time without letting anything else run.
+fn Machine.block(edit self, passed: Value) { @queues.pass_time(delay_of(passed)) }
+
 fn Machine.queue_timer(edit self, id: Int) {
   timer = copy @timers[id]
   delay = Delay(timer.delay_ms, @last_chain_number)
