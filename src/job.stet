@@ -21,6 +21,9 @@ pub data Origin {
   cause: Cause,
 }
 
+// It's none unless the job is a timer's.
+pub fn Origin.due_ms(self) -> Int? { @cause.delay().map(delay => @time_ms + delay.real_ms()) }
+
 // A promise is known by the code that made it.
 pub type Cause =
   | timer_set(Delay)

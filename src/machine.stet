@@ -144,6 +144,7 @@ pub type Event = printed(line: Text) | noted(Note) | paused | finished
 pub type Note =
   | turn_started
   | waited(Span)
+  | blocked(ms: Size, call: Span)
   | cleared(timer: Span)
   | ignored(late_call: Span)
   | turn_ended

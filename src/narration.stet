@@ -32,13 +32,21 @@ fn describe_note(run: Machine, note: Note) -> Text {
     :turn_started => {
       gap = if run.turn_number == 1 { "" } else { "\n" }
       entry = explanation.indented(explanation.started(run), 2)
-      "{gap}Turn {run.turn_number}, at {run.queues.now_ms} ms: {entry}"
+      "{gap}Turn {run.turn_number}, at {run.queues.now_ms} ms: {entry}{lateness(run)}"
     }
     :waited(site) => "  Waits at {report.code_at(run, site)}"
+    :blocked(ms, call) => "  Blocks for {ms} ms at {report.code_at(run, call)}"
     :cleared(timer) => "  Clears the timer from line {timer.line}."
     :ignored(call) => "  Ignores a late call at {report.code_at(run, call)}"
     :turn_ended => "  Leaves {run.queues.ready.size} in the promise queue, and {run.queues.timers.size} in the timer queue."
   }
+}
+
+// A further line for the turn that has just started, if it's a late timer's.
+fn lateness(run: Machine) -> Text {
+  due_ms = run.running_origin?.due_ms() else return ""
+  late_ms = run.queues.now_ms - due_ms
+  if late_ms > 0 { "\n  Starts {late_ms} ms late: it was due at {due_ms} ms." } else { "" }
 }
 
 pub fn still_waiting(run: Machine, left: [Wait]) -> Text {

@@ -307,6 +307,66 @@ test "a finally that throws for want of stack isn't waiting" with scenarios {
   expect_lines(exercise, "since", "since turn 1, line 2: never.finally()")
 }
 
+test "a turn shows each block, and says how late its timer is" with scenarios {
+  exercise = `
+    setTimeout(n => { console.log("hi", n); block(5) }, 10, "Sana")
+    console.log("before")
+    block(50)
+    block(0)
+    `
+  shown = `
+    Turn 1, at 0 ms: the main script
+      Prints output line 1: "before"
+      Blocks for 50 ms at line 3: block(50)
+      Blocks for 0 ms at line 4: block(0)
+      Leaves 0 in the promise queue, and 1 in the timer queue.
+
+    Turn 2, at 50 ms: the timer from line 1: setTimeout(n => { console.log("hi", n); block(5) }, 10, "Sana")
+      Queued at 0 ms by turn 1,
+      because that set a timer for 10 ms.
+      It carries: Sana
+      Starts 40 ms late: it was due at 10 ms.
+      Prints output line 2: "hi Sana"
+      Blocks for 5 ms at line 1: block(5)
+      Leaves 0 in the promise queue, and 0 in the timer queue.
+
+    The exercise ended at 55 ms, with nothing left to run.
+    `
+  expect_trace(exercise, shown)
+}
+
+test "a block is shown with the time that it took, whatever called it" with scenarios {
+  exercise = `
+    block(); block(-5); block(
+      2.9)
+    ;[3].forEach(block)
+    Promise.resolve(4).then(block)
+    setTimeout(block, 1, 6)
+    `
+  expect_lines(
+    exercise,
+    "Blocks",
+    `
+      Blocks for 0 ms at line 1: block()
+      Blocks for 0 ms at line 1: block(-5)
+      Blocks for 2 ms at line 1: block( 2.9)
+      Blocks for 3 ms at line 3: [3].forEach(block)
+      Blocks for 4 ms at line 4: .then(block)
+      Blocks for 6 ms at line 5: setTimeout(block, 1, 6)
+      `,
+  )
+}
+
+test "a timer is late only if it starts after it's really due" with scenarios {
+  exercise = `
+    for (let i = 0; i < 5; i++) await sleep(0)
+    let slowed = sleep(0); block(4); await slowed
+    slowed = sleep(0); block(5); await slowed
+    queueMicrotask(() => {}); block(1)
+    `
+  expect_lines(exercise, "Starts", "Starts 1 ms late: it was due at 8 ms.")
+}
+
 fn whole_trace(model: Model) -> CommandResult {
   var parts = sections(model.taken)
   ended_at = model.taken[model.taken.size - 1].turn.time

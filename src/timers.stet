@@ -39,7 +39,11 @@ fn delay_of(delay: Value) -> Size {
 }
 
 // Slow work, which takes time without letting anything else run.
-fn Machine.block(edit self, passed: Value) { @queues.pass_time(delay_of(passed)) }
+fn Machine.block(edit self, passed: Value) {
+  ms = delay_of(passed)
+  @queues.pass_time(ms)
+  @note(:blocked(ms, @site))
+}
 
 fn Machine.queue_timer(edit self, id: Int) {
   timer = copy @timers[id]
