@@ -104,7 +104,7 @@ pub fn trace_run(text: Str, until_ms: Int?) -> Bool {
     if narrator.describe(exercise, event) is some(lines) { Console.print(lines) }
     if event is :noted(:turn_ended)
         and until_ms is some(ms)
-        and exercise.queues.has_only_timers_after(ms) {
+        and exercise.queues.next_starts_after(ms) {
       print_section("Stopped after {ms} ms.")
       print_section(explanation.listing(exercise, :by_number))
       return true

@@ -14,7 +14,7 @@ type Command =
   | trace(exercise: cli.File, TraceOptions)  // show the run, turn by turn
 
 data TraceOptions {
-  until: WholeNumber?,  // run only the turns at this time or earlier
+  until: WholeNumber?,  // run only the turns that start by this time
   why: LineNumber?,     // show only the turns that lead to this line of the output
 } where until is none or why is none, "--until and --why can't be used together"
 

@@ -486,6 +486,54 @@ test "--until doesn't run a later turn, and lists no waits" with scenarios {
   expect_trace("await sleep(8); console.log('%d', 1)", shown, options: "--until 7")
 }
 
+test "--until leaves out a promise callback that a block has put off" with scenarios {
+  exercise = `
+    block(30)
+    queueMicrotask(() => console.log("saved"))
+    console.log("sorted")
+    `
+  shown = `
+    Turn 1, at 0 ms: the main script
+      Blocks for 30 ms at line 1: block(30)
+      Prints output line 1: "sorted"
+      Leaves 1 in the promise queue, and 0 in the timer queue.
+
+    Stopped after 20 ms.
+
+    Promise queue, with the next to run first:
+      1. the callback from line 2: queueMicrotask(() => console.log("saved"))
+         Queued at 30 ms by turn 1,
+         because that called queueMicrotask.
+
+    Timer queue: empty
+    `
+  expect_trace(exercise, shown, options: "--until 20")
+}
+
+test "--until goes by when a late timer starts, and not when it was due" with scenarios {
+  shown = `
+    Turn 1, at 0 ms: the main script
+      Blocks for 30 ms at line 1: block(30)
+      Leaves 0 in the promise queue, and 1 in the timer queue.
+
+    Stopped after 29 ms.
+
+    Promise queue: empty
+
+    Timer queue, with the next to run first:
+      1. due at 10 ms, the timer from line 1: sleep(10)
+         Queued at 0 ms by turn 1,
+         because that set a timer for 10 ms.
+    `
+  expect_trace("sleep(10); block(30)", shown, options: "--until 29")
+}
+
+test "--until ends as usual if the last turn starts in time, however late it ends" with scenarios {
+  with_exercise("setTimeout(() => \{ block(30); throw 1 }, 10); block(20)", () => {
+    expect run_command("trace a.js --until 20") == run_command("trace a.js")
+  })
+}
+
 test "--until takes a number of any size" with scenarios {
   with_exercise("failingRequest('/a', 2147483647)", () => {
     expect run_command("trace a.js --until {"9".repeat(30)}") == run_command("trace a.js")

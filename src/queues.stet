@@ -58,14 +58,18 @@ pub fn Queues.cancel_timer(edit self, key: TimerKey) {
 // A timer whose time goes by keeps its place, and fires late.
 pub fn Queues.pass_time(edit self, ms: Size) { @now_ms += ms }
 
-// Whether a timer is due after `ms`, and nothing else is left to run.
-pub fn Queues.has_only_timers_after(self, ms: Int) -> Bool {
+// Whether a job is left to run, and the next would start after `ms`.
+pub fn Queues.next_starts_after(self, ms: Int) -> Bool {
   claim result
-    == (@ready.is_empty()
-      and not @timers.entries().is_empty()
-      and every timer in @timers.entries() { timer.key.due_ms > ms })
+    == if @ready.is_empty() {
+      not @timers.entries().is_empty()
+        and (@now_ms > ms or every timer in @timers.entries() { timer.key.due_ms > ms })
+    } else {
+      @now_ms > ms
+    }
 
-  @ready.is_empty() and @timers.first() is some(timer) and timer.key.due_ms > ms
+  if not @ready.is_empty() { return @now_ms > ms }
+  @timers.first() is some(timer) and max(@now_ms, timer.key.due_ms) > ms
 }
 
 // Removes the job that runs next. If that's a timer that isn't due yet, the clock jumps to then.
