@@ -8,7 +8,7 @@ import ./machine { Machine }
 pub type Difference {
   running: Turn,
   is_mid_turn: Bool,  // The line before the difference came from this turn too.
-  now_ms: Int,
+  due_ms: Int?,  // When that turn was due, if it's a timer's. The clock may be past that.
   places: Map<Int, Place>,  // By a turn's id.
 }
 
@@ -25,7 +25,7 @@ pub fn Difference.new(run: Machine, is_mid_turn: Bool) -> Difference {
     places[job.turn.id] = :timer(position, key.due_ms)
   }
 
-  Difference { running: run.running, is_mid_turn, now_ms: run.queues.now_ms, places }
+  Difference { running: run.running, is_mid_turn, due_ms: run.running_origin?.due_ms(), places }
 }
 
 table Rule        | wording: Str {
@@ -47,7 +47,7 @@ fn Difference.rule(self, later: Turn, origin: Origin?) -> Rule {
     :ready(_) | :timer(_, _) if is_under_way => :not_interrupted
     :ready(_) => :oldest_first
     :timer(_, _) if @running.label.kind is not :timer(_) => :promises_first
-    :timer(_, due_ms) => if due_ms == @now_ms { :creation_order } else { :earliest_first }
+    :timer(_, due_ms) => if due_ms == @due_ms { :creation_order } else { :earliest_first }
   }
 }
 

@@ -741,6 +741,53 @@ test "a callback that isn't a function takes a turn, and passes the outcome on" 
   })
 }
 
+test "check shows a timer that's overdue, with the time that it was due" with scenarios {
+  exercise = `
+    setTimeout(() => console.log("timer"), 10)
+    console.log("before")
+    block(50)
+    console.log("after")
+    `
+  answer = `
+    The first difference is at line 2 of the output, after "before".
+      You predicted: "timer"
+      It printed:    "after"
+
+    Running now, at 50 ms:
+      the main script
+      It has reached line 4: console.log("after")
+
+    Promise queue: empty
+
+    Timer queue, with the next to run first:
+      1. due at 10 ms, the timer from line 1: setTimeout(() => console.log("timer"), 10)
+         Queued at 0 ms by the main script,
+         because that set a timer for 10 ms.
+
+    Why not "timer"?
+      It's printed later, as line 3 of the output, at 50 ms.
+      It comes from the timer from line 1, which is number 1 in the timer queue.
+      A running function is interrupted only where it waits, so what's running now finishes first.
+    `
+  expect_wrong(exercise, "before\ntimer\nafter\n", answer)
+}
+
+test "two timers tie if they're due together, whatever the clock says" with scenarios {
+  (before, during) = each((0, 0), (40, 0), (0, 40), (25, 25))
+  exercise = """
+    setTimeout(console.log, 50, "later")
+    setTimeout(() => \{ block({during}); console.log("first") }, 10)
+    setTimeout(console.log, 10, "tied")
+    block({before + 10})
+    """
+  with_exercise("", () => {
+    expect why_not(exercise, "tied")
+      .ends_with("Timers that are due at the same time fire in the order that they were created.")
+    expect why_not(exercise, "later")
+      .ends_with("Timers fire in the order that they're due, and not the order that they were set.")
+  })
+}
+
 test "a slowed timer in the queue has its real due time, and says why" with scenarios {
   exercise = `
     function again(n) {
