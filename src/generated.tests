@@ -37,6 +37,7 @@ pub type Action =
   // It clears itself as its last round starts.
   | set_interval(handle: Int, ms: Int, Function, rounds: Int)
   | clear_timer(handle: Int)
+  | block(ms: Int)
 
 pub type Operand = number(Int) | promise(slot: Int)
 
@@ -66,14 +67,16 @@ const header_lines = gate_count + 1
 // Code at this depth holds no more blocks.
 const deepest = 3
 
-type Generator { rng: random.Rng, delays: List<Int>, line: Int = header_lines }
+type Generator { rng: random.Rng, delays: List<Int>, is_slow: Bool, line: Int = header_lines }
 
 // Where code is being generated.
 data Context { depth: Int = 0, can_wait: Bool = true, can_return: Bool = false }
 
 pub fn exercise(seed: u64) -> Body {
-  // With so few delays, timers are often due together.
-  var generator = Generator { rng: random.new(seed), delays: [0, 5, 10] }
+  // With so few delays, timers are often due together. Half of the exercises do slow work.
+  var rng = random.new(seed)
+  is_slow = rng.below(2) == 0
+  var generator = Generator { rng, delays: [0, 5, 10], is_slow }
   if generator.rng.below(3) > 0 { return generator.body(Context {}) }
 
   // The rest start some way into a chain of 0 ms timers. Their other delays end a chain before,
@@ -96,6 +99,7 @@ fn Generator.body(edit self, context: Context) -> Body {
     @line += 1
     line = @line
     body.push(Statement { line, action: @action(context) })
+    if @is_slow and @rng.below(4) == 0 { body.push(@block()) }
     body.push(@print())
   }
 
@@ -112,6 +116,13 @@ fn Generator.body(edit self, context: Context) -> Body {
 fn Generator.print(edit self) -> Statement {
   @line += 1
   Statement { line: @line, action: :print(@line) }
+}
+
+// It takes as long as a timer might, so it often ends just as one is due.
+fn Generator.block(edit self) -> Statement {
+  @line += 1
+  ms = @delay()
+  Statement { line: @line, action: :block(ms) }
 }
 
 fn Generator.function(edit self, outer: Context, must_be_async: Bool = false) -> Function {
@@ -227,6 +238,7 @@ pub fn Statement.code(self) -> Text {
     :set_interval(_, ms, function, _) =>
       "setInterval({function.code(" if (--left === 0) clearInterval(id);")}, {ms})"
     :clear_timer(handle) => "clearTimeout(t[{handle}])"
+    :block(ms) => "block({ms})"
   }
 }
 

@@ -878,10 +878,10 @@ fn is_true_cause(
     "All ready promise callbacks run before the next timer." =>
       is_queued and queues is (some(:promises), some(:timers))
     "Timers fire in the order that they're due, and not the order that they were set." =>
-      is_queued and queues is (some(:timers), some(:timers)) and running.time < later.time
+      is_queued and queues is (some(:timers), some(:timers)) and running.due < later.due
     "Timers that are due at the same time fire in the order that they were created." => is_queued
       and queues is (some(:timers), some(:timers))
-      and running.time == later.time
+      and running.due == later.due
       and running.number < later.number
     "Nothing can run until it has joined a queue and reached the front." => not is_queued
     else => false
@@ -911,7 +911,8 @@ fn expect_true_of_later_line(answer: Str, model: Model, at: Int, found: Int) {
     expect lines.pop() == "To see the turns that lead to it, use trace with --why {found + 1}."
   }
 
-  expect lines[0] == "It's printed later, as line {found + 1} of the output, at {later.time} ms."
+  expect lines[0]
+    == "It's printed later, as line {found + 1} of the output, at {model.snapshots[found].now} ms."
   expect lines[1..lines.size - 1].join("\n") == whereabouts(later, model.snapshots[at])
   is_mid_turn = model.snapshots.get(at - 1)?.running.number == running.number
   expect is_true_cause(lines[lines.size - 1], running, later, is_queued, is_mid_turn)

@@ -93,6 +93,7 @@ pub type Model {
   pub output: List<Text> = [],
   pub snapshots: List<Snapshot> = [],  // One for each line of the output.
   pub taken: List<Taken> = [],         // Every turn, in the order that they ran.
+  pub now: Int = 0,
   running: Turn,
   running_interval: Timer? = none,
   fired: List<Turn> = [],  // The timers, in the order that they fired.
@@ -131,8 +132,9 @@ pub fn Model.new(exercise: Body) -> Model {
 
   loop {
     while not model.ready.is_empty() { model.take_turn(model.ready.remove(0)) }
-    earliest = model.timers.map(timer => timer.turn.time).min() else return model
-    at = model.timers.find_where(timer => timer.turn.time == earliest) else panic("it's there")
+    earliest = model.timers.map(timer => timer.turn.due).min() else return model
+    at = model.timers.find_where(timer => timer.turn.due == earliest) else panic("it's there")
+    if model.now < earliest { model.now = earliest }
     model.take_turn(model.timers.remove(at))
   }
 }
@@ -140,7 +142,7 @@ pub fn Model.new(exercise: Body) -> Model {
 // The queues as the line at index `at` is printed, or at the end if there's no such line.
 pub fn Model.queues_at(self, at: Int) -> Text {
   @snapshots.get(at)?.description() else """
-    The exercise ended at {@running.time} ms, with nothing left to run.
+    The exercise ended at {@now} ms, with nothing left to run.
 
     Promise queue: empty
 
@@ -179,14 +181,15 @@ fn Model.take_turn(edit self, entry: Entry) {
   @running = entry.turn
   if entry.turn.role is :timer { @fired.push(entry.turn) }
   @running_interval = if entry.work is :fire(timer) and timer.is_interval { timer } else { none }
-  @taken.push(Taken { turn: entry.turn })
+  @taken.push(Taken { turn: entry.turn, start: @now })
   @do_work(entry)
   @record("Leaves {@ready.size} in the promise queue, and {@timers.size} in the timer queue.")
+  @taken[@taken.size - 1].ready_left = @ready.map(each => each.turn)
   @taken[@taken.size - 1].timers_left = @timer_queue()
 }
 
 fn Model.timer_queue(self) -> List<Turn> {
-  @timers.map(entry => entry.turn).sorted_by(turn => turn.time)
+  @timers.map(entry => entry.turn).sorted_by(turn => turn.due)
 }
 
 fn Model.record(edit self, deed: Str) { @taken[@taken.size - 1].deeds.push(deed) }
@@ -311,10 +314,11 @@ fn Model.perform(edit self, statement: Statement, edit call: Call) -> Ending? {
   site = Site(line, statement.code())
   match statement.action {
     :print(number) => {
-      printed = "{number} at {@running.time} with {call.v.shown()}"
+      printed = "{number} at {@now} with {call.v.shown()}"
       @output.push(printed)
       @record("Prints output line {@output.size}: \"{printed}\"")
       @snapshots.push(Snapshot {
+        now: @now,
         running: @running,
         reached: site,
         ready: @ready.map(entry => entry.turn),
@@ -355,6 +359,10 @@ fn Model.perform(edit self, statement: Statement, edit call: Call) -> Ending? {
     :set_timeout(handle, ms, function) => @start_timer(handle, function, site, ms, rounds: none)
     :set_interval(handle, ms, function, rounds) => @start_timer(handle, function, site, ms, rounds)
     :clear_timer(handle) => if copy @handles[handle] is some(id) { @clear(id) }
+    :block(ms) => {
+      @now += ms
+      @record("Blocks for {ms} ms at {site.quoted()}")
+    }
   }
 
   none
@@ -463,7 +471,7 @@ fn Model.combine(edit self, combinator: Combinator, operands: [Operand], site: S
 
 fn Model.failure(edit self, reason: Value, site: Site) -> Failure {
   @failures += 1
-  Failure { reason, site, time: @running.time, number: @failures }
+  Failure { reason, site, time: @now, number: @failures }
 }
 
 fn Model.new_promise(edit self, site: Site) -> Int {
@@ -545,7 +553,7 @@ fn Model.set_timer(edit self, ms: Int, work: Work, is_repeat: Bool = false) {
   if ms == 0 {
     number = if @fired.last()?.chain_number is some(previous) { previous + 1 } else { 1 }
     turn.chain_number = number
-    if number >= 6 { turn.time += 4 }
+    if number >= 6 { turn.due += 4 }
   }
 
   @timers.push(Entry { turn, work, outcome })
@@ -559,8 +567,8 @@ fn Model.new_turn(edit self, work: Work, cause: Str, outcome: Outcome, ms: Int) 
     site: @site_of(work),
     number: @turns_queued,
     lines_before: @output.size,
-    time: @running.time + ms,
-    origin: Origin { time: @running.time, by: @running.name(), by_number: @running.number, cause },
+    due: @now + ms,
+    origin: Origin { time: @now, by: @running.name(), by_number: @running.number, cause },
     carries: if carried is :undefined { none } else { carried.shown() },
   }
 }

@@ -33,7 +33,7 @@ pub data Turn {
   site: Site,
   number: Int = 0,        // Turns are numbered as they join a queue.
   lines_before: Int = 0,  // How many lines had been printed by then.
-  time: Int = 0,          // When it runs.
+  due: Int = 0,           // It runs then or later. Only a timer is due after it was queued.
   origin: Origin? = none,
   chain_number: Int? = none,  // Only a 0 ms timer has one.
   carries: Text? = none,
@@ -50,7 +50,7 @@ pub fn Turn.description(self) -> List<Text> {
     "Queued at {origin.time} ms by {origin.by},",
     "because {origin.cause}.",
   ]
-  if @chain_number is some(number) and @time > origin.time {
+  if @chain_number is some(number) and @due > origin.time {
     lines.push("It's number {number} in a chain of 0 ms timers, so it waits 4 ms.")
   }
 
@@ -64,8 +64,15 @@ fn Turn.entry(self) -> List<Text> {
   lines
 }
 
-// A turn that has run, a sentence for each thing that it did, and the timer queue after it.
-pub data Taken { turn: Turn, deeds: List<Text> = [], timers_left: List<Turn> = [] }
+// A turn that has run, when it started, a sentence for each thing that it did, and the queues after
+// it.
+pub data Taken {
+  turn: Turn,
+  start: Int,
+  deeds: List<Text> = [],
+  ready_left: List<Turn> = [],
+  timers_left: List<Turn> = [],
+}
 
 // Where the turn that queued this one is in the run, counting from 0.
 pub fn Turn.queuer(self, run: [Taken]) -> Int? {
@@ -83,22 +90,32 @@ fn Turn.traced(self, run: [Taken]) -> Turn {
 pub fn sections(run: [Taken]) -> List<Text> {
   List.filled_by(run.size, at => {
     turn = run[at].turn.traced(run)
-    "Turn {at + 1}, at {turn.time} ms: {(turn.entry() + run[at].deeds).join("\n  ")}"
+    start = run[at].start
+    var lines = turn.entry()
+    if turn.role is :timer and start != turn.due {
+      lines.push("Starts {start - turn.due} ms late: it was due at {turn.due} ms.")
+    }
+
+    "Turn {at + 1}, at {start} ms: {(lines + run[at].deeds).join("\n  ")}"
   })
 }
 
-// How a trace shows the timer queue after the last of these turns, or none if that's empty.
-pub fn timers_left(run: [Taken]) -> Text? {
-  left = run[run.size - 1].timers_left
-  if left.is_empty() { none } else { listing("Timer queue", left.map(turn => turn.traced(run))) }
+// How a trace shows both queues after the last of these turns.
+pub fn queues_left(run: [Taken]) -> Text {
+  latest = run[run.size - 1]
+  """
+    {listing("Promise queue", latest.ready_left.map(turn => turn.traced(run)))}
+
+    {listing("Timer queue", latest.timers_left.map(turn => turn.traced(run)))}
+    """
 }
 
 // What's where as a line is printed. Each queue is in the order that it will run.
-pub data Snapshot { running: Turn, reached: Site, ready: List<Turn>, timers: List<Turn> }
+pub data Snapshot { now: Int, running: Turn, reached: Site, ready: List<Turn>, timers: List<Turn> }
 
 pub fn Snapshot.description(self) -> Text {
   """
-    Running now, at {@running.time} ms:
+    Running now, at {@now} ms:
       {@running.description().join("\n  ")}
       It has reached {@reached.quoted()}
 
@@ -124,7 +141,7 @@ fn listing(title: Str, turns: [Turn]) -> Text {
   var text = "{title}, with the next to run first:"
   for index, turn in turns {
     marker = "  {index + 1}. "
-    due = if turn.role is :timer { "due at {turn.time} ms, " } else { "" }
+    due = if turn.role is :timer { "due at {turn.due} ms, " } else { "" }
     text.add("\n{marker}{due}{turn.entry().join("\n{" ".repeat(marker.size)}")}")
   }
 

@@ -3,7 +3,7 @@ import server/scenarios { CommandResult, run_command }
 import ./generated
 import ./main
 import ./model as plain { Model }
-import ./model_turns { sections, timers_left }
+import ./model_turns { queues_left, sections }
 
 fn with_exercise(text: Str, scene: fn()) {
   scenarios.run(main.main, autostart: false, files: [("a.js", text)], scene)
@@ -369,8 +369,7 @@ test "a timer is late only if it starts after it's really due" with scenarios {
 
 fn whole_trace(model: Model) -> CommandResult {
   var parts = sections(model.taken)
-  ended_at = model.taken[model.taken.size - 1].turn.time
-  parts.push("The exercise ended at {ended_at} ms, with nothing left to run.")
+  parts.push("The exercise ended at {model.now} ms, with nothing left to run.")
   if model.waiting_report() is some(listed) { parts.push(listed) }
   failures = model.unhandled_report()
   if failures is some(listed) { parts.push(listed) }
@@ -559,12 +558,13 @@ test "--until shows the model's turns up to that time, unchanged" (seed: u64) wi
   exercise = generated.exercise(seed)
   model = Model(exercise)
   with_exercise(generated.text_of(exercise), () => {
-    for ms in 0..=model.taken[model.taken.size - 1].turn.time + 1 {
-      shown = model.taken.filter(taken => taken.turn.time <= ms)
-      expected = match timers_left(shown) {
-        none => whole_trace(model)
-        some(timers) => CommandResult {
-          stdout: "{sections(shown).join("\n\n")}\n\nStopped after {ms} ms.\n\nPromise queue: empty\n\n{timers}\n",
+    for ms in 0..=model.now + 1 {
+      shown = model.taken.filter(taken => taken.start <= ms)
+      expected = if shown.size == model.taken.size {
+        whole_trace(model)
+      } else {
+        CommandResult {
+          stdout: "{sections(shown).join("\n\n")}\n\nStopped after {ms} ms.\n\n{queues_left(shown)}\n",
         }
       }
 
