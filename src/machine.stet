@@ -53,11 +53,21 @@ pub type Machine {
   // only lends a frame, and its callers answer for what they do with it.
   claim every method except [frame] { extends(@uncaught, old @uncaught) }
 
-  // No step of an exercise moves the clock, or changes which turn is said to be running, or which
-  // timer fired last.
+  // The clock never goes back.
+  claim every method except [frame] { @queues.now_ms >= old @queues.now_ms }
+
+  // A step of an exercise moves it by just the time that it blocks for.
   claim every method except [frame, advance, start_next_job] {
-    @queues.now_ms == old @queues.now_ms
-      and @running == old @running
+    Queues.pass_time.calls.size <= 1
+      and (Queues.pass_time called or @queues.now_ms == old @queues.now_ms)
+      and every Queues<Job>.pass_time(_, ms) returned _ {
+        @queues.now_ms == old @queues.now_ms + ms
+      }
+  }
+
+  // No step changes which turn is said to be running, or which timer fired last.
+  claim every method except [frame, advance, start_next_job] {
+    @running == old @running
       and @turn_number == old @turn_number
       and @running_origin == old @running_origin
       and @last_chain_number == old @last_chain_number
@@ -205,6 +215,7 @@ pub fn Machine.new(text: Str, is_traced: Bool = false) -> Machine {
 // all. Fails if it reaches something that the language leaves out.
 pub fn Machine.advance(edit self, pause_at: Int? = none) -> Event {
   claim never uses Queues.take_next except [Machine.start_next_job]
+  claim never uses Queues.pass_time except [Machine.block]
 
   // Nothing settles a promise without waking its waiters, or takes a timer out unasked.
   claim never uses Promises.settle except [Machine.settle]

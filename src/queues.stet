@@ -39,6 +39,11 @@ pub fn Queues.add_timer(edit self, delay_ms: Size, take job: Job) -> TimerKey {
     value: old job,
   })
 
+  // It can't keep a timer that's already due waiting any longer.
+  claim every timer in old @timers.entries() {
+    if timer.key.due_ms <= @now_ms { timer.key < result }
+  }
+
   claim identical(@ready, old @ready) and @now_ms == old @now_ms
 
   key = TimerKey { due_ms: @now_ms + delay_ms, number: @timers_created }
@@ -56,7 +61,12 @@ pub fn Queues.cancel_timer(edit self, key: TimerKey) {
 }
 
 // A timer whose time goes by keeps its place, and fires late.
-pub fn Queues.pass_time(edit self, ms: Size) { @now_ms += ms }
+pub fn Queues.pass_time(edit self, ms: Size) {
+  claim @now_ms == old @now_ms + ms
+  claim identical(@ready, old @ready) and identical(@timers, old @timers)
+
+  @now_ms += ms
+}
 
 // Whether a job is left to run, and the next would start after `ms`.
 pub fn Queues.next_starts_after(self, ms: Int) -> Bool {
@@ -96,6 +106,11 @@ pub fn Queues.take_next(edit self) -> Job? {
         left.key.due_ms > fired.key.due_ms
           or (left.key.due_ms == fired.key.due_ms and left.key.number > fired.key.number)
       }
+  }
+
+  // `next_starts_after` said truly when this job would start.
+  claim every ms: Int {
+    (old self).next_starts_after(ms) == (result is not none and @now_ms > ms)
   }
 
   if @ready.pop_front() is some(job) { return job }

@@ -40,12 +40,27 @@ fn delay_of(delay: Value) -> Size {
 
 // Slow work, which takes time without letting anything else run.
 fn Machine.block(edit self, passed: Value) {
+  // The clock moves by exactly the delay that was read, or not at all if that's refused.
+  claim if succeeds {
+    last delay_of returned delay_ms and @queues.now_ms == old @queues.now_ms + delay_ms
+  } else {
+    @queues.now_ms == old @queues.now_ms
+  }
+
+  // No timer is set, fired or lost, and no promise callback either.
+  claim identical(@queues.timers, old @queues.timers)
+    and identical(@queues.ready, old @queues.ready)
+
   ms = delay_of(passed)
   @queues.pass_time(ms)
   @note(:blocked(ms, @site))
 }
 
 fn Machine.queue_timer(edit self, id: Int) {
+  // Once it has left the queue, its origin still says when it was due.
+  claim last Queues<Job>.add_timer(_, _, queued) returned key
+    and queued.origin.due_ms() == key.due_ms
+
   timer = copy @timers[id]
   delay = Delay(timer.delay_ms, @last_chain_number)
   cause: Cause = if timer.key is none { :timer_set(delay) } else { :interval_repeats(delay) }
