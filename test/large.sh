@@ -64,3 +64,18 @@ echo >> out
 sed '/^The exercise ended/,$d' whole | cmp out -
 timeout 60 "$PROGRAM" trace exercise.js --until 99999 > out
 [ "$(grep -c '^Turn ' out)" = 199999 ]
+
+# 100,000 timers are all late, and each makes the rest later by the longest block that's allowed.
+cat > exercise.js <<'END'
+for (let i = 1; i <= 100000; i++) setTimeout(block, i, 2147483647)
+while (Date.now() < 1000000) block(10)
+END
+timeout 60 "$PROGRAM" trace exercise.js > out
+[ "$(grep -c '^  Blocks for ' out)" = 200000 ]
+[ "$(grep -c '^  Starts .* ms late' out)" = 100000 ]
+grep -Fx 'The exercise ended at 214748365700000 ms, with nothing left to run.' out
+
+# Slow promise callbacks that never let up are stopped by --until.
+echo 'while (true) { block(1); await 0 }' > exercise.js
+timeout 60 "$PROGRAM" trace exercise.js --until 100000 > out
+[ "$(grep -c '^Turn ' out)" = 100001 ]
