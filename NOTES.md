@@ -1,7 +1,9 @@
 # Notes
 
 ## Open questions
-None.
+- Should the clock have a limit? Today it has none. Past 2^53 ms, which takes four million of the longest `block`,
+  `Date.now()` rounds as any JavaScript number does, though the times in a trace or an explanation stay exact. At
+  2^63 ms, which takes four billion of them, the run crashes.
 
 ## Rules that must always hold
 1. A promise settles at most once.
