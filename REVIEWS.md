@@ -64,3 +64,66 @@
   predictions with a BOM, CR LF or UTF-16, and `run` piped into `check`.
 
 No JavaScript engine was run, so what's said of JavaScript comes from its standard's rules.
+
+## 2027-01-07, a second review, at d1a6274
+
+No new wrong answer was found. Both bugs are slow cases that resemble bugs 2 and 3 above, but take other inputs.
+
+### Bugs, worst first
+
+**4. An endless interval that adds to a string hangs in silence.**
+
+    let log = ""; setInterval(() => { log += "tick " }, 10)
+
+- Right: the warning that it may never end, which NOTES.md promises after "a few seconds". With `n += 1` in the
+  callback, it comes after 1.4 s. Unlike bug 3, this never reads a length.
+- Seen: `run` had said nothing after 8 minutes, when it was stopped.
+
+**5. `check` takes a minute and a half when many queued callbacks carry one long list.** The prediction is `x`.
+
+    const users = []
+    for (let id = 0; id < 30000; id++) users.push({ id })
+    const cached = Promise.resolve(users)
+    for (let id = 0; id < 30000; id++) cached.then(all => all[id])
+    console.log("end")
+
+- Right: under a second, since an entry shows only 64 columns of what it carries. `run` takes 0.2 s, and so does an
+  explanation of as many lines if the promise holds `1` instead.
+- Seen: `check` takes 92 s, and 11 s with 10,000 of each.
+
+### Gaps, for the owner to decide
+- **No command shows a throw in an exercise that never ends,** even if the throw is why it doesn't. Here the forgotten
+  `await` throws a TypeError on line 3, so the interval is never cleared:
+
+      const spinner = setInterval(() => console.log("loading"), 100)
+      const users = request("users", 250, ["Sana"])
+      users.forEach(u => console.log(u))
+      clearInterval(spinner)
+
+  `run` prints `loading` for ever, and its warning names only the timer. `trace --until 200` shows turn 1 as if it
+  had run to its end, lists no failure, and exits with 0. That's as README.md says, since failures are listed only
+  when a run finishes. Should a trace say where a turn throws, or should `--until` list the failures so far?
+- **An endless exercise can fill memory within seconds,** since it isn't stopped. Each of these was ended by hand at
+  3 GB. Should there be a limit?
+  - `setInterval(() => { throw new Error("x") }, 1)` got there in 8 s, and
+    `function tick() { setInterval(tick, 10) } tick()` in 7 s. Both gave the warning.
+  - `let log = ""; setInterval(() => { log += log + "tick" }, 10)` got there in 6 s, with no warning.
+- **Lines that look the same can be called different, with no hint why.** That happens if the prediction has a
+  no-break space for a space, or spells Urdu's آ as U+0627 U+0653 where the exercise has U+0622. `check` shows two
+  lines that look alike, and says, "The exercise never prints that line." Should it match them, or name the character?
+- **A TypeError's message can differ from an engine's, and a learner has to predict it.** After a forgotten `await`,
+  `try { users.map(f) } catch (e) { console.log(e.message) }` prints `undefined is not a function`, where Node.js is
+  known to print `users.map is not a function`. The standard leaves the wording open. Should LANGUAGE.md warn of it?
+
+### Tried, with no bug found
+- The language itself, which README.md says is tested by examples alone. 12,245 generated exercises, of 225,000
+  output lines in all, were compared with a separate interpreter written for this review. They mixed operators,
+  assignments, scopes, closures in loops, jumps through `try` and `finally`, `await` inside expressions, odd line
+  breaks and comments, and forced garbage collections. `run` and `trace` agreed with it on every line, time and exit
+  code, and `run` on how many failures were left unhandled.
+- By hand: comments and templates that look like code, hoisting, keywords as keys, arrays that change during
+  `forEach`, values that hold themselves, recursion at its limit, and the causes given in a dozen explanations,
+  traces and reports.
+- 200,000 to 2,000,000 objects, keys, cleared timers, races, waiting functions and failures. Each took under 9 s.
+
+No JavaScript engine was run.
