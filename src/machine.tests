@@ -620,6 +620,32 @@ test "no let or const can be read by the code that gives it its value" {
     == "unhandled on line 1: ReferenceError: Cannot access 'n' before initialization"
 }
 
+test "typeof a loop's variable is undefined after the loop" {
+  expect outcome(`
+    for (let i = 0; i < 2; i++) setTimeout(() => console.log(i), 0)
+    console.log(typeof i)
+    console.log("end")
+    `)
+    == "undefined | end | 0 | 1"
+}
+
+test "typeof throws for a property of a name that's out of scope, and before a declaration" {
+  expect outcome(`
+    async function load() { const user = await request("Sana", 10); console.log(typeof user) }
+    load().then(() => console.log(typeof user, typeof (user))).catch(e => console.log("failed"))
+    try { typeof user.name } catch (e) { console.log("property", e.name) }
+    try { console.log(user) } catch (e) { console.log("read", e.name) }
+    try { typeof later } catch (e) { console.log("early", e.name) }
+    let later = 1
+    `)
+    == "property ReferenceError | read ReferenceError | early ReferenceError | string | undefined undefined"
+}
+
+test "typeof a name that's declared nowhere is refused" {
+  expect outcome("console.log('a')\nconsole.log(typeof usre)")
+    == "mistake on line 2: `usre` isn't declared, and isn't built in"
+}
+
 test "no built-in function can be replaced, but an exercise's own of the same name can" {
   name =
     each("console.log", "Date.now", "setTimeout", "queueMicrotask", "sleep", "request", "block")
