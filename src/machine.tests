@@ -646,6 +646,54 @@ test "typeof a name that's declared nowhere is refused" {
     == "mistake on line 2: `usre` isn't declared, and isn't built in"
 }
 
+// Where `n` is declared, as seen from the code that replaces HERE. `kind` is what `typeof n` gives
+// there, or none if the declaration has yet to run.
+table Placement  | code: Str                              | is_in_scope: Bool | kind: Str? {
+  earlier        | "let n = 1; HERE"                      | true              | "number"
+  unset          | "let n; HERE"                          | true              | "undefined"
+  later_let      | "HERE; let n = 1"                      | true              | none
+  later_const    | "HERE; const n = 1"                    | true              | none
+  later_var      | "HERE; var n = 1"                      | true              | "undefined"
+  later_function | "HERE; function n() \{}"               | true              | "function"
+  hiding         | "let n = 1; \{ HERE; let n }"          | true              | none
+  hidden         | "let n = 1; \{ let n = 'a' } HERE"     | true              | "number"
+  loop_var       | "for (var n of [1]) \{} HERE"          | true              | "number"
+  earlier_block  | "\{ let n = 1 } HERE"                  | false             | "undefined"
+  later_block    | "HERE; \{ const n = 1 }"               | false             | "undefined"
+  loop_let       | "for (let n = 0; n < 1; n++) \{} HERE" | false             | "undefined"
+  loop_item      | "for (const [n] of [[1]]) \{} HERE"    | false             | "undefined"
+  parameter      | "(n => n)(1); HERE"                    | false             | "undefined"
+  inner_var      | "(() => \{ var n = 1 })(); HERE"       | false             | "undefined"
+  caller         | "function f() \{ HERE } (n => f())(1)" | false             | "undefined"
+  own_name       | "(function n() \{})(); HERE"           | false             | "undefined"
+  caught         | "try \{ throw 1 } catch (n) \{} HERE"  | false             | "undefined"
+}
+
+fn Placement.outcome_of(self, expression: Str) -> Text {
+  outcome(@code.replace("HERE", "console.log({expression})"))
+}
+
+const too_early = "unhandled on line 1: ReferenceError: Cannot access 'n' before initialization"
+
+test "typeof a name throws only before its declaration has run, wherever that is" {
+  placement = each(Placement.all)
+  asked = each("typeof n", "typeof (n)", "typeof ((n))", "(() => typeof n)()", "typeof n + ''")
+  expect placement.outcome_of(asked) == (placement.kind else too_early)
+}
+
+test "any other use of a name throws if it's out of scope too, even under typeof" {
+  placement = each(Placement.all)
+  use = each("n.a", "n()", "[n]", "\{ n }", "n || 0", "0 || n", "!n", "-n", "n = 1", "n++")
+  result = placement.outcome_of(each("n", "typeof ({use})"))
+  if not placement.is_in_scope {
+    expect result == "unhandled on line 1: ReferenceError: n is not defined"
+  } else if placement.kind is none {
+    expect result == too_early
+  } else {
+    expect not result.contains("ReferenceError")
+  }
+}
+
 test "no built-in function can be replaced, but an exercise's own of the same name can" {
   name =
     each("console.log", "Date.now", "setTimeout", "queueMicrotask", "sleep", "request", "block")
