@@ -53,7 +53,8 @@ using those four comparisons with anything but a number, and giving a promise as
 - **Statements:** `if`, `while`, `for (…; …; …)`, `for (const x of array)`, `break`, `continue`,
   `return`, `throw`, and `try` with `catch` and `finally`.
 - **Operators:** `+ - * / %`, `=== !== < <= > >=`, `&& || ?? !`, `? :`, `typeof`, `= += -= *= /= %=`,
-  `++` and `--`.
+  `++` and `--`. `typeof` of a name that's out of scope gives "undefined", though a name that's declared nowhere
+  is refused.
 - **Arrays** have `length`, `push`, `shift`, `join`, `forEach`, `map` and `filter`. Strings have
   `length`, and errors have `name` and `message`.
 - **`console.log`** prints its arguments with spaces between them. An array prints as `[ 1, 'a' ]`, an

@@ -26,7 +26,7 @@
 15. An option of `trace` only leaves turns out, and never changes one that it shows.
 16. At the end of a trace, every wait that never ended is listed, and no other.
 17. `block` moves the clock by exactly its time, and the clock never goes back.
-18. An exercise that doesn't use `block` gives the same answers as it did before there was one.
+18. That there is a `block` changes no answer for an exercise that doesn't use it.
 
 ## Other rules
 - Exercises are written in a small part of JavaScript. Where the spec is silent, callbacks run in the order

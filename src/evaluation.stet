@@ -50,6 +50,10 @@ fn Machine.start(edit self, program: Program, id: NodeId) {
   match program.nodes[id].form {
     :literal(constant) => @push(constant)
     :variable(name) => @push(@heap.read(@frame().scope, name))
+    :optional_variable(name) => {
+      scope = @frame().scope
+      @push(if @heap.is_in_scope(scope, name) { @heap.read(scope, name) } else { :undefined })
+    }
     :apply(_, operands) => @evaluate_for(id, operands)
     :choice(first, _, _) | :short_circuit(_, first, _) | :for_of(first, _) =>
       @evaluate_for(id, [first])

@@ -91,7 +91,12 @@ fn Parser.unary(edit self) -> NodeId {
   if Prefix.all.first_where(each => @is_at(each.symbol)) is some(prefix) {
     @advance()
     operand = @unary()
-    if prefix is :type_of { @allow_method(operand) }
+    if prefix is :type_of {
+      @allow_method(operand)
+      edit form = @program.nodes[operand].form
+      if form is :variable(name) { form = :optional_variable(name) }
+    }
+
     return @add(:apply(:unary(prefix), [operand]), @span_from(first))
   }
 

@@ -142,6 +142,11 @@ fn Heap.owner(self, innermost: Address, name: Str) -> Address {
   address
 }
 
+pub fn Heap.is_in_scope(self, scope: Address, name: Str) -> Bool {
+  _ = @owner(scope, name) catch _ { return false }
+  true
+}
+
 pub fn Heap.read(self, scope: Address, name: Str) -> Value {
   @scope(@owner(scope, name)).variables[name].value else fail too_early(name)
 }

@@ -4,7 +4,7 @@ fn outline(program: Program, id: NodeId) -> Text {
     :literal(:number(number)) => "{number}"
     :literal(:string(text)) => "'{text.value}'"
     :literal(_) => "constant"
-    :variable(name) => name
+    :variable(name) | :optional_variable(name) => name
     :assigned_property => "old"
     :choice(condition, if_true, if_false) => group(program, "?", [condition, if_true, if_false])
     :short_circuit(operator, left, right) => group(program, operator.symbol, [left, right])

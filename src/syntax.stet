@@ -18,6 +18,7 @@ pub data Node { form: Form, site: Span }
 pub type Form =
   | literal(Value)
   | variable(Text)
+  | optional_variable(Text)  // One that's given to `typeof`, and is undefined if it's out of scope.
   | apply(Operation, operands: List<NodeId>)  // The operands are evaluated first, left to right.
   | choice(condition: NodeId, if_true: NodeId, if_false: NodeId)
   | short_circuit(ShortCircuit, left: NodeId, right: NodeId)
