@@ -387,7 +387,8 @@ test "a trace is the model's run" (seed: u64) with scenarios {
   })
 }
 
-test "--until stops an endless interval, and shows the queues but no failures" with scenarios {
+test "--until stops an endless interval, and shows the queues and the failures so far"
+    with scenarios {
   exercise = `
     let n = 0
     setInterval(() => console.log("tick", ++n), 10)
@@ -423,8 +424,116 @@ test "--until stops an endless interval, and shows the queues but no failures" w
       1. due at 30 ms, the timer from line 2: setInterval(() => console.log("tick", ++n), 10)
          Queued at 20 ms by turn 4,
          because an interval sets its next timer, for 10 ms, each time it fires.
+
+    1 failure is unhandled so far:
+      Error: /ping failed
+        It failed at 15 ms, on line 3: failingRequest("/ping", 15)
+        Nothing handles the promise from line 3: failingRequest("/ping", 15)
     `
   expect_trace(exercise, shown, options: "--until 20")
+}
+
+test "--until shows the throw that kept an interval from being cleared" with scenarios {
+  exercise = `
+    const spinner = setInterval(() => console.log("loading"), 100)
+    const users = request("users", 250, ["Sana"])
+    users.forEach(u => console.log(u))
+    clearInterval(spinner)
+    `
+  shown = `
+    Turn 1, at 0 ms: the main script
+      Leaves 0 in the promise queue, and 2 in the timer queue.
+
+    Turn 2, at 100 ms: the timer from line 1: setInterval(() => console.log("loading"), 100)
+      Queued at 0 ms by turn 1,
+      because that set a timer for 100 ms.
+      Prints output line 1: "loading"
+      Leaves 0 in the promise queue, and 2 in the timer queue.
+
+    Stopped after 100 ms.
+
+    Promise queue: empty
+
+    Timer queue, with the next to run first:
+      1. due at 200 ms, the timer from line 1: setInterval(() => console.log("loading"), 100)
+         Queued at 100 ms by turn 2,
+         because an interval sets its next timer, for 100 ms, each time it fires.
+      2. due at 250 ms, the timer from line 2: request("users", 250, ["Sana"])
+         Queued at 0 ms by turn 1,
+         because that set a timer for 250 ms.
+         It carries: [ 'Sana' ]
+
+    1 failure is unhandled so far:
+      TypeError: undefined is not a function
+        It failed at 0 ms, on line 3: users.forEach(u => console.log(u))
+        Nothing caught it.
+    `
+  expect_trace(exercise, shown, options: "--until 100")
+}
+
+test "--until lists a rejection that a later turn handles, and the whole trace doesn't"
+    with scenarios {
+  exercise = `
+    const early = Promise.reject(new Error("early"))
+    setTimeout(() => { throw new Error("boom") }, 5)
+    setTimeout(() => early.catch(() => 0), 20)
+    `
+  stopped = `
+    Turn 1, at 0 ms: the main script
+      Leaves 0 in the promise queue, and 2 in the timer queue.
+
+    Turn 2, at 5 ms: the timer from line 2: setTimeout(() => { throw new Error("boom") }, 5)
+      Queued at 0 ms by turn 1,
+      because that set a timer for 5 ms.
+      Leaves 0 in the promise queue, and 1 in the timer queue.
+
+    Stopped after 10 ms.
+
+    Promise queue: empty
+
+    Timer queue, with the next to run first:
+      1. due at 20 ms, the timer from line 3: setTimeout(() => early.catch(() => 0), 20)
+         Queued at 0 ms by turn 1,
+         because that set a timer for 20 ms.
+
+    2 failures are unhandled so far:
+      Error: early
+        It failed at 0 ms, on line 1: Promise.reject(new Error("early"))
+        Nothing handles the promise from line 1: Promise.reject(new Error("early"))
+      Error: boom
+        It failed at 5 ms, on line 2: throw new Error("boom")
+        Nothing caught it.
+    `
+  expect_trace(exercise, stopped, options: "--until 10")
+
+  whole = `
+    Turn 1, at 0 ms: the main script
+      Leaves 0 in the promise queue, and 2 in the timer queue.
+
+    Turn 2, at 5 ms: the timer from line 2: setTimeout(() => { throw new Error("boom") }, 5)
+      Queued at 0 ms by turn 1,
+      because that set a timer for 5 ms.
+      Leaves 0 in the promise queue, and 1 in the timer queue.
+
+    Turn 3, at 20 ms: the timer from line 3: setTimeout(() => early.catch(() => 0), 20)
+      Queued at 0 ms by turn 1,
+      because that set a timer for 20 ms.
+      Leaves 1 in the promise queue, and 0 in the timer queue.
+
+    Turn 4, at 20 ms: the callback from line 3: early.catch(() => 0)
+      Queued at 20 ms by turn 3,
+      because the promise from `Promise.reject(new Error("early"))` on line 1 was already rejected.
+      It carries: Error: early
+      Leaves 0 in the promise queue, and 0 in the timer queue.
+
+    The exercise ended at 20 ms, with nothing left to run.
+
+    1 failure was left unhandled:
+      Error: boom
+        It failed at 5 ms, on line 2: throw new Error("boom")
+        Nothing caught it.
+    `
+  expect_trace(exercise, whole, options: "--until 20", exit_code: 1)
 }
 
 test "--until ends as usual if no later timer remains" with scenarios {
