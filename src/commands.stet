@@ -88,12 +88,15 @@ fn find_later(
 
 // Prints each turn as it runs. Returns false if the run ends with a failure left unhandled.
 pub fn trace_run(text: Str, until_ms: Int?) -> Bool {
-  claim before Machine.unhandled(_) { last Machine.advance returned :finished }
   claim before Waits.oldest_first(_) { last Machine.advance returned :finished }
 
-  // Either the run finished and its failures were reported, or `until_ms` stopped it first.
+  // However the trace ends, it reports the failures that are unhandled after the run's last step.
+  claim if succeeds { reports_unhandled() }
+  claim before Machine.advance(_, _) { Machine.unhandled never called }
+
+  // They count against a run that finished, and not against one that `until_ms` stopped first.
   claim if succeeds {
-    (reports_unhandled()
+    (last Machine.advance returned :finished
         and last Machine.unhandled returned failures
         and result == failures.is_empty())
       or (until_ms is not none and result and not (last Machine.advance returned :finished))

@@ -152,6 +152,13 @@ pub fn Model.queues_at(self, at: Int) -> Text {
 
 // What each command says about the failures that are left, or none if there are none.
 pub fn Model.unhandled_report(self) -> Text? {
+  left = @unhandled()
+  if left.is_empty() { return none }
+  "{left.size.with_noun("failure was", "failures were")} left unhandled:\n{left.join("\n")}"
+}
+
+// How each failure that's unhandled now would be listed.
+fn Model.unhandled(self) -> List<Text> {
   var left = List<(Failure, Text)>()
   for failure in @uncaught { left.push((failure, "Nothing caught it.")) }
   for promise in @promises {
@@ -160,14 +167,10 @@ pub fn Model.unhandled_report(self) -> Text? {
     }
   }
 
-  if left.is_empty() { return none }
-  var report = "{left.size.with_noun("failure was", "failures were")} left unhandled:"
-  for (failure, why) in left.sorted_by(each => each.0.number) {
-    report.add("\n  {failure.reason.shown()}")
-    report.add("\n    It failed at {failure.time} ms, on {failure.site.quoted()}\n    {why}")
-  }
-
-  report
+  left.sorted_by(each => each.0.number).map(((failure, why)) => {
+    place = "It failed at {failure.time} ms, on {failure.site.quoted()}"
+    "  {failure.reason.shown()}\n    {place}\n    {why}"
+  })
 }
 
 // What a trace says about the waits that never ended, or none if they all did.
@@ -186,6 +189,7 @@ fn Model.take_turn(edit self, entry: Entry) {
   @record("Leaves {@ready.size} in the promise queue, and {@timers.size} in the timer queue.")
   @taken[@taken.size - 1].ready_left = @ready.map(each => each.turn)
   @taken[@taken.size - 1].timers_left = @timer_queue()
+  @taken[@taken.size - 1].failures_left = @unhandled()
 }
 
 fn Model.timer_queue(self) -> List<Turn> {

@@ -64,14 +64,15 @@ fn Turn.entry(self) -> List<Text> {
   lines
 }
 
-// A turn that has run, when it started, a sentence for each thing that it did, and the queues after
-// it.
+// A turn that has run, when it started, a sentence for each thing that it did, and the queues and the
+// unhandled failures after it.
 pub data Taken {
   turn: Turn,
   start: Int,
   deeds: List<Text> = [],
   ready_left: List<Turn> = [],
   timers_left: List<Turn> = [],
+  failures_left: List<Text> = [],
 }
 
 // Where the turn that queued this one is in the run, counting from 0.
@@ -108,6 +109,13 @@ pub fn queues_left(run: [Taken]) -> Text {
 
     {listing("Timer queue", latest.timers_left.map(turn => turn.traced(run)))}
     """
+}
+
+// What a trace that stops after this turn says about failures, or none if none is unhandled.
+pub fn Taken.failures_so_far(self) -> Text? {
+  if @failures_left.is_empty() { return none }
+  count = @failures_left.size.with_noun("failure is", "failures are")
+  "{count} unhandled so far:\n{@failures_left.join("\n")}"
 }
 
 // What's where as a line is printed. Each queue is in the order that it will run.

@@ -3,7 +3,7 @@ import server/scenarios { CommandResult, run_command }
 import ./generated
 import ./main
 import ./model as plain { Model }
-import ./model_turns { queues_left, sections }
+import ./model_turns { Taken, queues_left, sections }
 
 fn with_exercise(text: Str, scene: fn()) {
   scenarios.run(main.main, autostart: false, files: [("a.js", text)], scene)
@@ -662,7 +662,14 @@ test "an option that isn't given a whole number exits with 2" with scenarios {
   expect_refused("{option}{given}", option)
 }
 
-test "--until shows the model's turns up to that time, unchanged" (seed: u64) with scenarios {
+fn stopped_trace(shown: [Taken], ms: Int) -> CommandResult {
+  var parts = sections(shown) + ["Stopped after {ms} ms.", queues_left(shown)]
+  if shown.last()?.failures_so_far() is some(listed) { parts.push(listed) }
+  CommandResult { stdout: "{parts.join("\n\n")}\n" }
+}
+
+test "--until shows the model's turns up to that time, unchanged, and its failures then" (seed: u64)
+    with scenarios {
   set_time_limit(120s)
   exercise = generated.exercise(seed)
   model = Model(exercise)
@@ -672,9 +679,7 @@ test "--until shows the model's turns up to that time, unchanged" (seed: u64) wi
       expected = if shown.size == model.taken.size {
         whole_trace(model)
       } else {
-        CommandResult {
-          stdout: "{sections(shown).join("\n\n")}\n\nStopped after {ms} ms.\n\n{queues_left(shown)}\n",
-        }
+        stopped_trace(shown, ms)
       }
 
       expect run_command("trace a.js --until {ms}") == expected
