@@ -10,7 +10,7 @@
 2. A running function is interrupted only where it waits.
 3. All ready promise callbacks run before the next timer, in the order that they became ready.
 4. Timers fire in the order that they're really due, and equal timers fire in creation order.
-5. Every failure that's left unhandled at the end is reported, and no other is.
+5. Every failure that's left unhandled at the end of a run is reported then, and no other is.
 6. A prediction is called right only if it's the real output. Otherwise the difference that's shown is
    the first one.
 7. The queues that are shown are the real ones at that difference, with what put each entry there.
@@ -27,6 +27,7 @@
 16. At the end of a trace, every wait that never ended is listed, and no other.
 17. `block` moves the clock by exactly its time, and the clock never goes back.
 18. That there is a `block` changes no answer for an exercise that doesn't use it.
+19. A trace that `--until` stops early lists every failure that's unhandled at that moment, and no other.
 
 ## Other rules
 - Exercises are written in a small part of JavaScript. Where the spec is silent, callbacks run in the order
@@ -61,6 +62,8 @@
   the promises, oldest first.
 - A rejection counts as handled if anything subscribes to its promise before the run ends, however late.
   As in JavaScript, that includes a `Promise.all`, `any` or `race` that has already settled.
+- Where `--until` stops a trace, a rejection counts as handled if anything has subscribed to its promise by then,
+  even if that callback is still in the queue. A promise that has yet to get the failure from it isn't listed.
 - A throw that nothing catches ends only its own script or callback. The queues carry on, as in a browser.
 - A delay of 0 is 0 ms, and not Node.js's 1 ms, until a chain of them is slowed as README.md says. A missing or
   negative delay is 0, and a fraction is dropped. One above 2,147,483,647 ms is refused, since JavaScript

@@ -16,7 +16,7 @@ const steps_before_warning = 50_000_000
 spec fn reports_unhandled() -> Bool {
   last Machine.unhandled returned failures
     and (failures.is_empty()
-      or any report.unhandled(_, listed) returned _ { identical(listed, failures[..]) })
+      or any report.unhandled(_, listed, _) returned _ { identical(listed, failures[..]) })
 }
 
 // Returns false if a failure was left unhandled.
@@ -110,6 +110,11 @@ pub fn trace_run(text: Str, until_ms: Int?) -> Bool {
         and exercise.queues.next_starts_after(ms) {
       print_section("Stopped after {ms} ms.")
       print_section(explanation.listing(exercise, :by_number))
+      so_far = exercise.unhandled()
+      if not so_far.is_empty() {
+        print_section(report.unhandled(exercise, so_far, has_ended: false))
+      }
+
       return true
     }
   }

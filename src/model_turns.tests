@@ -64,8 +64,8 @@ fn Turn.entry(self) -> List<Text> {
   lines
 }
 
-// A turn that has run, when it started, a sentence for each thing that it did, and the queues and the
-// unhandled failures after it.
+// A turn that has run, when it started, a sentence for each thing that it did, and the queues and
+// the unhandled failures after it.
 pub data Taken {
   turn: Turn,
   start: Int,

@@ -36,9 +36,14 @@ pub fn quoted(line: Str) -> Text { "\"{printf.replace_control_chars(line)}\"" }
 
 fn quoted_or_end(line: Text?) -> Text { line.map(quoted) else "nothing more" }
 
-pub fn unhandled(run: Machine, failures: [Unhandled]) -> Text {
-  count = failures.size.with_noun("failure was", "failures were")
-  var lines: List<Text> = ["{count} left unhandled:"]
+pub fn unhandled(run: Machine, failures: [Unhandled], has_ended: Bool = true) -> Text {
+  heading = if has_ended {
+    "{failures.size.with_noun("failure was", "failures were")} left unhandled:"
+  } else {
+    "{failures.size.with_noun("failure is", "failures are")} unhandled so far:"
+  }
+
+  var lines: List<Text> = [heading]
   for each in failures {
     lines.push("  {printf.replace_control_chars(run.show(each.failure.reason))}")
     lines.push("    It failed at {each.failure.time_ms} ms, on {code_at(run, each.failure.site)}")
