@@ -25,6 +25,15 @@ END
 head -n 2 err | diff expected -
 grep -F 'and 1 in the timer queue.' err
 
+# The warning comes just as soon if each turn adds to a string.
+echo 'let log = ""; setInterval(() => { log += "tick " }, 10)' > log.js
+: > err
+timeout 60 "$PROGRAM" run log.js 2> err &
+pid=$!
+while ! grep -q Waiting err && kill -0 "$pid"; do sleep 0.2; done
+kill "$pid"
+grep -F 'has taken 50,000,000 steps, and may never end' err
+
 # `trace --why` runs an exercise twice, but gives the warning only once.
 echo 'for (var i = 0; i < 4000000; i++) {} console.log("end")' > slow.js
 timeout 100 "$PROGRAM" trace slow.js --why 1 > out 2> err

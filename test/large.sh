@@ -39,6 +39,25 @@ console.log(total)
 END
 expect_output 500000
 
+# A loop that watches a string's length.
+echo 'let s = ""; while (s.length < 1000000) s += "x"; console.log(s.length)' > exercise.js
+expect_output 1000000
+
+# Adding to a string leaves its earlier versions as they were.
+cat > exercise.js <<'END'
+let s = "", early
+while (s.length < 1000000) { s += "x"; if (s.length === 3) early = s }
+const a = s + "a", b = s + "b"
+console.log(s.length, early, early + "y", a === b, a === s + "a")
+let log = "", ticks = 0
+const id = setInterval(() => {
+  log += "tick "
+  if (++ticks === 500000) { clearInterval(id); console.log(log.length, Date.now()) }
+}, 10)
+END
+expect_output '1000000 xxx xxxy false true
+2500000 5000000'
+
 # The last of 100,000 lines is wrong, and then the first, with every other timer in the queue.
 echo 'for (let i = 1; i <= 100000; i++) setTimeout(console.log, 5, i)' > exercise.js
 seq 100000 | timeout 60 "$PROGRAM" check exercise.js -
