@@ -1,0 +1,41 @@
+#!/bin/sh
+# A string's length doesn't slow down adding to it or reading its length, wherever it's kept. Each
+# exercise does that 100,000 times to a string of 8 million characters. That takes well under a
+# second, and would take minutes if each pass went through the string.
+set -eu
+
+# Each line has a pass, and then an expression for the length that it leaves.
+while IFS='|' read -r pass length; do
+  cat > exercise.js <<END
+let long = "é"
+while (long.length < 8000000) long += long
+let s = long, last = ""
+const box = { s }, list = [s], error = new Error(s), versions = []
+const add = (text, more) => text + more
+for (let i = 0; i < 100000; i++) { $pass }
+console.log($length - long.length)
+END
+  printed=$(timeout 20 "$PROGRAM" run exercise.js) || { echo "too slow, or failed: $pass"; exit 1; }
+  [ "$printed" = 100000 ] || { echo "expected 100000, but got $printed: $pass"; exit 1; }
+done <<'END'
+s += "x"|s.length
+s = s + i % 10|s.length
+s = "x" + s|s.length
+s = i % 2 ? s + "x" : "x" + s|s.length
+s = `${s}x`|s.length
+s = [s, "x"].join("")|s.length
+s = ["", "x"].join("") + [s].join()|s.length
+s = [s] + "x"|s.length
+s = add(s, "x")|s.length
+s = await add(s, "x")|s.length
+s = new Error(s + "x").message|s.length
+box.s += "x"|box.s.length
+list[0] += "x"|list[0].length
+error.message += "x"|error.message.length
+s += "x"; last = `${error}`|s.length
+s += "x"; versions.push(s)|versions[99999].length
+last = s + "a"; s += "x"|last.length
+last = s + s; s += "x"|s.length
+if (s.length === long.length + i) s += "x"|s.length
+if (s && s !== "" && s > "a" && s !== last) s += "x"|s.length
+END
