@@ -73,7 +73,7 @@ fn Machine.call_native(edit self, native: Native, arguments: [Value]) -> Value? 
         fail Fault.unsupported("giving an error a `cause` as it's made")
       }
 
-      message = if first is :undefined { "" } else { display.converted(@heap, first) }
+      message = if first is :undefined { Builder() } else { display.concatenated(@heap, [first]) }
       @heap.add_error("Error", message)
     }
     :now => :number(F64(@queues.now_ms))
@@ -116,8 +116,7 @@ fn Machine.call_native(edit self, native: Native, arguments: [Value]) -> Value? 
 
 fn Machine.log(edit self, arguments: [Value]) {
   // JavaScript would put the other arguments into the first one.
-  if arguments is [:string(first), _, ..]
-      and formats.words().first_where(each => first.value.contains(each)) is some(format) {
+  if arguments is [:string(first), _, ..] and format_in(first.text()) is some(format) {
     fail Fault.unsupported("the format `{format}`")
   }
 
@@ -125,9 +124,20 @@ fn Machine.log(edit self, arguments: [Value]) {
   for line in text.split('\n') { @output.push_back(line) }
 }
 
+fn format_in(text: Str) -> Text? { formats.words().first_where(each => text.contains(each)) }
+
 fn Machine.join(edit self, array: Address, separator: Value) -> Value {
-  between = if separator is :undefined { "," } else { display.converted(@heap, separator) }
-  parts = @heap.array(array)
-    .map(item => if item is :undefined | :null { "" } else { display.converted(@heap, item) })
-  @heap.add_string(parts.join(between))
+  between = if separator is :undefined {
+    Rope(",")
+  } else {
+    display.concatenated(@heap, [separator]).rope()
+  }
+
+  var made = Builder()
+  for index, item in @heap.array(array) {
+    if index > 0 { made.add(between) }
+    if item is not (:undefined | :null) { display.convert(@heap, item, edit made) }
+  }
+
+  @heap.add_string(made)
 }

@@ -1,5 +1,6 @@
 // Turns values into text.
 import ./heap { Heap, Object }
+import ./rope { Builder, Rope }
 import ./value { Address, Fault, Outcome, Value }
 
 // As in Node.js, what's nested more deeply than this is only named. That also ends a cycle.
@@ -9,7 +10,7 @@ const longest_array = 4_294_967_295  // In JavaScript.
 
 // How console.log shows a value.
 pub fn printed(heap: Heap, shown: Value) -> Text {
-  if shown is :string(text) { text.value } else { inspected(heap, shown, 0) }
+  if shown is :string(text) { text.text() } else { inspected(heap, shown, 0) }
 }
 
 fn inspected(heap: Heap, shown: Value, depth: Int) -> Text {
@@ -18,7 +19,7 @@ fn inspected(heap: Heap, shown: Value, depth: Int) -> Text {
     :null => "null"
     :bool(truth) => "{truth}"
     :number(number) => if number == 0.0 and 1.0 / number < 0.0 { "-0" } else { "{number}" }
-    :string(text) => quoted(text.value)
+    :string(text) => quoted(text.text())
     :array(address) => inspected_array(heap, heap.array(address), depth)
     :object(address) => inspected_object(heap, heap.object(address), depth)
     :function(_) => "[Function]"
@@ -33,7 +34,7 @@ fn inspected_array(heap: Heap, items: Deque<Value>, depth: Int) -> Text {
 }
 
 fn inspected_object(heap: Heap, object: Object, depth: Int) -> Text {
-  if object.is_error { return error_text(object) }
+  if object.is_error { return error_text(object).text() }
   if object.properties.is_empty() { return "\{}" }
   if depth > deepest_shown { return "[Object]" }
   parts = object.properties.keys()
@@ -73,38 +74,55 @@ fn quoted(text: Str) -> Text {
 }
 
 // An error's name and message are always strings, since nothing else can be assigned to them.
-fn error_text(error: Object) -> Text {
+fn error_text(error: Object) -> Rope {
   (:string(name), :string(message)) = (error.properties["name"], error.properties["message"])
     else panic("an error's name and message are strings")
-  separator = if name.value.is_empty() or message.value.is_empty() { "" } else { ": " }
-  "{name.value}{separator}{message.value}"
+  var made = Builder()
+  made.add(name)
+  if not name.is_empty() and not message.is_empty() { made.add_text(": ") }
+  made.add(message)
+  made.rope()
 }
 
-// What a value becomes in a template, or when it's added to a string.
+// What a value becomes when it's used as a key.
 pub fn converted(heap: Heap, shown: Value) -> Text {
-  converted_within(heap, shown) catch TooDeep(_) {
+  var made = Builder()
+  convert(heap, shown, edit made)
+  made.text()
+}
+
+// What values become in a template, or when they're added as strings.
+pub fn concatenated(heap: Heap, parts: [Value]) -> Builder {
+  var made = Builder()
+  for part in parts { convert(heap, part, edit made) }
+  made
+}
+
+pub fn convert(heap: Heap, shown: Value, edit made: Builder) {
+  convert_within(heap, shown, edit made) catch TooDeep(_) {
     fail Fault.unsupported("making a string of an array that holds itself, or is nested so deeply,")
   }
 }
 
-fn converted_within(heap: Heap, shown: Value) -> Text {
+fn convert_within(heap: Heap, shown: Value, edit made: Builder) {
   max_depth 1000
 
   match shown {
-    :undefined | :null | :bool(_) | :string(_) => printed(heap, shown)
-    :number(number) => "{number}"  // This drops the sign of -0, as JavaScript does here.
-    :array(address) => heap.array(address).map(item => item_text(heap, item)).join(",")
-    :object(address) => converted_object(heap, address)
+    :undefined | :null | :bool(_) => made.add_text(printed(heap, shown))
+    :string(text) => made.add(text)
+    // This drops the sign of -0, as JavaScript does here.
+    :number(number) => made.add_text("{number}")
+    :array(address) => for index, item in heap.array(address) {
+      if index > 0 { made.add_text(",") }
+      convert_item(heap, item, edit made)
+    }
+    :object(address) if heap.object(address).is_error => made.add(error_text(heap.object(address)))
+    :object(_) => made.add_text("[object Object]")
     :function(_) => fail Fault.unsupported("making a string of a function")
-    :promise(_) => "[object Promise]"
+    :promise(_) => made.add_text("[object Promise]")
   }
 }
 
-fn item_text(heap: Heap, item: Value) -> Text {
-  if item is :undefined | :null { "" } else { converted_within(heap, item) }
-}
-
-fn converted_object(heap: Heap, address: Address) -> Text {
-  object = heap.object(address)
-  if object.is_error { error_text(object) } else { "[object Object]" }
+fn convert_item(heap: Heap, item: Value, edit made: Builder) {
+  if item is not (:undefined | :null) { convert_within(heap, item, edit made) }
 }

@@ -10,7 +10,7 @@ test "a string is quoted only inside something else" {
 
 test "objects and errors" {
   var heap = Heap.new()
-  error = heap.add_error("Error", "boom")
+  error = heap.add_error("Error", Builder("boom"))
   properties: Map<Text, Value> = Map.of_pairs([("reason", error), ("two words", :bool(true))])
   object: Value = :object(heap.add(:object(Object { properties })))
   expect printed(heap, object) == `{ reason: Error: boom, 'two words': true }`
@@ -40,6 +40,6 @@ test "a printed number reads back as the same one, and only minus zero differs a
 test "an error's name and message have a colon between them just if it has both" {
   var heap = Heap.new()
   parts: [Str; 2] = [each("", "Error"), each("", "boom")]
-  error = heap.add_error(parts[0], parts[1])
+  error = heap.add_error(parts[0], Builder(parts[1]))
   expect converted(heap, error) == parts.filter(part => not part.is_empty()).join(": ")
 }

@@ -113,8 +113,7 @@ fn Machine.apply(edit self, operation: Operation, operands: [Value]) {
   match operation {
     :binary(operator) => @push(operators.binary(edit @heap, operator, operands[0], operands[1]))
     :unary(prefix) => @push(operators.unary(prefix, operands[0]))
-    :template =>
-      @push(@heap.add_string(operands.map(part => display.converted(@heap, part)).join("")))
+    :template => @push(@heap.add_string(display.concatenated(@heap, operands)))
     :array => @push(@heap.add_array(operands))
     :object(keys) => @push(@make_object(keys, operands))
     :property => @push(@property(operands[0], operands[1]))
@@ -164,7 +163,7 @@ fn Machine.method(self, owner: Value, key: Value) -> Value? {
     else => return none
   }
 
-  @heap.scope(@globals).variables.get("{class_name}.prototype.{name.value}")?.value
+  @heap.scope(@globals).variables.get("{class_name}.prototype.{name.text()}")?.value
 }
 
 fn Machine.make_object(edit self, keys: [Text], values: [Value]) -> Value {

@@ -1,6 +1,7 @@
 // The things that values refer to, and so can share.
 import ./job { Waiter }
 import ./promises { Promises }
+import ./rope { Builder }
 import ./syntax { Binding, NodeId }
 import ./value { Address, Fault, PromiseId, Value }
 
@@ -71,9 +72,9 @@ pub fn Heap.keep_only(edit self, reachable: Set<Address>) {
 // A few cells can hold a lot of text, so all that an exercise makes counts toward a collection.
 pub fn Heap.count_text(edit self, made: Str) { @new_text_bytes += made.size }
 
-pub fn Heap.add_string(edit self, take text: Text) -> Value {
-  @count_text(text)
-  value.string(text)
+pub fn Heap.add_string(edit self, made: Builder) -> Value {
+  @new_text_bytes += made.new_bytes
+  :string(made.rope())
 }
 
 pub fn Heap.scope(self, address: Address) -> edit Scope {
@@ -104,9 +105,9 @@ pub fn Heap.add_function(edit self, function: Function) -> Value {
   :function(@add(:function(function)))
 }
 
-pub fn Heap.add_error(edit self, name: Str, take message: Text) -> Value {
+pub fn Heap.add_error(edit self, name: Str, message: Builder) -> Value {
   var error = Object { is_error: true }
-  error.properties["name"] = @add_string(name)
+  error.properties["name"] = @add_string(Builder(name))
   error.properties["message"] = @add_string(message)
   :object(@add(:object(error)))
 }

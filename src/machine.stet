@@ -11,6 +11,7 @@ import ./operators
 import ./parser
 import ./promises { Promise, Promises }
 import ./queues { Queues, TimerKey }
+import ./rope { Builder, Rope }
 import ./source { Span }
 import ./syntax { Change, Loop, NodeId, Operation, Pattern, Program, Target }
 import ./value { Address, Failure, Fault, Outcome, PromiseId, Value, type_error }
@@ -287,7 +288,7 @@ fn Machine.continue_job(edit self) {
 
   @take_step() catch fault {
     match take fault {
-      :error(name, message) => @throw(@heap.add_error(name, message))
+      :error(name, message) => @throw(@heap.add_error(name, Builder(message)))
       :unsupported(feature) => fail source.unsupported(@site, feature)
     }
   }

@@ -1,3 +1,4 @@
+import tasks
 import ./generated
 import ./helpers { next_line, outcome }
 import ./model { Model }
@@ -786,40 +787,24 @@ test "minus zero, an error with no name and the order of strings are as in JavaS
   expect outcome("console.log('😀' < 'ﷲ')") == "true"
 }
 
-// The most bytes of text that the heap holds when any line is printed.
-fn most_text_held(text: Str) -> Int {
-  var run = Machine(text), most = 0
-  while run.advance() is :printed(_) {
-    var values = List<Value>(), key_bytes = 0
-    for _, cell in run.heap.cells {
-      match cell {
-        :scope(scope) => values.append(scope.variables.filter_map((_, variable) => variable.value))
-        :array(items) => for item in items { values.push(item) }
-        :object(object) => {
-          values.append(object.properties.values())
-          key_bytes += object.properties.keys().sum(key => key.size)
-        }
-        :function(_) => {}
-      }
-    }
+// Strings share their pieces, so only the real memory says how much text is held.
+fn expect_to_run_within(memory: Int, text: Str) {
+  is_finished = tasks.isolated(limits: tasks.Limits { memory }, () => {
+    var run = Machine(text)
+    run.advance() is :finished and run.unhandled().is_empty()
+  })
 
-    text_bytes = values.sum(each => if each is :string(held) { held.value.size } else { 0 })
-    most = max(most, key_bytes + text_bytes)
-  }
-
-  most
+  expect is_finished
 }
 
 test "the old versions of a string that grows are freed" {
-  held = most_text_held(`
+  expect_to_run_within(5_000_000, `
     let log = ""
-    for (let i = 1; i <= 2000; i++) {
+    for (let i = 1; i <= 20000; i++) {
       const longer = log + "one more line of the log\n"
       log = longer
-      if (i % 100 === 0) console.log(i)
     }
     `)
-  expect held < 5_000_000
 }
 
 test "text that can't be reached doesn't pile up, however it was made" {
@@ -831,13 +816,17 @@ test "text that can't be reached doesn't pile up, however it was made" {
     "const made = new Error(long)",
     "const made = \{}; made[long] = i",
     "try \{ long() } catch (made) \{}",
+    "const made = lines + i",
+    "const made = lines.join()",
+    "const made = new Error(lines)",
   )
-  held = most_text_held("""
+  expect_to_run_within(10_000_000, """
     let long = "a"
     while (long.length < 100000) long += long
-    for (let i = 1; i <= 200; i++) \{ {making}; if (i % 10 === 0) console.log(i) }
+    const lines = []
+    while (lines.length < 500) lines.push("{"a".repeat(250)}")
+    for (let i = 1; i <= 200; i++) \{ {making} }
     """)
-  expect held < 10_000_000
 }
 
 // What an exercise prints, with " | " between the lines. One that goes on and on is cut off.

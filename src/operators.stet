@@ -1,6 +1,7 @@
 // JavaScript's operators and properties, as far as the language has them.
 import ./display
 import ./heap { Heap, Object }
+import ./rope { Rope }
 import ./syntax { Operator, Prefix, ShortCircuit }
 import ./value { Fault, Value, string, type_error, whole_number }
 
@@ -16,7 +17,7 @@ pub fn is_truthy(tested: Value) -> Bool {
     :undefined | :null => false
     :bool(truth) => truth
     :number(number) => number != 0.0 and not number.is_nan()
-    :string(text) => not text.value.is_empty()
+    :string(text) => not text.is_empty()
     :array(_) | :object(_) | :function(_) | :promise(_) => true
   }
 }
@@ -96,17 +97,17 @@ fn sum(edit heap: Heap, left: Value, right: Value) -> Value {
     return :number(to_number(left) + to_number(right))
   }
 
-  heap.add_string(display.converted(heap, left) + display.converted(heap, right))
+  heap.add_string(display.concatenated(heap, [left, right]))
 }
 
 fn is_less(left: Value, right: Value) -> Bool {
-  if (left, right) is (:string(a), :string(b)) { return comes_before(a.value, b.value) }
+  if (left, right) is (:string(a), :string(b)) { return comes_before(a, b) }
   not is_promise_and_number(left, right) and to_number(left) < to_number(right)
 }
 
 // This isn't the opposite of `is_less`, since NaN makes both false.
 fn is_at_most(left: Value, right: Value) -> Bool {
-  if (left, right) is (:string(a), :string(b)) { return not comes_before(b.value, a.value) }
+  if (left, right) is (:string(a), :string(b)) { return not comes_before(b, a) }
   not is_promise_and_number(left, right) and to_number(left) <= to_number(right)
 }
 
@@ -117,12 +118,9 @@ fn is_promise_and_number(left: Value, right: Value) -> Bool {
 }
 
 // JavaScript compares UTF-16. That has the order of UTF-8, except that U+E000 to U+FFFF come last.
-fn comes_before(a: Str, b: Str) -> Bool {
-  for at in 0..min(a.size, b.size) {
-    if a[at] != b[at] { return utf16_rank(a[at]) < utf16_rank(b[at]) }
-  }
-
-  a.size < b.size
+fn comes_before(a: Rope, b: Rope) -> Bool {
+  (in_a, in_b) = a.first_difference(b) else return a.tally().bytes < b.tally().bytes
+  utf16_rank(in_a) < utf16_rank(in_b)
 }
 
 // Those characters, and no others, start with one of these two bytes.
@@ -139,7 +137,7 @@ pub fn property(heap: Heap, owner: Value, key: Value) -> Value {
     :array(address) if name == "length" => :number(F64(heap.array(address).size))
     :array(address) if whole_number(name) is some(index) =>
       heap.array(address).get(index) else :undefined
-    :string(text) if name == "length" => :number(F64(utf16_length(text.value)))
+    :string(text) if name == "length" => :number(F64(text.tally().utf16_units))
     :promise(_) if not is_promise_property(name) => :undefined
     else => fail Fault.unsupported("`.{name}` of {kind_name(owner)}")
   }
@@ -158,10 +156,6 @@ fn is_special(object: Object, name: Str) -> Bool {
 // Whether a promise has it in JavaScript.
 fn is_promise_property(name: Str) -> Bool {
   special_properties.words().has(name) or name is "catch" | "finally"
-}
-
-fn utf16_length(text: Str) -> Int {
-  text.char_list().sum(each => if Int(each) > 0xFFFF { 2 } else { 1 })
 }
 
 pub fn set_property(edit heap: Heap, owner: Value, key: Value, new_value: Value) {

@@ -2,7 +2,7 @@
 fn outline(program: Program, id: NodeId) -> Text {
   match program.nodes[id].form {
     :literal(:number(number)) => "{number}"
-    :literal(:string(text)) => "'{text.value}'"
+    :literal(:string(text)) => "'{text.text()}'"
     :literal(_) => "constant"
     :variable(name) | :optional_variable(name) => name
     :assigned_property => "old"

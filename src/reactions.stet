@@ -5,7 +5,7 @@ part of machine
 fn Machine.resolve(edit self, id: PromiseId, resolution: Value, by_call: Span? = none) {
   :promise(leader) = resolution else return @settle(id, :fulfilled(resolution), by_call)
   if leader == id {
-    cycle = @heap.add_error("TypeError", "Chaining cycle detected for promise")
+    cycle = @heap.add_error("TypeError", Builder("Chaining cycle detected for promise"))
     return @settle(id, :rejected(@failure(cycle)), by_call)
   }
 

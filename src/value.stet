@@ -1,4 +1,5 @@
 // The values that an exercise computes with.
+import ./rope { Rope }
 import ./source { Span }
 
 pub data PromiseId { number: Int }
@@ -11,7 +12,7 @@ pub type Value =
   | null
   | bool(Bool)
   | number(F64)
-  | string(Frozen<Text>)
+  | string(Rope)
   | array(Address)
   | object(Address)
   | function(Address)
@@ -28,7 +29,7 @@ pub data Failure {
 
 pub type Outcome = fulfilled(Value) | rejected(Failure)
 
-pub fn string(take text: Text) -> Value { :string(Frozen.of(text)) }
+pub fn string(text: Str) -> Value { :string(Rope(text)) }
 
 // The whole number that a key spells. "01" and "+1" are other keys than 1.
 pub fn whole_number(key: Str) -> Int? {
