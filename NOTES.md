@@ -28,7 +28,8 @@
 17. `block` moves the clock by exactly its time, and the clock never goes back.
 18. That there is a `block` changes no answer for an exercise that doesn't use it.
 19. A trace that `--until` stops early lists every failure that's unhandled at that moment, and no other.
-20. The length of a string or a list doesn't slow down adding to its end, or reading its length.
+20. The length of a string or a list doesn't slow down adding to its end, reading its length, or showing its
+    first 64 columns in a trace or an explanation.
 
 ## Other rules
 - Exercises are written in a small part of JavaScript. Where the spec is silent, callbacks run in the order

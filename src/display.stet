@@ -10,37 +10,54 @@ const longest_array = 4_294_967_295  // In JavaScript.
 
 // How console.log shows a value.
 pub fn printed(heap: Heap, shown: Value) -> Text {
-  if shown is :string(text) { text.text() } else { inspected(heap, shown, 0) }
+  var text = ""
+  write(heap, shown, piece => text.add(piece))
+  text
 }
 
-fn inspected(heap: Heap, shown: Value, depth: Int) -> Text {
+// Passes that text on in short pieces, and looks no further ahead. So a caller that needs only the
+// start can fail once it has that, and the rest of the value costs nothing.
+pub fn write<E>(heap: Heap, shown: Value, add: fn(Str) fails E) {
+  if shown is :string(text) { text.each_piece(add) } else { inspect(heap, shown, 0, add) }
+}
+
+fn inspect<E>(heap: Heap, shown: Value, depth: Int, add: fn(Str) fails E) {
   match shown {
-    :undefined => "undefined"
-    :null => "null"
-    :bool(truth) => "{truth}"
-    :number(number) => if number == 0.0 and 1.0 / number < 0.0 { "-0" } else { "{number}" }
-    :string(text) => quoted(text.text())
-    :array(address) => inspected_array(heap, heap.array(address), depth)
-    :object(address) => inspected_object(heap, heap.object(address), depth)
-    :function(_) => "[Function]"
-    :promise(id) => inspected_promise(heap, heap.promises.by_id[id].outcome, depth)
+    :undefined => add("undefined")
+    :null => add("null")
+    :bool(truth) => add("{truth}")
+    :number(number) => add(if number == 0.0 and 1.0 / number < 0.0 { "-0" } else { "{number}" })
+    :string(text) => quote(text, add)
+    :array(address) => inspect_array(heap, heap.array(address), depth, add)
+    :object(address) => inspect_object(heap, heap.object(address), depth, add)
+    :function(_) => add("[Function]")
+    :promise(id) => inspect_promise(heap, heap.promises.by_id[id].outcome, depth, add)
   }
 }
 
-fn inspected_array(heap: Heap, items: Deque<Value>, depth: Int) -> Text {
-  if items.is_empty() { return "[]" }
-  if depth > deepest_shown { return "[Array]" }
-  "[ {items.map(item => inspected(heap, item, depth + 1)).join(", ")} ]"
+fn inspect_array<E>(heap: Heap, items: Deque<Value>, depth: Int, add: fn(Str) fails E) {
+  if items.is_empty() { return add("[]") }
+  if depth > deepest_shown { return add("[Array]") }
+  for index, item in items {
+    add(if index == 0 { "[ " } else { ", " })
+    inspect(heap, item, depth + 1, add)
+  }
+
+  add(" ]")
 }
 
-fn inspected_object(heap: Heap, object: Object, depth: Int) -> Text {
-  if object.is_error { return error_text(object).text() }
-  if object.properties.is_empty() { return "\{}" }
-  if depth > deepest_shown { return "[Object]" }
-  parts = object.properties.keys()
-    .sorted_by(key => key_rank(key))
-    .map(key => "{key_text(key)}: {inspected(heap, object.properties[key], depth + 1)}")
-  "\{ {parts.join(", ")} }"
+fn inspect_object<E>(heap: Heap, object: Object, depth: Int, add: fn(Str) fails E) {
+  if object.is_error { return error_text(object).each_piece(add) }
+  if object.properties.is_empty() { return add("\{}") }
+  if depth > deepest_shown { return add("[Object]") }
+  for index, key in object.properties.keys().sorted_by(key => key_rank(key)) {
+    add(if index == 0 { "\{ " } else { ", " })
+    if is_name(key) { add(key) } else { quote(Rope(key), add) }
+    add(": ")
+    inspect(heap, object.properties[key], depth + 1, add)
+  }
+
+  add(" }")
 }
 
 // As in JavaScript, keys that could be an array's indexes come first, from the lowest up.
@@ -49,28 +66,37 @@ fn key_rank(key: Str) -> Int {
   longest_array
 }
 
-fn inspected_promise(heap: Heap, outcome: Outcome?, depth: Int) -> Text {
-  if depth > deepest_shown { return "[Promise]" }
-  state = match outcome {
-    none => "<pending>"
-    some(:fulfilled(result)) => inspected(heap, result, depth + 1)
-    some(:rejected(failure)) => "<rejected> {inspected(heap, failure.reason, depth + 1)}"
+fn inspect_promise<E>(heap: Heap, outcome: Outcome?, depth: Int, add: fn(Str) fails E) {
+  if depth > deepest_shown { return add("[Promise]") }
+  add("Promise \{ ")
+  match outcome {
+    none => add("<pending>")
+    some(:fulfilled(result)) => inspect(heap, result, depth + 1, add)
+    some(:rejected(failure)) => {
+      add("<rejected> ")
+      inspect(heap, failure.reason, depth + 1, add)
+    }
   }
 
-  "Promise \{ {state} }"
+  add(" }")
 }
 
-fn key_text(key: Str) -> Text {
-  is_name = key.get(0) is some(first)
+fn is_name(key: Str) -> Bool {
+  key.get(0) is some(first)
     and not first.is_digit()
     and key.bytes.all(byte => byte.is_letter() or byte.is_digit() or byte == '_')
-  if is_name { key } else { quoted(key) }
 }
 
-fn quoted(text: Str) -> Text {
-  escaped = text.replace("\\", "\\\\").replace("\n", "\\n").replace("\t", "\\t")
-  if escaped.has('\'') and not escaped.has('"') { return "\"{escaped}\"" }
-  "'{escaped.replace("'", "\\'")}'"
+fn quote<E>(text: Rope, add: fn(Str) fails E) {
+  is_double = text.tally().has_single_quote and not text.tally().has_double_quote
+  mark = if is_double { "\"" } else { "'" }
+  add(mark)
+  text.each_piece(piece => {
+    escaped = piece.replace("\\", "\\\\").replace("\n", "\\n").replace("\t", "\\t")
+    add(if is_double { escaped } else { escaped.replace("'", "\\'") })
+  })
+
+  add(mark)
 }
 
 // An error's name and message are always strings, since nothing else can be assigned to them.

@@ -43,3 +43,12 @@ test "an error's name and message have a colon between them just if it has both"
   error = heap.add_error(parts[0], Builder(parts[1]))
   expect converted(heap, error) == parts.filter(part => not part.is_empty()).join(": ")
 }
+
+test "a long string is quoted by all that's in it, wherever that is" {
+  ends: [Str; 2] = [each("", "'", "\"", "\\\n"), each("", "'", "\"", "\t")]
+  middle = "a".repeat(5000)
+  var heap = Heap.new()
+  long = heap.add_array([string("{ends[0]}{middle}{ends[1]}")])
+  short = heap.add_array([string("{ends[0]}a{ends[1]}")])
+  expect printed(heap, long) == printed(heap, short).replace("a", middle)
+}

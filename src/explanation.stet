@@ -75,7 +75,7 @@ pub fn started(run: Machine) -> Text {
 // The values tell apart entries that come from the same code, as in a loop.
 fn with_carried(run: Machine, take described: Text, carried: [Value]) -> Text {
   if carried.all(each => each is :undefined) { return described }
-  "{described}\nIt carries: {report.shortened(carried.map(each => run.show(each)).join(", "))}"
+  "{described}\nIt carries: {report.values_excerpt(run, carried)}"
 }
 
 pub fn entry(run: Machine, label: Label, origin: Origin, naming: Naming = :by_code) -> Text {

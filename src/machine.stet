@@ -370,3 +370,8 @@ pub fn Machine.unhandled(self) -> List<Unhandled> {
 }
 
 pub fn Machine.show(self, shown: Value) -> Text { display.printed(@heap, shown) }
+
+// The same text, in pieces, for a caller that may stop early.
+pub fn Machine.write<E>(self, shown: Value, add: fn(Str) fails E) {
+  display.write(@heap, shown, add)
+}

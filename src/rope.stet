@@ -13,18 +13,30 @@ type Node { tally: Tally, height: Size, shape: Shape }
 type Shape = piece(Text) | pair(Frozen<Node>, Frozen<Node>)
 
 // What's known of a string without going through it.
-pub data Tally { bytes: Size, utf16_units: Size }
+pub data Tally { bytes: Size, utf16_units: Size, has_single_quote: Bool, has_double_quote: Bool }
 
 fn Tally.new(text: Str) -> Tally {
-  if text.is_ascii() { return Tally { bytes: text.size, utf16_units: text.size } }
+  Tally {
+    bytes: text.size,
+    utf16_units: utf16_length(text),
+    has_single_quote: text.has('\''),
+    has_double_quote: text.has('"'),
+  }
+}
 
-  // Each character has one byte that doesn't continue another, and one of four bytes is two units.
-  characters = text.bytes.count(byte => byte is not 0x80..=0xBF)
-  Tally { bytes: text.size, utf16_units: characters + text.bytes.count(byte => byte >= 0xF0) }
+// Each character has one byte that doesn't continue another, and one of four bytes is two units.
+fn utf16_length(text: Str) -> Size {
+  if text.is_ascii() { return text.size }
+  text.bytes.count(byte => byte is not 0x80..=0xBF) + text.bytes.count(byte => byte >= 0xF0)
 }
 
 fn Tally.plus(self, other: Tally) -> Tally {
-  Tally { bytes: @bytes + other.bytes, utf16_units: @utf16_units + other.utf16_units }
+  Tally {
+    bytes: @bytes + other.bytes,
+    utf16_units: @utf16_units + other.utf16_units,
+    has_single_quote: @has_single_quote or other.has_single_quote,
+    has_double_quote: @has_double_quote or other.has_double_quote,
+  }
 }
 
 pub fn Rope.new(text: Str) -> Rope { Rope { root: tree_of(text) } }

@@ -3,6 +3,8 @@ table Filler | text: Str {
   urdu       | "آ"
   private    | "\u{E000}"
   emoji      | "😀"
+  single     | "'"
+  double     | "\""
 }
 
 // How many times a filler is repeated. With these, pieces are often just full, or just too full.
@@ -35,6 +37,8 @@ fn expect_same(made: Rope, plain: Str) {
   expect made.tally().bytes == plain.size
   expect made.tally().utf16_units
     == plain.char_list().sum(each => if Int(each) > 0xFFFF { 2 } else { 1 })
+  expect made.tally().has_single_quote == plain.has('\'')
+  expect made.tally().has_double_quote == plain.has('"')
   expect made == Rope(plain) and is_balanced(made.root.value)
 }
 
