@@ -1,12 +1,11 @@
 // Turns values into text.
-import ./heap { Heap, Object }
+import ./heap { Heap }
+import ./object { Object }
 import ./rope { Builder, Rope }
 import ./value { Address, Fault, Outcome, Value }
 
 // As in Node.js, what's nested more deeply than this is only named. That also ends a cycle.
 const deepest_shown = 2
-
-const longest_array = 4_294_967_295  // In JavaScript.
 
 // How console.log shows a value.
 pub fn printed(heap: Heap, shown: Value) -> Text {
@@ -50,20 +49,15 @@ fn inspect_object<E>(heap: Heap, object: Object, depth: Int, add: fn(Str) fails 
   if object.is_error { return error_text(object).each_piece(add) }
   if object.properties.is_empty() { return add("\{}") }
   if depth > deepest_shown { return add("[Object]") }
-  for index, key in object.properties.keys().sorted_by(key => key_rank(key)) {
-    add(if index == 0 { "\{ " } else { ", " })
-    if is_name(key) { add(key) } else { quote(Rope(key), add) }
+  var separator: Str = "\{ "
+  object.each_key(key => {
+    add(replace(edit separator, ", "))
+    if key.needs_quotes { quote(key.text, add) } else { key.text.each_piece(add) }
     add(": ")
-    inspect(heap, object.properties[key], depth + 1, add)
-  }
+    inspect(heap, object.properties[key.text.text()], depth + 1, add)
+  })
 
   add(" }")
-}
-
-// As in JavaScript, keys that could be an array's indexes come first, from the lowest up.
-fn key_rank(key: Str) -> Int {
-  if value.whole_number(key) is some(index) and 0 <= index < longest_array { return index }
-  longest_array
 }
 
 fn inspect_promise<E>(heap: Heap, outcome: Outcome?, depth: Int, add: fn(Str) fails E) {
@@ -79,12 +73,6 @@ fn inspect_promise<E>(heap: Heap, outcome: Outcome?, depth: Int, add: fn(Str) fa
   }
 
   add(" }")
-}
-
-fn is_name(key: Str) -> Bool {
-  key.get(0) is some(first)
-    and not first.is_digit()
-    and key.bytes.all(byte => byte.is_letter() or byte.is_digit() or byte == '_')
 }
 
 fn quote<E>(text: Rope, add: fn(Str) fails E) {

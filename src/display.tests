@@ -11,8 +11,10 @@ test "a string is quoted only inside something else" {
 test "objects and errors" {
   var heap = Heap.new()
   error = heap.add_error("Error", Builder("boom"))
-  properties: Map<Text, Value> = Map.of_pairs([("reason", error), ("two words", :bool(true))])
-  object: Value = :object(heap.add(:object(Object { properties })))
+  var made = Object()
+  made.set(Rope("reason"), error)
+  made.set(Rope("two words"), :bool(true))
+  object: Value = :object(heap.add(:object(made)))
   expect printed(heap, object) == `{ reason: Error: boom, 'two words': true }`
   expect converted(heap, object) == "[object Object]" and converted(heap, error) == "Error: boom"
 }

@@ -166,10 +166,10 @@ fn Machine.method(self, owner: Value, key: Value) -> Value? {
   @heap.scope(@globals).variables.get("{class_name}.prototype.{name.text()}")?.value
 }
 
-fn Machine.make_object(edit self, keys: [Text], values: [Value]) -> Value {
-  object: Value = :object(@heap.add(:object(Object {})))
+fn Machine.make_object(edit self, keys: [Rope], values: [Value]) -> Value {
+  object: Value = :object(@heap.add(:object(Object())))
   for index, key in keys {
-    operators.set_property(edit @heap, object, value.string(key), values[index])
+    operators.set_property(edit @heap, object, :string(key), values[index])
   }
 
   object

@@ -259,17 +259,17 @@ fn Parser.template(edit self) -> Form {
 
 // The `{` has been read.
 fn Parser.object(edit self) -> Form {
-  var keys = List<Text>(), values = List<NodeId>()
+  var keys = List<Rope>(), values = List<NodeId>()
   while not @eat("}") {
     if @peek(1).spelling == ":" {
-      keys.push(@key())
+      keys.push(Rope(@key()))
       @skip(":")
       values.push(@expression())
     } else {
       // `{ name }` is short for `{ name: name }`.
       site = @peek().span
       name = @name()
-      keys.push(name)
+      keys.push(Rope(name))
       values.push(@add(@use(name, site), site))
     }
 

@@ -1,7 +1,8 @@
 // The things that values refer to, and so can share.
 import ./job { Waiter }
+import ./object { Object }
 import ./promises { Promises }
-import ./rope { Builder }
+import ./rope { Builder, Rope }
 import ./syntax { Binding, NodeId }
 import ./value { Address, Fault, PromiseId, Value }
 
@@ -11,8 +12,6 @@ pub data Variable { value: Value?, access: Access }
 pub type Access = changeable | constant | built_in
 
 pub data Scope { variables: Map<Text, Variable>, parent: Address? }
-
-pub data Object { properties: Map<Text, Value> = Map(), is_error: Bool = false }
 
 // The built-in functions that the machine carries out itself.
 pub table Native  | spelling: Str {
@@ -106,9 +105,9 @@ pub fn Heap.add_function(edit self, function: Function) -> Value {
 }
 
 pub fn Heap.add_error(edit self, name: Str, message: Builder) -> Value {
-  var error = Object { is_error: true }
-  error.properties["name"] = @add_string(Builder(name))
-  error.properties["message"] = @add_string(message)
+  var error = Object(is_error: true)
+  error.set(Rope("name"), @add_string(Builder(name)))
+  error.set(Rope("message"), @add_string(message))
   :object(@add(:object(error)))
 }
 

@@ -5,8 +5,9 @@ import ./delay { Delay }
 import ./display
 import ./frame { Frame, Jump, LibraryCall, Step }
 import ./garbage { Collector }
-import ./heap { Heap, Native, Object }
+import ./heap { Heap, Native }
 import ./job { Callbacks, Cause, Job, Kind, Label, Origin, Skip, State, Turn, Waiter }
+import ./object { Object }
 import ./operators
 import ./parser
 import ./promises { Promise, Promises }

@@ -1,6 +1,7 @@
 // JavaScript's operators and properties, as far as the language has them.
 import ./display
-import ./heap { Heap, Object }
+import ./heap { Heap }
+import ./object { Object }
 import ./rope { Rope }
 import ./syntax { Operator, Prefix, ShortCircuit }
 import ./value { Fault, Value, string, type_error, whole_number }
@@ -171,7 +172,7 @@ pub fn set_property(edit heap: Heap, owner: Value, key: Value, new_value: Value)
         fail Fault.unsupported("an error whose {name} isn't a string")
       }
 
-      object.properties[name] = new_value
+      object.set(if key is :string(text) { text } else { Rope(name) }, new_value)
     }
     :array(address) if whole_number(name) is some(index) and index >= 0 => {
       edit items = heap.array(address)

@@ -36,7 +36,7 @@ test "an array grows at its end, and has nothing past it" {
 
 test "a property that JavaScript has and the language lacks is refused, and isn't undefined" {
   var heap = Heap.new()
-  object: Value = :object(heap.add(:object(Object {})))
+  object: Value = :object(heap.add(:object(Object())))
   expect property(heap, object, string("missing")) == :undefined
   expect property(heap, string("a"), string("trim")) fails :unsupported("`.trim` of a string")
   expect set_property(edit heap, object, string("then"), :null) fails :unsupported(_)
@@ -62,7 +62,7 @@ test "an object lists its indexes in order, and then its other keys as they were
   keys: List<SampleKey>,
 ) {
   var heap = Heap.new(), first_set = List<SampleKey>()
-  object: Value = :object(heap.add(:object(Object {})))
+  object: Value = :object(heap.add(:object(Object())))
   for key in keys {
     set_property(edit heap, object, string(key.text), :null)
     first_set.push_unique(key)

@@ -2,6 +2,7 @@
 part expressions, statements, functions
 
 import ./lexer { Token }
+import ./rope { Rope }
 import ./source { Mistake, Span, unsupported }
 import ./syntax {
   Binding, Block, Loop, Pattern, Change, Form, Node, NodeId, Operator, Prefix, Program,
@@ -51,7 +52,7 @@ pub fn parse_library(text: Str) -> (Program, Map<Text, NodeId>) {
   :apply(:object(names), functions) =
     parser.program.nodes[root].form else panic("the library is one object")
   var by_name = Map<Text, NodeId>()
-  for index, name in names { by_name[name] = functions[index] }
+  for index, name in names { by_name[name.text()] = functions[index] }
   (Program { ..parser.program, library_size: parser.program.nodes.size }, by_name)
 }
 

@@ -13,7 +13,8 @@ fn outline(program: Program, id: NodeId) -> Text {
     :apply(:assign(_, _), operands) => group(program, "assign", operands)
     :apply(:initialize(_), operands) => group(program, "init", operands)
     :apply(:discard, [operand]) => outline(program, operand)
-    :apply(:object(keys), operands) => group(program, keys.join(","), operands)
+    :apply(:object(keys), operands) =>
+      group(program, keys.map(key => key.text()).join(","), operands)
     :apply(operation, operands) => group(program, "{operation}", operands)
     :block(block) => group(program, "block[{block.declared.keys().join(" ")}]", block.statements)
     :function(body, _) => group(program, "function", [body])

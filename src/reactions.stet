@@ -147,7 +147,7 @@ fn Machine.promise_with_resolvers(edit self) -> Value {
   id = @create_promise()
   resolve = @heap.add_function(:resolve(id))
   reject = @heap.add_function(:reject(id))
-  @make_object(["promise", "resolve", "reject"], [:promise(id), resolve, reject])
+  @make_object([Rope("promise"), Rope("resolve"), Rope("reject")], [:promise(id), resolve, reject])
 }
 
 fn Machine.then(edit self, receiver: Value, on_fulfilled: Value?, on_rejected: Value?) -> Value {

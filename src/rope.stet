@@ -96,11 +96,13 @@ pub fn Rope.tally(self) -> Tally { @root.tally }
 
 pub fn Rope.is_empty(self) -> Bool { @root.tally.bytes == 0 }
 
-// This goes through the whole string.
-pub fn Rope.text(self) -> Text {
-  var whole = ""
-  @each_piece(text => whole.add(text))
-  whole
+pub Rope is Shown {
+  // This goes through the whole string.
+  fn text(self) -> Text {
+    var whole = ""
+    @each_piece(text => whole.add(text))
+    whole
+  }
 }
 
 // The pieces come in order, and each is short.

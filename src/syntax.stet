@@ -1,5 +1,6 @@
 // A parsed exercise. Its nodes are in one list, so that a function that waits can refer to the rest
 // of its code by number.
+import ./rope { Rope }
 import ./source { Span }
 import ./value { Value }
 
@@ -58,7 +59,7 @@ pub type Operation =
   | unary(Prefix)
   | template
   | array
-  | object(keys: List<Text>)
+  | object(keys: List<Rope>)
   | property                // owner, key
   | method                  // A property that's called, or given to `typeof`
   | wait                    // `await`
