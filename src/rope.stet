@@ -9,8 +9,25 @@ const bytes_per_join = 2 * piece_bytes
 pub type Rope { root: Frozen<Node> }
 
 type Node { tally: Tally, height: Size, shape: Shape }
+  // No piece is long and no tree is lopsided, so the path to a piece is short.
+  claim match @shape {
+    :piece(text) => text.size <= piece_bytes and @height == 0
+    :pair(left, right) =>
+      @height == max(left.height, right.height) + 1 and -1 <= left.height - right.height <= 1
+  }
 
 type Shape = piece(Text) | pair(Frozen<Node>, Frozen<Node>)
+
+spec fn bytes_of(node: Node) -> [u8] {
+  match node.shape {
+    :piece(text) => text.bytes
+    :pair(left, right) => bytes_of(left.value) + bytes_of(right.value)
+  }
+}
+
+spec fn is_joined(whole: Frozen<Node>, left: Frozen<Node>, right: Frozen<Node>) -> Bool {
+  bytes_of(whole.value) == bytes_of(left.value) + bytes_of(right.value)
+}
 
 // What's known of a string without going through it.
 pub data Tally { bytes: Size, utf16_units: Size, has_single_quote: Bool, has_double_quote: Bool }
@@ -42,6 +59,8 @@ fn Tally.plus(self, other: Tally) -> Tally {
 pub fn Rope.new(text: Str) -> Rope { Rope { root: tree_of(text) } }
 
 fn tree_of(text: Str) -> Frozen<Node> {
+  claim bytes_of(result.value) == text.bytes
+
   if text.size <= piece_bytes {
     return Frozen.of(Node { tally: Tally(text), height: 0, shape: :piece(text) })
   }
@@ -51,12 +70,18 @@ fn tree_of(text: Str) -> Frozen<Node> {
 }
 
 fn pair(take left: Frozen<Node>, take right: Frozen<Node>) -> Frozen<Node> {
+  proved require -1 <= left.height - right.height <= 1
+  claim is_joined(result, old left, old right)
+
   tally = left.tally.plus(right.tally)
   Frozen.of(Node { tally, height: max(left.height, right.height) + 1, shape: :pair(left, right) })
 }
 
 // A lone piece goes all the way down to its neighbor, so that short ones are merged.
 fn joined(left: Frozen<Node>, right: Frozen<Node>) -> Frozen<Node> {
+  claim is_joined(result, left, right)
+  claim 0 <= result.height - max(left.height, right.height) <= 1
+
   match (left.shape, right.shape) {
     (:piece(front), :piece(back)) if front.size + back.size <= piece_bytes => Frozen.of(Node {
       tally: left.tally.plus(right.tally),
@@ -71,8 +96,11 @@ fn joined(left: Frozen<Node>, right: Frozen<Node>) -> Frozen<Node> {
   }
 }
 
-// Pairs two trees whose heights differ by two at most, with the rotations of an AVL tree.
+// Pairs two trees, with the rotations of an AVL tree.
 fn balanced(take left: Frozen<Node>, take right: Frozen<Node>) -> Frozen<Node> {
+  proved require -2 <= left.height - right.height <= 2
+  claim is_joined(result, old left, old right)
+
   if left.height > right.height + 1 and left.shape is :pair(outer, inner) {
     if inner.height > outer.height and inner.shape is :pair(first, second) {
       return pair(pair(outer, first), pair(second, right))
@@ -160,16 +188,24 @@ pub type Builder {
   pub readonly new_bytes: Int = 0,  // About how much memory the string doesn't share.
 }
 
+spec fn Builder.content(self) -> [u8] {
+  if @front is some(front) { bytes_of(front.value) + @back.bytes } else { @back.bytes }
+}
+
 pub fn Builder.new(take start: Text = "") -> Builder {
   Builder { new_bytes: start.size, back: start }
 }
 
 pub fn Builder.add_text(edit self, text: Str) {
+  claim @content() == (old self).content() + text.bytes
+
   @back.add(text)
   @new_bytes += text.size
 }
 
 pub fn Builder.add(edit self, part: Rope) {
+  claim @content() == (old self).content() + bytes_of(part.root.value)
+
   if part.root.shape is :piece(text) { return @add_text(text) }
   @front = if @front is none and @back.is_empty() {
     part.root
@@ -182,6 +218,8 @@ pub fn Builder.add(edit self, part: Rope) {
 }
 
 pub fn Builder.rope(self) -> Rope {
+  claim bytes_of(result.root.value) == @content()
+
   front = @front else return Rope(@back)
   Rope { root: if @back.is_empty() { front } else { joined(front, tree_of(@back)) } }
 }
