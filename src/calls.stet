@@ -127,15 +127,12 @@ fn Machine.log(edit self, arguments: [Value]) {
 fn format_in(text: Str) -> Text? { formats.words().first_where(each => text.contains(each)) }
 
 fn Machine.join(edit self, array: Address, separator: Value) -> Value {
-  between = if separator is :undefined {
-    Rope(",")
-  } else {
-    display.concatenated(@heap, [separator]).rope()
-  }
-
+  between = @heap.add_string(
+    if separator is :undefined { Builder(",") } else { display.concatenated(@heap, [separator]) }
+  )
   var made = Builder()
   for index, item in @heap.array(array) {
-    if index > 0 { made.add(between) }
+    if index > 0 { display.convert(@heap, between, edit made) }
     if item is not (:undefined | :null) { display.convert(@heap, item, edit made) }
   }
 

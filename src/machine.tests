@@ -818,6 +818,7 @@ test "text that can't be reached doesn't pile up, however it was made" {
     "try \{ long() } catch (made) \{}",
     "const made = lines + i",
     "const made = lines.join()",
+    "const made = [i, i].join(lines)",
     "const made = new Error(lines)",
   )
   expect_to_run_within(10_000_000, """
