@@ -49,7 +49,8 @@ fn utf16_length(text: Str) -> Size {
 
 fn Tally.plus(self, other: Tally) -> Tally {
   Tally {
-    bytes: @bytes + other.bytes,
+    bytes: Size.of(@bytes + other.bytes)
+      else panic("a string is longer than any memory could hold"),
     utf16_units: @utf16_units + other.utf16_units,
     has_single_quote: @has_single_quote or other.has_single_quote,
     has_double_quote: @has_double_quote or other.has_double_quote,

@@ -39,3 +39,10 @@ last = s + s; s += "x"|s.length
 if (s.length === long.length + i) s += "x"|s.length
 if (s && s !== "" && s > "a" && s !== last) s += "x"|s.length
 END
+
+# Doubling takes no memory, since the halves are shared. It ends at a size that nothing could hold.
+echo 'let log = ""; setInterval(() => { log += log + "tick" }, 10)' > exercise.js
+code=0
+timeout 20 "$PROGRAM" run exercise.js 2> err || code=$?
+[ "$code" = 101 ]
+grep -F 'a string is longer than any memory could hold' err
