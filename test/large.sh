@@ -39,6 +39,10 @@ console.log(total)
 END
 expect_output 500000
 
+# A long array that grows by its index, while its length is watched.
+echo 'const all = []; while (all.length < 500000) all[all.length] = 1; console.log(all.length)' > exercise.js
+expect_output 500000
+
 # A loop that watches a string's length.
 echo 'let s = ""; while (s.length < 1000000) s += "x"; console.log(s.length)' > exercise.js
 expect_output 1000000
