@@ -1,9 +1,7 @@
 # Notes
 
 ## Open questions
-- Should the clock have a limit? Today it has none. Past 2^53 ms, which takes four million of the longest `block`,
-  `Date.now()` rounds as any JavaScript number does, though the times in a trace or an explanation stay exact. At
-  2^63 ms, which takes four billion of them, the run crashes.
+None.
 
 ## Rules that must always hold
 1. A promise settles at most once.
@@ -51,7 +49,8 @@
 - A trace shows a call of `block` even if it isn't written, as in `setTimeout(block, 5, 50)` or `.then(block)`,
   and quotes the code that passed it on. The time that it shows is the time that the clock moved by.
 - An exercise that never ends isn't stopped. After 50 million steps, a few seconds, a warning says what's
-  running, and it carries on until Ctrl-C.
+  running, and it carries on until Ctrl-C. The warning comes later if each turn does work that grows, such as
+  joining or printing a whole list.
 - A prediction is compared line by line, and case matters. Blank lines, and spaces around a line, are
   ignored on both sides, and blank lines aren't counted in line numbers of the output.
 - Unhandled failures aren't part of the output to predict. They're listed in the order that they happened.
@@ -85,7 +84,8 @@
 - A built-in step waited for "a promise that it made for its own use" only if that very call made it, which
   includes the promise of an `async` callback that `.finally` called. One from another call at the same
   place, as in a loop, is "another promise from the same code".
-- Explanations cut a piece of code or a value to 64 columns, and replace control characters.
+- Explanations cut a piece of code or a value to 64 columns, and replace control characters. Characters that take
+  no columns don't count toward that, so a long run of them before or at the cut is read whole.
 - A trace shows a late `resolve` or `reject` only if the call is written in the exercise, so not for
   `setTimeout(resolve, 5)` or `.then(resolve)`. The earlier call may have come from anywhere.
 - A mistake that stops a run leaves its trace as far as it got, so the last turn has no "Leaves". `--why` shows
