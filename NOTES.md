@@ -8,42 +8,33 @@ None.
 2. A running function is interrupted only where it waits.
 3. All ready promise callbacks run before the next timer, in the order that they became ready.
 4. Timers fire in the order that they're really due, and equal timers fire in creation order.
-5. Every failure that's left unhandled at the end of a run is reported then, and no other is.
-6. A prediction is called right only if it's the real output. Otherwise the difference that's shown is
-   the first one.
-7. The queues that are shown are the real ones at that difference, with what put each entry there.
-8. An explanation never states a cause that is untrue of the run.
-9. A line is said to be never printed exactly when it is nowhere in the real output.
-10. What a queue entry says about why it is skipped is true of the run.
-11. A callback that isn't a function still takes one turn, and passes the outcome on unchanged.
-12. Timers of 0 ms can't keep a later timer from firing for ever.
-13. Reading from a promise without waiting for it never gives its result, and never counts as handling its
+5. When a run ends, or `--until` stops it, every failure that's unhandled at that moment is reported, and no
+   other is. Only `trace --why` lists none.
+6. A prediction is called right only if it's the real output. Otherwise the difference that's shown is the first
+   one, and the queues are the real ones at that moment, with what put each entry there.
+7. An explanation never says what is untrue of the run, such as a wrong cause, or a wrong reason why a callback
+   is skipped. It calls a line never printed exactly when that is nowhere in the real output.
+8. A callback that isn't a function takes one turn, and passes the outcome on unchanged.
+9. Timers of 0 ms can't keep a later timer from firing for ever.
+10. Reading from a promise without waiting for it never gives its result, and never counts as handling its
     failure.
-14. A trace is the real run: each turn appears once, in the order that it ran, and names the turn that really
-    queued it.
-15. An option of `trace` only leaves turns out, and never changes one that it shows.
-16. At the end of a trace, every wait that never ended is listed, and no other.
-17. `block` moves the clock by exactly its time, and the clock never goes back.
-18. That there is a `block` changes no answer for an exercise that doesn't use it.
-19. A trace that `--until` stops early lists every failure that's unhandled at that moment, and no other.
-20. The length of a string or a list doesn't slow down adding to its end, reading its length, or showing its
+11. A trace is the real run: each turn appears once, in the order that it ran, and names the turn that really
+    queued it. An option only leaves turns out, and never changes one that it shows.
+12. At the end of a trace, every wait that never ended is listed, and no other.
+13. `block` moves the clock by exactly its time, and the clock never goes back.
+14. The length of a string or a list doesn't slow down adding to its end, reading its length, or showing its
     first 64 columns in a trace or an explanation.
 
 ## Other rules
-- Exercises are written in a small part of JavaScript. Where the spec is silent, callbacks run in the order
-  that JavaScript gives them.
-- A function "waits" at an `await`. There is also `sleep(ms)`, to have something to wait for. The waits that
-  a trace lists at its end are each `await`, `.then`, `.catch` and `.finally` that's written in the exercise,
-  and not those inside a built-in function such as `Promise.all`.
-- A `.then` or `.finally` whose callback has run isn't listed as a wait, even if that returned a promise that
-  never settled. Whatever waits further down that chain is listed.
+- Where the spec is silent, callbacks run in the order that JavaScript gives them. A function "waits" at an `await`.
+- The waits that a trace lists at its end are those written in the exercise, and not those inside a built-in
+  function such as `Promise.all`. A `.then` or `.finally` whose callback has run isn't listed, even if that
+  returned a promise that never settled. Whatever waits further down that chain is listed.
 - Two timers are "equal" when they're due at the same time, even if their delays differ. Being late doesn't
   make them equal: late timers keep their due times, and `check` explains their order by those.
-- Each repeat of an interval is a new timer, created when the last callback ends, as in Node.js. So it
-  loses a tie with a timer that was set after `setInterval` but before that, and wins one with a timer that
-  one of that callback's promise callbacks sets.
-- Reading `Date.now()` never moves the clock.
-- An exercise's own `block` hides the built-in one only where it's in scope, as with `sleep`.
+- An interval's repeat is created when its last callback ends. So it loses a tie with a timer that was set after
+  `setInterval` but before that, and wins one with a timer that one of that callback's promise callbacks sets.
+- An exercise's own name hides a built-in function, such as `block` or `sleep`, only where it's in scope.
 - `block` neither ends a chain of 0 ms timers nor counts in one. A timer that's slowed by that rule is late only
   if it starts after its 4 ms.
 - A trace shows a call of `block` even if it isn't written, as in `setTimeout(block, 5, 50)` or `.then(block)`,
@@ -53,22 +44,20 @@ None.
   joining or printing a whole list.
 - A prediction is compared line by line, and case matters. Blank lines, and spaces around a line, are
   ignored on both sides, and blank lines aren't counted in line numbers of the output.
-- Unhandled failures aren't part of the output to predict. They're listed in the order that they happened.
+- Unhandled failures aren't part of the output to predict. They're listed in the order that they happened. One
+  that reaches several dead ends is listed for each: first a throw that nothing caught, and then the promises,
+  oldest first.
 - A failure keeps its time and its line as it passes through `await`, `.then`, `.finally` or a `finally`
   block. One that's caught and thrown again is a new failure. So is that of `Promise.all`, `any` or `race`,
   or of a `new Promise` whose function throws, and each of those is put down to that call.
 - The promise of an `async` function that's given to `new Promise` is named by that function's code, since
   it isn't the new promise.
-- A failure that reaches several dead ends is listed for each: first a throw that nothing caught, and then
-  the promises, oldest first.
-- A rejection counts as handled if anything subscribes to its promise before the run ends, however late.
-  As in JavaScript, that includes a `Promise.all`, `any` or `race` that has already settled.
-- Where `--until` stops a trace, a rejection counts as handled if anything has subscribed to its promise by then,
-  even if that callback is still in the queue. A promise that has yet to get the failure from it isn't listed.
+- A rejection counts as handled if anything has subscribed to its promise by the time that the run ends or
+  `--until` stops it, however late, and even if that callback is still in the queue. As in JavaScript, that
+  includes a `Promise.all`, `any` or `race` that has already settled. A promise that has yet to get the failure
+  isn't listed.
 - A throw that nothing catches ends only its own script or callback. The queues carry on, as in a browser.
-- A delay of 0 is 0 ms, and not Node.js's 1 ms, until a chain of them is slowed as README.md says. A missing or
-  negative delay is 0, and a fraction is dropped. One above 2,147,483,647 ms is refused, since JavaScript
-  wouldn't wait for it.
+- A delay's fraction is dropped. A delay above 2,147,483,647 ms is refused, since JavaScript wouldn't wait for it.
 - A syntax mistake, a name that's declared nowhere, or a method of `Promise` that isn't called, is refused
   before anything runs. Anything else that the language leaves out stops the run where it's reached, with
   exit code 2, and can't be caught.
