@@ -1,4 +1,10 @@
+// Ways to run an exercise, which the tests share.
+import server/scenarios
 import ./machine { Machine }
+import ./main
+
+// An exercise that takes this many is taken to be endless, and fails its test.
+const most_steps = 200_000
 
 // Everything that an exercise prints, and then each failure that it leaves unhandled, with " | "
 // between them.
@@ -6,7 +12,7 @@ pub fn outcome(text: Str) -> Text {
   var parts = List<Text>()
   {
     var run = Machine(text)
-    while next_line(edit run) is some(line) { parts.push(line) }
+    run_to_end(edit run, line => parts.push(line))
     for unhandled in run.unhandled() {
       failure = unhandled.failure
       parts.push("unhandled on line {failure.site.line}: {run.show(failure.reason)}")
@@ -20,13 +26,21 @@ pub fn outcome(text: Str) -> Text {
 
 // Collects garbage after each of the first steps, so that every test also shows that nothing is
 // freed while it's in use.
-pub fn next_line(edit run: Machine) -> Text? {
+pub fn run_to_end(edit run: Machine, on_line: fn(Str)) {
   loop {
-    match run.advance(pause_at: if run.steps_taken < 2000 { run.steps_taken + 1 } else { none }) {
-      :printed(line) => return line
+    match run.advance(
+      pause_at: if run.steps_taken < 2000 { run.steps_taken + 1 } else { most_steps }
+    ) {
+      :printed(line) => on_line(line)
       :noted(_) => panic("this run isn't traced")
+      :paused if run.steps_taken == most_steps => panic("the exercise seems to be endless")
       :paused => run.collect_garbage()
-      :finished => return none
+      :finished => return
     }
   }
+}
+
+// In `scene`, a command runs the real main on a simulated machine, which has the exercise as a.js.
+pub fn with_exercise(text: Str, scene: fn()) {
+  scenarios.run(main.main, autostart: false, files: [("a.js", text)], scene)
 }

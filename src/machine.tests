@@ -1,6 +1,6 @@
 import tasks
 import ./generated
-import ./helpers { next_line, outcome }
+import ./helpers { outcome, run_to_end }
 import ./model { Model }
 import ./report
 
@@ -420,7 +420,7 @@ test "with no items, all settles at once and race never does, and with some they
 test "generated exercises print, and leave unhandled, what a plain model does" (seed: u64) {
   exercise = generated.exercise(seed)
   var run = Machine(generated.text_of(exercise)), output = List<Text>()
-  while next_line(edit run) is some(line) { output.push(line) }
+  run_to_end(edit run, line => output.push(line))
   expected = Model(exercise)
   expect output == expected.output
   failures = run.unhandled()
@@ -511,7 +511,7 @@ test "code whose promise has a catch is never named as the promise that nothing 
     const done = sleep(0), failed = failingRequest("a", 0), fail = async () => \{ throw 1 }
     {call}.catch(() => \{})
     """)
-  while next_line(edit run) is not none {}
+  run_to_end(edit run, _ => {})
   for unhandled in run.unhandled() {
     site = unhandled.promise_site else panic("nothing is thrown outside a promise")
     expect run.text[site.start..site.end] != call
@@ -830,21 +830,8 @@ test "text that can't be reached doesn't pile up, however it was made" {
     """)
 }
 
-// What an exercise prints, with " | " between the lines. One that goes on and on is cut off.
-fn output_unless_endless(text: Str) -> Text {
-  var run = Machine(text), lines = List<Text>()
-  loop {
-    match run.advance(pause_at: 200_000) {
-      :printed(line) => lines.push(line)
-      :noted(_) => panic("this run isn't traced")
-      :paused => return "still running at {run.queues.now_ms} ms"
-      :finished => return lines.join(" | ")
-    }
-  }
-}
-
 test "a loop that polls with sleep(0) lets the timer that it waits for fire" {
-  expect output_unless_endless(`
+  expect outcome(`
     let done = false
     setTimeout(() => { done = true }, 10)
     while (!done) await sleep(0)
@@ -854,7 +841,7 @@ test "a loop that polls with sleep(0) lets the timer that it waits for fire" {
 }
 
 test "an interval of 0 ms slows down at its sixth round, and loses a tie with an older timer" {
-  expect output_unless_endless(`
+  expect outcome(`
     const id = setInterval(() => console.log("tick", Date.now()), 0)
     setTimeout(() => console.log("tie", Date.now()), 4)
     setTimeout(() => clearInterval(id), 10)
@@ -914,7 +901,9 @@ fn expect_timer_fires_during(polls: [(Poller, NoDelay)], deadline_ms: Int) {
   }
 
   text.add("setTimeout(() => \{ done = true; console.log(Date.now()) }, {deadline_ms})")
-  expect output_unless_endless(text) == "{deadline_ms}"
+  var run = Machine(text), output = List<Text>()
+  run_to_end(edit run, line => output.push(line))
+  expect output == ["{deadline_ms}"]
 }
 
 test "no way of polling with 0 ms timers keeps a later timer from firing on time" {

@@ -2,12 +2,9 @@
 import sim
 import server/scenarios { CommandResult, run_command, start_command, write_file }
 import ./generated { Action, Body }
+import ./helpers { with_exercise }
 import ./model as plain { Model }
 import ./model_turns { Snapshot, Turn }
-
-fn with_exercise(text: Str, scene: fn()) {
-  scenarios.run(main, autostart: false, files: [("a.js", text)], scene)
-}
 
 test "run prints what the exercise prints" with scenarios {
   with_exercise("console.log('a', 1)\nconsole.log()", () => {

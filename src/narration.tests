@@ -1,13 +1,9 @@
 // These tests run `trace` through the real main, on a simulated machine.
 import server/scenarios { CommandResult, run_command }
 import ./generated
-import ./main
+import ./helpers { with_exercise }
 import ./model as plain { Model }
 import ./model_turns { Taken, queues_left, sections }
-
-fn with_exercise(text: Str, scene: fn()) {
-  scenarios.run(main.main, autostart: false, files: [("a.js", text)], scene)
-}
 
 fn expect_trace(exercise: Str, shown: Str, options: Str = "", exit_code: u8 = 0) {
   with_exercise(exercise, () => {
