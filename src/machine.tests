@@ -4,7 +4,7 @@ import ./helpers { outcome, run_to_end }
 import ./model { Model }
 import ./report
 
-test "expressions" {
+test "templates, short circuits, assignments and array patterns give JavaScript's values" {
   expect outcome("const n = 2; console.log(`n is $\{n * 3}`, [n], typeof n)")
     == "n is 6 [ 2 ] number"
   expect outcome(`console.log(0 || "a", 0 ?? "b", 0 && console.log("skipped"), 1 ? 2 : 3)`)
@@ -35,7 +35,7 @@ test "a block has its own variables, apart from a var" {
     == "unhandled on line 1: ReferenceError: a is not defined"
 }
 
-test "loops" {
+test "break and continue act on the nearest loop, and for-of sees an item that's added" {
   expect outcome(
     `for (let i = 0; i < 9; i++) { if (i === 1) continue; if (i > 2) break; console.log(i) }`
   ) == "0 | 2"
@@ -229,7 +229,7 @@ test "a promise that's resolved with itself is rejected" {
     == "unhandled on line 1: TypeError: Chaining cycle detected for promise"
 }
 
-test "that failure is put down to the return, and not to a finally that ran after it" {
+test "a promise that's resolved with itself fails at the return, and not at a finally after it" {
   expect outcome(`
     const p = Promise.resolve().then(() => {
       try { return p }
@@ -366,7 +366,7 @@ test "an exercise can't call what's only for the library" {
   expect outcome("{name}(1)") == "mistake on line 1: `{name}` isn't declared, and isn't built in"
 }
 
-test "array methods" {
+test "push, shift, map, filter and join give JavaScript's results" {
   expect outcome(`
     const a = [1]
     console.log(a.push(2, 3), a.map((n, i) => n * i), a.filter(n => n > 1), a.join(" - "))
@@ -910,7 +910,10 @@ test "no way of polling with 0 ms timers keeps a later timer from firing on time
   expect_timer_fires_during([(each(Poller.all), each(NoDelay.all))], deadline_ms: 10)
 }
 
-test "nor do several polls at once" (polls: Polls, deadline_ms: Deadline) {
+test "several polls at once with 0 ms timers don't keep a later timer from firing on time" (
+  polls: Polls,
+  deadline_ms: Deadline,
+) {
   expect_timer_fires_during(polls, deadline_ms)
 }
 

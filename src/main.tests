@@ -981,7 +981,7 @@ fn expect_true_verdict(model: Model, predicted: [Text]) {
     == verdict + (model.unhandled_report().map(report => "\n\n{report}") else "")
 }
 
-test "both commands give the model's output, first difference, queues and failures" (seed: u64)
+test "run and check give the model's output, first difference, queues and failures" (seed: u64)
     with scenarios {
   set_time_limit(120s)
   exercise = generated.exercise(seed)
@@ -1009,7 +1009,8 @@ fn small_action() -> Action {
   each(Action.print(1), Action.print(2), Action.wait(:sleep(0)))
 }
 
-test "the answer is true wherever a line is repeated, or is missing" with scenarios {
+test "the answer to a wrong prediction is true wherever a line is repeated, or is missing"
+    with scenarios {
   exercise =
     generated.flat_exercise([small_action(), small_action(), small_action(), small_action()])
   model = Model(exercise)

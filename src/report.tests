@@ -41,9 +41,10 @@ test "an excerpt is what cutting the whole text would give" (first: Runs, second
   expect_cut_as_if_whole(text_of(first), text_of(second))
 }
 
-test "that holds for any two characters that meet at the last column, where looking first stops" {
+test "an excerpt is cut as the whole text would be, whichever two characters meet at its end" {
   meeting = each(Sample.all).text + each(Sample.all).text
   for columns in 60..=65 {
+    // These take no columns, and put the meeting where the first look at the text stops.
     for accents in 26..=34 {
       start = "a{"\u{301}".repeat(accents)}{"a".repeat(columns - 1)}"
       expect_cut_as_if_whole("{start}{meeting}", "b")
