@@ -1,4 +1,4 @@
-// Ways to run an exercise, which the tests share.
+// What several files of tests share.
 import server/scenarios
 import ./machine { Machine }
 import ./main
@@ -44,3 +44,21 @@ pub fn run_to_end(edit run: Machine, on_line: fn(Str)) {
 pub fn with_exercise(text: Str, scene: fn()) {
   scenarios.run(main.main, autostart: false, files: [("a.js", text)], scene)
 }
+
+// The code of a value of each kind. Only the last is a function.
+pub fn any_value() -> Text {
+  each(
+    "undefined",
+    "null",
+    "false",
+    "7",
+    "'1'",
+    "[]",
+    "\{}",
+    "\{ cause: 1 }",
+    "sleep(1)",
+    "() => 1",
+  )
+}
+
+pub fn is_refusal(result: Str) -> Bool { result.ends_with("isn't part of the exercise language") }
