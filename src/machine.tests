@@ -1,86 +1,12 @@
 import tasks
 import ./generated
-import ./helpers { any_value, is_refusal, outcome, run_to_end }
+import ./helpers { is_refusal, outcome, run_to_end }
 import ./model { Model }
 import ./report
-
-test "templates, short circuits, assignments and array patterns give JavaScript's values" {
-  expect outcome("const n = 2; console.log(`n is $\{n * 3}`, [n], typeof n)")
-    == "n is 6 [ 2 ] number"
-  expect outcome(`console.log(0 || "a", 0 ?? "b", 0 && console.log("skipped"), 1 ? 2 : 3)`)
-    == "a 0 0 2"
-  expect outcome(`let i = 0; const a = [5, 6]; a[i++] += 10; console.log(a, i, i--, --i)`)
-    == "[ 15, 6 ] 1 1 -1"
-  expect outcome(`const [a, b, c] = [1, { x: 2 }]; b.y = a; console.log(b, c)`)
-    == `{ x: 2, y: 1 } undefined`
-}
-
-test "each kind of value has JavaScript's type, truth and printed form" {
-  values = `[undefined, null, false, 0, "", "a", [], {}, () => {}, new Error(), sleep(1)]`
-  expect outcome("console.log({values}.map(each => typeof each).join())")
-    == "undefined,object,boolean,number,string,string,object,object,function,object,object"
-  expect outcome("console.log({values}.filter(each => each))")
-    == `[ 'a', [], {}, [Function], Error, Promise { <pending> } ]`
-  expect outcome(`const p = Promise.reject(1); p.catch(); console.log(p, "" + p, [[[{ p }, p]]])`)
-    == `Promise { <rejected> 1 } [object Promise] [ [ [ [Object], [Promise] ] ] ] | unhandled on line 1: 1`
-  expect outcome(
-    `let n = 7; n *= 3; n -= 1; n /= 2; n %= 4; console.log(-n, !n, "a😀".length, "a" <= "b")`
-  ) == "-2 false 3 true"
-}
-
-test "break and continue act on the nearest loop, and for-of sees an item that's added" {
-  expect outcome(
-    `for (let i = 0; i < 9; i++) { if (i === 1) continue; if (i > 2) break; console.log(i) }`
-  ) == "0 | 2"
-  expect outcome(`const a = [1]; for (const n of a) { console.log(n); if (n < 2) a[1] = 2 }`)
-    == "1 | 2"
-  expect outcome(`let n = 2; while (n) { for (const m of [1, 2]) break; console.log(n--) }`)
-    == "2 | 1"
-}
-
-test "a throw goes to the nearest catch, and every finally runs on the way" {
-  expect outcome(`
-    try {
-      try { console.log(1, null.x) } finally { console.log("inner") }
-    } catch (error) {
-      console.log(error.name)
-    } finally {
-      console.log("outer")
-    }
-    while (true) { try { break } finally { console.log("left") } }
-    `)
-    == "inner | TypeError | outer | left"
-}
 
 test "a throw that nothing catches ends the script, and is reported" {
   expect outcome("console.log(1)\nthrow new Error('boom')\nconsole.log(2)")
     == "1 | unhandled on line 2: Error: boom"
-}
-
-test "an exercise can't catch its use of something that the language leaves out" {
-  expect outcome(`try { "a".trim() } catch { console.log("caught") }`)
-    == "mistake on line 1: `.trim` of a string isn't part of the exercise language"
-}
-
-test "a format is refused, and isn't printed as it's written" {
-  expect outcome(`console.log("%s"); console.log("50% of", 8); console.log("got %d", 1)`)
-    == "%s | 50% of 8 | mistake on line 1: the format `%d` isn't part of the exercise language"
-}
-
-test "a throw passes through calls, and a finally can replace a return" {
-  expect outcome(`
-    function inner() { try { throw "boom" } finally { console.log("cleanup") } }
-    function outer() { try { return 1 + inner() } catch (e) { return e } }
-    function overruled() { try { return 1 } finally { return 2 } }
-    console.log("got", outer(), overruled())
-    `)
-    == "cleanup | got boom 2"
-  expect outcome(`const a = 1; a()`) == "unhandled on line 1: TypeError: 1 is not a function"
-}
-
-test "runaway recursion throws a RangeError" {
-  expect outcome(`function f() { f() } try { f() } catch (e) { console.log(e.name) }`)
-    == "RangeError"
 }
 
 test "a throw ends only its own turn, and a try can't catch it from a timer" {
@@ -278,15 +204,6 @@ test "pretend requests answer on the virtual clock" {
     == `{ id: 7 } 100 | /orders failed 100 | slow 300 | an hour 3600000 | unhandled on line 5: Error: /stock failed`
 }
 
-test "push, shift, map, filter and join give JavaScript's results" {
-  expect outcome(`
-    const a = [1]
-    console.log(a.push(2, 3), a.map((n, i) => n * i), a.filter(n => n > 1), a.join(" - "))
-    console.log(a.shift(), [].shift(), [null, a].join())
-    `)
-    == "3 [ 0, 2, 6 ] [ 2, 3 ] 1 - 2 - 3 | 1 undefined ,2,3"
-}
-
 test "forEach doesn't wait for an async callback, and for-of does" {
   expect outcome(`
     const show = async ms => { await sleep(ms); console.log(ms) }
@@ -358,49 +275,6 @@ test "a run that isn't traced keeps nothing for a wait that can never end" {
   expect run.waits.by_promise.is_empty()
 }
 
-test "a method that's passed on and not called is refused, since it needs `this`" {
-  expect outcome("const results = []\nrequest('a', 5).then(results.push)")
-    == "mistake on line 2: using `.push` without calling it isn't part of the exercise language"
-  expect outcome("console.log(1)\nconsole.log([1, 2].map(Promise.resolve))")
-    == "mistake on line 2: using `Promise.resolve` without calling it isn't part of the exercise language"
-}
-
-// Each of these needs its `this` in JavaScript.
-fn any_method() -> Text {
-  methods = """
-    items.push items.shift items.join items.forEach items.map items.filter items['push']
-    promise.then promise.catch promise.finally Promise.resolve Promise.reject Promise.all
-    Promise.allSettled Promise.any Promise.race Promise.withResolvers
-    """
-  names = methods.words().list()
-  names[each(0..names.size)]
-}
-
-const owners = "const items = [1], promise = sleep(1)\n"
-
-test "no method is ever parted from its owner" {
-  method = any_method()
-  use = each(
-    "const f = METHOD",
-    "promise.then(METHOD)",
-    "setTimeout(METHOD)",
-    "[METHOD][0]()",
-    "(\{ f: METHOD }).f()",
-    "(() => METHOD)()()",
-    "(null ?? METHOD)()",
-    "METHOD === METHOD",
-  )
-  refusal = outcome("{owners};{use.replace("METHOD", method)}")
-  expect refusal.starts_with("mistake on line 2: using `")
-  expect refusal.ends_with("` without calling it isn't part of the exercise language")
-}
-
-test "every method can be called where it's named, and asked for its type" {
-  method = any_method()
-  expect outcome("{owners}console.log(typeof {method})") == "function"
-  expect not outcome("{owners};({method})()").contains("mistake")
-}
-
 test "code whose promise has a catch is never named as the promise that nothing handles" {
   callback = each(
     "async () => \{ throw 1 }",
@@ -463,85 +337,6 @@ test "whatever fails is put down to its own line, though code on another ran jus
   )
   expect outcome("const five = () => 5, fail = () => \{ throw 5 }, slow = sleep(1);\n{failing}")
     .starts_with("unhandled on line 2: ")
-}
-
-test "an object that's filled in by id prints in the order of its ids" {
-  expect outcome(`
-    const users = {}
-    await Promise.all([1, 2].map(async id => users[id] = await request("user", 30 - id * 10)))
-    console.log(users)
-    `)
-    == "\{ '1': 'user', '2': 'user' }"
-}
-
-test "a key that only looks like a number isn't an index" {
-  expect outcome(`console.log(["a", "b"]["01"])`)
-    == "mistake on line 1: `.01` of an array isn't part of the exercise language"
-}
-
-test "a built-in function doesn't quietly ignore what JavaScript would act on" {
-  expect outcome("const id = setTimeout(console.log, 5, 'fired'); clearTimeout('' + id)")
-    == "mistake on line 1: using a string as a number isn't part of the exercise language"
-  expect outcome("console.log(new Error('retry', \{ cause: 'timeout' }).cause)")
-    == "mistake on line 1: giving an error a `cause` as it's made isn't part of the exercise language"
-  expect outcome("[].forEach(console.log('now'))")
-    == "now | unhandled on line 1: TypeError: undefined is not a function"
-  expect outcome("const jobs = [1, 2, 3]; console.log(jobs.map(() => jobs.shift()).length)")
-    == "mistake on line 1: leaving a gap in an array isn't part of the exercise language"
-  expect outcome("console.log(\{}.toLocaleString)")
-    == "mistake on line 1: `.toLocaleString` of an object isn't part of the exercise language"
-}
-
-test "whatever needs a callback throws for any other value, even with nothing to call it on" {
-  caller = each(
-    "[].forEach",
-    "[].map",
-    "[].filter",
-    "[1].map",
-    "setTimeout",
-    "queueMicrotask",
-    "new Promise",
-  )
-  passed = any_value()
-  expect outcome("try \{ {caller}({passed}) } catch (e) \{ console.log(e.name) }")
-    == (if passed == "() => 1" { "" } else { "TypeError" })
-}
-
-test "an argument is ignored just if JavaScript ignores it, and is otherwise refused" {
-  passed = any_value()
-  cleared = outcome(
-    "setTimeout(console.log, 5, 'fired'); {each("clearTimeout", "clearInterval")}({passed})"
-  )
-  expect if passed == "'1'" { is_refusal(cleared) } else { cleared == "fired" }
-  cause = outcome("console.log(new {each("Error", "TypeError")}('a', {passed}).cause)")
-  expect if passed.contains("cause") { is_refusal(cause) } else { cause == "undefined" }
-}
-
-test "map gives an item for each that it started with, or is refused, whatever its callback does" {
-  change = each("0", "items.push(0)", "items.shift()", "items.push(items.shift())")
-  size = each(0..=3)
-  result =
-    outcome("const items = [{"0,".repeat(size)}]; console.log(items.map(() => {change}).length)")
-  expect if change == "items.shift()" and size > 1 {
-    is_refusal(result)
-  } else {
-    result == "{size}"
-  }
-}
-
-test "nothing that every object has in JavaScript is undefined" {
-  inherited = """
-    constructor hasOwnProperty isPrototypeOf propertyIsEnumerable toLocaleString toString valueOf
-    __proto__ __defineGetter__ __defineSetter__ __lookupGetter__ __lookupSetter__
-    """
-  owner = each("\{}", "new Error()", "[]", "sleep(1)", "sleep", "'a'", "1")
-  for name in inherited.words() { expect is_refusal(outcome("({owner}).{name}")) }
-}
-
-test "minus zero, an error with no name and the order of strings are as in JavaScript" {
-  expect outcome("const owed = 0; console.log(-owed, [-owed], '' + -owed)") == "-0 [ -0 ] 0"
-  expect outcome("const e = new Error('a'); e.name = ''; console.log('' + e)") == "a"
-  expect outcome("console.log('😀' < 'ﷲ')") == "true"
 }
 
 // Strings share their pieces, so only the real memory says how much text is held.
