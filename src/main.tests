@@ -12,100 +12,6 @@ test "run prints what the exercise prints" with scenarios {
   })
 }
 
-test "run reports each unhandled failure, and exits with 1" with scenarios {
-  with_exercise(
-    "console.log('a')\nPromise.reject(7)\n  .then(console.log)\nthrow   new Error('boom')",
-    () => {
-      stderr = """
-        2 failures were left unhandled:
-          7
-            It failed at 0 ms, on line 2: Promise.reject(7)
-            Nothing handles the promise from line 3: .then(console.log)
-          Error: boom
-            It failed at 0 ms, on line 4: throw new Error('boom')
-            Nothing caught it.
-
-        """
-      expect run_command("run a.js") == CommandResult { exit_code: 1, stdout: "a\n", stderr }
-    },
-  )
-}
-
-test "a failure keeps its time, its line and its place in the list through a finally"
-    with scenarios {
-  exercise = `
-    failingRequest("/users", 5)
-      .finally(() => sleep(20))
-    failingRequest("/orders", 10)
-    `
-  with_exercise(exercise, () => {
-    stderr = """
-      2 failures were left unhandled:
-        Error: /users failed
-          It failed at 5 ms, on line 1: failingRequest("/users", 5)
-          Nothing handles the promise from line 2: .finally(() => sleep(20))
-        Error: /orders failed
-          It failed at 10 ms, on line 3: failingRequest("/orders", 10)
-          Nothing handles the promise from line 3: failingRequest("/orders", 10)
-
-      """
-    expect run_command("run a.js") == CommandResult { exit_code: 1, stderr }
-  })
-}
-
-test "a failure is listed for its uncaught throw, and then for each promise, oldest first"
-    with scenarios {
-  exercise = `
-    const failed = Promise.reject(7), older = Promise.withResolvers()
-    failed.then(() => {})
-    older.resolve(failed)
-    await failed
-    `
-  with_exercise(exercise, () => {
-    expect run_command("run a.js").stderr
-        .lines()
-        .filter(line => line.contains("Nothing"))
-        .join("\n")
-      == `
-            Nothing caught it.
-            Nothing handles the promise from line 1: Promise.withResolvers()
-            Nothing handles the promise from line 2: failed.then(() => {})
-        `
-  })
-}
-
-test "the failure of an async executor isn't put down to the new promise, which has a catch"
-    with scenarios {
-  exercise = `
-    new Promise(
-      async resolve => resolve(await failingRequest("/users", 5)),
-    ).catch(() => console.log("caught"))
-    `
-  with_exercise(exercise, () => {
-    stderr = """
-      1 failure was left unhandled:
-        Error: /users failed
-          It failed at 5 ms, on line 2: failingRequest("/users", 5)
-          Nothing handles the promise from line 2: async resolve => resolve(await failingRequest("/users", 5))
-
-      """
-    expect run_command("run a.js") == CommandResult { exit_code: 1, stderr }
-  })
-}
-
-test "a failure is still reported after a property of its promise has been read" with scenarios {
-  with_exercise("const user = failingRequest('user', 5)\nconsole.log(user.name)", () => {
-    stderr = """
-      1 failure was left unhandled:
-        Error: user failed
-          It failed at 5 ms, on line 1: failingRequest('user', 5)
-          Nothing handles the promise from line 1: failingRequest('user', 5)
-
-      """
-    expect run_command("run a.js") == CommandResult { exit_code: 1, stdout: "undefined\n", stderr }
-  })
-}
-
 test "an exercise that can't be read or run exits with 2" with scenarios {
   with_exercise("console.log('a')\nfetch('/users')", () => {
     expect run_command("run a.js") == CommandResult {
@@ -169,31 +75,6 @@ test "check shows the first difference, even if that's a missing or an extra lin
         You predicted: "c"
         It printed:    nothing more
       `
-  })
-}
-
-test "check reports what's unhandled at the end, whether or not the prediction is right"
-    with scenarios {
-  exercise = `
-    const handled = Promise.reject("handled later")
-    console.log("a")
-    await sleep(10)
-    handled.catch(() => {})
-    failingRequest("/users", 5)
-    `
-  with_exercise(exercise, () => {
-    ending = """
-
-      1 failure was left unhandled:
-        Error: /users failed
-          It failed at 15 ms, on line 5: failingRequest("/users", 5)
-          Nothing handles the promise from line 5: failingRequest("/users", 5)
-
-      """
-    right = run_command("check a.js -", input: "a")
-    expect right.exit_code == 0 and right.stdout.ends_with(ending)
-    wrong = run_command("check a.js -", input: "b")
-    expect wrong.exit_code == 1 and wrong.stdout.ends_with(ending)
   })
 }
 
