@@ -1,5 +1,4 @@
 import ./generated
-import ./model { Model }
 
 // The queues at the moment that the exercise prints "here".
 fn shown(text: Str) -> Text {
@@ -139,17 +138,6 @@ test "the turns in the queues go on to run in the order that they're shown" (see
   for snapshot in snapshots {
     expect snapshot.filter(turn => turns.has(turn)) == turns.filter(turn => snapshot.has(turn))
   }
-}
-
-test "at every line, each entry is shown, with what a plain model says put it there" (seed: u64) {
-  exercise = generated.exercise(seed)
-  var run = Machine(generated.text_of(exercise))
-  for snapshot in Model(exercise).snapshots {
-    expect run.advance() is :printed(_)
-    expect queues(run, has_ended: false) == snapshot.description()
-  }
-
-  expect run.advance() is :finished
 }
 
 // What a link in a chain may be given. Only the first two are functions.

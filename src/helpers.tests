@@ -1,5 +1,5 @@
 // What several files of tests share.
-import server/scenarios
+import server/scenarios { run_command, write_file }
 import ./machine { Machine }
 import ./main
 
@@ -62,3 +62,11 @@ pub fn any_value() -> Text {
 }
 
 pub fn is_refusal(result: Str) -> Bool { result.ends_with("isn't part of the exercise language") }
+
+// What check says about the predicted line, without the heading or any later section.
+pub fn why_not(exercise: Str, prediction: Str) -> Text {
+  write_file("a.js", exercise)
+  output = run_command("check a.js -", input: prediction).stdout
+  answer = output.cut_text("?\n").1 else panic("there's no explanation in {output}")
+  answer.cut_text("\n\n").0.lines().map(line => line.trim()).join("\n")
+}

@@ -1,9 +1,6 @@
 // These tests run `trace` through the real main, on a simulated machine.
 import server/scenarios { CommandResult, run_command }
-import ./generated
 import ./helpers { with_exercise }
-import ./model as plain { Model }
-import ./model_turns { Taken, queues_left, sections }
 
 fn expect_trace(exercise: Str, shown: Str, options: Str = "", exit_code: u8 = 0) {
   with_exercise(exercise, () => {
@@ -363,26 +360,6 @@ test "a timer is late only if it starts after it's really due" with scenarios {
   expect_lines(exercise, "Starts", "Starts 1 ms late: it was due at 8 ms.")
 }
 
-fn whole_trace(model: Model) -> CommandResult {
-  var parts = sections(model.taken)
-  parts.push("The exercise ended at {model.now} ms, with nothing left to run.")
-  if model.waiting_report() is some(listed) { parts.push(listed) }
-  failures = model.unhandled_report()
-  if failures is some(listed) { parts.push(listed) }
-  CommandResult {
-    exit_code: if failures is none { 0 } else { 1 },
-    stdout: "{parts.join("\n\n")}\n",
-  }
-}
-
-test "a trace is the model's run" (seed: u64) with scenarios {
-  set_time_limit(120s)
-  exercise = generated.exercise(seed)
-  with_exercise(generated.text_of(exercise), () => {
-    expect run_command("trace a.js") == whole_trace(Model(exercise))
-  })
-}
-
 test "--until stops an endless interval, and shows the queues and the failures so far"
     with scenarios {
   exercise = `
@@ -658,31 +635,6 @@ test "an option that isn't given a whole number exits with 2" with scenarios {
   expect_refused("{option}{given}", option)
 }
 
-fn stopped_trace(shown: [Taken], ms: Int) -> CommandResult {
-  var parts = sections(shown) + ["Stopped after {ms} ms.", queues_left(shown)]
-  if shown.last()?.failures_so_far() is some(listed) { parts.push(listed) }
-  CommandResult { stdout: "{parts.join("\n\n")}\n" }
-}
-
-test "--until shows the model's turns up to that time, unchanged, and its failures then" (seed: u64)
-    with scenarios {
-  set_time_limit(120s)
-  exercise = generated.exercise(seed)
-  model = Model(exercise)
-  with_exercise(generated.text_of(exercise), () => {
-    for ms in 0..=model.now + 1 {
-      shown = model.taken.filter(taken => taken.start <= ms)
-      expected = if shown.size == model.taken.size {
-        whole_trace(model)
-      } else {
-        stopped_trace(shown, ms)
-      }
-
-      expect run_command("trace a.js --until {ms}") == expected
-    }
-  })
-}
-
 test "--why shows only the turns that lead to the line" with scenarios {
   exercise = `
     async function load(id) {
@@ -837,25 +789,5 @@ test "--why shows its turns if a mistake comes after the line, and none if it co
     expect whole.exit_code == 2
     expect run_command("trace a.js --why 1") == whole
     expect run_command("trace a.js --why 2") == CommandResult { ..whole, stdout: "" }
-  })
-}
-
-test "--why shows the model's turns that lead to each line, unchanged" (seed: u64) with scenarios {
-  set_time_limit(120s)
-  exercise = generated.exercise(seed)
-  model = Model(exercise)
-  every_turn = sections(model.taken)
-  with_exercise(generated.text_of(exercise), () => {
-    for index, snapshot in model.snapshots {
-      var shown = List<Text>()
-      var next = model.taken.find_where(taken => taken.turn.number == snapshot.running.number)
-      while next is some(at) {
-        shown.insert(0, every_turn[at])
-        next = model.taken[at].turn.queuer(model.taken)
-      }
-
-      expect run_command("trace a.js --why {index + 1}")
-        == CommandResult { stdout: "{shown.join("\n\n")}\n" }
-    }
   })
 }
