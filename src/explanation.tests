@@ -1,7 +1,7 @@
 import ./generated
 
 // The queues at the moment that the exercise prints "here".
-fn shown(text: Str) -> Text {
+pub fn shown(text: Str) -> Text {
   var run = Machine(text)
   while run.advance() is :printed(line) {
     if line == "here" { return queues(run, has_ended: false) }
@@ -9,6 +9,9 @@ fn shown(text: Str) -> Text {
 
   queues(run, has_ended: true)
 }
+
+// How the entry at the front of the promise queue is shown.
+pub fn next_entry(run: Machine) -> Text { queued(run, run.queues.ready[0], :by_code) }
 
 test "both queues are shown in order, with what put each entry there" {
   expect shown(`
@@ -138,112 +141,6 @@ test "the turns in the queues go on to run in the order that they're shown" (see
   for snapshot in snapshots {
     expect snapshot.filter(turn => turns.has(turn)) == turns.filter(turn => snapshot.has(turn))
   }
-}
-
-// What a link in a chain may be given. Only the first two are functions.
-table Argument | code: Str {
-  returning    | "() => 'returned'"
-  throwing     | "() => \{ throw 'thrown' }"
-  number       | "5"
-  string       | "'text'"
-  object       | "\{}"
-  promise      | "Promise.resolve('other')"
-  null         | "null"
-  undefined    | "undefined"
-  called       | "(() => \{})()"
-}
-
-type Arguments = List<Argument> where it.size <= 3
-
-data Link { is_catch: Bool, arguments: Arguments }
-
-// What travels down a chain.
-data Passed { is_failure: Bool, carried: Text }
-
-fn Link.code(self) -> Text {
-  ".{if @is_catch { "catch" } else { "then" }}({@arguments.map(each => each.code).join(", ")})"
-}
-
-// What comes out of the link by JavaScript's rules, or none if it has no function to call.
-fn Link.result(self, passed: Passed) -> Passed? {
-  if @is_catch and not passed.is_failure { return none }
-  match try @arguments.get(if passed.is_failure and not @is_catch { 1 } else { 0 }) {
-    :returning => Passed { is_failure: false, carried: "returned" }
-    :throwing => Passed { is_failure: true, carried: "thrown" }
-    else => none
-  }
-}
-
-fn Link.reason_to_skip(self, passed: Passed) -> Str {
-  is_for_other_outcome = if @is_catch {
-    not passed.is_failure
-  } else {
-    passed.is_failure and @arguments.size < 2
-  }
-
-  if is_for_other_outcome {
-    "It isn't for that outcome, so its turn only passes the outcome on."
-  } else {
-    "It wasn't given a function for that outcome, so its turn only passes the outcome on."
-  }
-}
-
-// The script prints between every two turns of the chain, so each link has to be alone in the queue
-// at one line, with the outcome that the links before it gave.
-fn expect_true_entries(starts_rejected: Bool, links: [Link]) {
-  var run = Machine("""
-    Promise.{if starts_rejected { "reject" } else { "resolve" }}("start")
-    {links.map(link => link.code()).join("\n")}
-    while (true) \{ console.log(); await 0 }
-    """)
-  var passed = Passed { is_failure: starts_rejected, carried: "start" }
-  for index, link in links {
-    expect run.advance() is :printed(_) and run.queues.ready.size == 1
-    lines = queued(run, run.queues.ready[0], :by_code).lines()
-    expect lines[2].ends_with(if passed.is_failure { " rejected." } else { " fulfilled." })
-    carries = "It carries: {passed.carried}"
-    if link.result(passed) is some(next) {
-      expect lines[0].starts_with("the callback from line {index + 2}:")
-      expect lines[3..].join("\n") == carries
-      passed = next
-    } else {
-      expect lines[0].starts_with("the skipped callback from line {index + 2}:")
-      expect lines[3..].join("\n") == "{link.reason_to_skip(passed)}\n{carries}"
-    }
-  }
-
-  expect run.advance() is :printed(_) and run.queues.ready.is_empty()
-}
-
-test "each link of a chain takes one turn, and gives the true reason if it's skipped" (
-  starts_rejected: Bool,
-  links: List<Link>,
-) {
-  expect_true_entries(starts_rejected, links)
-}
-
-test "the reason for a skip is true for any arguments, and the outcome goes on unchanged" {
-  arguments = [each(Argument.all), each(Argument.all)]
-  for is_catch in [false, true] {
-    for starts_rejected in [false, true] {
-      for count in 0..=2 {
-        link = Link { is_catch, arguments: copy arguments[..count] }
-        expect_true_entries(starts_rejected, [link, link])
-      }
-    }
-  }
-}
-
-test "a finally that isn't given a function is a built-in step, and isn't called skipped" {
-  expect shown("Promise.reject(1).finally(5)\nconsole.log('here')").cut_text("\n\n").1 == `
-    Promise queue, with the next to run first:
-      1. a built-in step from line 1: .finally(5)
-         Queued at 0 ms by the main script,
-         because the promise from `Promise.reject(1)` on line 1 was already rejected.
-         It carries: 1
-
-    Timer queue: empty
-    `
 }
 
 // Why each turn after the first joined its queue, in the order that they run.

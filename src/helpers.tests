@@ -1,5 +1,5 @@
 // What several files of tests share.
-import server/scenarios { run_command, write_file }
+import server/scenarios { CommandResult, run_command, write_file }
 import ./machine { Machine }
 import ./main
 
@@ -69,4 +69,12 @@ pub fn why_not(exercise: Str, prediction: Str) -> Text {
   output = run_command("check a.js -", input: prediction).stdout
   answer = output.cut_text("?\n").1 else panic("there's no explanation in {output}")
   answer.cut_text("\n\n").0.lines().map(line => line.trim()).join("\n")
+}
+
+// Expects check to exit with 1, and to give `answer` as its whole output.
+pub fn expect_wrong(exercise: Str, prediction: Str, answer: Str) {
+  with_exercise(exercise, () => {
+    expect run_command("check a.js -", input: prediction)
+      == CommandResult { exit_code: 1, stdout: "{answer}\n" }
+  })
 }

@@ -1,6 +1,6 @@
 // These tests run the real main on a simulated machine.
 import server/scenarios { CommandResult, run_command, start_command, write_file }
-import ./helpers { why_not, with_exercise }
+import ./helpers { expect_wrong, why_not, with_exercise }
 
 test "run prints what the exercise prints" with scenarios {
   with_exercise("console.log('a', 1)\nconsole.log()", () => {
@@ -146,14 +146,6 @@ test "check says what a line that isn't queued yet is waiting for" with scenario
     expect why_not(exercise, "Reply").starts_with("The exercise never prints that line.")
     expect why_not(exercise, "end\nreply\nend")
       == "It was printed as line 1 of the output, and isn't printed again."
-  })
-}
-
-// Expects exit code 1, and `answer` as the whole output.
-fn expect_wrong(exercise: Str, prediction: Str, answer: Str) {
-  with_exercise(exercise, () => {
-    expect run_command("check a.js -", input: prediction)
-      == CommandResult { exit_code: 1, stdout: "{answer}\n" }
   })
 }
 
@@ -367,244 +359,6 @@ test "a line that's printed later isn't called never printed" with scenarios {
         A running function is interrupted only where it waits, so what's running now finishes first.
       `,
   )
-}
-
-test "a callback that was called and not passed is said not to be a function" with scenarios {
-  exercise = `
-    Promise.resolve()
-      .then(console.log("saved"))
-      .then(() => console.log("emailed"))
-    console.log("end")
-    `
-  expect_wrong(
-    exercise,
-    "saved\nemailed\nend\n",
-    `
-      The first difference is at line 2 of the output, after "saved".
-        You predicted: "emailed"
-        It printed:    "end"
-
-      Running now, at 0 ms:
-        the main script
-        It has reached line 4: console.log("end")
-
-      Promise queue, with the next to run first:
-        1. the skipped callback from line 2: .then(console.log("saved"))
-           Queued at 0 ms by the main script,
-           because the promise from `Promise.resolve()` on line 1 was already fulfilled.
-           It wasn't given a function for that outcome, so its turn only passes the outcome on.
-
-      Timer queue: empty
-
-      Why not "emailed"?
-        It's printed later, as line 3 of the output, at 0 ms.
-        It comes from a turn that isn't in either queue yet:
-          the callback from line 3: .then(() => console.log("emailed"))
-          Queued at 0 ms by the skipped callback from line 2,
-          because the promise from `.then(console.log("saved"))` on line 2 was fulfilled.
-        So it has to wait for the skipped callback from line 2, which is number 1 in the promise queue.
-        Nothing can run until it has joined a queue and reached the front.
-        To see the turns that lead to it, use trace with --why 3.
-      `,
-  )
-}
-
-test "a number or a promise is said not to be a function, further down a chain too" with scenarios {
-  exercise = `
-    Promise.resolve(1)
-      .then(2)
-      .then(Promise.resolve(3))
-      .then(v => console.log(v))
-    Promise.resolve().then(() => console.log("other"))
-    `
-  expect_wrong(
-    exercise,
-    "1\nother\n",
-    `
-      The first difference is at line 1 of the output.
-        You predicted: "1"
-        It printed:    "other"
-
-      Running now, at 0 ms:
-        the callback from line 5: .then(() => console.log("other"))
-        Queued at 0 ms by the main script,
-        because the promise from `Promise.resolve()` on line 5 was already fulfilled.
-        It has reached line 5: console.log("other")
-
-      Promise queue, with the next to run first:
-        1. the skipped callback from line 3: .then(Promise.resolve(3))
-           Queued at 0 ms by the skipped callback from line 2,
-           because the promise from `.then(2)` on line 2 was fulfilled.
-           It wasn't given a function for that outcome, so its turn only passes the outcome on.
-           It carries: 1
-
-      Timer queue: empty
-
-      Why not "1"?
-        It's printed later, as line 2 of the output, at 0 ms.
-        It comes from a turn that isn't in either queue yet:
-          the callback from line 4: .then(v => console.log(v))
-          Queued at 0 ms by the skipped callback from line 3,
-          because the promise from `.then(Promise.resolve(3))` on line 3 was fulfilled.
-        So it has to wait for the skipped callback from line 3, which is number 1 in the promise queue.
-        Nothing can run until it has joined a queue and reached the front.
-        To see the turns that lead to it, use trace with --why 2.
-      `,
-  )
-}
-
-test "a catch that's given no function for a failure says so" with scenarios {
-  exercise = `
-    Promise.reject(new Error("x")).catch(console.log("oops"))
-    console.log("end")
-    `
-  expect_wrong(
-    exercise,
-    "oops\n",
-    `
-      The first difference is at line 2 of the output, after "oops".
-        You predicted: nothing more
-        It printed:    "end"
-
-      Running now, at 0 ms:
-        the main script
-        It has reached line 2: console.log("end")
-
-      Promise queue, with the next to run first:
-        1. the skipped callback from line 1: .catch(console.log("oops"))
-           Queued at 0 ms by the main script,
-           because the promise from `Promise.reject(new Error("x"))` on line 1 was already rejected.
-           It wasn't given a function for that outcome, so its turn only passes the outcome on.
-           It carries: Error: x
-
-      Timer queue: empty
-
-      1 failure was left unhandled:
-        Error: x
-          It failed at 0 ms, on line 1: Promise.reject(new Error("x"))
-          Nothing handles the promise from line 1: .catch(console.log("oops"))
-      `,
-  )
-}
-
-test "a callback that's only for the other outcome says so, whatever it was given" with scenarios {
-  exercise = `
-    const good = Promise.resolve()
-    const bad = Promise.reject("no")
-    const f = () => {}
-    good.catch(f)
-    good.catch(5)
-    bad.then(f).catch(f)
-    bad.then(5).catch(f)
-    bad.then().catch(f)
-    console.log("end")
-    `
-  expect_wrong(
-    exercise,
-    "",
-    `
-      The first difference is at line 1 of the output.
-        You predicted: nothing more
-        It printed:    "end"
-
-      Running now, at 0 ms:
-        the main script
-        It has reached line 9: console.log("end")
-
-      Promise queue, with the next to run first:
-        1. the skipped callback from line 4: good.catch(f)
-           Queued at 0 ms by the main script,
-           because the promise from `Promise.resolve()` on line 1 was already fulfilled.
-           It isn't for that outcome, so its turn only passes the outcome on.
-        2. the skipped callback from line 5: good.catch(5)
-           Queued at 0 ms by the main script,
-           because the promise from `Promise.resolve()` on line 1 was already fulfilled.
-           It isn't for that outcome, so its turn only passes the outcome on.
-        3. the skipped callback from line 6: bad.then(f)
-           Queued at 0 ms by the main script,
-           because the promise from `Promise.reject("no")` on line 2 was already rejected.
-           It isn't for that outcome, so its turn only passes the outcome on.
-           It carries: no
-        4. the skipped callback from line 7: bad.then(5)
-           Queued at 0 ms by the main script,
-           because the promise from `Promise.reject("no")` on line 2 was already rejected.
-           It isn't for that outcome, so its turn only passes the outcome on.
-           It carries: no
-        5. the skipped callback from line 8: bad.then()
-           Queued at 0 ms by the main script,
-           because the promise from `Promise.reject("no")` on line 2 was already rejected.
-           It isn't for that outcome, so its turn only passes the outcome on.
-           It carries: no
-
-      Timer queue: empty
-      `,
-  )
-}
-
-test "a missing, null or undefined callback is said not to be a function" with scenarios {
-  exercise = `
-    const good = Promise.resolve()
-    const bad = Promise.reject("no")
-    const f = () => {}
-    good.then()
-    good.then(null, f)
-    good.then(f(), f)
-    bad.then(f, undefined).catch(f)
-    bad.catch().catch(f)
-    console.log("end")
-    `
-  expect_wrong(
-    exercise,
-    "",
-    `
-      The first difference is at line 1 of the output.
-        You predicted: nothing more
-        It printed:    "end"
-
-      Running now, at 0 ms:
-        the main script
-        It has reached line 9: console.log("end")
-
-      Promise queue, with the next to run first:
-        1. the skipped callback from line 4: good.then()
-           Queued at 0 ms by the main script,
-           because the promise from `Promise.resolve()` on line 1 was already fulfilled.
-           It wasn't given a function for that outcome, so its turn only passes the outcome on.
-        2. the skipped callback from line 5: good.then(null, f)
-           Queued at 0 ms by the main script,
-           because the promise from `Promise.resolve()` on line 1 was already fulfilled.
-           It wasn't given a function for that outcome, so its turn only passes the outcome on.
-        3. the skipped callback from line 6: good.then(f(), f)
-           Queued at 0 ms by the main script,
-           because the promise from `Promise.resolve()` on line 1 was already fulfilled.
-           It wasn't given a function for that outcome, so its turn only passes the outcome on.
-        4. the skipped callback from line 7: bad.then(f, undefined)
-           Queued at 0 ms by the main script,
-           because the promise from `Promise.reject("no")` on line 2 was already rejected.
-           It wasn't given a function for that outcome, so its turn only passes the outcome on.
-           It carries: no
-        5. the skipped callback from line 8: bad.catch()
-           Queued at 0 ms by the main script,
-           because the promise from `Promise.reject("no")` on line 2 was already rejected.
-           It wasn't given a function for that outcome, so its turn only passes the outcome on.
-           It carries: no
-
-      Timer queue: empty
-      `,
-  )
-}
-
-test "a callback that isn't a function takes a turn, and passes the outcome on" with scenarios {
-  exercise = `
-    Promise.resolve("kept").then(7).then(v => console.log(v))
-    Promise.reject("failed").catch(null).catch(e => console.log(e))
-    Promise.resolve()
-      .then(() => console.log("turn 1"))
-      .then(() => console.log("turn 2"))
-    `
-  with_exercise(exercise, () => {
-    expect run_command("run a.js") == CommandResult { stdout: "turn 1\nkept\nfailed\nturn 2\n" }
-  })
 }
 
 test "check shows a timer that's overdue, with the time that it was due" with scenarios {
