@@ -1,4 +1,6 @@
+import server/scenarios
 import ./generated
+import ./helpers { expect_wrong }
 
 // The queues at the moment that the exercise prints "here".
 pub fn shown(text: Str) -> Text {
@@ -116,6 +118,105 @@ test "a cleared timer isn't shown, and an interval is shown as its next timer" {
            Queued at 10 ms by the timer from line 2,
            because an interval sets its next timer, for 10 ms, each time it fires.
       `)
+}
+
+test "check shows a timer that's overdue, with the time that it was due" with scenarios {
+  exercise = `
+    setTimeout(() => console.log("timer"), 10)
+    console.log("before")
+    block(50)
+    console.log("after")
+    `
+  answer = `
+    The first difference is at line 2 of the output, after "before".
+      You predicted: "timer"
+      It printed:    "after"
+
+    Running now, at 50 ms:
+      the main script
+      It has reached line 4: console.log("after")
+
+    Promise queue: empty
+
+    Timer queue, with the next to run first:
+      1. due at 10 ms, the timer from line 1: setTimeout(() => console.log("timer"), 10)
+         Queued at 0 ms by the main script,
+         because that set a timer for 10 ms.
+
+    Why not "timer"?
+      It's printed later, as line 3 of the output, at 50 ms.
+      It comes from the timer from line 1, which is number 1 in the timer queue.
+      A running function is interrupted only where it waits, so what's running now finishes first.
+    `
+  expect_wrong(exercise, "before\ntimer\nafter\n", answer)
+}
+
+test "a slowed timer in the queue has its real due time, and says why" with scenarios {
+  exercise = `
+    function again(n) {
+      if (n === 6) console.log("sixth")
+      else setTimeout(again, 0, n + 1)
+    }
+    again(0)
+    setTimeout(() => console.log("timeout"), 2)
+    `
+  expect_wrong(
+    exercise,
+    "sixth\ntimeout\n",
+    `
+      The first difference is at line 1 of the output.
+        You predicted: "sixth"
+        It printed:    "timeout"
+
+      Running now, at 2 ms:
+        the timer from line 6: setTimeout(() => console.log("timeout"), 2)
+        Queued at 0 ms by the main script,
+        because that set a timer for 2 ms.
+        It has reached line 6: console.log("timeout")
+
+      Promise queue: empty
+
+      Timer queue, with the next to run first:
+        1. due at 4 ms, the timer from line 3: setTimeout(again, 0, n + 1)
+           Queued at 0 ms by the timer from line 3,
+           because that set a timer for 0 ms.
+           It's number 6 in a chain of 0 ms timers, so it waits 4 ms.
+           It carries: 6
+
+      Why not "sixth"?
+        It's printed later, as line 2 of the output, at 4 ms.
+        It comes from the timer from line 3, which is number 1 in the timer queue.
+        Timers fire in the order that they're due, and not the order that they were set.
+      `,
+  )
+}
+
+test "a slowed repeat says why as it runs, even if it has cleared its interval" with scenarios {
+  exercise = `
+    let n = 0
+    const id = setInterval(() => { if (++n === 7) stop() }, 0)
+    function stop() { clearInterval(id); console.log("seventh") }
+    `
+  expect_wrong(
+    exercise,
+    "",
+    `
+      The first difference is at line 1 of the output.
+        You predicted: nothing more
+        It printed:    "seventh"
+
+      Running now, at 8 ms:
+        the timer from line 2: setInterval(() => { if (++n === 7) stop() }, 0)
+        Queued at 4 ms by the timer from line 2,
+        because an interval sets its next timer, for 0 ms, each time it fires.
+        It's number 7 in a chain of 0 ms timers, so it waits 4 ms.
+        It has reached line 3: console.log("seventh")
+
+      Promise queue: empty
+
+      Timer queue: empty
+      `,
+  )
 }
 
 test "both queues are empty once the exercise has ended" {

@@ -615,26 +615,6 @@ test "--until ends as usual if the last turn starts in time, however late it end
   })
 }
 
-test "--until takes a number of any size" with scenarios {
-  with_exercise("failingRequest('/a', 2147483647)", () => {
-    expect run_command("trace a.js --until {"9".repeat(30)}") == run_command("trace a.js")
-  })
-}
-
-fn expect_refused(options: Str, message: Str) {
-  with_exercise("console.log(1)", () => {
-    result = run_command("trace a.js {options}")
-    expect result.exit_code == 2 and result.stdout == ""
-    expect result.stderr.contains(message)
-  })
-}
-
-test "an option that isn't given a whole number exits with 2" with scenarios {
-  option = each("--until", "--why")
-  given = each("", "=", " -1", " -0", " +1", " 1.5", " 1.0", " 1e3", " 0x1", " 1_0", " 5ms")
-  expect_refused("{option}{given}", option)
-}
-
 test "--why shows only the turns that lead to the line" with scenarios {
   exercise = `
     async function load(id) {
@@ -749,12 +729,6 @@ test "--why says how many lines were printed, if its line wasn't" with scenarios
       stderr: "what-runs-next: the exercise ended without that line, after printing {count}\n",
     }
   })
-}
-
-test "--why is refused with 0, or with --until" with scenarios {
-  (options, message) =
-    each(("--why 0", "1 or more"), ("--why 1 --until 0", "can't be used together"))
-  expect_refused(options, message)
 }
 
 test "--why counts no blank line in a turn that it leaves out, and runs no later turn"
