@@ -3,6 +3,18 @@
 # explanation, and then a warning that says what's going on.
 set -eu
 
+# Runs the program until it has given its whole warning, with what it prints in the files out and
+# err. Takes the seconds to allow, and then the program's arguments.
+run_until_warning() {
+  seconds=$1
+  shift
+  : > err
+  timeout "$seconds" "$PROGRAM" "$@" > out 2> err &
+  pid=$!
+  while ! grep -q Waiting err && kill -0 "$pid"; do sleep 0.2; done
+  kill "$pid"
+}
+
 cat > starve.js <<'END'
 setTimeout(() => console.log("timer"))
 const spin = () => { Promise.resolve().then(spin) }
@@ -10,12 +22,7 @@ spin()
 console.log("end")
 END
 echo timer > guess
-: > err
-
-timeout 100 "$PROGRAM" check starve.js guess > out 2> err &
-pid=$!
-while ! grep -q Waiting err && kill -0 "$pid"; do sleep 0.2; done
-kill "$pid"
+run_until_warning 100 check starve.js guess
 
 grep -F 'It printed:    "end"' out
 cat > expected <<'END'
@@ -27,11 +34,7 @@ grep -F 'and 1 in the timer queue.' err
 
 # The warning comes just as soon if each turn adds to a string.
 echo 'let log = ""; setInterval(() => { log += "tick " }, 10)' > log.js
-: > err
-timeout 60 "$PROGRAM" run log.js 2> err &
-pid=$!
-while ! grep -q Waiting err && kill -0 "$pid"; do sleep 0.2; done
-kill "$pid"
+run_until_warning 60 run log.js
 grep -F 'has taken 50,000,000 steps, and may never end' err
 
 # `trace --why` runs an exercise twice, but gives the warning only once.

@@ -43,25 +43,6 @@ expect_output 500000
 echo 'const all = []; while (all.length < 500000) all[all.length] = 1; console.log(all.length)' > exercise.js
 expect_output 500000
 
-# A loop that watches a string's length.
-echo 'let s = ""; while (s.length < 1000000) s += "x"; console.log(s.length)' > exercise.js
-expect_output 1000000
-
-# Adding to a string leaves its earlier versions as they were.
-cat > exercise.js <<'END'
-let s = "", early
-while (s.length < 1000000) { s += "x"; if (s.length === 3) early = s }
-const a = s + "a", b = s + "b"
-console.log(s.length, early, early + "y", a === b, a === s + "a")
-let log = "", ticks = 0
-const id = setInterval(() => {
-  log += "tick "
-  if (++ticks === 500000) { clearInterval(id); console.log(log.length, Date.now()) }
-}, 10)
-END
-expect_output '1000000 xxx xxxy false true
-2500000 5000000'
-
 # The last of 100,000 lines is wrong, and then the first, with every other timer in the queue.
 echo 'for (let i = 1; i <= 100000; i++) setTimeout(console.log, 5, i)' > exercise.js
 seq 100000 | timeout 60 "$PROGRAM" check exercise.js -
@@ -87,28 +68,6 @@ echo >> out
 sed '/^The exercise ended/,$d' whole | cmp out -
 timeout 60 "$PROGRAM" trace exercise.js --until 99999 > out
 [ "$(grep -c '^Turn ' out)" = 199999 ]
-
-# 30,000 turns each carry a list that grows to that length.
-cat > exercise.js <<'END'
-async function add(users, id) {
-  users.push({ id, name: "user " + id })
-  return users
-}
-let users = []
-for (let id = 0; id < 30000; id++) users = await add(users, id)
-console.log(users.length)
-END
-timeout 20 "$PROGRAM" trace exercise.js > out
-[ "$(grep -cFx "  It carries: [ { id: 0, name: 'user 0' }, { id: 1, name: 'user 1' }, { id: 2…" out)" = 29998 ]
-
-# One turn carries a list of lists of lists, which has a billion numbers when it's written out.
-cat > exercise.js <<'END'
-const row = [], page = [], book = []
-for (let i = 0; i < 1000; i++) { row.push(i); page.push(row); book.push(page) }
-console.log((await book).length)
-END
-timeout 20 "$PROGRAM" trace exercise.js > out
-grep -Fx '  It carries: [ [ [ 0, 1, 2, 3, 4, 5, 6, 7, 8, 9, 10, 11, 12, 13, 14, 15, 16,…' out
 
 # 100,000 timers are all late, and each makes the rest later by the longest block that's allowed.
 cat > exercise.js <<'END'

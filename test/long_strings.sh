@@ -1,10 +1,16 @@
 #!/bin/sh
 # A string's length doesn't slow down adding to it or reading its length, wherever it's kept. Each
-# exercise does that 100,000 times to a string of 8 million characters. That takes well under a
-# second, and would take minutes if each pass went through the string.
+# exercise takes about a second at most, and would take minutes if each pass went through the string.
 set -eu
 
-# Each line has a pass, and then an expression for the length that it leaves.
+# Takes what exercise.js should print, and a name for it in a complaint.
+expect_output() {
+  printed=$(timeout 20 "$PROGRAM" run exercise.js) || { echo "too slow, or failed: $2"; exit 1; }
+  [ "$printed" = "$1" ] || { echo "expected $1, but got $printed: $2"; exit 1; }
+}
+
+# Each line has a pass, which runs 100,000 times on a string of 8 million characters, and then an
+# expression for the length that it leaves.
 while IFS='|' read -r pass length; do
   cat > exercise.js <<END
 let long = "é"
@@ -15,8 +21,7 @@ const add = (text, more) => text + more
 for (let i = 0; i < 100000; i++) { $pass }
 console.log($length - long.length)
 END
-  printed=$(timeout 20 "$PROGRAM" run exercise.js) || { echo "too slow, or failed: $pass"; exit 1; }
-  [ "$printed" = 100000 ] || { echo "expected 100000, but got $printed: $pass"; exit 1; }
+  expect_output 100000 "$pass"
 done <<'END'
 s += "x"|s.length
 s = s + i % 10|s.length
@@ -39,6 +44,25 @@ last = s + s; s += "x"|s.length
 if (s.length === long.length + i) s += "x"|s.length
 if (s && s !== "" && s > "a" && s !== last) s += "x"|s.length
 END
+
+# A loop that watches a string's length.
+echo 'let s = ""; while (s.length < 1000000) s += "x"; console.log(s.length)' > exercise.js
+expect_output 1000000 'a watched length'
+
+# Adding to a string leaves its earlier versions as they were.
+cat > exercise.js <<'END'
+let s = "", early
+while (s.length < 1000000) { s += "x"; if (s.length === 3) early = s }
+const a = s + "a", b = s + "b"
+console.log(s.length, early, early + "y", a === b, a === s + "a")
+let log = "", ticks = 0
+const id = setInterval(() => {
+  log += "tick "
+  if (++ticks === 500000) { clearInterval(id); console.log(log.length, Date.now()) }
+}, 10)
+END
+expect_output '1000000 xxx xxxy false true
+2500000 5000000' 'earlier versions'
 
 # Doubling takes no memory, since the halves are shared. It ends at a size that nothing could hold.
 echo 'let log = ""; setInterval(() => { log += log + "tick" }, 10)' > exercise.js

@@ -1,10 +1,9 @@
 #!/bin/sh
-# The size of a value or a piece of code doesn't slow down showing its first 64 columns. Each is shown
-# 20,000 times, by `trace` and by `check`. That takes well under a second, and would take minutes if
-# each went through the whole of it.
+# The size of a value or a piece of code doesn't slow down showing its first 64 columns. Each case
+# takes well under a second, and would take minutes if the whole of it were gone through.
 set -eu
 
-# Both commands have 20,000 lines with this text.
+# `trace` and `check` each have 20,000 lines with this text.
 expect_shown() {
   timeout 20 "$PROGRAM" trace exercise.js > traced || { echo "trace is too slow, or failed: $1"; exit 1; }
   code=0
@@ -56,3 +55,25 @@ for item in 'abcd' 'ab, '; do
   } > exercise.js
   expect_shown "setTimeout(() => \"$(yes "$item" | head -n 12 | tr -d '\n' | head -c 45)…"
 done
+
+# 30,000 turns each carry a list that grows to that length.
+cat > exercise.js <<'END'
+async function add(users, id) {
+  users.push({ id, name: "user " + id })
+  return users
+}
+let users = []
+for (let id = 0; id < 30000; id++) users = await add(users, id)
+console.log(users.length)
+END
+timeout 20 "$PROGRAM" trace exercise.js > out
+[ "$(grep -cFx "  It carries: [ { id: 0, name: 'user 0' }, { id: 1, name: 'user 1' }, { id: 2…" out)" = 29998 ]
+
+# One turn carries a list of lists of lists, which has a billion numbers when it's written out.
+cat > exercise.js <<'END'
+const row = [], page = [], book = []
+for (let i = 0; i < 1000; i++) { row.push(i); page.push(row); book.push(page) }
+console.log((await book).length)
+END
+timeout 20 "$PROGRAM" trace exercise.js > out
+grep -Fx '  It carries: [ [ [ 0, 1, 2, 3, 4, 5, 6, 7, 8, 9, 10, 11, 12, 13, 14, 15, 16,…' out
