@@ -64,6 +64,39 @@ test "two timers tie if they're due together, whatever the clock says" with scen
   })
 }
 
+test "two timers tie if they're due together, even if their delays differ" with scenarios {
+  exercise = `
+    setTimeout(console.log, 30, "long")
+    await sleep(10)
+    setTimeout(console.log, 20, "short")
+    `
+  answer = `
+    The first difference is at line 1 of the output.
+      You predicted: "short"
+      It printed:    "long"
+
+    Running now, at 30 ms:
+      the timer from line 1: setTimeout(console.log, 30, "long")
+      Queued at 0 ms by the main script,
+      because that set a timer for 30 ms.
+      It has reached line 1: setTimeout(console.log, 30, "long")
+
+    Promise queue: empty
+
+    Timer queue, with the next to run first:
+      1. due at 30 ms, the timer from line 3: setTimeout(console.log, 20, "short")
+         Queued at 10 ms by the code after the await on line 2,
+         because that set a timer for 20 ms.
+         It carries: short
+
+    Why not "short"?
+      It's printed later, as line 2 of the output, at 30 ms.
+      It comes from the timer from line 3, which is number 1 in the timer queue.
+      Timers that are due at the same time fire in the order that they were created.
+    `
+  expect_wrong(exercise, "short\nlong\n", answer)
+}
+
 test "check says what a line that isn't queued yet is waiting for" with scenarios {
   with_exercise("", () => {
     exercise = "request('reply', 30)\n  .then(console.log)\nconsole.log('end')"

@@ -1,5 +1,6 @@
 // Values, loops, throws and calls, in code that has little to do with the queues.
-import ./helpers { is_refusal, outcome }
+import server/scenarios { CommandResult, run_command }
+import ./helpers { is_refusal, outcome, with_exercise }
 
 test "templates, short circuits, assignments and array patterns give JavaScript's values" {
   expect outcome("const n = 2; console.log(`n is $\{n * 3}`, [n], typeof n)")
@@ -29,6 +30,48 @@ test "minus zero, an error with no name and the order of strings are as in JavaS
   expect outcome("const owed = 0; console.log(-owed, [-owed], '' + -owed)") == "-0 [ -0 ] 0"
   expect outcome("const e = new Error('a'); e.name = ''; console.log('' + e)") == "a"
   expect outcome("console.log('😀' < 'ﷲ')") == "true"
+}
+
+test "join, a template and a key turn values into strings as JavaScript does" with scenarios {
+  exercise = `
+    const list = [1, null, [2, undefined, [3]], new Error("x"), {}, -0]
+    console.log(list.join(" / "))
+    console.log(`${list}`)
+    console.log([1, 2].join([7, 8]), [1, 2].join(null), [1, 2].join(undefined))
+    const o = { b: 1, "two words": "it's" }
+    o[10] = -0; o[2] = [[[1]]]; o["02"] = null; o[[1, 2]] = true; o.b = 5
+    console.log(o)
+    `
+  output = `
+    1 /  / 2,,3 / Error: x / [object Object] / 0
+    1,,2,,3,Error: x,[object Object],0
+    17,82 1null2 1,2
+    { '2': [ [ [Array] ] ], '10': -0, b: 5, 'two words': "it's", '02': null, '1,2': true }
+    `
+  with_exercise(exercise, () => {
+    expect run_command("run a.js") == CommandResult { stdout: "{output}\n" }
+  })
+}
+
+test "an array that holds itself is printed, but joining it is refused" with scenarios {
+  exercise = `
+    const a = [1]
+    a.push(a)
+    console.log(a)
+    try { a.join("-") } catch (e) { console.log("caught") }
+    `
+  with_exercise(exercise, () => {
+    result = run_command("run a.js")
+    expect result.exit_code == 2 and result.stderr.contains("itself")
+    expect result.stdout == "[ 1, [ 1, [ 1, [Array] ] ] ]\n"
+  })
+}
+
+test "a string is made of arrays up to 999 deep, not counting one that join is called on" {
+  (use, deepest) = each(("'' + a", 999), ("['', ''].join(a)", 999), ("a.join()", 1000))
+  depth = each(deepest, deepest + 1)
+  result = outcome("let a = 1; for (let i = 0; i < {depth}; i++) a = [a]; console.log({use})")
+  expect if depth == deepest { result == "1" } else { is_refusal(result) }
 }
 
 test "an object that's filled in by id prints in the order of its ids" {

@@ -47,6 +47,27 @@ test "check accepts a right prediction from a file or from standard input" with 
   })
 }
 
+test "a prediction is right despite a byte-order mark, spaces and an unhandled failure"
+    with scenarios {
+  exercise = `
+    setTimeout(() => console.log("  سلام "), 5)
+    console.log("a\n\nb")
+    failingRequest("/ping", 9)
+    `
+  answer = `
+    Your prediction is right: 3 lines of output, in that order.
+
+    1 failure was left unhandled:
+      Error: /ping failed
+        It failed at 9 ms, on line 3: failingRequest("/ping", 9)
+        Nothing handles the promise from line 3: failingRequest("/ping", 9)
+    `
+  with_exercise(exercise, () => {
+    write_file("guess.txt", "\u{FEFF}a\r\n b \r\n\r\nسلام\r\n")
+    expect run_command("check a.js guess.txt") == CommandResult { stdout: "{answer}\n" }
+  })
+}
+
 fn first_paragraph(result: CommandResult) -> Text { result.stdout.cut_text("\n\n").0.trim() }
 
 test "check shows the first difference, even if that's a missing or an extra line" with scenarios {
@@ -104,8 +125,11 @@ test "an option that isn't given a whole number exits with 2" with scenarios {
 }
 
 test "--why is refused with 0, or with --until" with scenarios {
-  (options, message) =
-    each(("--why 0", "1 or more"), ("--why 1 --until 0", "can't be used together"))
+  (options, message) = each(
+    ("--why 0", "1 or more"),
+    ("--why 1 --until 0", "can't be used together"),
+    ("--until 5 --why 1", "can't be used together"),
+  )
   expect_refused(options, message)
 }
 

@@ -58,6 +58,42 @@ test "a turn carries its values as they are when it starts" with scenarios {
   expect_lines(exercise, "It carries", "It carries: [ 1, 2 ], Sana")
 }
 
+test "a value of 64 columns is carried whole, and one of 65 is cut" with scenarios {
+  exercise = `
+    const g = Promise.withResolvers()
+    let s = "x"
+    while (s.length < 64) s += s
+    setTimeout(g.resolve, 1, s)
+    setTimeout(g.reject, 2, s + "y")
+    setTimeout(() => g.reject("late"), 3)
+    `
+  shown = `
+    Turn 1, at 0 ms: the main script
+      Leaves 0 in the promise queue, and 3 in the timer queue.
+
+    Turn 2, at 1 ms: the timer from line 4: setTimeout(g.resolve, 1, s)
+      Queued at 0 ms by turn 1,
+      because that set a timer for 1 ms.
+      It carries: xxxxxxxxxxxxxxxxxxxxxxxxxxxxxxxxxxxxxxxxxxxxxxxxxxxxxxxxxxxxxxxx
+      Leaves 0 in the promise queue, and 2 in the timer queue.
+
+    Turn 3, at 2 ms: the timer from line 5: setTimeout(g.reject, 2, s + "y")
+      Queued at 0 ms by turn 1,
+      because that set a timer for 2 ms.
+      It carries: xxxxxxxxxxxxxxxxxxxxxxxxxxxxxxxxxxxxxxxxxxxxxxxxxxxxxxxxxxxxxxx…
+      Leaves 0 in the promise queue, and 1 in the timer queue.
+
+    Turn 4, at 3 ms: the timer from line 6: setTimeout(() => g.reject("late"), 3)
+      Queued at 0 ms by turn 1,
+      because that set a timer for 3 ms.
+      Ignores a late call at line 6: g.reject("late")
+      Leaves 0 in the promise queue, and 0 in the timer queue.
+
+    The exercise ended at 3 ms, with nothing left to run.
+    `
+  expect_trace(exercise, shown)
+}
+
 test "output is trimmed and numbered as in check, and isn't cut" with scenarios {
   long = "x".repeat(100)
   exercise = "console.log(' a \\n\\n\\tb'); console.log(); await 0; console.log('{long}')"
@@ -752,6 +788,27 @@ test "--why counts no blank line in a turn that it leaves out, and runs no later
       Prints output line 3: "c"
       Prints output line 4: "d"
       Leaves 1 in the promise queue, and 0 in the timer queue.
+    `
+  expect_trace(exercise, shown, options: "--why 3")
+}
+
+test "--why counts no blank line in a turn that it shows, and lists no failure" with scenarios {
+  exercise = `
+    queueMicrotask(() => console.log("a\n \nb"))
+    setTimeout(console.log, 5, "c")
+    console.log()
+    throw new Error("x")
+    `
+  shown = `
+    Turn 1, at 0 ms: the main script
+      Leaves 1 in the promise queue, and 1 in the timer queue.
+
+    Turn 3, at 5 ms: the timer from line 2: setTimeout(console.log, 5, "c")
+      Queued at 0 ms by turn 1,
+      because that set a timer for 5 ms.
+      It carries: c
+      Prints output line 3: "c"
+      Leaves 0 in the promise queue, and 0 in the timer queue.
     `
   expect_trace(exercise, shown, options: "--why 3")
 }

@@ -1,5 +1,6 @@
 // When promise callbacks and async functions run, and what they get.
-import ./helpers { outcome }
+import server/scenarios { CommandResult, run_command }
+import ./helpers { outcome, with_exercise }
 
 test "every ready promise callback runs before the next timer" {
   expect outcome(`
@@ -203,6 +204,25 @@ test "race takes the first outcome, any the first success, and allSettled every 
     Promise.any([Promise.reject(1), Promise.reject(2)]).catch(e => console.log(e.name, e.errors))
     `)
     == "AggregateError [ 1, 2 ] | race fast failed | any slow | [ 'fulfilled', 'rejected' ]"
+}
+
+test "all, any, race and allSettled each settle as soon as their outcome is known" with scenarios {
+  exercise = `
+    const start = () => [request("slow", 20), failingRequest("fast", 10)]
+    Promise.all(start()).catch(e => console.log("all", e.message, Date.now()))
+    Promise.any(start()).then(v => console.log("any", v, Date.now()))
+    Promise.race(start()).catch(e => console.log("race", e.message, Date.now()))
+    Promise.allSettled(start()).then(all => console.log(all.map(each => each.status)))
+    `
+  output = `
+    all fast failed 10
+    race fast failed 10
+    any slow 20
+    [ 'fulfilled', 'rejected' ]
+    `
+  with_exercise(exercise, () => {
+    expect run_command("run a.js") == CommandResult { stdout: "{output}\n" }
+  })
 }
 
 test "with no items, all settles at once and race never does, and with some they take a turn" {
