@@ -1,13 +1,13 @@
 // Compares what the program does with what model.tests says, on generated exercises.
 import sim
 import server/scenarios { CommandResult, run_command }
-import ./explanation
+import ./wording/explanation
 import ./generated { Action, Body }
 import ./helpers { run_to_end, why_not, with_exercise }
 import ./machine { Machine }
 import ./model as plain { Model }
 import ./model_turns { Snapshot, Taken, Turn, queues_left }
-import ./report
+import ./wording/report
 
 test "generated exercises print, and leave unhandled, what a plain model does" (seed: u64) {
   exercise = generated.exercise(seed)

@@ -1,12 +1,12 @@
 // What each command prints. They all print as they go, since an exercise may never end.
 import io
 import ./comparison { Comparison }
-import ./diagnosis { Difference }
-import ./explanation
+import ./wording/diagnosis { Difference }
+import ./wording/explanation
 import ./lineage { Lineage }
 import ./machine { Event, Machine }
-import ./narration { Narrator }
-import ./report
+import ./wording/narration { Narrator }
+import ./wording/report
 import ./waits { Waits }
 
 // A few seconds of work. This isn't a limit: the exercise carries on after the warning.

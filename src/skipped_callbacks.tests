@@ -1,6 +1,6 @@
 // A callback that's skipped takes one turn, and its entry in the queue gives the true reason.
 import server/scenarios { CommandResult, run_command }
-import ./explanation { next_entry, shown }
+import ./wording/explanation { next_entry, shown }
 import ./helpers { expect_wrong, with_exercise }
 import ./machine { Machine }
 

@@ -1,8 +1,8 @@
 // Says why the line that the learner predicted didn't come next. That's only known once the
 // exercise has run on past the difference, and printed the line.
 import ./explanation { name }
-import ./job { Origin, Turn }
-import ./machine { Machine }
+import ../job { Origin, Turn }
+import ../machine { Machine }
 
 // What was where at the first difference.
 pub type Difference {

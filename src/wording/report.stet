@@ -1,10 +1,10 @@
 // The wording of what the command tells its user.
 import printf
 import unicode
-import ./comparison { Comparison }
-import ./machine { Machine, Unhandled }
-import ./source { Span }
-import ./value { Value }
+import ../comparison { Comparison }
+import ../machine { Machine, Unhandled }
+import ../source { Span }
+import ../value { Value }
 
 const excerpt_columns = 64
 

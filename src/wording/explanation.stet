@@ -1,9 +1,9 @@
 // Describes both queues, and what put each entry there.
-import ./job { Cause, Job, Label, Origin }
-import ./machine { Machine }
+import ../job { Cause, Job, Label, Origin }
+import ../machine { Machine }
 import ./report { excerpt }
-import ./source { Span }
-import ./value { Value }
+import ../source { Span }
+import ../value { Value }
 
 // How an entry names the turn that queued it.
 pub type Naming = by_code | by_number

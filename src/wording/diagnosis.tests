@@ -1,5 +1,5 @@
 import server/scenarios
-import ./helpers { expect_wrong, why_not, with_exercise }
+import ../helpers { expect_wrong, why_not, with_exercise }
 
 test "check names the rule that the learner missed" with scenarios {
   mixed = `

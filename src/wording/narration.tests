@@ -1,6 +1,6 @@
 // These tests run `trace` through the real main, on a simulated machine.
 import server/scenarios { CommandResult, run_command }
-import ./helpers { with_exercise }
+import ../helpers { with_exercise }
 
 fn expect_trace(exercise: Str, shown: Str, options: Str = "", exit_code: u8 = 0) {
   with_exercise(exercise, () => {

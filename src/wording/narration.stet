@@ -1,9 +1,9 @@
 // The wording of a trace.
-import ./comparison
+import ../comparison
 import ./explanation
-import ./machine { Event, Machine, Note }
+import ../machine { Event, Machine, Note }
 import ./report
-import ./waits { Wait }
+import ../waits { Wait }
 
 pub type Narrator { pub readonly lines_printed: Int = 0 }
 

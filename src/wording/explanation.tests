@@ -1,6 +1,6 @@
 import server/scenarios
-import ./generated
-import ./helpers { expect_wrong }
+import ../generated
+import ../helpers { expect_wrong }
 
 // The queues at the moment that the exercise prints "here".
 pub fn shown(text: Str) -> Text {

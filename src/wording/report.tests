@@ -1,4 +1,4 @@
-import ./value { string }
+import ../value { string }
 
 // Characters that take no columns or two, that join their neighbors, or that are replaced.
 table Sample | text: Str {
