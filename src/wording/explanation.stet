@@ -1,7 +1,7 @@
 // Describes both queues, and what put each entry there.
 import ../job { Cause, Job, Label, Origin }
 import ../machine { Machine }
-import ./report { excerpt }
+import ./excerpt { code_at }
 import ../source { Span }
 import ../value { Value }
 
@@ -33,7 +33,7 @@ fn running(run: Machine) -> Text {
   """
     Running now, at {run.queues.now_ms} ms:
       {indented(described, 2)}
-      It has reached {report.code_at(run, run.site)}
+      It has reached {code_at(run, run.site)}
     """
 }
 
@@ -75,7 +75,7 @@ pub fn started(run: Machine) -> Text {
 // The values tell apart entries that come from the same code, as in a loop.
 fn with_carried(run: Machine, take described: Text, carried: [Value]) -> Text {
   if carried.all(each => each is :undefined) { return described }
-  "{described}\nIt carries: {report.values_excerpt(run, carried)}"
+  "{described}\nIt carries: {excerpt.of_values(run, carried)}"
 }
 
 pub fn entry(run: Machine, label: Label, origin: Origin, naming: Naming = :by_code) -> Text {
@@ -85,7 +85,7 @@ pub fn entry(run: Machine, label: Label, origin: Origin, naming: Naming = :by_co
   }
 
   var lines: List<Text> = [
-    "{name(label)}: {excerpt(run, label.site)}",
+    "{name(label)}: {excerpt.of_code(run, label.site)}",
     "Queued at {origin.time_ms} ms by {queuer},",
     "because {reason(run, label, origin.cause)}.",
   ]
@@ -151,4 +151,4 @@ fn promise_name(run: Machine, label: Label, promise: Span) -> Text {
   }
 }
 
-fn code(run: Machine, site: Span) -> Text { "`{excerpt(run, site)}` on line {site.line}" }
+fn code(run: Machine, site: Span) -> Text { "`{excerpt.of_code(run, site)}` on line {site.line}" }

@@ -1,5 +1,6 @@
 // The wording of a trace.
 import ../comparison
+import ./excerpt { code_at }
 import ./explanation
 import ../machine { Event, Machine, Note }
 import ./report
@@ -34,10 +35,10 @@ fn describe_note(run: Machine, note: Note) -> Text {
       entry = explanation.indented(explanation.started(run), 2)
       "{gap}Turn {run.turn_number}, at {run.queues.now_ms} ms: {entry}{lateness(run)}"
     }
-    :waited(site) => "  Waits at {report.code_at(run, site)}"
-    :blocked(ms, call) => "  Blocks for {ms} ms at {report.code_at(run, call)}"
+    :waited(site) => "  Waits at {code_at(run, site)}"
+    :blocked(ms, call) => "  Blocks for {ms} ms at {code_at(run, call)}"
     :cleared(timer) => "  Clears the timer from line {timer.line}."
-    :ignored(call) => "  Ignores a late call at {report.code_at(run, call)}"
+    :ignored(call) => "  Ignores a late call at {code_at(run, call)}"
     :turn_ended => "  Leaves {run.queues.ready.size} in the promise queue, and {run.queues.timers.size} in the timer queue."
   }
 }
@@ -50,6 +51,6 @@ fn lateness(run: Machine) -> Text {
 }
 
 pub fn still_waiting(run: Machine, left: [Wait]) -> Text {
-  lines = left.map(wait => "  since turn {wait.turn_number}, {report.code_at(run, wait.site)}")
+  lines = left.map(wait => "  since turn {wait.turn_number}, {code_at(run, wait.site)}")
   "Still waiting for a promise that never settled:\n{lines.join("\n")}"
 }

@@ -31,9 +31,9 @@ fn cut_plainly(whole: Str) -> Text { unicode.truncate(printf.replace_control_cha
 fn expect_cut_as_if_whole(first: Str, second: Str) {
   code = "/*{first} {second}*/"
   run = Machine(code)
-  expect values_excerpt(run, [string(first)]) == cut_plainly(first)
-  expect values_excerpt(run, [string(first), string(second)]) == cut_plainly("{first}, {second}")
-  expect excerpt(run, Span { line: 1, start: 0, end: code.size })
+  expect of_values(run, [string(first)]) == cut_plainly(first)
+  expect of_values(run, [string(first), string(second)]) == cut_plainly("{first}, {second}")
+  expect of_code(run, Span { line: 1, start: 0, end: code.size })
     == cut_plainly(code.words().list().join(" "))
 }
 
@@ -54,5 +54,5 @@ test "an excerpt is cut as the whole text would be, whichever two characters mee
 
 test "characters that take no columns are all shown, however many there are" {
   many = "a{"\u{301}".repeat(5000)}b"
-  expect values_excerpt(Machine(""), [string(many)]) == many
+  expect of_values(Machine(""), [string(many)]) == many
 }
