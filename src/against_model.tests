@@ -1,13 +1,13 @@
 // Compares what the program does with what model.tests says, on generated exercises.
 import sim
 import server/scenarios { CommandResult, run_command }
-import ./wording/explanation
 import ./generated { Action, Body }
 import ./helpers { run_to_end, why_not, with_exercise }
 import ./machine { Machine }
 import ./model as plain { Model }
 import ./model_turns { Snapshot, Taken, Turn, queues_left }
 import ./wording/report
+import ./wording/verdict
 
 test "generated exercises print, and leave unhandled, what a plain model does" (seed: u64) {
   exercise = generated.exercise(seed)
@@ -25,7 +25,7 @@ test "at every line, each entry is shown, with what a plain model says put it th
   var run = Machine(generated.text_of(exercise))
   for snapshot in Model(exercise).snapshots {
     expect run.advance() is :printed(_)
-    expect explanation.queues(run, has_ended: false) == snapshot.description()
+    expect verdict.state_of_run(run, has_ended: false) == snapshot.description()
   }
 
   expect run.advance() is :finished

@@ -1,13 +1,14 @@
-// What each command prints. They all print as they go, since an exercise may never end.
+// What each command prints, in words that come from wording/. They all print as they go, since an
+// exercise may never end.
 import io
 import ./comparison { Comparison }
-import ./wording/diagnosis { Difference }
-import ./wording/explanation
 import ./lineage { Lineage }
 import ./machine { Event, Machine }
+import ./waits { Waits }
+import ./wording/diagnosis { Difference }
 import ./wording/narration { Narrator }
 import ./wording/report
-import ./waits { Waits }
+import ./wording/verdict
 
 // A few seconds of work. This isn't a limit: the exercise carries on after the warning.
 const steps_before_warning = 50_000_000
@@ -53,13 +54,13 @@ pub fn check(text: Str, prediction: Str) -> Bool {
     printed = next_compared_line(edit exercise)
   }
 
-  Console.print(report.verdict(compared, printed))
+  Console.print(verdict.summary(compared, printed))
   if not compared.is_right() {
-    print_section(explanation.queues(exercise, has_ended: printed is none))
+    print_section(verdict.state_of_run(exercise, has_ended: printed is none))
     if compared.next_predicted() is some(predicted) {
       difference = Difference(exercise, is_mid_turn: last_matched_turn == exercise.running.id)
       answer = find_later(edit exercise, difference, compared, predicted)
-      print_section("Why not {report.quoted(predicted)}?\n  {explanation.indented(answer, 2)}")
+      print_section(diagnosis.with_heading(predicted, answer))
     }
   }
 
@@ -108,8 +109,7 @@ pub fn trace_run(text: Str, until_ms: Int?) -> Bool {
     if event is :noted(:turn_ended)
         and until_ms is some(ms)
         and exercise.queues.next_starts_after(ms) {
-      print_section("Stopped after {ms} ms.")
-      print_section(explanation.listing(exercise, :by_number))
+      print_section(narration.stopped(exercise, ms))
       so_far = exercise.unhandled()
       if not so_far.is_empty() {
         print_section(report.unhandled(exercise, so_far, has_ended: false))
@@ -119,7 +119,7 @@ pub fn trace_run(text: Str, until_ms: Int?) -> Bool {
     }
   }
 
-  print_section(explanation.ended(exercise))
+  print_section(report.ended(exercise))
   left = exercise.waits.oldest_first()
   if not left.is_empty() { print_section(narration.still_waiting(exercise, left)) }
   failures = exercise.unhandled()
@@ -128,13 +128,7 @@ pub fn trace_run(text: Str, until_ms: Int?) -> Bool {
 }
 
 // The run ended without the line that was asked about.
-pub type NoSuchLine { lines_printed: Int }
-
-// The count has no commas, so that it can be given to `--why`.
-pub fn NoSuchLine.message(self) -> Text {
-  noun = if @lines_printed == 1 { "line" } else { "lines" }
-  "the exercise ended without that line, after printing {@lines_printed} {noun}"
-}
+pub data NoSuchLine { lines_printed: Int }
 
 // Prints only the turns that lead to a line of the output. An exercise always runs the same way, so
 // one run finds them and a second prints them, and no turn's text has to be kept.
@@ -190,7 +184,7 @@ fn next_event(edit exercise: Machine, has_warned: Bool = false) -> Event? {
   var event = exercise.advance(pause_at: if has_warned { none } else { steps_before_warning })
   if event is :paused {
     _ = Stdout.flush()
-    io.print_error(explanation.still_running(exercise))
+    io.print_error(report.still_running(exercise))
     event = exercise.advance()
   }
 

@@ -5,6 +5,7 @@ import system
 import ./commands
 import ./source
 import ./whole_number { WholeNumber }
+import ./wording/narration
 
 // Runs an exercise about promises and timers on a virtual clock.
 type Command =
@@ -53,7 +54,7 @@ pub fn main() -> u8 {
   is_success = perform(command) catch e {
     message = match e {
       Refusal(refusal) => refusal.message
-      commands.NoSuchLine(missing) => missing.message()
+      commands.NoSuchLine(missing) => narration.no_such_line(missing.lines_printed)
       io.Error(error) => "{error}"
     }
 

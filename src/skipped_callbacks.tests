@@ -1,8 +1,8 @@
 // A callback that's skipped takes one turn, and its entry in the queue gives the true reason.
 import server/scenarios { CommandResult, run_command }
-import ./wording/explanation { next_entry, shown }
 import ./helpers { expect_wrong, with_exercise }
 import ./machine { Machine }
+import ./wording/explanation { next_entry, shown }
 
 test "a callback that was called and not passed is said not to be a function" with scenarios {
   exercise = `

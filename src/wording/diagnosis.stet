@@ -1,8 +1,13 @@
 // Says why the line that the learner predicted didn't come next. That's only known once the
 // exercise has run on past the difference, and printed the line.
-import ./explanation { name }
 import ../job { Origin, Turn }
 import ../machine { Machine }
+import ./explanation { name }
+import ./layout { indented, quoted }
+
+pub fn with_heading(predicted: Str, answer: Str) -> Text {
+  "Why not {quoted(predicted)}?\n  {indented(answer, 2)}"
+}
 
 // What was where at the first difference.
 pub type Difference {
@@ -63,7 +68,7 @@ pub fn Difference.explain(self, run: Machine, position: Int) -> Text {
     origin =
       run.running_origin else panic("the main script is running at any difference before it ends")
     lines.push("It comes from a turn that isn't in either queue yet:")
-    lines.push("  {explanation.indented(explanation.entry(run, later.label, origin), 2)}")
+    lines.push("  {indented(explanation.entry(run, later.label, origin), 2)}")
     if @place_name(origin.during) is some(place) { lines.push("So it has to wait for {place}.") }
   }
 

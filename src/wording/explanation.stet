@@ -1,23 +1,15 @@
 // Describes both queues, and what put each entry there.
 import ../job { Cause, Job, Label, Origin }
 import ../machine { Machine }
-import ./excerpt { code_at }
 import ../source { Span }
 import ../value { Value }
+import ./excerpt
+import ./layout { indented }
 
 // How an entry names the turn that queued it.
 pub type Naming = by_code | by_number
 
-pub fn queues(run: Machine, has_ended: Bool) -> Text {
-  present = if has_ended { ended(run) } else { running(run) }
-  "{present}\n\n{listing(run, :by_code)}"
-}
-
-pub fn ended(run: Machine) -> Text {
-  "The exercise ended at {run.queues.now_ms} ms, with nothing left to run."
-}
-
-pub fn listing(run: Machine, naming: Naming) -> Text {
+pub fn queues(run: Machine, naming: Naming) -> Text {
   var ready = List<Text>(), timers = List<Text>()
   for job in run.queues.ready { ready.push(queued(run, job, naming)) }
   for (key, job) in run.queues.timers.pairs() {
@@ -25,24 +17,6 @@ pub fn listing(run: Machine, naming: Naming) -> Text {
   }
 
   [numbered("Promise queue", ready), numbered("Timer queue", timers)].join("\n\n")
-}
-
-fn running(run: Machine) -> Text {
-  label = run.running.label
-  described = run.running_origin.map(origin => entry(run, label, origin)) else name(label)
-  """
-    Running now, at {run.queues.now_ms} ms:
-      {indented(described, 2)}
-      It has reached {code_at(run, run.site)}
-    """
-}
-
-pub fn still_running(run: Machine) -> Text {
-  """
-    This exercise has taken {run.steps_taken.with_commas()} steps, and may never end. Press Ctrl-C to stop it.
-      It's running {name(run.running.label)}, and the clock is at {run.queues.now_ms} ms.
-      Waiting: {run.queues.ready.size} in the promise queue, and {run.queues.timers.size} in the timer queue.
-    """
 }
 
 fn numbered(title: Str, entries: [Text]) -> Text {
@@ -56,24 +30,12 @@ fn numbered(title: Str, entries: [Text]) -> Text {
   lines.join("\n")
 }
 
-// Indents every line but the first.
-pub fn indented(lines: Str, columns: Size) -> Text {
-  lines.replace("\n", "\n{" ".repeat(columns)}")
-}
-
 fn queued(run: Machine, job: Job, naming: Naming) -> Text {
   with_carried(run, entry(run, job.turn.label, job.origin, naming), job.frame.carried())
 }
 
-// The turn that has just started, as it was in its queue.
-pub fn started(run: Machine) -> Text {
-  label = run.running.label
-  origin = run.running_origin else return name(label)
-  with_carried(run, entry(run, label, origin, :by_number), run.carried())
-}
-
 // The values tell apart entries that come from the same code, as in a loop.
-fn with_carried(run: Machine, take described: Text, carried: [Value]) -> Text {
+pub fn with_carried(run: Machine, take described: Text, carried: [Value]) -> Text {
   if carried.all(each => each is :undefined) { return described }
   "{described}\nIt carries: {excerpt.of_values(run, carried)}"
 }

@@ -1,15 +1,16 @@
 import server/scenarios
 import ../generated
 import ../helpers { expect_wrong }
+import ./verdict
 
 // The queues at the moment that the exercise prints "here".
 pub fn shown(text: Str) -> Text {
   var run = Machine(text)
   while run.advance() is :printed(line) {
-    if line == "here" { return queues(run, has_ended: false) }
+    if line == "here" { return verdict.state_of_run(run, has_ended: false) }
   }
 
-  queues(run, has_ended: true)
+  verdict.state_of_run(run, has_ended: true)
 }
 
 // How the entry at the front of the promise queue is shown.

@@ -1,10 +1,10 @@
-// The wording of a trace.
+// What `trace` says of each turn, and of how the trace ends.
 import ../comparison
+import ../machine { Event, Machine, Note }
+import ../waits { Wait }
 import ./excerpt { code_at }
 import ./explanation
-import ../machine { Event, Machine, Note }
-import ./report
-import ../waits { Wait }
+import ./layout { indented, quoted }
 
 pub type Narrator { pub readonly lines_printed: Int = 0 }
 
@@ -16,7 +16,7 @@ pub fn Narrator.describe(edit self, run: Machine, event: Event) -> Text? {
     :printed(line) => {
       shown = try comparison.significant(line)
       @lines_printed += 1
-      "  Prints output line {@lines_printed}: {report.quoted(shown)}"
+      "  Prints output line {@lines_printed}: {quoted(shown)}"
     }
     :noted(note) => describe_note(run, note)
     :paused | :finished => none
@@ -32,7 +32,7 @@ fn describe_note(run: Machine, note: Note) -> Text {
   match note {
     :turn_started => {
       gap = if run.turn_number == 1 { "" } else { "\n" }
-      entry = explanation.indented(explanation.started(run), 2)
+      entry = indented(started(run), 2)
       "{gap}Turn {run.turn_number}, at {run.queues.now_ms} ms: {entry}{lateness(run)}"
     }
     :waited(site) => "  Waits at {code_at(run, site)}"
@@ -41,6 +41,13 @@ fn describe_note(run: Machine, note: Note) -> Text {
     :ignored(call) => "  Ignores a late call at {code_at(run, call)}"
     :turn_ended => "  Leaves {run.queues.ready.size} in the promise queue, and {run.queues.timers.size} in the timer queue."
   }
+}
+
+// The turn that has just started, as it was in its queue.
+fn started(run: Machine) -> Text {
+  label = run.running.label
+  origin = run.running_origin else return explanation.name(label)
+  explanation.with_carried(run, explanation.entry(run, label, origin, :by_number), run.carried())
 }
 
 // A further line for the turn that has just started, if it's a late timer's.
@@ -53,4 +60,14 @@ fn lateness(run: Machine) -> Text {
 pub fn still_waiting(run: Machine, left: [Wait]) -> Text {
   lines = left.map(wait => "  since turn {wait.turn_number}, {code_at(run, wait.site)}")
   "Still waiting for a promise that never settled:\n{lines.join("\n")}"
+}
+
+pub fn stopped(run: Machine, until_ms: Int) -> Text {
+  "Stopped after {until_ms} ms.\n\n{explanation.queues(run, :by_number)}"
+}
+
+// The count has no commas, so that it can be given to `--why`.
+pub fn no_such_line(lines_printed: Int) -> Text {
+  noun = if lines_printed == 1 { "line" } else { "lines" }
+  "the exercise ended without that line, after printing {lines_printed} {noun}"
 }

@@ -1,26 +1,21 @@
-// The wording of what the command tells its user.
+// What's said of a run as a whole: that it ended, that it may never end, and what it left
+// unhandled.
 import printf
-import ../comparison { Comparison }
 import ../machine { Machine, Unhandled }
 import ./excerpt { code_at }
+import ./explanation { name }
 
-// `printed` is the real line at the difference, or none if the output had ended.
-pub fn verdict(compared: Comparison, printed: Text?) -> Text {
-  if compared.is_right() {
-    return "Your prediction is right: {compared.matched.with_noun("line", "lines")} of output, in that order."
-  }
-
-  after = compared.predicted.get(compared.matched - 1).map(line => ", after {quoted(line)}") else ""
-  """
-    The first difference is at line {compared.matched + 1} of the output{after}.
-      You predicted: {quoted_or_end(compared.next_predicted())}
-      It printed:    {quoted_or_end(printed)}
-    """
+pub fn ended(run: Machine) -> Text {
+  "The exercise ended at {run.queues.now_ms} ms, with nothing left to run."
 }
 
-pub fn quoted(line: Str) -> Text { "\"{printf.replace_control_chars(line)}\"" }
-
-fn quoted_or_end(line: Text?) -> Text { line.map(quoted) else "nothing more" }
+pub fn still_running(run: Machine) -> Text {
+  """
+    This exercise has taken {run.steps_taken.with_commas()} steps, and may never end. Press Ctrl-C to stop it.
+      It's running {name(run.running.label)}, and the clock is at {run.queues.now_ms} ms.
+      Waiting: {run.queues.ready.size} in the promise queue, and {run.queues.timers.size} in the timer queue.
+    """
+}
 
 pub fn unhandled(run: Machine, failures: [Unhandled], has_ended: Bool = true) -> Text {
   heading = if has_ended {
