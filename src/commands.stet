@@ -1,17 +1,14 @@
 // What each command prints, in words that come from wording/. They all print as they go, since an
 // exercise may never end.
-import io
 import ./comparison { Comparison }
 import ./lineage { Lineage }
 import ./machine { Event, Machine }
+import ./runner { Runner, print_aside }
 import ./waits { Waits }
 import ./wording/diagnosis { Difference }
-import ./wording/narration { Narrator }
+import ./wording/narration
 import ./wording/report
 import ./wording/verdict
-
-// A few seconds of work. This isn't a limit: the exercise carries on after the warning.
-const steps_before_warning = 50_000_000
 
 // The run's unhandled failures were asked for, and the report was made from all of them.
 spec fn reports_unhandled() -> Bool {
@@ -28,12 +25,11 @@ pub fn run(text: Str) -> Bool {
     last Machine.unhandled returned failures and result == failures.is_empty()
   }
 
-  var exercise = Machine(text)
-  while next_line(edit exercise) is some(line) { Console.print(line) }
-  failures = exercise.unhandled()
+  var exercise = Runner(text)
+  while exercise.next_raw_line() is some(line) { Console.print(line) }
+  failures = exercise.machine.unhandled()
   if failures.is_empty() { return true }
-  _ = Stdout.flush()
-  io.print_error(report.unhandled(exercise, failures))
+  print_aside(report.unhandled(exercise.machine, failures))
   false
 }
 
@@ -45,43 +41,44 @@ pub fn check(text: Str, prediction: Str) -> Bool {
     last Comparison.is_right returned is_right and result == is_right
   }
 
-  var exercise = Machine(text), compared = Comparison(comparison.prediction_lines(prediction))
-  var printed = next_compared_line(edit exercise), last_matched_turn: Int? = none
+  var exercise = Runner(text), compared = Comparison(comparison.prediction_lines(prediction))
+  var printed = exercise.next_line(), last_matched_turn: Int? = none
   while printed is some(line) {
     compared.add_printed(line)
     if compared.has_differed { break }
-    last_matched_turn = exercise.running.id
-    printed = next_compared_line(edit exercise)
+    last_matched_turn = exercise.machine.running.id
+    printed = exercise.next_line()
   }
 
   Console.print(verdict.summary(compared, printed))
   if not compared.is_right() {
-    print_section(verdict.state_of_run(exercise, has_ended: printed is none))
+    print_section(verdict.state_of_run(exercise.machine, has_ended: printed is none))
     if compared.next_predicted() is some(predicted) {
-      difference = Difference(exercise, is_mid_turn: last_matched_turn == exercise.running.id)
+      difference =
+        Difference(exercise.machine, is_mid_turn: last_matched_turn == exercise.machine.running.id)
       answer = find_later(edit exercise, difference, compared, predicted)
       print_section(diagnosis.with_heading(predicted, answer))
     }
   }
 
   // A failure can still be handled, or happen, after the difference.
-  while next_compared_line(edit exercise) is not none {}
-  failures = exercise.unhandled()
-  if not failures.is_empty() { print_section(report.unhandled(exercise, failures)) }
+  while exercise.next_line() is not none {}
+  failures = exercise.machine.unhandled()
+  if not failures.is_empty() { print_section(report.unhandled(exercise.machine, failures)) }
   compared.is_right()
 }
 
 // Runs on from the difference until the predicted line is printed, and says what held it back.
 fn find_later(
-  edit exercise: Machine,
+  edit exercise: Runner,
   difference: Difference,
   compared: Comparison,
   predicted: Str,
 ) -> Text {
-  var position = compared.matched + 1
-  while next_compared_line(edit exercise) is some(line) {
-    position += 1
-    if line == predicted { return difference.explain(exercise, position) }
+  while exercise.next_line() is some(line) {
+    if line == predicted {
+      return difference.explain(exercise.machine, exercise.lines_printed)
+    }
   }
 
   diagnosis.never_printed(predicted, compared.predicted[..compared.matched])
@@ -103,27 +100,30 @@ pub fn trace_run(text: Str, until_ms: Int?) -> Bool {
       or (until_ms is not none and result and not (last Machine.advance returned :finished))
   }
 
-  var exercise = Machine(text, is_traced: true), narrator = Narrator.new()
-  while next_event(edit exercise) is some(event) {
-    if narrator.describe(exercise, event) is some(lines) { Console.print(lines) }
+  var exercise = Runner(text, is_traced: true)
+  while exercise.next_event() is some(event) {
+    print_event(exercise, event)
     if event is :noted(:turn_ended)
         and until_ms is some(ms)
-        and exercise.queues.next_starts_after(ms) {
-      print_section(narration.stopped(exercise, ms))
-      so_far = exercise.unhandled()
+        and exercise.machine.queues.next_starts_after(ms) {
+      print_section(narration.stopped(exercise.machine, ms))
+      so_far = exercise.machine.unhandled()
       if not so_far.is_empty() {
-        print_section(report.unhandled(exercise, so_far, has_ended: false))
+        print_section(report.unhandled(exercise.machine, so_far, has_ended: false))
       }
 
       return true
     }
   }
 
-  print_section(report.ended(exercise))
-  left = exercise.waits.oldest_first()
-  if not left.is_empty() { print_section(narration.still_waiting(exercise, left)) }
-  failures = exercise.unhandled()
-  if not failures.is_empty() { print_section(report.unhandled(exercise, failures)) }
+  print_section(report.ended(exercise.machine))
+  left = exercise.machine.waits.oldest_first()
+  if not left.is_empty() {
+    print_section(narration.still_waiting(exercise.machine, left))
+  }
+
+  failures = exercise.machine.unhandled()
+  if not failures.is_empty() { print_section(report.unhandled(exercise.machine, failures)) }
   failures.is_empty()
 }
 
@@ -133,60 +133,35 @@ pub data NoSuchLine { lines_printed: Int }
 // Prints only the turns that lead to a line of the output. An exercise always runs the same way, so
 // one run finds them and a second prints them, and no turn's text has to be kept.
 pub fn trace_line(text: Str, line_number: Int) {
-  (found, has_warned) = turns_back_from(text, line_number)
-  var turns = found, exercise = Machine(text, is_traced: true), narrator = Narrator.new()
+  var exercise = Runner(text, is_traced: true)
+  var turns = turns_back_from(edit exercise, line_number)
+  exercise.restart()
   while not turns.is_empty() {
-    event =
-      next_event(edit exercise, has_warned) else panic("the first run got as far as these turns")
-    if turns.last() == exercise.turn_number {
-      if narrator.describe(exercise, event) is some(lines) { Console.print(lines) }
+    event = exercise.next_event() else panic("the first run got as far as these turns")
+    if turns.last() == exercise.machine.turn_number {
+      print_event(exercise, event)
       if event is :noted(:turn_ended) { _ = turns.pop() }
-    } else {
-      narrator.pass_over(event)
     }
   }
 }
 
-// Returns the turns that lead to the line, latest first, and whether finding them gave the warning.
-fn turns_back_from(text: Str, line_number: Int) -> (List<Int>, Bool) {
-  var exercise = Machine(text, is_traced: true), narrator = Narrator.new(), turns = Lineage.new()
-  while narrator.lines_printed < line_number {
-    event = next_event(edit exercise) else fail NoSuchLine { lines_printed: narrator.lines_printed }
-    narrator.pass_over(event)
-    if event is :noted(:turn_started) and exercise.running_origin is some(origin) {
+// Runs until the line is printed, and returns the turns that lead to it, latest first.
+fn turns_back_from(edit exercise: Runner, line_number: Int) -> List<Int> {
+  var turns = Lineage.new()
+  while exercise.lines_printed < line_number {
+    event = exercise.next_event() else fail NoSuchLine { lines_printed: exercise.lines_printed }
+    if event is :noted(:turn_started) and exercise.machine.running_origin is some(origin) {
       turns.add_turn(origin.turn_number)
     }
   }
 
-  (turns.back_from_latest(), exercise.steps_taken > steps_before_warning)
+  turns.back_from_latest()
+}
+
+fn print_event(exercise: Runner, event: Event) {
+  if narration.describe(exercise.machine, event, exercise.lines_printed) is some(lines) {
+    Console.print(lines)
+  }
 }
 
 fn print_section(section: Str) { Console.print("\n{section}") }
-
-fn next_compared_line(edit exercise: Machine) -> Text? {
-  while next_line(edit exercise) is some(line) {
-    if comparison.significant(line) is some(part) { return part }
-  }
-
-  none
-}
-
-fn next_line(edit exercise: Machine) -> Text? {
-  while next_event(edit exercise) is some(event) {
-    if event is :printed(line) { return line }
-  }
-
-  none
-}
-
-// Returns none once the run has finished.
-fn next_event(edit exercise: Machine, has_warned: Bool = false) -> Event? {
-  var event = exercise.advance(pause_at: if has_warned { none } else { steps_before_warning })
-  if event is :paused {
-    _ = Stdout.flush()
-    io.print_error(report.still_running(exercise))
-    event = exercise.advance()
-  }
-
-  if event is :finished { none } else { event }
-}

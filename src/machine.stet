@@ -43,7 +43,7 @@ pub type Machine {
   pub readonly site: Span,                      // Where the exercise has got to.
   // The lines that the last step printed, until `advance` returns them.
   output: Deque<Text> = Deque(),
-  is_traced: Bool,
+  pub readonly is_traced: Bool,
   notes: Deque<Note> = Deque(),  // What else that step did, after any printing, in a traced run.
   pub readonly waits: Waits = Waits.new(),  // Only a traced run keeps any.
   pub readonly steps_taken: Int = 0,

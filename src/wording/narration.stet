@@ -1,31 +1,18 @@
 // What `trace` says of each turn, and of how the trace ends.
-import ../comparison
 import ../machine { Event, Machine, Note }
 import ../waits { Wait }
 import ./excerpt { code_at }
 import ./explanation
 import ./layout { indented, quoted }
 
-pub type Narrator { pub readonly lines_printed: Int = 0 }
-
-pub fn Narrator.new() -> Narrator { Narrator {} }
-
-// What a trace says about the event that `run` has just returned.
-pub fn Narrator.describe(edit self, run: Machine, event: Event) -> Text? {
+// What a trace says about the event that `run` has just returned. If that's a line, `lines_printed`
+// includes it.
+pub fn describe(run: Machine, event: Event, lines_printed: Int) -> Text? {
   match event {
-    :printed(line) => {
-      shown = try comparison.significant(line)
-      @lines_printed += 1
-      "  Prints output line {@lines_printed}: {quoted(shown)}"
-    }
+    :printed(line) => "  Prints output line {lines_printed}: {quoted(line)}"
     :noted(note) => describe_note(run, note)
     :paused | :finished => none
   }
-}
-
-// For an event in a turn that's left out, whose lines still count.
-pub fn Narrator.pass_over(edit self, event: Event) {
-  if event is :printed(line) and comparison.significant(line) is not none { @lines_printed += 1 }
 }
 
 fn describe_note(run: Machine, note: Note) -> Text {
