@@ -27,10 +27,7 @@ pub fn run(text: Str) -> Bool {
 
   var exercise = Runner(text)
   while exercise.next_raw_line() is some(line) { Console.print(line) }
-  failures = exercise.machine.unhandled()
-  if failures.is_empty() { return true }
-  print_aside(report.unhandled(exercise.machine, failures))
-  false
+  report_unhandled(exercise, print_aside)
 }
 
 // Returns true if the prediction is right.
@@ -63,8 +60,7 @@ pub fn check(text: Str, prediction: Str) -> Bool {
 
   // A failure can still be handled, or happen, after the difference.
   while exercise.next_line() is not none {}
-  failures = exercise.machine.unhandled()
-  if not failures.is_empty() { print_section(report.unhandled(exercise.machine, failures)) }
+  _ = report_unhandled(exercise, print_section)
   compared.is_right()
 }
 
@@ -101,19 +97,10 @@ pub fn trace_run(text: Str, until_ms: Int?) -> Bool {
   }
 
   var exercise = Runner(text, is_traced: true)
-  while exercise.next_event() is some(event) {
-    print_event(exercise, event)
-    if event is :noted(:turn_ended)
-        and until_ms is some(ms)
-        and exercise.machine.queues.next_starts_after(ms) {
-      print_section(narration.stopped(exercise.machine, ms))
-      so_far = exercise.machine.unhandled()
-      if not so_far.is_empty() {
-        print_section(report.unhandled(exercise.machine, so_far, has_ended: false))
-      }
-
-      return true
-    }
+  if print_turns(edit exercise, until_ms) is :stopped(ms) {
+    print_section(narration.stopped(exercise.machine, ms))
+    _ = report_unhandled(exercise, print_section, has_ended: false)
+    return true
   }
 
   print_section(report.ended(exercise.machine))
@@ -122,9 +109,23 @@ pub fn trace_run(text: Str, until_ms: Int?) -> Bool {
     print_section(narration.still_waiting(exercise.machine, left))
   }
 
-  failures = exercise.machine.unhandled()
-  if not failures.is_empty() { print_section(report.unhandled(exercise.machine, failures)) }
-  failures.is_empty()
+  report_unhandled(exercise, print_section)
+}
+
+type Ending = finished | stopped(until_ms: Int)
+
+// Stops before any turn that would start after `until_ms`.
+fn print_turns(edit exercise: Runner, until_ms: Int?) -> Ending {
+  while exercise.next_event() is some(event) {
+    print_event(exercise, event)
+    if event is :noted(:turn_ended)
+        and until_ms is some(ms)
+        and exercise.machine.queues.next_starts_after(ms) {
+      return :stopped(ms)
+    }
+  }
+
+  :finished
 }
 
 // The run ended without the line that was asked about.
@@ -156,6 +157,16 @@ fn turns_back_from(edit exercise: Runner, line_number: Int) -> List<Int> {
   }
 
   turns.back_from_latest()
+}
+
+// Returns false if there was a failure to report.
+fn report_unhandled(exercise: Runner, print: fn(Str), has_ended: Bool = true) -> Bool {
+  failures = exercise.machine.unhandled()
+  if not failures.is_empty() {
+    print(report.unhandled(exercise.machine, failures, has_ended))
+  }
+
+  failures.is_empty()
 }
 
 fn print_event(exercise: Runner, event: Event) {
