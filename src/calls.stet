@@ -73,7 +73,7 @@ fn Machine.call_native(edit self, native: Native, arguments: [Value]) -> Value? 
         fail Fault.unsupported("giving an error a `cause` as it's made")
       }
 
-      message = if first is :undefined { Builder() } else { display.concatenated(@heap, [first]) }
+      message = if first is :undefined { Builder() } else { concatenate(@heap, [first]) }
       @heap.add_error("Error", message)
     }
     :now => :number(F64(@queues.now_ms))
@@ -127,14 +127,12 @@ fn Machine.log(edit self, arguments: [Value]) {
 fn format_in(text: Str) -> Text? { formats.words().first_where(each => text.contains(each)) }
 
 fn Machine.join(edit self, array: Address, separator: Value) -> Value {
-  between = @heap.add_string(
-    if separator is :undefined { Builder(",") } else { display.concatenated(@heap, [separator]) }
-  )
-  var made = Builder()
-  for index, item in @heap.array(array) {
-    if index > 0 { display.convert(@heap, between, edit made) }
-    if item is not (:undefined | :null) { display.convert(@heap, item, edit made) }
+  // The result shares a long separator's pieces and doesn't count them, so it's counted by itself.
+  between: Rope? = if separator is :undefined {
+    none
+  } else {
+    @heap.add_rope(concatenate(@heap, [separator]))
   }
 
-  @heap.add_string(made)
+  @heap.add_string(conversion.join_array(@heap, array, between))
 }

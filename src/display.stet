@@ -1,8 +1,8 @@
-// Turns values into text.
+// How a value is shown to a reader. What it becomes inside an exercise is in conversion.stet.
 import ./heap { Heap }
 import ./object { Object }
 import ./rope { Builder, Rope }
-import ./value { Address, Fault, Outcome, Value }
+import ./value { Outcome, Value }
 
 // As in Node.js, what's nested more deeply than this is only named. That also ends a cycle.
 const deepest_shown = 2
@@ -88,7 +88,7 @@ fn quote<E>(text: Rope, add: fn(Str) fails E) {
 }
 
 // An error's name and message are always strings, since nothing else can be assigned to them.
-fn error_text(error: Object) -> Rope {
+pub fn error_text(error: Object) -> Rope {
   (:string(name), :string(message)) = (error.properties["name"], error.properties["message"])
     else panic("an error's name and message are strings")
   var made = Builder()
@@ -96,47 +96,4 @@ fn error_text(error: Object) -> Rope {
   if not name.is_empty() and not message.is_empty() { made.add_text(": ") }
   made.add(message)
   made.rope()
-}
-
-// What a value becomes when it's used as a key.
-pub fn converted(heap: Heap, shown: Value) -> Text {
-  var made = Builder()
-  convert(heap, shown, edit made)
-  made.text()
-}
-
-// What values become in a template, or when they're added as strings.
-pub fn concatenated(heap: Heap, parts: [Value]) -> Builder {
-  var made = Builder()
-  for part in parts { convert(heap, part, edit made) }
-  made
-}
-
-pub fn convert(heap: Heap, shown: Value, edit made: Builder) {
-  convert_within(heap, shown, edit made) catch TooDeep(_) {
-    fail Fault.unsupported("making a string of an array that holds itself, or is nested so deeply,")
-  }
-}
-
-fn convert_within(heap: Heap, shown: Value, edit made: Builder) {
-  max_depth 1000
-
-  match shown {
-    :undefined | :null | :bool(_) => made.add_text(printed(heap, shown))
-    :string(text) => made.add(text)
-    // This drops the sign of -0, as JavaScript does here.
-    :number(number) => made.add_text("{number}")
-    :array(address) => for index, item in heap.array(address) {
-      if index > 0 { made.add_text(",") }
-      convert_item(heap, item, edit made)
-    }
-    :object(address) if heap.object(address).is_error => made.add(error_text(heap.object(address)))
-    :object(_) => made.add_text("[object Object]")
-    :function(_) => fail Fault.unsupported("making a string of a function")
-    :promise(_) => made.add_text("[object Promise]")
-  }
-}
-
-fn convert_item(heap: Heap, item: Value, edit made: Builder) {
-  if item is not (:undefined | :null) { convert_within(heap, item, edit made) }
 }

@@ -1,3 +1,4 @@
+import ./conversion { property_name }
 import ./value { string }
 
 test "a string is quoted only inside something else" {
@@ -5,7 +6,7 @@ test "a string is quoted only inside something else" {
   list = heap.add_array([string("a"), string("it's\n"), :number(1.5), :null])
   expect printed(heap, string("a")) == "a"
   expect printed(heap, list) == `[ 'a', "it's\n", 1.5, null ]`
-  expect converted(heap, list) == "a,it's\n,1.5,"
+  expect property_name(heap, list) == "a,it's\n,1.5,"
 }
 
 test "objects and errors" {
@@ -16,7 +17,8 @@ test "objects and errors" {
   made.set(Rope("two words"), :bool(true))
   object: Value = :object(heap.add(:object(made)))
   expect printed(heap, object) == `{ reason: Error: boom, 'two words': true }`
-  expect converted(heap, object) == "[object Object]" and converted(heap, error) == "Error: boom"
+  expect property_name(heap, object) == "[object Object]"
+    and property_name(heap, error) == "Error: boom"
 }
 
 test "an array that holds itself doesn't hang the printer" {
@@ -24,7 +26,7 @@ test "an array that holds itself doesn't hang the printer" {
   address = heap.add(:array(Deque()))
   heap.array(address).push_back(:array(address))
   expect printed(heap, :array(address)) == "[ [ [ [Array] ] ] ]"
-  expect converted(heap, :array(address)) fails :unsupported(_)
+  expect property_name(heap, :array(address)) fails :unsupported(_)
 }
 
 test "a printed number reads back as the same one, and only minus zero differs as a string" (
@@ -35,7 +37,7 @@ test "a printed number reads back as the same one, and only minus zero differs a
     if not number.is_finite() { continue }
     text = printed(empty, :number(number))
     expect text.to_float()?.bits() == number.bits()
-    expect converted(empty, :number(number)) == (if number == 0.0 { "0" } else { text })
+    expect property_name(empty, :number(number)) == (if number == 0.0 { "0" } else { text })
   }
 }
 
@@ -43,7 +45,7 @@ test "an error's name and message have a colon between them just if it has both"
   var heap = Heap.new()
   parts: [Str; 2] = [each("", "Error"), each("", "boom")]
   error = heap.add_error(parts[0], Builder(parts[1]))
-  expect converted(heap, error) == parts.filter(part => not part.is_empty()).join(": ")
+  expect property_name(heap, error) == parts.filter(part => not part.is_empty()).join(": ")
 }
 
 test "a long string is quoted by all that's in it, wherever that is" {

@@ -113,7 +113,7 @@ fn Machine.apply(edit self, operation: Operation, operands: [Value]) {
   match operation {
     :binary(operator) => @push(operators.binary(edit @heap, operator, operands[0], operands[1]))
     :unary(prefix) => @push(operators.unary(prefix, operands[0]))
-    :template => @push(@heap.add_string(display.concatenated(@heap, operands)))
+    :template => @push(@heap.add_string(concatenate(@heap, operands)))
     :array => @push(@heap.add_array(operands))
     :object(keys) => @push(@make_object(keys, operands))
     :property => @push(@property(operands[0], operands[1]))

@@ -68,13 +68,16 @@ pub fn Heap.keep_only(edit self, reachable: Set<Address>) {
   @new_text_bytes = 0
 }
 
-// A few cells can hold a lot of text, so all that an exercise makes counts toward a collection.
-pub fn Heap.count_text(edit self, made: Str) { @new_text_bytes += made.size }
-
-pub fn Heap.add_string(edit self, made: Builder) -> Value {
+// A few cells can hold a lot of text, so each string that's made counts toward a collection.
+pub fn Heap.add_rope(edit self, made: Builder) -> Rope {
   @new_text_bytes += made.new_bytes
-  :string(made.rope())
+  made.rope()
 }
+
+pub fn Heap.add_string(edit self, made: Builder) -> Value { :string(@add_rope(made)) }
+
+// A key counts too, since an object keeps a whole copy of it.
+pub fn Heap.count_key(edit self, name: Str) { @new_text_bytes += name.size }
 
 pub fn Heap.scope(self, address: Address) -> edit Scope {
   :scope(scope) = edit @cells[address] else panic("a cell keeps its kind")

@@ -1,6 +1,7 @@
 // Runs an exercise a step at a time, and pauses whenever it prints.
 part evaluation, calls, timers, reactions
 
+import ./conversion { concatenate }
 import ./delay { Delay }
 import ./display
 import ./frame { Frame, Jump, LibraryCall, Step }

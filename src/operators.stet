@@ -1,4 +1,5 @@
 // JavaScript's operators and properties, as far as the language has them.
+import ./conversion { concatenate, property_name }
 import ./display
 import ./heap { Heap }
 import ./object { Object }
@@ -98,7 +99,7 @@ fn sum(edit heap: Heap, left: Value, right: Value) -> Value {
     return :number(to_number(left) + to_number(right))
   }
 
-  heap.add_string(display.concatenated(heap, [left, right]))
+  heap.add_string(concatenate(heap, [left, right]))
 }
 
 fn is_less(left: Value, right: Value) -> Bool {
@@ -130,7 +131,7 @@ fn utf16_rank(byte: u8) -> Int {
 }
 
 pub fn property(heap: Heap, owner: Value, key: Value) -> Value {
-  name = display.converted(heap, key)
+  name = property_name(heap, key)
   match owner {
     :undefined | :null =>
       fail type_error("Cannot read properties of {display.printed(heap, owner)} (reading '{name}')")
@@ -160,8 +161,8 @@ fn is_promise_property(name: Str) -> Bool {
 }
 
 pub fn set_property(edit heap: Heap, owner: Value, key: Value, new_value: Value) {
-  name = display.converted(heap, key)
-  heap.count_text(name)
+  name = property_name(heap, key)
+  heap.count_key(name)
   match owner {
     :undefined | :null =>
       fail type_error("Cannot set properties of {display.printed(heap, owner)} (setting '{name}')")
