@@ -14,6 +14,8 @@ pub type Object {
   others: List<Key> = [],  // In the order that they were first set.
 }
 
+// A key is kept twice. `properties` needs it as one Text, to look it up. Showing it needs a Rope,
+// which comes in short pieces and knows which quotes it holds, so a long key isn't read whole.
 pub data Key { text: Rope, needs_quotes: Bool }
 
 pub fn Object.new(is_error: Bool = false) -> Object { Object { is_error } }
@@ -21,7 +23,7 @@ pub fn Object.new(is_error: Bool = false) -> Object { Object { is_error } }
 pub fn Object.set(edit self, key: Rope, new_value: Value) {
   if @properties.put(key.text(), new_value) is not none { return }
   name = @properties.key_at(@properties.size - 1)
-  if value.whole_number(name) is some(index) and 0 <= index < longest_array {
+  if value.key_as_integer(name) is some(index) and 0 <= index < longest_array {
     _ = @indexes.add(index)
   } else {
     @others.push(Key { text: key, needs_quotes: not is_name(name) })

@@ -5,7 +5,7 @@ import ./heap { Heap }
 import ./object { Object }
 import ./rope { Rope }
 import ./syntax { Operator, Prefix, ShortCircuit }
-import ./value { Fault, Value, string, type_error, whole_number }
+import ./value { Fault, Value, key_as_integer, string, type_error }
 
 // In JavaScript every object has these, or they change how it behaves. One with a `then` would
 // count as a promise.
@@ -137,7 +137,7 @@ pub fn property(heap: Heap, owner: Value, key: Value) -> Value {
       fail type_error("Cannot read properties of {display.printed(heap, owner)} (reading '{name}')")
     :object(address) => object_property(heap.object(address), name)
     :array(address) if name == "length" => :number(F64(heap.array(address).size))
-    :array(address) if whole_number(name) is some(index) =>
+    :array(address) if key_as_integer(name) is some(index) =>
       heap.array(address).get(index) else :undefined
     :string(text) if name == "length" => :number(F64(text.tally().utf16_units))
     :promise(_) if not is_promise_property(name) => :undefined
@@ -175,7 +175,7 @@ pub fn set_property(edit heap: Heap, owner: Value, key: Value, new_value: Value)
 
       object.set(if key is :string(text) { text } else { Rope(name) }, new_value)
     }
-    :array(address) if whole_number(name) is some(index) and index >= 0 => {
+    :array(address) if key_as_integer(name) is some(index) and index >= 0 => {
       edit items = heap.array(address)
       if index > items.size { fail Fault.unsupported("leaving a gap in an array") }
       if index == items.size { items.push_back(new_value) } else { items[index] = new_value }

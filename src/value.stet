@@ -31,8 +31,8 @@ pub type Outcome = fulfilled(Value) | rejected(Failure)
 
 pub fn string(text: Str) -> Value { :string(Rope(text)) }
 
-// The whole number that a key spells. "01" and "+1" are other keys than 1.
-pub fn whole_number(key: Str) -> Int? {
+// The integer that a key spells, which may be negative. "01" and "+1" are other keys than 1.
+pub fn key_as_integer(key: Str) -> Int? {
   number = try key.to_int()
   if "{number}" == key { number } else { none }
 }
