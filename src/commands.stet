@@ -43,7 +43,7 @@ pub fn check(text: Str, prediction: Str) -> Bool {
   while printed is some(line) {
     compared.add_printed(line)
     if compared.has_differed { break }
-    last_matched_turn = exercise.machine.running.id
+    last_matched_turn = exercise.machine.running.turn.number
     printed = exercise.next_line()
   }
 
@@ -51,8 +51,10 @@ pub fn check(text: Str, prediction: Str) -> Bool {
   if not compared.is_right() {
     print_section(verdict.state_of_run(exercise.machine, has_ended: printed is none))
     if compared.next_predicted() is some(predicted) {
-      difference =
-        Difference(exercise.machine, is_mid_turn: last_matched_turn == exercise.machine.running.id)
+      difference = Difference(
+        exercise.machine,
+        is_mid_turn: last_matched_turn == exercise.machine.running.turn.number,
+      )
       answer = find_later(edit exercise, difference, compared, predicted)
       print_section(diagnosis.with_heading(predicted, answer))
     }
@@ -139,7 +141,7 @@ pub fn trace_line(text: Str, line_number: Int) {
   exercise.restart()
   while not turns.is_empty() {
     event = exercise.next_event() else panic("the first run got as far as these turns")
-    if turns.last() == exercise.machine.turn_number {
+    if turns.last() == exercise.machine.running.turn.number {
       print_event(exercise, event)
       if event is :noted(:turn_ended) { _ = turns.pop() }
     }
@@ -151,8 +153,8 @@ fn turns_back_from(edit exercise: Runner, line_number: Int) -> List<Int> {
   var turns = Lineage.new()
   while exercise.lines_printed < line_number {
     event = exercise.next_event() else fail NoSuchLine { lines_printed: exercise.lines_printed }
-    if event is :noted(:turn_started) and exercise.machine.running_origin is some(origin) {
-      turns.add_turn(origin.turn_number)
+    if event is :noted(:turn_started) and exercise.machine.running.origin is some(origin) {
+      turns.add_turn(origin.during.number)
     }
   }
 

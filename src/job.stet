@@ -5,21 +5,21 @@ import ./source { Span }
 import ./value { PromiseId, Value }
 
 pub data Job {
-  turn: Turn,
+  id: JobId,
+  label: Label,
   origin: Origin,
   frame: Frame,  // The job's turn lasts until this returns, throws or waits.
 }
 
-// No two turns of a run have the same id. It doesn't say in what order they run.
-pub data Turn { id: Int, label: Label }
+// Tells a job from every other of its run, so that one seen in a queue is known when it runs. It
+// doesn't say in what order they run.
+pub data JobId { serial: Int }
+
+// A job that has started. Turns are numbered in the order that they start, from 1.
+pub data Turn { number: Int, job: JobId, label: Label }
 
 // What put a job in its queue. It's recorded at that moment, and never worked out afterward.
-pub data Origin {
-  time_ms: Int,
-  during: Turn,
-  turn_number: Int,  // That turn's place in the run.
-  cause: Cause,
-}
+pub data Origin { time_ms: Int, during: Turn, cause: Cause }
 
 // It's none unless the job is a timer's.
 pub fn Origin.due_ms(self) -> Int? { @cause.delay().map(delay => @time_ms + delay.real_ms()) }

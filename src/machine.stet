@@ -7,7 +7,7 @@ import ./display
 import ./frame { Frame, Jump, LibraryCall, Step }
 import ./garbage { Collector }
 import ./heap { Heap, Native }
-import ./job { Callbacks, Cause, Job, Kind, Label, Origin, Skip, State, Turn, Waiter }
+import ./job { Callbacks, Cause, Job, JobId, Kind, Label, Origin, Skip, State, Turn, Waiter }
 import ./object { Object }
 import ./operators
 import ./parser
@@ -37,11 +37,9 @@ pub type Machine {
   timers_set: Int = 0,
   last_chain_number: Int = 0,  // That of the timer that fired most recently.
   jobs_made: Int = 0,
-  pub readonly running: Turn,
-  pub readonly turn_number: Int = 1,            // How many turns have started.
-  pub readonly running_origin: Origin? = none,  // The main script was never in a queue.
-  frames: List<Frame> = [],                     // The calls that the running job is in.
-  pub readonly site: Span,                      // Where the exercise has got to.
+  pub readonly running: Running,
+  frames: List<Frame> = [],  // The calls that the running job is in.
+  pub readonly site: Span,   // Where the exercise has got to.
   // The lines that the last step printed, until `advance` returns them.
   output: Deque<Text> = Deque(),
   pub readonly is_traced: Bool,
@@ -70,10 +68,7 @@ pub type Machine {
 
   // No step changes which turn is said to be running, or which timer fired last.
   claim every method except [frame, advance, start_next_job] {
-    @running == old @running
-      and @turn_number == old @turn_number
-      and @running_origin == old @running_origin
-      and @last_chain_number == old @last_chain_number
+    @running == old @running and @last_chain_number == old @last_chain_number
   }
 
   // A step only adds to the promise queue, at the back, and what it adds is put down to its turn.
@@ -128,9 +123,7 @@ spec fn extends<T: Exact>(now: [T], was: [T]) -> Bool {
 }
 
 spec fn Machine.is_queued_now(self, job: Job) -> Bool {
-  job.origin.during == @running
-    and job.origin.turn_number == @turn_number
-    and job.origin.time_ms == @queues.now_ms
+  job.origin.during == @running.turn and job.origin.time_ms == @queues.now_ms
 }
 
 // A new 0 ms timer is numbered after the timer that fired last, and waits 4 ms from number 6 on.
@@ -148,6 +141,12 @@ spec fn Machine.keeps_chain_rule(self, key: TimerKey, job: Job) -> Bool {
 spec fn Machine.lets_time_pass(self, key: TimerKey, job: Job) -> Bool {
   (:timer_set(delay) | :interval_repeats(delay)) = job.origin.cause else return false
   key.due_ms > @queues.now_ms or @last_chain_number < delay.chain_number <= 5
+}
+
+// The turn that's running, or that ran last.
+pub data Running {
+  turn: Turn,
+  origin: Origin?,  // The main script was never in a queue.
 }
 
 pub type Event = printed(line: Text) | noted(Note) | paused | finished
@@ -197,14 +196,14 @@ pub fn Machine.new(text: Str, is_traced: Bool = false) -> Machine {
   (program, script) = parser.parse(text, library, built_in)
   site = program.nodes[script].site
   frames: List<Frame> = [Frame { steps: [:start(script)], scope: globals }]
-  running = Turn { id: 0, label: Label { kind: :script, site } }
+  turn = Turn { number: 1, job: JobId { serial: 0 }, label: Label { kind: :script, site } }
   var machine = Machine {
     text,
     program: Frozen.of(program),
     heap,
     globals,
     queues: Queues.new(),
-    running,
+    running: Running { turn, origin: none },
     frames,
     site,
     is_traced,
@@ -256,29 +255,29 @@ fn Machine.start_next_job(edit self) -> Bool {
   // The turn that's said to be running is the one that the queues gave out, with its own origin.
   claim last Queues<Job>.take_next returned next and match next {
     some(job) => result
-      and @running == job.turn
-      and @running_origin == job.origin
+      and @running.turn.job == job.id
+      and @running.turn.label == job.label
+      and @running.origin == job.origin
       and identical(@frames[..], [job.frame])
     none => not result
   }
 
   // Turns are numbered in the order that they start, with no gaps.
-  claim @turn_number == old @turn_number + (if result { 1 } else { 0 })
+  claim @running.turn.number == old @running.turn.number + (if result { 1 } else { 0 })
 
   // Each timer that fires sets the number that a chain goes on from, and nothing else does.
   claim @last_chain_number
-    == if result and @running_origin?.cause is some(:timer_set(delay) | :interval_repeats(delay)) {
+    == if result and @running.origin?.cause is some(:timer_set(delay) | :interval_repeats(delay)) {
       delay.chain_number
     } else {
       old @last_chain_number
     }
 
   job = @queues.take_next() else return false
-  @running = job.turn
-  @turn_number += 1
-  @running_origin = job.origin
+  turn = Turn { number: @running.turn.number + 1, job: job.id, label: job.label }
+  @running = Running { turn, origin: job.origin }
   if job.origin.cause.delay() is some(delay) { @last_chain_number = delay.chain_number }
-  @site = job.turn.label.site
+  @site = job.label.site
   @frames.push(job.frame)
   @note(:turn_started)
   true
@@ -296,7 +295,7 @@ fn Machine.continue_job(edit self) {
   }
 
   if not @frames.is_empty() { return }
-  if @running.label.kind is :timer(id) { @finish_timer(id) }
+  if @running.turn.label.kind is :timer(id) { @finish_timer(id) }
   @note(:turn_ended)
 }
 
@@ -309,8 +308,8 @@ pub fn Machine.carried(self) -> List<Value> { @frame().carried() }
 
 fn Machine.make_job(edit self, label: Label, cause: Cause, take frame: Frame) -> Job {
   @jobs_made += 1
-  origin = Origin { time_ms: @queues.now_ms, during: @running, turn_number: @turn_number, cause }
-  Job { turn: Turn { id: @jobs_made, label }, origin, frame }
+  origin = Origin { time_ms: @queues.now_ms, during: @running.turn, cause }
+  Job { id: JobId { serial: @jobs_made }, label, origin, frame }
 }
 
 // How many things the run is holding on to.

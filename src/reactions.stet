@@ -41,7 +41,7 @@ fn Machine.wait_for(edit self, awaited: Value) {
 
 fn Machine.begin_wait(edit self, id: PromiseId) {
   if @is_traced and @heap.promises.by_id[id].outcome is none {
-    @waits.begin(id, @turn_number, @site)
+    @waits.begin(id, @running.turn.number, @site)
   }
 }
 
@@ -52,7 +52,7 @@ fn Machine.settle(edit self, id: PromiseId, outcome: Outcome, by_call: Span? = n
   claim @queues.ready.size == queued + promise.waiters.size
   claim every at, waiter in promise.waiters {
     job = @queues.ready[queued + at]
-    job.turn.label.site == waiter.label.site
+    job.label.site == waiter.label.site
       and job.origin.cause == :settled(promise.site, state_of(outcome), by_call)
   }
 
@@ -81,7 +81,7 @@ fn Machine.wake(edit self, take waiter: Waiter, outcome: Outcome, cause: Cause) 
   // A waiter gets one turn, even if it has no function to call.
   claim @queues.ready.size == old @queues.ready.size + 1
   claim @queues.ready.last() is some(job)
-    and job.turn.label.site == (old waiter).label.site
+    and job.label.site == (old waiter).label.site
     and job.origin.cause == cause
 
   var label = copy waiter.label

@@ -77,7 +77,7 @@ fn Machine.clear_timer(edit self, passed: Value) {
   if timer.key is some(key) { @queues.cancel_timer(key) }
 
   // A timeout that's running has left the queue, and has no repeat to stop.
-  if timer.repeats or @running.label.kind != :timer(id) { @note(:cleared(timer.site)) }
+  if timer.repeats or @running.turn.label.kind != :timer(id) { @note(:cleared(timer.site)) }
 }
 
 // Each repeat of an interval is a new timer, which is created when the last callback ends.

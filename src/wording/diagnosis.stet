@@ -1,6 +1,6 @@
 // Says why the line that the learner predicted didn't come next. That's only known once the
 // exercise has run on past the difference, and printed the line.
-import ../job { Origin, Turn }
+import ../job { JobId, Origin, Turn }
 import ../machine { Machine }
 import ./explanation { name }
 import ./layout { indented, quoted }
@@ -13,24 +13,29 @@ pub fn with_heading(predicted: Str, answer: Str) -> Text {
 pub type Difference {
   running: Turn,
   is_mid_turn: Bool,  // The line before the difference came from this turn too.
-  due_ms: Int?,  // When that turn was due, if it's a timer's. The clock may be past that.
-  places: Map<Int, Place>,  // By a turn's id.
+  due_ms: Int?,       // When that turn was due, if it's a timer's. The clock may be past that.
+  places: Map<JobId, Place>,
 }
 
 // Positions count from 1, as they're shown.
 type Place = running | ready(position: Int) | timer(position: Int, due_ms: Int)
 
 pub fn Difference.new(run: Machine, is_mid_turn: Bool) -> Difference {
-  var places = Map<Int, Place>()
-  places[run.running.id] = :running
-  for index, job in run.queues.ready { places[job.turn.id] = :ready(index + 1) }
+  var places = Map<JobId, Place>()
+  places[run.running.turn.job] = :running
+  for index, job in run.queues.ready { places[job.id] = :ready(index + 1) }
   var position = 0
   for (key, job) in run.queues.timers.pairs() {
     position += 1
-    places[job.turn.id] = :timer(position, key.due_ms)
+    places[job.id] = :timer(position, key.due_ms)
   }
 
-  Difference { running: run.running, is_mid_turn, due_ms: run.running_origin?.due_ms(), places }
+  Difference {
+    running: run.running.turn,
+    is_mid_turn,
+    due_ms: run.running.origin?.due_ms(),
+    places,
+  }
 }
 
 table Rule        | wording: Str {
@@ -45,8 +50,8 @@ table Rule        | wording: Str {
 
 // The rule that keeps a later turn from printing at the difference.
 fn Difference.rule(self, later: Turn, origin: Origin?) -> Rule {
-  place = @places.get(later.id) else return :not_queued
-  is_under_way = @is_mid_turn or origin?.during.id == @running.id
+  place = @places.get(later.job) else return :not_queued
+  is_under_way = @is_mid_turn or origin?.during.job == @running.job
   match place {
     :running => :in_order
     :ready(_) | :timer(_, _) if is_under_way => :not_interrupted
@@ -58,7 +63,7 @@ fn Difference.rule(self, later: Turn, origin: Origin?) -> Rule {
 
 // `run` has just printed the predicted line, as line `position` of its output.
 pub fn Difference.explain(self, run: Machine, position: Int) -> Text {
-  later = run.running
+  later = run.running.turn
   var lines: List<Text> = [
     "It's printed later, as line {position} of the output, at {run.queues.now_ms} ms.",
   ]
@@ -66,13 +71,13 @@ pub fn Difference.explain(self, run: Machine, position: Int) -> Text {
     lines.push("It comes from {place}.")
   } else {
     origin =
-      run.running_origin else panic("the main script is running at any difference before it ends")
+      run.running.origin else panic("the main script is running at any difference before it ends")
     lines.push("It comes from a turn that isn't in either queue yet:")
     lines.push("  {indented(explanation.entry(run, later.label, origin), 2)}")
     if @place_name(origin.during) is some(place) { lines.push("So it has to wait for {place}.") }
   }
 
-  rule = @rule(later, run.running_origin)
+  rule = @rule(later, run.running.origin)
   lines.push(rule.wording)
   if rule is :not_queued {
     lines.push("To see the turns that lead to it, use trace with --why {position}.")
@@ -82,7 +87,7 @@ pub fn Difference.explain(self, run: Machine, position: Int) -> Text {
 }
 
 fn Difference.place_name(self, turn: Turn) -> Text? {
-  match try @places.get(turn.id) {
+  match try @places.get(turn.job) {
     :running => "{name(turn.label)}, which is running now"
     :ready(position) => "{name(turn.label)}, which is number {position} in the promise queue"
     :timer(position, _) => "{name(turn.label)}, which is number {position} in the timer queue"

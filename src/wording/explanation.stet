@@ -31,7 +31,7 @@ fn numbered(title: Str, entries: [Text]) -> Text {
 }
 
 fn queued(run: Machine, job: Job, naming: Naming) -> Text {
-  with_carried(run, entry(run, job.turn.label, job.origin, naming), job.frame.carried())
+  with_carried(run, entry(run, job.label, job.origin, naming), job.frame.carried())
 }
 
 // The values tell apart entries that come from the same code, as in a loop.
@@ -43,7 +43,7 @@ pub fn with_carried(run: Machine, take described: Text, carried: [Value]) -> Tex
 pub fn entry(run: Machine, label: Label, origin: Origin, naming: Naming = :by_code) -> Text {
   queuer = match naming {
     :by_code => name(origin.during.label)
-    :by_number => "turn {origin.turn_number}"
+    :by_number => "turn {origin.during.number}"
   }
 
   var lines: List<Text> = [

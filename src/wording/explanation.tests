@@ -1,6 +1,7 @@
 import server/scenarios
 import ../generated
 import ../helpers { expect_wrong }
+import ../job { JobId }
 import ./verdict
 
 // The queues at the moment that the exercise prints "here".
@@ -232,11 +233,11 @@ test "both queues are empty once the exercise has ended" {
 
 test "the turns in the queues go on to run in the order that they're shown" (seed: u64) {
   var run = Machine(generated.text_of(generated.exercise(seed)))
-  var turns = List<Int>(), snapshots = List<List<Int>>()
+  var turns = List<JobId>(), snapshots = List<List<JobId>>()
   while run.advance() is :printed(_) {
-    turns.push_unique(run.running.id)
-    ready = run.queues.ready.map(job => job.turn.id)
-    snapshots.push([run.running.id] + ready + run.queues.timers.values().map(job => job.turn.id))
+    turns.push_unique(run.running.turn.job)
+    ready = run.queues.ready.map(job => job.id)
+    snapshots.push([run.running.turn.job] + ready + run.queues.timers.values().map(job => job.id))
   }
 
   // Only the turns that print can be seen to run.
@@ -247,10 +248,13 @@ test "the turns in the queues go on to run in the order that they're shown" (see
 
 // Why each turn after the first joined its queue, in the order that they run.
 fn reasons(text: Str) -> List<Text> {
-  var run = Machine(text), by_turn = Map<Int, Text>()
+  var run = Machine(text), by_turn = Map<JobId, Text>()
   while run.advance(pause_at: run.steps_taken + 1) is not :finished {
-    origin = run.running_origin else continue
-    _ = by_turn.get_or_insert_by(run.running.id, () => reason(run, run.running.label, origin.cause))
+    origin = run.running.origin else continue
+    _ = by_turn.get_or_insert_by(
+      run.running.turn.job,
+      () => reason(run, run.running.turn.label, origin.cause),
+    )
   }
 
   by_turn.values()

@@ -18,9 +18,9 @@ pub fn describe(run: Machine, event: Event, lines_printed: Int) -> Text? {
 fn describe_note(run: Machine, note: Note) -> Text {
   match note {
     :turn_started => {
-      gap = if run.turn_number == 1 { "" } else { "\n" }
+      gap = if run.running.turn.number == 1 { "" } else { "\n" }
       entry = indented(started(run), 2)
-      "{gap}Turn {run.turn_number}, at {run.queues.now_ms} ms: {entry}{lateness(run)}"
+      "{gap}Turn {run.running.turn.number}, at {run.queues.now_ms} ms: {entry}{lateness(run)}"
     }
     :waited(site) => "  Waits at {code_at(run, site)}"
     :blocked(ms, call) => "  Blocks for {ms} ms at {code_at(run, call)}"
@@ -32,14 +32,14 @@ fn describe_note(run: Machine, note: Note) -> Text {
 
 // The turn that has just started, as it was in its queue.
 fn started(run: Machine) -> Text {
-  label = run.running.label
-  origin = run.running_origin else return explanation.name(label)
+  label = run.running.turn.label
+  origin = run.running.origin else return explanation.name(label)
   explanation.with_carried(run, explanation.entry(run, label, origin, :by_number), run.carried())
 }
 
 // A further line for the turn that has just started, if it's a late timer's.
 fn lateness(run: Machine) -> Text {
-  due_ms = run.running_origin?.due_ms() else return ""
+  due_ms = run.running.origin?.due_ms() else return ""
   late_ms = run.queues.now_ms - due_ms
   if late_ms > 0 { "\n  Starts {late_ms} ms late: it was due at {due_ms} ms." } else { "" }
 }

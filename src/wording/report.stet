@@ -12,7 +12,7 @@ pub fn ended(run: Machine) -> Text {
 pub fn still_running(run: Machine) -> Text {
   """
     This exercise has taken {run.steps_taken.with_commas()} steps, and may never end. Press Ctrl-C to stop it.
-      It's running {name(run.running.label)}, and the clock is at {run.queues.now_ms} ms.
+      It's running {name(run.running.turn.label)}, and the clock is at {run.queues.now_ms} ms.
       Waiting: {run.queues.ready.size} in the promise queue, and {run.queues.timers.size} in the timer queue.
     """
 }

@@ -28,8 +28,8 @@ pub fn state_of_run(run: Machine, has_ended: Bool) -> Text {
 }
 
 fn running(run: Machine) -> Text {
-  label = run.running.label
-  described = run.running_origin.map(origin => entry(run, label, origin)) else name(label)
+  label = run.running.turn.label
+  described = run.running.origin.map(origin => entry(run, label, origin)) else name(label)
   """
     Running now, at {run.queues.now_ms} ms:
       {indented(described, 2)}
