@@ -106,7 +106,7 @@ pub fn trace_run(text: Str, until_ms: Int?) -> Bool {
   }
 
   print_section(report.ended(exercise.machine))
-  left = exercise.machine.waits.oldest_first()
+  left = exercise.machine.tracing.waits.oldest_first()
   if not left.is_empty() {
     print_section(narration.still_waiting(exercise.machine, left))
   }

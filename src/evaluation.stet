@@ -240,8 +240,8 @@ fn Machine.test_loop(edit self, id: NodeId, each: Loop) {
 fn Machine.throw(edit self, reason: Value) { @jump(:throw(@failure(reason))) }
 
 fn Machine.failure(edit self, reason: Value) -> Failure {
-  @failure_count += 1
-  Failure { reason, site: @site, time_ms: @queues.now_ms, number: @failure_count - 1 }
+  @failures.count += 1
+  Failure { reason, site: @site, time_ms: @queues.now_ms, number: @failures.count - 1 }
 }
 
 fn Machine.jump(edit self, jump: Jump) {
@@ -251,7 +251,7 @@ fn Machine.jump(edit self, jump: Jump) {
       (:leave(returned), some(id)) => @resolve(id, returned)
       (:throw(failure), some(id)) => @settle(id, :rejected(failure))
       (:leave(returned), none) => if not @frames.is_empty() { @push(returned) }
-      (:throw(failure), none) if @frames.is_empty() => @uncaught.push(failure)
+      (:throw(failure), none) if @frames.is_empty() => @failures.uncaught.push(failure)
       (:throw(_), none) => continue  // The caller may catch it.
       (:end_loop | :end_pass, _) => panic("`break` and `continue` are only parsed in a loop")
     }

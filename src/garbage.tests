@@ -16,7 +16,7 @@ test "a long exercise holds only what it can reach, and its unhandled failures" 
 test "a run that isn't traced keeps nothing for a wait that can never end" {
   var run = Machine("await new Promise(() => 0)")
   expect run.advance() is :finished
-  expect run.waits.by_promise.is_empty()
+  expect run.tracing.waits.by_promise.is_empty()
 }
 
 // Strings share their pieces, so only the real memory says how much text is held.

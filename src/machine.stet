@@ -28,31 +28,35 @@ const first_collection = 10_000
 const bytes_per_thing = 256
 
 pub type Machine {
-  pub readonly text: Text,  // The exercise, which every site is a part of.
+  // The exercise. Every site is a part of its text.
+  pub readonly text: Text,
   program: Frozen<Program>,
+
+  // Its memory.
   heap: Heap,
   globals: Address,
-  pub readonly queues: Queues<Job>,
-  timers: Map<Int, Timer> = Map(),
-  timers_set: Int = 0,
-  last_chain_number: Int = 0,  // That of the timer that fired most recently.
-  jobs_made: Int = 0,
-  pub readonly running: Running,
-  frames: List<Frame> = [],  // The calls that the running job is in.
-  pub readonly site: Span,   // Where the exercise has got to.
-  // The lines that the last step printed, until `advance` returns them.
-  output: Deque<Text> = Deque(),
-  pub readonly is_traced: Bool,
-  notes: Deque<Note> = Deque(),  // What else that step did, after any printing, in a traced run.
-  pub readonly waits: Waits = Waits.new(),  // Only a traced run keeps any.
-  pub readonly steps_taken: Int = 0,
   collect_at: Int = first_collection,
-  failure_count: Int = 0,
-  uncaught: List<Failure> = [],  // Throws that ended a job.
+
+  // What's waiting to run.
+  pub readonly queues: Queues<Job>,
+  last_job: JobId,  // The one that was made most recently.
+  timer_calls: TimerCalls = TimerCalls {},
+  last_chain_number: Int = 0,  // That of the timer that fired most recently.
+
+  // Where the run has got to.
+  pub readonly running: Running,
+  frames: List<Frame>,  // The calls that the running turn is in.
+  pub readonly site: Span,
+  pub readonly steps_taken: Int = 0,
+
+  // What it has to report.
+  output: Deque<Text> = Deque(),  // What the last step printed, until `advance` returns it.
+  pub readonly tracing: Tracing,
+  failures: Failures = Failures {},
 }
   // A throw that nothing caught is never forgotten. Each of these claims leaves out `frame`, which
   // only lends a frame, and its callers answer for what they do with it.
-  claim every method except [frame] { extends(@uncaught, old @uncaught) }
+  claim every method except [frame] { extends(@failures.uncaught, old @failures.uncaught) }
 
   // The clock never goes back.
   claim every method except [frame] { @queues.now_ms >= old @queues.now_ms }
@@ -100,17 +104,17 @@ pub type Machine {
 
   // No wait is kept for a promise that has settled.
   claim every method except [frame] {
-    every id, _ in @waits.by_promise {
+    every id, _ in @tracing.waits.by_promise {
       if @has_settled(id) {
-        (old @waits.by_promise).has(id) and (old self).has_settled(id)
+        (old @tracing.waits.by_promise).has(id) and (old self).has_settled(id)
       }
     }
   }
 
   // Until then, none is forgotten, even if its promise is freed.
   claim every method except [frame, advance] {
-    every id, was in old @waits.by_promise {
-      @has_settled(id) or (@waits.by_promise.get(id) is some(now) and extends(now, was))
+    every id, was in old @tracing.waits.by_promise {
+      @has_settled(id) or (@tracing.waits.by_promise.get(id) is some(now) and extends(now, was))
     }
   }
 
@@ -147,6 +151,19 @@ spec fn Machine.lets_time_pass(self, key: TimerKey, job: Job) -> Bool {
 pub data Running {
   turn: Turn,
   origin: Origin?,  // The main script was never in a queue.
+}
+
+// What only a traced run keeps.
+pub data Tracing {
+  is_on: Bool,
+  notes: Deque<Note> = Deque(),  // What the last step did, after any printing.
+  waits: Waits = Waits.new(),
+}
+
+// A rejection is kept by its promise, and not here.
+type Failures {
+  count: Int = 0,                // How many there have been, handled or not.
+  uncaught: List<Failure> = [],  // Throws that ended a job.
 }
 
 pub type Event = printed(line: Text) | noted(Note) | paused | finished
@@ -203,10 +220,11 @@ pub fn Machine.new(text: Str, is_traced: Bool = false) -> Machine {
     heap,
     globals,
     queues: Queues.new(),
+    last_job: turn.job,
     running: Running { turn, origin: none },
     frames,
     site,
-    is_traced,
+    tracing: Tracing { is_on: is_traced },
   }
 
   machine.note(:turn_started)
@@ -227,14 +245,14 @@ pub fn Machine.advance(edit self, pause_at: Int? = none) -> Event {
   claim if succeeds and result is :finished {
     @frames.is_empty()
       and @output.is_empty()
-      and @notes.is_empty()
+      and @tracing.notes.is_empty()
       and @queues.ready.is_empty()
       and @queues.timers.entries().is_empty()
   }
 
   loop {
     if @output.pop_front() is some(line) { return :printed(line) }
-    if @notes.pop_front() is some(note) { return :noted(note) }
+    if @tracing.notes.pop_front() is some(note) { return :noted(note) }
     if @frames.is_empty() {
       if not @start_next_job() { return :finished }
       continue
@@ -300,21 +318,25 @@ fn Machine.continue_job(edit self) {
 }
 
 fn Machine.note(edit self, note: Note) {
-  if @is_traced { @notes.push_back(note) }
+  if @tracing.is_on { @tracing.notes.push_back(note) }
 }
 
 // What the turn that has just started carries.
 pub fn Machine.carried(self) -> List<Value> { @frame().carried() }
 
 fn Machine.make_job(edit self, label: Label, cause: Cause, take frame: Frame) -> Job {
-  @jobs_made += 1
+  @last_job.serial += 1
   origin = Origin { time_ms: @queues.now_ms, during: @running.turn, cause }
-  Job { id: JobId { serial: @jobs_made }, label, origin, frame }
+  Job { id: @last_job, label, origin, frame }
 }
 
 // How many things the run is holding on to.
 pub fn Machine.held(self) -> Int {
-  @heap.cells.size + @heap.promises.by_id.size + @queues.ready.size + @timers.size + @uncaught.size
+  @heap.cells.size
+    + @heap.promises.by_id.size
+    + @queues.ready.size
+    + @timer_calls.by_id.size
+    + @failures.uncaught.size
 }
 
 // Between steps, everything that the exercise can reach is in the machine's own fields.
@@ -325,8 +347,10 @@ pub fn Machine.collect_garbage(edit self) {
   collector.keep_cell(@globals)
   for frame in @frames { collector.keep_frame(frame) }
   for job in @queues.ready { collector.keep_frame(job.frame) }
-  for _, timer in @timers { collector.keep_step(timer.call) }  // A timer's job holds nothing else.
-  for failure in @uncaught { collector.keep_value(failure.reason) }
+
+  // A timer's job holds nothing else.
+  for _, timer in @timer_calls.by_id { collector.keep_step(timer.on_fire) }
+  for failure in @failures.uncaught { collector.keep_value(failure.reason) }
   collector.sweep(edit @heap)
 
   // The more work this took, the longer until the next one, so collecting takes linear time in all.
@@ -336,7 +360,7 @@ pub fn Machine.collect_garbage(edit self) {
 // The failures that nothing has handled so far, in the order that they happened.
 pub fn Machine.unhandled(self) -> List<Unhandled> {
   // Each throw that ended a job is listed, and so is each rejection that nothing subscribed to.
-  claim every failure in @uncaught {
+  claim every failure in @failures.uncaught {
     any each in result { each.is_throw(failure) }
   }
 
@@ -348,19 +372,20 @@ pub fn Machine.unhandled(self) -> List<Unhandled> {
 
   // Nothing else is, and there are as many entries as failures.
   claim every each in result {
-    (any failure in @uncaught { each.is_throw(failure) })
+    (any failure in @failures.uncaught { each.is_throw(failure) })
       or any _, promise in @heap.promises.by_id {
         each.is_rejection_of(promise) and not promise.is_handled
       }
   }
 
   claim result.size
-    == @uncaught.size + @heap.promises.by_id.count((_, promise) => promise.is_unhandled_failure())
+    == @failures.uncaught.size
+      + @heap.promises.by_id.count((_, promise) => promise.is_unhandled_failure())
 
   // The earliest comes first.
   claim every i in 1..result.size { result[i - 1].failure.number <= result[i].failure.number }
 
-  thrown = @uncaught.map(failure => Unhandled { failure, promise_site: none })
+  thrown = @failures.uncaught.map(failure => Unhandled { failure, promise_site: none })
   rejected = @heap.promises.unhandled().map(id => {
     promise = @heap.promises.by_id[id]
     some(:rejected(failure)) = promise.outcome else panic("an unhandled promise was rejected")

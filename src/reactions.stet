@@ -40,8 +40,8 @@ fn Machine.wait_for(edit self, awaited: Value) {
 }
 
 fn Machine.begin_wait(edit self, id: PromiseId) {
-  if @is_traced and @heap.promises.by_id[id].outcome is none {
-    @waits.begin(id, @running.turn.number, @site)
+  if @tracing.is_on and @heap.promises.by_id[id].outcome is none {
+    @tracing.waits.begin(id, @running.turn.number, @site)
   }
 }
 
@@ -57,7 +57,7 @@ fn Machine.settle(edit self, id: PromiseId, outcome: Outcome, by_call: Span? = n
   }
 
   waiters = @heap.promises.settle(id, outcome)
-  @waits.end(id)
+  @tracing.waits.end(id)
   cause: Cause = :settled(@promise_site(id), state_of(outcome), by_call)
   for done, waiter in take waiters {
     invariant @queues.ready.size == queued + done

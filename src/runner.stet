@@ -20,7 +20,7 @@ pub fn Runner.new(text: Str, is_traced: Bool = false) -> Runner {
 
 // Goes back to the start of the exercise. A warning that has been given isn't given again.
 pub fn Runner.restart(edit self) {
-  @machine = Machine(@machine.text, @machine.is_traced)
+  @machine = Machine(@machine.text, @machine.tracing.is_on)
   @lines_printed = 0
 }
 

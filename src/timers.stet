@@ -3,23 +3,27 @@ part of machine
 // JavaScript treats a longer delay as none at all.
 const longest_delay_ms = 2_147_483_647
 
-// A call of setTimeout or setInterval that hasn't finished or been cleared.
-type Timer {
+// The calls of setTimeout and setInterval that haven't finished or been cleared, by the ids that
+// they returned. An interval is one call here, but puts a new timer in `Queues` for each repeat.
+type TimerCalls { by_id: Map<Int, TimerCall> = Map(), last_id: Int = 0 }
+
+type TimerCall {
   site: Span,
-  call: Step,
+  on_fire: Step,
   delay_ms: Size,
   repeats: Bool,
-  key: TimerKey? = none,  // Its place in the queue, once it has one.
+  key: TimerKey? = none,  // Its latest timer's place in the queue, once it has one.
 }
 
 fn Machine.set_timer(edit self, arguments: [Value], repeats: Bool) -> Value {
   callback = @callback(argument(arguments, 0))
   delay_ms = delay_of(argument(arguments, 1))
-  call: Step = :call(callback, arguments[min(2, arguments.size)..])
-  @timers_set += 1
-  @timers[@timers_set] = Timer { site: @site, call, delay_ms, repeats }
-  @queue_timer(@timers_set)
-  :number(F64(@timers_set))
+  on_fire: Step = :call(callback, arguments[min(2, arguments.size)..])
+  @timer_calls.last_id += 1
+  id = @timer_calls.last_id
+  @timer_calls.by_id[id] = TimerCall { site: @site, on_fire, delay_ms, repeats }
+  @queue_timer(id)
+  :number(F64(id))
 }
 
 fn Machine.callback(self, passed: Value) -> Value {
@@ -61,19 +65,19 @@ fn Machine.queue_timer(edit self, id: Int) {
   claim last Queues<Job>.add_timer(_, _, queued) returned key
     and queued.origin.due_ms() == key.due_ms
 
-  timer = copy @timers[id]
+  timer = copy @timer_calls.by_id[id]
   delay = Delay(timer.delay_ms, @last_chain_number)
   cause: Cause = if timer.key is none { :timer_set(delay) } else { :interval_repeats(delay) }
   label = Label { kind: :timer(id), site: timer.site }
-  job = @make_job(label, cause, Frame { steps: [timer.call], scope: @globals })
-  @timers[id].key = @queues.add_timer(delay.real_ms(), job)
+  job = @make_job(label, cause, Frame { steps: [timer.on_fire], scope: @globals })
+  @timer_calls.by_id[id].key = @queues.add_timer(delay.real_ms(), job)
 }
 
 // As in JavaScript, anything that can't be a live timer's id is ignored.
 fn Machine.clear_timer(edit self, passed: Value) {
   if passed is not (:number(_) | :string(_)) { return }
   id = operators.to_number(passed).to_int() else return
-  timer = @timers.swap_remove(id) else return
+  timer = @timer_calls.by_id.swap_remove(id) else return
   if timer.key is some(key) { @queues.cancel_timer(key) }
 
   // A timeout that's running has left the queue, and has no repeat to stop.
@@ -82,6 +86,6 @@ fn Machine.clear_timer(edit self, passed: Value) {
 
 // Each repeat of an interval is a new timer, which is created when the last callback ends.
 fn Machine.finish_timer(edit self, id: Int) {
-  timer = @timers.get(id) else return  // Its own callback cleared it.
-  if timer.repeats { @queue_timer(id) } else { _ = @timers.swap_remove(id) }
+  timer = @timer_calls.by_id.get(id) else return  // Its own callback cleared it.
+  if timer.repeats { @queue_timer(id) } else { _ = @timer_calls.by_id.swap_remove(id) }
 }
