@@ -17,25 +17,24 @@ fn Machine.call(edit self, callee: Value, arguments: [Value], is_written: Bool =
       // Each method of a promise waits for it.
       if is_written and receiver is :promise(id) { @begin_wait(id) }
     }
-    :resolve(id) => {
-      if @heap.promises.mark_resolved(id) {
-        @resolve(id, argument(arguments, 0), by_call: @site)
-      } else if is_written {
-        @note(:ignored(@site))
-      }
-
-      @push(:undefined)
-    }
-    :reject(id) => {
-      if @heap.promises.mark_resolved(id) {
-        @settle(id, :rejected(@failure(argument(arguments, 0))), by_call: @site)
-      } else if is_written {
-        @note(:ignored(@site))
-      }
-
-      @push(:undefined)
-    }
+    :resolve(id) => @call_resolver(id, argument(arguments, 0), is_written, rejects: false)
+    :reject(id) => @call_resolver(id, argument(arguments, 0), is_written, rejects: true)
   }
+}
+
+// A call of a promise's `resolve` or `reject`. Only the first of either counts.
+fn Machine.call_resolver(edit self, id: PromiseId, passed: Value, is_written: Bool, rejects: Bool) {
+  if @heap.promises.mark_resolved(id) {
+    if rejects {
+      @settle(id, :rejected(@failure(passed)), by_call: @site)
+    } else {
+      @resolve(id, passed, by_call: @site)
+    }
+  } else if is_written {
+    @note(:ignored(@site))
+  }
+
+  @push(:undefined)
 }
 
 fn Machine.call_closure(edit self, node: NodeId, scope: Address, arguments: [Value]) {

@@ -22,7 +22,7 @@ fn Machine.set_timer(edit self, arguments: [Value], repeats: Bool) -> Value {
   @timer_calls.last_id += 1
   id = @timer_calls.last_id
   @timer_calls.by_id[id] = TimerCall { site: @site, on_fire, delay_ms, repeats }
-  @queue_timer(id)
+  @queue_timer(id, is_repeat: false)
   :number(F64(id))
 }
 
@@ -60,14 +60,14 @@ fn Machine.block(edit self, passed: Value) {
   @note(:blocked(ms, @site))
 }
 
-fn Machine.queue_timer(edit self, id: Int) {
+fn Machine.queue_timer(edit self, id: Int, is_repeat: Bool) {
   // Once it has left the queue, its origin still says when it was due.
   claim last Queues<Job>.add_timer(_, _, queued) returned key
     and queued.origin.due_ms() == key.due_ms
 
   timer = copy @timer_calls.by_id[id]
   delay = Delay(timer.delay_ms, @last_chain_number)
-  cause: Cause = if timer.key is none { :timer_set(delay) } else { :interval_repeats(delay) }
+  cause: Cause = if is_repeat { :interval_repeats(delay) } else { :timer_set(delay) }
   label = Label { kind: :timer(id), site: timer.site }
   job = @make_job(label, cause, Frame { steps: [timer.on_fire], scope: @globals })
   @timer_calls.by_id[id].key = @queues.add_timer(delay.real_ms(), job)
@@ -87,5 +87,9 @@ fn Machine.clear_timer(edit self, passed: Value) {
 // Each repeat of an interval is a new timer, which is created when the last callback ends.
 fn Machine.finish_timer(edit self, id: Int) {
   timer = @timer_calls.by_id.get(id) else return  // Its own callback cleared it.
-  if timer.repeats { @queue_timer(id) } else { _ = @timer_calls.by_id.swap_remove(id) }
+  if timer.repeats {
+    @queue_timer(id, is_repeat: true)
+  } else {
+    _ = @timer_calls.by_id.swap_remove(id)
+  }
 }
