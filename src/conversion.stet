@@ -48,8 +48,8 @@ fn append_value(heap: Heap, part: Value, edit made: Builder) {
   }
 }
 
-// With no separator, they have commas between them.
-fn append_items(heap: Heap, array: Address, separator: Rope?, edit made: Builder) {
+// With no separator, they have commas between them. A call for each nested array would be slower.
+inline fn append_items(heap: Heap, array: Address, separator: Rope?, edit made: Builder) {
   for index, item in heap.array(array) {
     if index > 0 {
       if separator is some(text) { made.add(text) } else { made.add_text(",") }

@@ -10,50 +10,49 @@ const excerpt_columns = 64
 // This much of a line usually fills those columns. Some characters take none, so it may not.
 const first_look_bytes = 128
 
-// Stops the writing of a line whose rest would be cut off.
+type LineStart { text: Text, is_whole: Bool }
+
+// Stops the writing of values, once there's as much of their line as was asked for.
 type Enough {}
 
 pub fn of_code(run: Machine, site: Span) -> Text {
-  cut_to_fit(add => write_words(run.text[site.start..site.end], add))
+  cut_to_fit(bytes => start_of_code(run.text[site.start..site.end], bytes))
 }
 
 pub fn code_at(run: Machine, site: Span) -> Text { "line {site.line}: {of_code(run, site)}" }
 
 pub fn of_values(run: Machine, values: [Value]) -> Text {
-  cut_to_fit(add => {
-    for index, each in values {
-      if index > 0 { add(", ") }
-      run.write(each, add)
-    }
-  })
+  cut_to_fit(bytes => start_of_values(run, values, bytes))
 }
 
-// Leaves one space between words. A long word is written in pieces, since finding its end would
-// mean reading all of it.
-fn write_words<E>(code: Str, add: fn(Str) fails E) {
-  var rest = code.trim()
-  while rest.first_bytes(first_look_bytes).words().first() is some(piece) {
-    add(piece)
-    after = rest[piece.size..]
-    rest = after.trim_start()
-    if rest.size < after.size { add(" ") }
-  }
+fn start_of_code(code: Str, bytes: Int) -> LineStart {
+  LineStart { text: code.first_bytes(bytes).words().list().join(" "), is_whole: bytes >= code.size }
 }
 
-// `write` passes on a line in short pieces, and is stopped once the rest would be cut off.
-fn cut_to_fit(write: fn(fn(Str) fails Enough) fails Enough) -> Text {
-  var line = "", look_bytes = first_look_bytes
-  write(piece => {
-    line.add(piece)
-    while line.size >= look_bytes {
-      if overflows(line.first_bytes(look_bytes)) { fail Enough {} }
-      look_bytes *= 2
+fn start_of_values(run: Machine, values: [Value], bytes: Int) -> LineStart {
+  var line = ""
+  for index, each in values {
+    if index > 0 { line.add(", ") }
+    run.write(each, piece => {
+      line.add(piece)
+      if line.size >= bytes { fail Enough {} }
+    }) catch Enough(_) {
+      line.truncate(line.first_bytes(bytes).size)
+      return LineStart { text: line, is_whole: false }
     }
-  }) catch Enough(_) {
-    return shortened(line.first_bytes(look_bytes))
   }
 
-  shortened(line)
+  LineStart { text: line, is_whole: true }
+}
+
+// Looks at more and more bytes of a line, until the rest can't change where it's cut.
+fn cut_to_fit(look_at: fn(Int) -> LineStart) -> Text {
+  var bytes = first_look_bytes
+  loop {
+    start = look_at(bytes)
+    if start.is_whole or overflows(start.text) { return shortened(start.text) }
+    bytes *= 2
+  }
 }
 
 // Whether a line that starts like this is cut, at a place that the rest of it can't change. The
