@@ -83,12 +83,19 @@ pub type Machine {
       }
   }
 
-  // So is a timer that it sets. That keeps the rule for chains, and can't hold the clock still.
+  // So is a timer that it sets, which keeps the rule for chains.
   claim every method except [frame, advance, start_next_job] {
     every timer in @queues.timers.entries() {
-      (@is_queued_now(timer.value)
-          and @keeps_chain_rule(timer.key, timer.value)
-          and @lets_time_pass(timer.key, timer.value))
+      (@is_queued_now(timer.value) and @keeps_chain_rule(timer.key, timer.value))
+        or any was in old @queues.timers.entries() { identical(was, timer) }
+    }
+  }
+
+  // New timers can't hold the clock still. This follows from today's rule for chains, but it's what
+  // that rule is for. It would fail if the rule and the code were both changed to let that happen.
+  claim every method except [frame, advance, start_next_job] {
+    every timer in @queues.timers.entries() {
+      @lets_time_pass(timer.key, timer.value)
         or any was in old @queues.timers.entries() { identical(was, timer) }
     }
   }
